@@ -1,0 +1,130 @@
+// Turns a call number into bytes that sort in shelf order.
+//
+// A key has the call number's parts one after another, and each begins with a tag:
+//
+//     641.50 S65 v.12    #:::6415  $S65  $V  #::12
+//
+// - A number has a mark for each of its whole digits, so that 9 comes before 10, and then its
+//   digits. Those after the point need no marks, since decimals compare a digit at a time.
+// - A word has its letters. Digits that are joined to them, as in S65, are a decimal.
+//
+// The tags sort below every digit and letter, so a part that ends comes before one that goes on.
+// And a call number begins with another just when its key begins with the other's key.
+import unicode
+
+// Dewey or Library of Congress. They differ only over a word with digits joined to it.
+pub type Scheme = dewey | lc
+
+const number_tag: u8 = '#'
+const word_tag: u8 = '$'
+const whole_digit_mark: u8 = ':'  // This sorts above every digit.
+
+// Digits that are joined to one of these words count volumes.
+const volume_words: List<Text> = ["BK", "PT", "VOL"]
+
+pub fn key_of(text: Str, scheme: Scheme) -> List<u8> {
+  folded = fold(text)
+  var key = List<u8>(), rest = folded.bytes, has_class = false
+  while rest.first() is some(byte) {
+    if byte.is_digit() {
+      rest = add_number(edit key, rest, is_class: not has_class)
+      has_class = true
+    } else if is_letter(byte) {
+      // The 599 of J599 and the 76 of REF QA76 are class numbers, but the 65 of FIC S65 isn't.
+      may_lead_class = key.is_empty() or (scheme == :lc and not has_class)
+      rest = add_word(edit key, rest, may_lead_class)
+    } else {
+      rest = rest[1..]
+    }
+  }
+
+  key
+}
+
+// Adds the number that `text` begins with, and returns what follows it.
+fn add_number(edit key: List<u8>, text: [u8], is_class: Bool) -> [u8] {
+  whole = leading_digits(text)
+  significant = whole.trim_start_chars("0")
+  key.push(number_tag)
+  key.grow_by(max(significant.size, 1), whole_digit_mark)
+  if significant.is_empty() { key.push('0') } else { key.extend(significant) }
+
+  rest = text[whole.size..]
+  fraction = after_point(rest, is_class) else return rest
+
+  // Catalogs put slashes in a class number to show where it may be cut, as in 641.5/945.
+  size = fraction.find_where(byte => not byte.is_digit() and not (is_class and byte == '/'))
+    else fraction.size
+  add_decimal(edit key, fraction[..size].filter(byte => byte != '/'))
+  fraction[size..]
+}
+
+// Returns what follows the decimal point that `text` begins with, if it does. A class number may be
+// written as 641/.5, 641 .5 or 641,5.
+fn after_point(text: [u8], is_class: Bool) -> [u8]? {
+  fraction = try if is_class {
+    text.trim_start_chars(ascii_set("/ ")).strip_prefix(".") else text.strip_prefix(",")
+  } else {
+    text.strip_prefix(".")
+  }
+
+  if leading_digits(fraction).is_empty() { none } else { fraction }
+}
+
+// Adds the word that `text` begins with, and returns what follows it.
+fn add_word(edit key: List<u8>, text: [u8], may_lead_class: Bool) -> [u8] {
+  word = text[..text.find_where(byte => not is_letter(byte)) else text.size]
+  key.push(word_tag)
+  key.extend(word)
+
+  rest = text[word.size..]
+  if may_lead_class or volume_words.any(each => each.bytes == word) { return rest }
+  cutter = leading_digits(rest)
+  add_decimal(edit key, cutter)
+  rest[cutter.size..]
+}
+
+fn add_decimal(edit key: List<u8>, digits: [u8]) { key.extend(digits.trim_end_chars("0")) }
+
+fn leading_digits(text: [u8]) -> [u8] {
+  text[..text.find_where(byte => not byte.is_digit()) else text.size]
+}
+
+// In folded text, all that's outside ASCII is letters.
+fn is_letter(byte: u8) -> Bool { byte.is_letter() or byte >= 128 }
+
+// Puts text in capitals, without accents or apostrophes, so that García files as GARCIA.
+fn fold(text: Str) -> Text {
+  if text.is_ascii() { return text.upper_ascii().replace("'", "") }
+  var folded = ""
+  for char in unicode.upper(unicode.nfkd(text)).chars {
+    if is_ignored(char) { continue }
+    if plain_letters(char) is some(letters) {
+      folded.add(letters)
+    } else if unicode.digit_value(char) is some(digit) {
+      folded.add_int(digit)
+    } else if Int(char) < 128 or unicode.is_letter(char) {
+      folded.push_char(char)
+    } else {
+      folded.push(' ')
+    }
+  }
+
+  folded
+}
+
+fn is_ignored(char: Char) -> Bool {
+  char is '\'' | '‘' | '’' | 'ʻ' | 'ʼ' | 'ʹ' | '′'
+    or unicode.category(char) is :nonspacing_mark | :spacing_mark | :enclosing_mark | :format
+}
+
+// These letters have no accent that Unicode can take off.
+table plain_letters(char: Char) -> Str? {
+  'Æ'        => "AE"
+  'Ð' or 'Đ' => "D"
+  'Ł'        => "L"
+  'Ø'        => "O"
+  'Œ'        => "OE"
+  'Þ'        => "TH"
+  else       => none
+}

@@ -1,0 +1,65 @@
+import ./model
+
+fn expect_ascending(texts: [Str], scheme: Scheme = :dewey) {
+  keyed = texts.map(text => (key_of(text, scheme), text))
+  expect keyed.reversed().sorted_by(pair => pair.0).map(pair => pair.1) == texts
+}
+
+expect key_of("641.50 S65 v.12", :dewey) == "#:::6415$S65$V#::12".bytes
+
+test "decimal parts sort as decimals" {
+  expect_ascending(["641", "641.05", "641.4999", "641.5", "641.503", "641.52", "641.6", "642"])
+  expect_ascending(["641 S", "641 S058", "641 S6", "641 S649", "641 S65", "641 S65a", "641 S7"])
+  expect_ascending(["B L699", "B L7", "B L736", "B L8"])
+}
+
+test "whole numbers sort by their value, however long they are" {
+  expect_ascending(["000", "005.1", "92", "100", "999.9", "99999999999999999999999"])
+  expect_ascending(["030 W v.2", "030 W vol2", "030 W vol. 9", "030 W VOL10"])
+  expect_ascending(["030 W v.2", "030 W v.10", "030 W v.10 c.2", "030 W v.10 c.11"])
+}
+
+test "nothing comes before something, and numbers before words" {
+  expect_ascending(["641", "641 2019", "641 ZED", "641.01", "FIC LE", "FIC LE GUIN", "FIC LEE"])
+  expect_ascending(["J 92", "J599.7", "J 600", "J FIC ABE", "JA 100"])
+}
+
+test "Library of Congress class numbers are whole, and Cutter numbers are decimals" {
+  expect_ascending(["Q335", "QA9", "QA76 .Z9", "QA76.73.J38 S65", "QA76.73.J4", "QA76.8"], :lc)
+  expect_ascending(["REF E99 .C5", "REF E184 .A15", "REF E184 .A2"], :lc)
+}
+
+test "ways of writing one call number sort together" {
+  (written, plain) = each(
+    ("641.500", "641.5"),
+    ("641.0", "641"),
+    ("5.133", "005.133"),
+    ("641/.5/945", "641.5945"),
+    ("641.5'945", "641.5945"),
+    ("641 .5", "641.5"),
+    ("641,5", "641.5"),
+    ("641.5 .S650", "641.5 S65"),
+    ("j599.7", "J 599.7"),
+    ("Fic O'Brien, T.", "FIC OBRIEN T"),
+    ("FIC O’BRIEN", "FIC OBRIEN"),
+    ("FIC García–Márquez", "FIC GARCIA MARQUEZ"),
+    ("FIC Nesbø", "FIC NESBO"),
+    ("FIC чехов", "FIC ЧЕХОВ"),
+    ("٦٤١.٥", "641.5"),
+  )
+
+  expect key_of(written, :dewey) == key_of(plain, :dewey)
+}
+
+test "keys sort as the model's parts do" (codes: List<model.Code>) {
+  for a in codes {
+    for b in codes {
+      (left, right) = (key_of(a.text(), :dewey), key_of(b.text(), :dewey))
+      expect (left < right) == (a.position() < b.position())
+    }
+  }
+}
+
+test "any text has a key, which spaces around it don't change" (text: Text, scheme: Scheme) {
+  expect key_of(" {text} ", scheme) == key_of(text, scheme)
+}
