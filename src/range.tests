@@ -1,0 +1,36 @@
+import ./samples { number }
+
+// "" stands for the end of the shelves.
+fn between(previous: Str, first: Str, last: Str, next: Str) -> Text {
+  (before, after) = (CallNumber.read(previous, :dewey), CallNumber.read(next, :dewey))
+  "{Range.between(before, number(first), number(last), after)}"
+}
+
+test "each end keeps just enough to tell it from its neighbor" {
+  expect between("599.9 ZIM", "610.3 ABE", "641.49 FOX", "641.52 COX") == "610 – 641.4"
+  expect between("641.49 FOX", "641.52 COX", "700.1 LEE", "700.1 LIU") == "641.5 – 700.1 LE"
+  expect between("FIC SMART", "FIC SMITH", "FIC TOLKIEN", "") == "FIC SMI – FIC T"
+  expect between("", "001.9 ABE", "030 WOR v.9", "030 WOR v.10") == "001 – 030 WOR v.9"
+}
+
+test "a decimal isn't cut after a zero, which wouldn't separate anything" {
+  expect between("641.5", "641.503 ABE", "642.001 COX", "642.1") == "641.503 – 642.001"
+}
+
+test "a range doesn't read backwards, or repeat itself" {
+  expect between("641.4", "641.52", "641.86 BAK", "642") == "641.5 – 641.8"
+  expect between("640", "641.52", "641.86 BAK", "642") == "641"
+}
+
+test "a range ends exactly if the next book begins with the whole of its last" {
+  expect between("", "FIC ABE", "FIC SMITH", "FIC SMITHSON") == "FIC – FIC SMITH exactly"
+  expect between("", "600", "641.5", "641.52") == "600 – 641.5 exactly"
+  expect between("", "600", "641.5 SMI", "641.52") == "600 – 641.5 S"
+}
+
+test "a range takes in what begins with its end, unless it ends exactly" {
+  range = Range { start: number("600"), end: number("641.5") }
+  expect range.holds(number(each("600", "641.5", "641.5 ZED", "641.599")))
+  expect not range.holds(number(each("599.9", "641.6", "6415")))
+  expect not Range { ..range, ends_exactly: true }.holds(number("641.5 ABE"))
+}
