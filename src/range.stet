@@ -27,20 +27,80 @@ pub fn Range.between(
   last: CallNumber,
   next: read CallNumber?,
 ) -> Range {
+  require first.key <= last.key
+  require if previous is some(book) { book.key < first.key } else { true }
+  require if next is some(book) { last.key < book.key } else { true }
+
+  claim result.holds(first) and result.holds(last)
+  claim if previous is some(book) { book.key < result.start.key }
+  claim if next is some(book) { not result.reaches(book) }
+  claim result.start.key <= result.end.key
+
   start = shortest_start(previous, first)
   end = shortest_end(start, last, next)
+  proof prefix_comes_first(start.key, first.key)
+  proof prefix_comes_first(end.key, last.key)
+  proof prefixed_keys_are_together(end.key, first.key, last.key)
   Range { start, end, ends_exactly: runs_into(end, next) }
 }
 
 fn shortest_start(previous: read CallNumber?, first: CallNumber) -> CallNumber {
+  claim result.text.is_prefix_of(first.text) and result.key.is_prefix_of(first.key)
+  claim result == first or if previous is some(book) { book.key < result.key } else { true }
+
+  // Any shorter start would take in the previous book.
+  claim every size in 1..result.text.size {
+    if first.cut(size) is some(short) { previous is some(book) and short.key <= book.key }
+  }
+
   first.shortest(short => if previous is some(book) { book.key < short.key } else { true })
 }
 
 // The end mustn't sort before the start, since 641.52 – 641 would read backwards.
 fn shortest_end(start: CallNumber, last: CallNumber, next: read CallNumber?) -> CallNumber {
+  claim result.text.is_prefix_of(last.text) and result.key.is_prefix_of(last.key)
+  claim result == last or (start.key <= result.key and not runs_into(result, next))
+
+  // Any shorter end would read backwards, or take in the next book.
+  claim every size in 1..result.text.size {
+    if last.cut(size) is some(short) { short.key < start.key or runs_into(short, next) }
+  }
+
   last.shortest(short => start.key <= short.key and not runs_into(short, next))
 }
 
 fn runs_into(end: CallNumber, next: read CallNumber?) -> Bool {
   next is some(book) and book.key.starts_with(end.key)
+}
+
+// A key sorts no later than one that begins with it.
+proof fn prefix_comes_first(prefix: [u8], key: [u8]) {
+  require prefix.is_prefix_of(key)
+  claim not key.less(prefix)
+
+  less_past(key, prefix, prefix.size)
+}
+
+// The keys that begin with a prefix stand together, with no others among them.
+proof fn prefixed_keys_are_together(prefix: [u8], key: [u8], later: [u8]) {
+  require prefix.is_prefix_of(later), not later.less(key)
+  claim key.less(prefix) or prefix.is_prefix_of(key)
+
+  size = min(key.size, prefix.size)
+  if key[..size] == prefix[..size] {
+    less_past(key, prefix, size)
+  } else {
+    less_before(key, prefix, size)
+    less_before(key, later, size)
+  }
+}
+
+// A range has no holes: if it reaches a book, then it reaches every earlier one.
+pub proof fn reaches_earlier_books(range: Range, book: CallNumber, later: CallNumber) {
+  require book.key <= later.key, range.reaches(later)
+  claim range.reaches(book)
+
+  if range.end.key.is_prefix_of(later.key) {
+    prefixed_keys_are_together(range.end.key, book.key, later.key)
+  }
 }
