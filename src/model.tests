@@ -53,3 +53,34 @@ pub fn position_of(text: Str) -> Position {
 
   position
 }
+
+// The books that are marked as beginning a bay, in shelf order.
+pub fn first_books(shelf: [(Code, Bool)]) -> List<Code> {
+  var firsts = shelf.filter(((_, is_first)) => is_first).map(((code, _)) => copy code)
+  firsts.sort_by(code => code.position())
+  firsts.dedup_by(code => code.position())
+  firsts
+}
+
+// The last bay whose first book doesn't come after this one, or else the first bay.
+pub fn bay_of(code: Code, firsts: [Code]) -> Int {
+  firsts.find_last_where(first => first.position() <= code.position()) else 0
+}
+
+// Reads a printed range, such as "600 – 641.5", "641" or "600 – 641.5 exactly".
+pub fn is_in_range(code: Code, printed: Str) -> Bool {
+  (start, after_dash) = printed.trim_suffix(" exactly").cut_text(" – ")
+  (book, end) = (code.position(), position_of(after_dash else start))
+  if book < position_of(start) { return false }
+  book <= end or (not printed.ends_with(" exactly") and begins_with(code, after_dash else start))
+}
+
+// As the eye sees it, except that v.10 doesn't begin with v.1.
+fn begins_with(code: Code, start: Str) -> Bool {
+  if start.contains("v.") { return false }
+  (book, end) = (code.position(), position_of(start))
+  last = end.size - 1
+  if book.size < end.size or book[..last] != end[..last] { return false }
+  (words, end_words) = (code.text().words().list(), start.words().list())
+  words[last].starts_with(end_words[last])
+}

@@ -1,6 +1,11 @@
 // Helpers that several modules' tests share.
 import ./call_number { CallNumber }
+import ./catalog { Book, Catalog }
 
 pub fn number(text: Str) -> CallNumber {
   CallNumber.read(text, :dewey) else panic("{text} is a call number")
+}
+
+pub fn catalog_of(texts: [Str]) -> Catalog {
+  Catalog.of(texts.map(text => Book { number: number(text) }))
 }

@@ -1,0 +1,105 @@
+// All of the library's books in shelf order, and how they're divided into ranges.
+import ./call_number { CallNumber }
+import ./range { Range }
+
+pub data Book { number: CallNumber, is_on_loan: Bool = false }
+
+pub type Catalog { pub readonly books: List<Book> }
+  claim every i in 0..@books.size {
+    every j in i..@books.size { @books[i].number.key <= @books[j].number.key }
+  }
+
+// The catalog's books from `from` up to `to`, and the range that's printed for them.
+pub data Section { from: Size, to: Size, range: Range }
+
+pub fn Catalog.of(take books: List<Book>) -> Catalog {
+  claim is_permutation(result.books, old books)
+
+  books.sort_with((a, b) => a.number.key < b.number.key)
+  Catalog { books }
+}
+
+// How many books sort before this call number.
+pub fn Catalog.count_before(self, number: CallNumber) -> Size {
+  claim result <= @books.size
+  claim every at, book in @books { (book.number.key < number.key) == (at < result) }
+
+  @books.partition_point(book => book.number.key < number.key)
+}
+
+pub fn Catalog.has(self, number: CallNumber) -> Bool {
+  claim result == any book in @books { book.number.key == number.key }
+
+  @books.get(@count_before(number)) is some(book) and book.number.key == number.key
+}
+
+// Whether a book is shelved in the section that begins with `firsts[at]`. A book that sorts before
+// them all goes in the first section.
+pub spec fn belongs(book: Book, firsts: [CallNumber], at: Int) -> Bool {
+  0 <= at < firsts.size
+    and (at == 0 or firsts[at].key <= book.number.key)
+    and (at == firsts.size - 1 or book.number.key < firsts[at + 1].key)
+}
+
+// Makes a section for each of these first books.
+pub fn Catalog.divide(self, firsts: [CallNumber]) -> List<Section> {
+  require every first in firsts { @has(first) }
+  require every at in 1..firsts.size { firsts[at - 1].key < firsts[at].key }
+
+  claim result.size == firsts.size
+  claim every at, section in result {
+    every book in @books {
+      section.range.holds(book.number) == belongs(book, firsts, at)
+    }
+  }
+
+  var sections = List<Section>()
+  for at, first in firsts {
+    invariant sections.size == at
+    invariant every done, section in sections {
+      every book in @books {
+        section.range.holds(book.number) == belongs(book, firsts, done)
+      }
+    }
+
+    from = if at == 0 { 0 } else { @count_before(first) }
+    to = if firsts.get(at + 1) is some(next) { @count_before(next) } else { @books.size }
+    sections.push(Section { from, to, range: @range_of(from, to) })
+  }
+
+  sections
+}
+
+fn Catalog.range_of(self, from: Size, to: Size) -> Range {
+  require from < to <= @books.size
+  require from == 0 or @books[from - 1].number.key < @books[from].number.key
+  require to == @books.size or @books[to - 1].number.key < @books[to].number.key
+
+  claim every at, book in @books { result.holds(book.number) == (from <= at < to) }
+
+  (first, last) = (@books[from].number, @books[to - 1].number)
+  printed = Range.between(@number_at(from - 1), first, last, @number_at(to))
+  prove every book in @books[..to] { printed.reaches(book.number) } by {
+    range.reaches_earlier_books(printed, book.number, last)
+  }
+
+  prove every book in @books[to..] { not printed.reaches(book.number) } by {
+    if printed.reaches(book.number) {
+      range.reaches_earlier_books(printed, @books[to].number, book.number)
+    }
+  }
+
+  printed
+}
+
+fn Catalog.number_at(self, at: Int) -> read CallNumber? { (try @books.get(at)).number }
+
+// No book is left off the signs, or put on two of them.
+pub proof fn belongs_in_one_section(book: Book, firsts: [CallNumber]) {
+  require firsts.size > 0, every at in 1..firsts.size { firsts[at - 1].key < firsts[at].key }
+
+  claim any at in 0..firsts.size { belongs(book, firsts, at) }
+  claim every a in 0..firsts.size {
+    every b in 0..a { not (belongs(book, firsts, a) and belongs(book, firsts, b)) }
+  }
+}
