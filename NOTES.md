@@ -4,7 +4,8 @@
 - **Which call numbers does the library use?** The spec doesn't say. Dewey is assumed, with
   collections such as `FIC` and `J`, and Library of Congress numbers are an option.
 - **Which bay is the right one for a book on loan that sorts between two bays?** It goes at the end
-  of the earlier bay, since staff named the later one's first book.
+  of the earlier bay, since staff named the later one's first book. But if the later bay opens the
+  loan's collection, it goes there.
 - **What if copies of one call number stand on both sides of a boundary?** No range can separate
   them, and the input doesn't show it. They all belong to the later bay.
 

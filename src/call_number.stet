@@ -17,7 +17,7 @@ pub fn CallNumber.read(written: Str, scheme: Scheme) -> CallNumber? {
 }
 
 // The name of the collection, such as FIC or J FIC, or "" if there's none.
-pub fn CallNumber.collection(self) -> Str {
+fn CallNumber.collection(self) -> Str {
   (word, rest) = unicode.split_prefix_where(@text, unicode.is_letter)
   if rest.is_empty() { return "" }
   for name in subcollections {
@@ -25,6 +25,10 @@ pub fn CallNumber.collection(self) -> Str {
   }
 
   word
+}
+
+pub fn CallNumber.shares_collection(self, other: CallNumber) -> Bool {
+  key_of(@collection(), @scheme) == key_of(other.collection(), other.scheme)
 }
 
 // The first `size` bytes of the text, if this call number can be shortened to them. 641.52 can be

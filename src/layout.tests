@@ -20,3 +20,29 @@ test "an aisle that the call numbers come back to has a range for each stretch" 
   expect aisle_ranges(layout) == ["1: 100", "2: 900", "1: REF"]
   expect layout.aisles() == ["1", "2"]
 }
+
+fn two_aisles(shelved: [Str], loans: [Str], first: Str, second: Str) -> List<Text> {
+  aisle_ranges(Layout.of(catalog_of(shelved, loans), [bay("1", first), bay("2", second)]))
+}
+
+test "a loan between two bays goes back to the earlier one" {
+  expect two_aisles(["600 ABE", "641.52 COX"], ["641.51 BOX"], "600 ABE", "641.52 COX")
+    == ["1: 600 – 641.51", "2: 641.52"]
+}
+
+test "a loan goes with its own collection when the next bay opens that" {
+  expect two_aisles(["900", "FIC BELL"], ["999", "Fic Abe", "FIC ARK"], "900", "FIC BELL")
+    == ["1: 900 – 999", "2: Fic"]
+}
+
+test "a loan stays in the earlier bay if its collection has begun there" {
+  expect two_aisles(["900", "FIC ABE", "FIC BELL"], ["FIC ARK"], "900", "FIC BELL")
+    == ["1: 900 – FIC A", "2: FIC B"]
+  expect two_aisles(["900", "FIC ARK", "FIC BELL"], ["FIC ARK"], "900", "FIC BELL")
+    == ["1: 900 – FIC A", "2: FIC B"]
+}
+
+test "a bay keeps its first book, even if the catalog has that out on loan" {
+  expect two_aisles(["900", "FIC BELL"], ["FIC ABE"], "FIC ABE", "FIC BELL")
+    == ["1: 900 – FIC A", "2: FIC B"]
+}

@@ -6,6 +6,9 @@ pub fn number(text: Str) -> CallNumber {
   CallNumber.read(text, :dewey) else panic("{text} is a call number")
 }
 
-pub fn catalog_of(texts: [Str]) -> Catalog {
-  Catalog.of(texts.map(text => Book { number: number(text) }))
+pub fn catalog_of(shelved: [Str], loans: [Str] = []) -> Catalog {
+  Catalog.of(
+    shelved.map(text => Book { number: number(text) })
+      + loans.map(text => Book { number: number(text), is_on_loan: true })
+  )
 }
