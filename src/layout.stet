@@ -1,6 +1,6 @@
 // Which books go in each bay and each aisle.
 import ./call_number { CallNumber }
-import ./catalog { Book, Catalog, Section, belongs }
+import ./catalog { Book, Catalog, Section, belongs, belongs_in_one_section }
 
 // A bay as the staff describe it.
 pub data Bay { aisle: Text, name: Text, first: CallNumber }
@@ -17,21 +17,73 @@ pub type Layout {
   pub readonly stretches: List<Stretch>,
 }
   claim @sections.size == @bays.size
+  claim every book in @catalog.books { is_in_one(book, @sections) }
+  claim every book in @catalog.books { is_in_one(book, @stretches.map(each => each.section)) }
+  // The sign that has a book is on the aisle that has its bay.
+  claim every book in @catalog.books {
+    every at, section in @sections {
+      every stretch in @stretches {
+        if section.range.holds(book.number) and stretch.section.range.holds(book.number) {
+          stretch.aisle == @bays[at].aisle
+        }
+      }
+    }
+  }
+
+spec fn is_in_one(book: Book, sections: [Section]) -> Bool {
+  (any section in sections { section.range.holds(book.number) }) and every a in 0..sections.size {
+    every b in 0..a {
+      not (sections[a].range.holds(book.number) and sections[b].range.holds(book.number))
+    }
+  }
+}
 
 pub fn Layout.of(take catalog: Catalog, take bays: List<Bay>) -> Layout {
   require bays.size > 0, every bay in bays { catalog.has(bay.first) }
   require every at in 1..bays.size { bays[at - 1].first.key < bays[at].first.key }
 
+  claim result.catalog == old catalog and result.bays == old bays
+
+  // A book that's on the shelves is in the range of the bay where it stands. So is a loan, unless
+  // it's moved to the start of the next bay.
+  claim every book in result.catalog.books {
+    every at, section in result.sections {
+      if section.range.holds(book.number) {
+        belongs(book, result.bays.map(bay => bay.first), at)
+          or book.is_on_loan and belongs(book, result.bays.map(bay => bay.first), at - 1)
+      }
+    }
+  }
+
   firsts = firsts_with_loans(catalog, bays.map(bay => copy bay.first))
   sections = catalog.divide(firsts)
+  prove every book in catalog.books { is_in_one(book, sections) } by {
+    belongs_in_one_section(book, firsts)
+  }
+
   stretches = stretches_of(catalog, bays, firsts)
   Layout { catalog, bays, sections, stretches }
 }
 
 // The call number that each bay will begin with once its loans are back.
 fn firsts_with_loans(catalog: Catalog, shelved: [CallNumber]) -> List<CallNumber> {
+  require every first in shelved { catalog.has(first) }
+  require every at in 1..shelved.size { shelved[at - 1].key < shelved[at].key }
+
+  claim result.size == shelved.size and every first in result { catalog.has(first) }
+  claim every at in 0..result.size { result[at].key <= shelved[at].key }
+  claim every at in 1..result.size {
+    adds_only_loans(catalog, shelved[at - 1], shelved[at], result[at])
+  }
+
   var firsts = List<CallNumber>()
   for at, first in shelved {
+    invariant firsts.size == at and every done in firsts { catalog.has(done) }
+    invariant every done in 0..at { firsts[done].key <= shelved[done].key }
+    invariant every done in 1..at {
+      adds_only_loans(catalog, shelved[done - 1], shelved[done], firsts[done])
+    }
+
     firsts.push(
       if at == 0 { copy first } else { first_with_loans(catalog, shelved[at - 1], first) }
     )
@@ -44,6 +96,11 @@ fn firsts_with_loans(catalog: Catalog, shelved: [CallNumber]) -> List<CallNumber
 // collection. Nobody would shelve FIC AARON after the 999s, just because it was out on the day when
 // FIC ABBOTT was the first novel on the shelves.
 fn first_with_loans(catalog: Catalog, previous: CallNumber, first: CallNumber) -> CallNumber {
+  require previous.key < first.key and catalog.has(first)
+
+  claim catalog.has(result) and result.key <= first.key
+  claim adds_only_loans(catalog, previous, first, result)
+
   earlier = catalog.books[..catalog.count_before(first)]
   at = earlier.find_last_where(book => {
     not book.is_on_loan
@@ -57,20 +114,81 @@ fn first_with_loans(catalog: Catalog, previous: CallNumber, first: CallNumber) -
   opener.number
 }
 
+// Beginning a bay at `start` in place of `first` takes nothing but loans from the previous bay, and
+// leaves that bay its first book.
+spec fn adds_only_loans(
+  catalog: Catalog,
+  previous: CallNumber,
+  first: CallNumber,
+  start: CallNumber,
+) -> Bool {
+  previous.key < start.key and every book in catalog.books {
+    if start.key <= book.number.key < first.key { book.is_on_loan }
+  }
+}
+
 // A stretch gets a range of its own, since it can often be shorter than its bays' ends are.
 fn stretches_of(catalog: Catalog, bays: [Bay], firsts: [CallNumber]) -> List<Stretch> {
-  var openers = List<Size>()
-  for at, bay in bays {
-    if at == 0 or bay.aisle != bays[at - 1].aisle { openers.push(at) }
+  require bays.size == firsts.size > 0, every first in firsts { catalog.has(first) }
+  require every at in 1..firsts.size { firsts[at - 1].key < firsts[at].key }
+
+  claim every book in catalog.books { is_in_one(book, result.map(each => each.section)) }
+  claim every book in catalog.books {
+    every at, bay in bays {
+      every stretch in result {
+        if belongs(book, firsts, at) and stretch.section.range.holds(book.number) {
+          stretch.aisle == bay.aisle
+        }
+      }
+    }
   }
 
-  sections = catalog.divide(openers.map(at => copy firsts[at]))
-  List.filled_by(openers.size, at => Stretch {
+  openers = stretch_openers(bays)
+  stretch_firsts = openers.map(at => copy firsts[at])
+  prove every i in 0..firsts.size {
+    every j in i + 1..firsts.size { firsts[i].key < firsts[j].key }
+  }
+
+  sections = catalog.divide(stretch_firsts)
+  prove every book in catalog.books { is_in_one(book, sections) } by {
+    belongs_in_one_section(book, stretch_firsts)
+  }
+
+  stretches = List.filled_by(openers.size, at => Stretch {
     aisle: bays[openers[at]].aisle,
     from_bay: openers[at],
     to_bay: openers.get(at + 1) else bays.size,
     section: sections[at],
   })
+
+  prove stretches.map(each => each.section) == sections
+  stretches
+}
+
+// The position of the first bay of each stretch.
+fn stretch_openers(bays: [Bay]) -> List<Size> {
+  require bays.size > 0
+
+  claim result.size > 0 and result[0] == 0 and every opener in result { opener < bays.size }
+  claim every at in 1..result.size { result[at - 1] < result[at] }
+  claim every at, opener in result {
+    every bay in opener..(result.get(at + 1) else bays.size) {
+      bays[bay].aisle == bays[opener].aisle
+    }
+  }
+
+  var openers: List<Size> = [0]
+  for next in 1..bays.size {
+    invariant openers.size > 0 and openers[0] == 0 and every opener in openers { opener < next }
+    invariant every at in 1..openers.size { openers[at - 1] < openers[at] }
+    invariant every at, opener in openers {
+      every bay in opener..(openers.get(at + 1) else next) { bays[bay].aisle == bays[opener].aisle }
+    }
+
+    if bays[next].aisle != bays[next - 1].aisle { openers.push(next) }
+  }
+
+  openers
 }
 
 // The aisles' names, in the order that the call numbers first reach them.
