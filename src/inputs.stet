@@ -1,0 +1,72 @@
+// What each of the staff's files has to hold.
+import ./call_number { CallNumber }
+import ./catalog { Book, Catalog }
+import ./layout { Bay }
+import ./sheet { BadRow, Row }
+import ./sort_key { Scheme }
+
+const loan_statuses: List<Text> = ["on loan", "loan", "checked out", "out"]
+
+pub fn read_catalog(text: Str, scheme: Scheme) -> Catalog {
+  var books = List<Book>()
+  sheet.each_row(text, ["call_number"], row => {
+    books.push(Book {
+      number: call_number_in(row, "call_number", scheme),
+      is_on_loan: loan_statuses.has(row.cell("status").lower_ascii()),
+    })
+  })
+
+  Catalog.of(books)
+}
+
+pub fn read_bays(text: Str, scheme: Scheme, catalog: Catalog) -> List<Bay> {
+  var bays = List<Bay>(), names = Set<(Text, Text)>()
+  sheet.each_row(text, ["aisle", "bay", "first_book"], row => {
+    bay = Bay {
+      aisle: row.required_cell("aisle"),
+      name: row.required_cell("bay"),
+      first: call_number_in(row, "first_book", scheme),
+    }
+
+    if not names.add((bay.aisle, bay.name)) {
+      fail BadRow { message: "aisle {bay.aisle} already has a bay {bay.name}" }
+    }
+
+    check_cataloged(bay.first, catalog)
+
+    // Even a bay that's out of order is kept, so that one slip isn't blamed on all the later rows.
+    bays.push(bay)
+    if bays is [.., previous, latest] { check_order(previous.first, latest.first) }
+  })
+
+  bays
+}
+
+fn check_cataloged(first: CallNumber, catalog: Catalog) {
+  if catalog.has(first) { return }
+  at = catalog.count_before(first)
+  nearest = catalog.books[max(at - 1, 0)..].first_items(if at == 0 { 1 } else { 2 })
+  listed = nearest.map(book => copy book.number.text).join(" and ")
+  fail BadRow { message: "{first.text} isn't in the catalog (nearest: {listed})" }
+}
+
+fn check_order(previous: CallNumber, first: CallNumber) {
+  if first.key == previous.key {
+    fail BadRow {
+      message: "the bay above also begins with {first.text}, so no range can tell them apart; "
+        + "list them as one bay, such as 3-4",
+    }
+  }
+
+  if first.key < previous.key {
+    fail BadRow {
+      message: "{first.text} sorts before {previous.text}, which begins the bay above; "
+        + "list the bays in call number order",
+    }
+  }
+}
+
+fn call_number_in(row: Row, column: Str, scheme: Scheme) -> CallNumber {
+  cell = row.required_cell(column)
+  CallNumber.read(cell, scheme) else fail BadRow { message: "{cell} isn't a call number" }
+}

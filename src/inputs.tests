@@ -1,0 +1,60 @@
+import ./samples { catalog_of }
+import ./sheet { Mistakes }
+
+fn mistakes(action: fn() fails Mistakes) -> List<Text> {
+  action() catch found { return found.list.map(each => "{each.line}: {each.message}") }
+  []
+}
+
+fn catalog_mistakes(text: Str) -> List<Text> {
+  mistakes(() => { _ = read_catalog(text, :dewey) })
+}
+
+fn bay_mistakes(rows: Str) -> List<Text> {
+  books = catalog_of(["100 ABE", "200 BOX", "300 COX", "900 DAY"])
+  mistakes(() => { _ = read_bays("aisle,bay,first_book\n{rows}", :dewey, books) })
+}
+
+test "a spreadsheet's export is read, with its other columns and blank rows" {
+  text = "\u{feff}Title;Call Number;Status\r\n\"Soup; stew\";641.8 ;On Loan\r\n;;\r\nPi;516;in\r\n"
+  expect read_catalog(text, :dewey).books.map(book => (copy book.number.text, book.is_on_loan))
+    == [("516", false), ("641.8", true)]
+}
+
+test "every book that can't be placed is reported" {
+  expect catalog_mistakes("call_number,title\n,Emma\n641,Soup\n???,Odd\n")
+    == ["2: call_number is empty", "4: ??? isn't a call number"]
+}
+
+test "a file needs its headings and a row" {
+  expect catalog_mistakes(each("", "641.5\n")) == ["1: no column is headed call_number"]
+  expect catalog_mistakes("call_number\n") == ["1: no rows follow the headings"]
+}
+
+test "a row that isn't CSV is reported" {
+  expect catalog_mistakes("call_number\n641\nFIC SMITH, J\n")
+    == ["3: a row has a different number of cells than the header"]
+}
+
+test "a first book has to be in the catalog" {
+  expect bay_mistakes("1,1,050\n1,2,200 BOZ\n1,3,999\n") == [
+    "2: 050 isn't in the catalog (nearest: 100 ABE)",
+    "3: 200 BOZ isn't in the catalog (nearest: 200 BOX and 300 COX)",
+    "4: 999 isn't in the catalog (nearest: 900 DAY)",
+  ]
+}
+
+test "one bay out of order is one mistake" {
+  expect bay_mistakes("1,1,900 DAY\n1,2,200 BOX\n1,3,300 COX\n") == [
+    "3: 200 BOX sorts before 900 DAY, which begins the bay above; "
+      + "list the bays in call number order",
+  ]
+}
+
+test "two bays can't share a first book or a name" {
+  expect bay_mistakes("1,1,100 ABE\n1,2,100.0 abe\n1,2,200 BOX\n2,2,300 COX\n") == [
+    "3: the bay above also begins with 100.0 abe, so no range can tell them apart; "
+      + "list them as one bay, such as 3-4",
+    "4: aisle 1 already has a bay 2",
+  ]
+}
