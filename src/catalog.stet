@@ -12,6 +12,8 @@ pub type Catalog { pub readonly books: List<Book> }
 // The catalog's books from `from` up to `to`, and the range that's printed for them.
 pub data Section { from: Size, to: Size, range: Range }
 
+pub fn Section.size(self) -> Int { @to - @from }
+
 pub fn Catalog.of(take books: List<Book>) -> Catalog {
   claim is_permutation(result.books, old books)
 
