@@ -35,6 +35,13 @@ pub fn Catalog.has(self, number: CallNumber) -> Bool {
   @books.get(@count_before(number)) is some(book) and book.number.key == number.key
 }
 
+// The books that a range holds, which may be none.
+pub fn Catalog.section_in(self, take range: Range) -> Section {
+  from = @count_before(range.start)
+  size = @books[from..].partition_point(book => range.reaches(book.number))
+  Section { from, to: from + size, range }
+}
+
 // Whether a book is shelved in the section that begins with `firsts[at]`. A book that sorts before
 // them all goes in the first section.
 pub spec fn belongs(book: Book, firsts: [CallNumber], at: Int) -> Bool {

@@ -2,8 +2,10 @@
 import ./call_number { CallNumber }
 import ./catalog { Book, Catalog }
 import ./layout { Bay }
+import ./range { Range }
 import ./sheet { BadRow, Row }
 import ./sort_key { Scheme }
+import ./subjects { Subject }
 
 const loan_statuses: List<Text> = ["on loan", "loan", "checked out", "out"]
 
@@ -64,6 +66,19 @@ fn check_order(previous: CallNumber, first: CallNumber) {
         + "list the bays in call number order",
     }
   }
+}
+
+pub fn read_subjects(text: Str, scheme: Scheme) -> List<Subject> {
+  var rows = List<Subject>()
+  sheet.each_row(text, ["from", "subject"], row => {
+    start = call_number_in(row, "from", scheme)
+    end = call_number_in(row, if row.cell("to").is_empty() { "from" } else { "to" }, scheme)
+    range = Range { start, end }
+    if not range.holds(start) { fail BadRow { message: "{range} runs backwards" } }
+    rows.push(Subject { name: row.required_cell("subject"), range })
+  })
+
+  rows
 }
 
 fn call_number_in(row: Row, column: Str, scheme: Scheme) -> CallNumber {

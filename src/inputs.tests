@@ -58,3 +58,14 @@ test "two bays can't share a first book or a name" {
     "4: aisle 1 already has a bay 2",
   ]
 }
+
+test "a subject with no end covers all that begins with its start" {
+  rows = read_subjects("from,to,subject\n500,599,Science\n641.5,,Cooking\n", :dewey)
+  expect rows.map(row => "{row.range}: {row.name}") == ["500 – 599: Science", "641.5: Cooking"]
+}
+
+test "a subject needs a name, and a range that runs forwards" {
+  text = "from,to,subject\n599,500,Science\n641,,\n"
+  expect mistakes(() => { _ = read_subjects(text, :dewey) })
+    == ["2: 599 – 500 runs backwards", "3: subject is empty"]
+}

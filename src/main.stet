@@ -6,16 +6,20 @@ import ./inputs
 import ./layout { Layout }
 import ./sheet { Mistakes }
 import ./sort_key { Scheme }
+import ./subjects { Subjects }
 import ./summary
 
 // Works out the shortest call number ranges for a library's bays.
 data Options {
   catalog: cli.File,        // CSV with the column call_number, and optionally status
   bays: cli.File,           // CSV with the columns aisle, bay and first_book
+  subjects: cli.File,       // CSV with the columns from, to and subject
   scheme: Scheme = :dewey,  // Dewey or Library of Congress call numbers
 }
 
-Options is cli.Cli { catalog as "CATALOG", bays as "BAYS", scheme as "--scheme" }
+Options is cli.Cli {
+  catalog as "CATALOG", bays as "BAYS", subjects as "SUBJECTS", scheme as "--scheme"
+}
 
 type Failure = mistaken(file: Text, Mistakes) | unreadable(Text) | unwritten(Text)
 
@@ -27,8 +31,12 @@ fn load<T: Owned>(file: cli.File, parse: fn(Str) -> T fails Mistakes) -> T {
 fn run(options: Options) {
   catalog = load(options.catalog, text => inputs.read_catalog(text, options.scheme))
   bays = load(options.bays, text => inputs.read_bays(text, options.scheme, catalog))
+  rows = load(options.subjects, text => inputs.read_subjects(text, options.scheme))
+  subjects = Subjects.of(catalog, rows)
   layout = Layout.of(catalog, bays)
-  io.with_stdout(add => add(summary.of_bays(layout))) catch e { fail Failure.unwritten("{e}") }
+  io.with_stdout(add => add(summary.of_bays(layout, subjects))) catch e {
+    fail Failure.unwritten("{e}")
+  }
 }
 
 fn say(message: Str) {

@@ -3,25 +3,26 @@ import server/scenarios { CommandResult, run_command, write_file }
 
 const catalog_file: Str = embed "../example/catalog.csv"
 const bays_file: Str = embed "../example/bays.csv"
+const subjects_file: Str = embed "../example/subjects.csv"
 
 fn with_example(scene: fn()) {
-  files = [("catalog.csv", catalog_file), ("bays.csv", bays_file)]
-  scenarios.run(main, autostart: false, files: files.map(((name, text)) => (name, text)), scene)
+  files = [("catalog.csv", catalog_file), ("bays.csv", bays_file), ("subjects.csv", subjects_file)]
+  scenarios.run(main, autostart: false, files: files.map(x => (x.0, x.1.bytes)), scene)
 }
 
-const command = "catalog.csv bays.csv"
+const command = "catalog.csv bays.csv subjects.csv"
 
 test "the example's ranges" with scenarios {
   with_example(() => {
     expect run_command(command) == CommandResult {
       stdout: """
-        Aisle  Bay  Books  Range
-        1      A        5  001 – 398
-        1      B        8  523 – 641.55
-        2      A        4  641.59 – 796
-        2      B        4  822 – 973
-        3      A        4  FIC – FIC MO
-        3      B        4  FIC MU – FIC W
+        Aisle  Bay  Books  Range           Leading subjects
+        1      A        5  001 – 398       Psychology, General knowledge, Computing
+        1      B        8  523 – 641.55    Food & cooking, Nature, Astronomy
+        2      A        4  641.59 – 796    Food & cooking, Arts, Sport & games
+        2      B        4  822 – 973       History, Literature, Travel
+        3      A        4  FIC – FIC MO    Fiction
+        3      B        4  FIC MU – FIC W  Fiction
 
         """,
     }

@@ -1,0 +1,44 @@
+import ./samples { catalog_of, number }
+
+fn subject(start: Str, end: Str, name: Str) -> Subject {
+  Subject { name, range: Range { start: number(start), end: number(end) } }
+}
+
+fn leading_in(books: [Str], rows: [Subject]) -> List<Text> {
+  catalog = catalog_of(books)
+  Subjects.of(catalog, copy rows).leading(catalog.divide([number(books[0])])[0])
+}
+
+test "a book takes the narrowest subject, in whatever order they're listed" {
+  var rows: List<Subject> = [
+    subject("600", "699", "Technology"),
+    subject("641", "641", "Food"),
+    subject("641", "641.3", "Ingredients"),
+    subject("641.5", "641.5", "Cooking"),
+  ]
+
+  if each(false, true) { rows.reverse() }
+  (book, name) = each(
+    ("641.013", "Ingredients"),
+    ("641.4", "Food"),
+    ("641.59 HAZ", "Cooking"),
+    ("699.9", "Technology"),
+  )
+
+  expect leading_in([book], rows) == [name]
+}
+
+test "the three subjects with the most books lead, and ties are in shelf order" {
+  rows = ["4", "3", "2", "1"].map(digit => subject("{digit}00", "{digit}99", "the {digit}00s"))
+  expect leading_in(["100", "200", "300", "400", "410"], rows)
+    == ["the 400s", "the 100s", "the 200s"]
+}
+
+test "rows with one name count together" {
+  rows = [subject("1", "1", "Art"), subject("2", "2", "Law"), subject("3", "3", "Art")]
+  expect leading_in(["1", "2 A", "2 B", "3 A", "3 B"], rows) == ["Art", "Law"]
+}
+
+test "books may have no subject, and a subject no books" {
+  expect leading_in(["100", "300"], [subject("200", "299", "Religion")]).is_empty()
+}
