@@ -1,31 +1,60 @@
-// The command: it reads the staff's files, lays the books out and reports the ranges.
+// The command: it reads the staff's files, lays the books out and saves the pages.
 import cli
+import file_changes
 import io
+import markup
 import system
 import ./inputs
 import ./layout { Layout }
+import ./pages
 import ./sheet { Mistakes }
 import ./sort_key { Scheme }
 import ./subjects { Subjects }
 import ./summary
 
-// Works out the shortest call number ranges for a library's bays.
+// Writes range signs for a library's aisles.
 data Options {
   catalog: cli.File,        // CSV with the column call_number, and optionally status
   bays: cli.File,           // CSV with the columns aisle, bay and first_book
   subjects: cli.File,       // CSV with the columns from, to and subject
+  out: cli.File,            // the folder to write the pages in
   scheme: Scheme = :dewey,  // Dewey or Library of Congress call numbers
 }
 
 Options is cli.Cli {
-  catalog as "CATALOG", bays as "BAYS", subjects as "SUBJECTS", scheme as "--scheme"
+  catalog as "CATALOG",
+  bays as "BAYS",
+  subjects as "SUBJECTS",
+  out as "-o --out FOLDER",
+  scheme as "--scheme"
 }
 
-type Failure = mistaken(file: Text, Mistakes) | unreadable(Text) | unwritten(Text)
+type Failure = mistaken(file: Text, Mistakes) | unusable(Text) | unwritten(Text)
 
 fn load<T: Owned>(file: cli.File, parse: fn(Str) -> T fails Mistakes) -> T {
-  text = io.read_text(file.path()) catch e { fail Failure.unreadable("{e.unquoted()}") }
+  text = io.read_text(file.path()) catch e { fail Failure.unusable("{e.unquoted()}") }
   parse(text) catch mistakes { fail Failure.mistaken("{file.path()}", mistakes) }
+}
+
+fn check_spares_inputs(options: Options, name: Str) {
+  target: Path = "{options.out.path()}/{name}"
+  sources = [options.catalog, options.bays, options.subjects]
+  if sources.any(source => io.is_same_file(source.path(), target)) {
+    fail Failure.unusable("{target} is one of the inputs, so choose another --out")
+  }
+}
+
+// All the pages are written before any is put in place, so a full disk leaves the old set whole.
+fn save_pages(options: Options, named_pages: [(Str, Html)]) {
+  io.make_folders(options.out.path())
+  for (name, _) in named_pages { check_spares_inputs(options, name) }
+  folder = io.Folder.open_to_edit(options.out.path())
+  _lock = folder.lock()
+  file_changes.save_many((edit batch) => {
+    for (name, page) in named_pages {
+      batch.stage(folder, name, file_changes.SaveOptions { mode: 0o666 }, add => add(page.text()))
+    }
+  })
 }
 
 fn run(options: Options) {
@@ -34,6 +63,10 @@ fn run(options: Options) {
   rows = load(options.subjects, text => inputs.read_subjects(text, options.scheme))
   subjects = Subjects.of(catalog, rows)
   layout = Layout.of(catalog, bays)
+  save_pages(options, [("signs.html", pages.signs(layout, subjects))]) catch io.Error(e) {
+    fail Failure.unwritten("{e.unquoted()}; run this again before you print")
+  }
+
   io.with_stdout(add => add(summary.of_bays(layout, subjects))) catch e {
     fail Failure.unwritten("{e}")
   }
@@ -50,7 +83,7 @@ fn report(failure: Failure) -> u8 {
       for mistake in mistakes.list { say("{file}:{mistake.line}: {mistake.message}") }
       1
     }
-    :unreadable(message) => {
+    :unusable(message) => {
       say(message)
       2
     }

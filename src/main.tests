@@ -1,5 +1,5 @@
 // These tests run the real main on a simulated machine.
-import server/scenarios { CommandResult, run_command, write_file }
+import server/scenarios { CommandResult, read_file, run_command, write_file }
 
 const catalog_file: Str = embed "../example/catalog.csv"
 const bays_file: Str = embed "../example/bays.csv"
@@ -10,7 +10,7 @@ fn with_example(scene: fn()) {
   scenarios.run(main, autostart: false, files: files.map(x => (x.0, x.1.bytes)), scene)
 }
 
-const command = "catalog.csv bays.csv subjects.csv"
+const command = "catalog.csv bays.csv subjects.csv --out signs"
 
 test "the example's ranges" with scenarios {
   with_example(() => {
@@ -53,5 +53,39 @@ test "a file that can't be read is reported" with scenarios {
   with_example(() => {
     expect run_command(command.replace("bays", "gone"))
       == CommandResult { exit_code: 2, stderr: "shelf-signs: gone.csv: no such file or folder\n" }
+  })
+}
+
+test "a mistake leaves the earlier signs alone" with scenarios {
+  with_example(() => {
+    expect run_command(command).exit_code == 0
+    earlier = read_file("signs/signs.html")
+    expect earlier is some(page) and page.contains(">641.59 – 973<")
+
+    write_file(each("catalog.csv", "bays.csv", "subjects.csv"), "nonsense\n")
+    expect run_command(command).exit_code == 1
+    expect read_file("signs/signs.html") == earlier
+  })
+}
+
+test "an input is never overwritten" with scenarios {
+  with_example(() => {
+    write_file("signs.html", bays_file)
+    expect run_command("catalog.csv signs.html subjects.csv --out .") == CommandResult {
+      exit_code: 2,
+      stderr: "shelf-signs: ./signs.html is one of the inputs, so choose another --out\n",
+    }
+
+    expect read_file("signs.html") == bays_file
+  })
+}
+
+test "a folder that can't be made is reported" with scenarios {
+  with_example(() => {
+    write_file("signs", "")
+    expect run_command(command) == CommandResult {
+      exit_code: 3,
+      stderr: "shelf-signs: signs: it isn't a folder; run this again before you print\n",
+    }
   })
 }

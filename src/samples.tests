@@ -12,3 +12,15 @@ pub fn catalog_of(shelved: [Str], loans: [Str] = []) -> Catalog {
       + loans.map(text => Book { number: number(text), is_on_loan: true })
   )
 }
+
+// The lines of a page's body without their tags, or the help on reading a range. A table's cells
+// have bars between them.
+pub fn visible_lines(page: Str) -> List<Text> {
+  body = page.cut_text("<body>").1 else panic("a page has a body")
+  var text = ""
+  for piece in body.replace("</td><td", "|<td").replace("</th><th", "|<th").split('<') {
+    if not piece.starts_with("p class='help'") { text.add(piece.cut('>').1 else piece) }
+  }
+
+  text.lines().filter(line => not line.is_blank()).map(line => copy line)
+}

@@ -1,0 +1,41 @@
+import ./layout { Bay }
+import ./range { Range }
+import ./samples { catalog_of, number, visible_lines }
+import ./subjects { Subject }
+
+// Aisle 1 has two stretches, and its name needs escaping.
+fn library() -> (Layout, Subjects) {
+  catalog = catalog_of(
+    ["100 ABE", "641.5", "641.52 COX", "641.8 DAY", "641.8 DAY", "900 ELM", "REF 030 WOR"],
+    ["641.9 FOX"],
+  )
+
+  bays = [
+    ("<1>", "A", "100 ABE"),
+    ("2", "A", "641.52 COX"),
+    ("2", "B", "641.8 DAY"),
+    ("<1>", "B", "REF 030 WOR"),
+  ].map(((aisle, name, first)) => Bay { aisle, name, first: number(first) })
+  rows = [("900", "History"), ("641", "Food & drink"), ("200", "Religion")].map(((class, name)) => {
+    Subject { name, range: Range { start: number(class), end: number(class) } }
+  })
+
+  (Layout.of(catalog, bays), Subjects.of(catalog, rows))
+}
+
+test "each aisle has one sign, with its ranges, leading subjects and bays" {
+  (layout, subjects) = library()
+  expect visible_lines(signs(layout, subjects).text()) == [
+    "Aisle &lt;1&gt;",
+    "100 – 641.5 exactly",
+    "Food &amp; drink",
+    "Bay A: 100 – 641.5 exactly",
+    "REF",
+    "Bay B: REF",
+    "Aisle 2",
+    "641.52 – 900",
+    "Food &amp; drink · History",
+    "Bay A: 641.52",
+    "Bay B: 641.8 – 900",
+  ]
+}
