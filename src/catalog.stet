@@ -14,6 +14,10 @@ pub data Section { from: Size, to: Size, range: Range }
 
 pub fn Section.size(self) -> Int { @to - @from }
 
+pub fn Section.overlaps(self, other: Section) -> Bool {
+  max(@from, other.from) < min(@to, other.to)
+}
+
 pub fn Catalog.of(take books: List<Book>) -> Catalog {
   claim is_permutation(result.books, old books)
 

@@ -191,5 +191,11 @@ fn stretch_openers(bays: [Bay]) -> List<Size> {
   openers
 }
 
+// The aisles that have any of the books in these sections, in the same order as `aisles`.
+pub fn Layout.aisles_with(self, wanted: [Section]) -> List<Text> {
+  found = @stretches.filter(stretch => wanted.any(section => section.overlaps(stretch.section)))
+  @aisles().filter(aisle => found.any(stretch => stretch.aisle == aisle))
+}
+
 // The aisles' names, in the order that the call numbers first reach them.
 pub fn Layout.aisles(self) -> List<Text> { Set.of(@bays.map(bay => copy bay.aisle)).keys() }

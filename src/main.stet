@@ -12,7 +12,7 @@ import ./sort_key { Scheme }
 import ./subjects { Subjects }
 import ./summary
 
-// Writes range signs for a library's aisles.
+// Writes range signs and a desk finder for a library's aisles.
 data Options {
   catalog: cli.File,        // CSV with the column call_number, and optionally status
   bays: cli.File,           // CSV with the columns aisle, bay and first_book
@@ -63,7 +63,12 @@ fn run(options: Options) {
   rows = load(options.subjects, text => inputs.read_subjects(text, options.scheme))
   subjects = Subjects.of(catalog, rows)
   layout = Layout.of(catalog, bays)
-  save_pages(options, [("signs.html", pages.signs(layout, subjects))]) catch io.Error(e) {
+  named_pages = [
+    ("signs.html", pages.signs(layout, subjects)),
+    ("finder.html", pages.finder(layout, subjects)),
+  ]
+
+  save_pages(options, named_pages) catch io.Error(e) {
     fail Failure.unwritten("{e.unquoted()}; run this again before you print")
   }
 

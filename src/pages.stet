@@ -43,12 +43,45 @@ table lettering(characters: Int) -> Str {
   else    => "small"
 }
 
-fn help() -> Html {
-  """
-    <p class='help'>A range includes all the call numbers that begin with its last one, unless it
-    says “exactly”.</p>
+// The desk's two lists: from a call number to its bay, and from a subject to its aisles.
+pub fn finder(layout: Layout, subjects: Subjects) -> Html {
+  var bay_rows = List<Html>()
+  for at, bay in layout.bays {
+    section = layout.sections[at]
+    leading = subjects.leading(section).join(" · ")
+    place: Html = "<td>{bay.aisle}</td><td>{bay.name}</td>"
+    bay_rows.push(
+      "<tr><td class='range'>{section.range.text()}</td>{place}<td>{leading}</td></tr>\n"
+    )
+  }
+
+  var subject_rows = List<Html>()
+  for (name, sections) in subjects.index(layout.catalog) {
+    aisles = layout.aisles_with(sections)
+    if aisles.is_empty() { continue }
+    subject_rows.push("<tr><td>{name}</td><td>{aisles.join(", ")}</td></tr>\n")
+  }
+
+  body: Html = """
+    <main class='finder'>
+    <h1>Desk finder</h1>
+    {help()}<h2>By call number</h2>
+    <table>
+    <thead><tr><th>Call numbers</th><th>Aisle</th><th>Bay</th><th>Leading subjects</th></tr></thead>
+    {bay_rows}</table>
+    <h2>By subject</h2>
+    <table>
+    <thead><tr><th>Subject</th><th>Aisles</th></tr></thead>
+    {subject_rows}</table>
+    </main>
 
     """
+  page("Desk finder", [body])
+}
+
+fn help() -> Html {
+  advice = "A range includes all that begins with its last call number, unless it says “exactly”."
+  "<p class='help'>{advice}</p>\n"
 }
 
 fn page(title: Str, body: [Html]) -> Html {

@@ -39,3 +39,20 @@ test "each aisle has one sign, with its ranges, leading subjects and bays" {
     "Bay B: 641.8 – 900",
   ]
 }
+
+test "the finder lists bays by call number, and the subjects that have books by name" {
+  (layout, subjects) = library()
+  expect visible_lines(finder(layout, subjects).text()) == [
+    "Desk finder",
+    "By call number",
+    "Call numbers|Aisle|Bay|Leading subjects",
+    "100 – 641.5 exactly|&lt;1&gt;|A|Food &amp; drink",
+    "641.52|2|A|Food &amp; drink",
+    "641.8 – 900|2|B|Food &amp; drink · History",
+    "REF|&lt;1&gt;|B|",
+    "By subject",
+    "Subject|Aisles",
+    "Food &amp; drink|&lt;1&gt;, 2",
+    "History|2",
+  ]
+}

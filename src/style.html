@@ -20,4 +20,9 @@
   .stretch > .subjects { margin: 10pt 0 18pt; font-size: 28pt; }
   .bays { padding: 8pt 0 0; border-top: 1pt solid; columns: 3; list-style: none; text-align: left; }
   .bays li { break-inside: avoid; }
+
+  .finder h2 { margin: 16pt 0 6pt; break-after: avoid; }
+  .finder table { width: 100%; border-collapse: collapse; }
+  .finder tr { break-inside: avoid; }
+  .finder th, .finder td { padding: 3pt 8pt 3pt 0; border-bottom: 1px solid #888; text-align: left; }
 </style>

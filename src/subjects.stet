@@ -1,4 +1,5 @@
 // Gives each book a subject, and finds the ones that lead in a bay or an aisle.
+import unicode
 import ./catalog { Catalog, Section }
 import ./range { Range }
 
@@ -6,7 +7,7 @@ import ./range { Range }
 pub data Subject { name: Text, range: Range }
 
 // `by_book` follows the catalog's order, and has a position in `rows` for each book with a subject.
-pub type Subjects { pub readonly rows: List<Subject>, by_book: List<Size?> }
+pub type Subjects { rows: List<Subject>, by_book: List<Size?> }
 
 const max_leading = 3  // More than this can't be read at a glance.
 
@@ -28,6 +29,19 @@ fn is_wider(a: Range, b: Range) -> Bool {
 
   // An end takes in all that begins with it, so 641 reaches further than 641.5.
   a.end.key + [u8.max_value()] > b.end.key + [u8.max_value()]
+}
+
+// Each subject's name, in alphabetical order, with the books in its ranges. Here a wide subject
+// keeps the books of the narrow ones inside it.
+pub fn Subjects.index(self, catalog: Catalog) -> List<(Text, List<Section>)> {
+  var by_name = Map<Text, List<Section>>()
+  for row in @rows {
+    by_name.get_or_insert(row.name, []).push(catalog.section_in(row.range))
+  }
+
+  by_name
+    .map((name, sections) => (copy name, copy sections))
+    .sorted_by(((name, _)) => unicode.lower(unicode.nfkd(name)))
 }
 
 // The subjects that have the most books in this section, from the most down. Ties are in shelf
