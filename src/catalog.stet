@@ -39,6 +39,15 @@ pub fn Catalog.has(self, number: CallNumber) -> Bool {
   @books.get(@count_before(number)) is some(book) and book.number.key == number.key
 }
 
+// How many of the books have this very call number.
+pub fn Catalog.copies_of(self, number: CallNumber) -> Int {
+  @section_in(Range { start: number, end: number, ends_exactly: true }).size()
+}
+
+pub fn Catalog.loans_in(self, section: Section) -> Int {
+  @books[section.from..section.to].count(book => book.is_on_loan)
+}
+
 // The books that a range holds, which may be none.
 pub fn Catalog.section_in(self, take range: Range) -> Section {
   from = @count_before(range.start)

@@ -12,7 +12,7 @@ import ./sort_key { Scheme }
 import ./subjects { Subjects }
 import ./summary
 
-// Writes range signs and a desk finder for a library's aisles.
+// Writes range signs, a desk finder and cart labels for a library's aisles.
 data Options {
   catalog: cli.File,        // CSV with the column call_number, and optionally status
   bays: cli.File,           // CSV with the columns aisle, bay and first_book
@@ -66,6 +66,7 @@ fn run(options: Options) {
   named_pages = [
     ("signs.html", pages.signs(layout, subjects)),
     ("finder.html", pages.finder(layout, subjects)),
+    ("carts.html", pages.cart_labels(layout)),
   ]
 
   save_pages(options, named_pages) catch io.Error(e) {

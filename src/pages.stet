@@ -1,5 +1,6 @@
 // The pages that staff open in a browser and print.
 import markup
+import ./catalog { Catalog }
 import ./layout { Layout, Stretch }
 import ./subjects { Subjects }
 
@@ -77,6 +78,35 @@ pub fn finder(layout: Layout, subjects: Subjects) -> Html {
 
     """
   page("Desk finder", [body])
+}
+
+// One label to cut out for each bay. It gives the first and last call numbers in full.
+pub fn cart_labels(layout: Layout) -> Html {
+  var labels = List<Html>()
+  for at, bay in layout.bays {
+    section = layout.sections[at]
+    loans = layout.catalog.loans_in(section)
+    room = if loans == 0 { "" } else { ", leave room for {loans.with_commas()} on loan" }
+    labels.push("""
+      <section class='label'>
+      <h2>Aisle {bay.aisle}, bay {bay.name}</h2>
+      <p class='range'>{section.range.text()}</p>
+      <p>First: {with_copies(layout.catalog, section.from)}</p>
+      <p>Last: {with_copies(layout.catalog, section.to - 1)}</p>
+      <p>{section.size().with_noun("book", "books")}{room}</p>
+      </section>
+
+      """)
+  }
+
+  page("Shelving cart labels", labels)
+}
+
+// No range can separate books with one call number, so the shelver has to keep them in one bay.
+fn with_copies(catalog: Catalog, at: Int) -> Text {
+  number = catalog.books[at].number
+  copies = catalog.copies_of(number)
+  if copies == 1 { number.text } else { "{number.text} (all {copies.with_commas()})" }
 }
 
 fn help() -> Html {

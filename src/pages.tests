@@ -56,3 +56,14 @@ test "the finder lists bays by call number, and the subjects that have books by 
     "History|2",
   ]
 }
+
+test "each bay has a cart label, which counts its loans and the copies at its ends" {
+  lines = visible_lines(cart_labels(library().0).text())
+  expect lines.chunks(5).map(label => label.join(" / ")) == [
+    "Aisle &lt;1&gt;, bay A / 100 – 641.5 exactly / First: 100 ABE / Last: 641.5 / 2 books",
+    "Aisle 2, bay A / 641.52 / First: 641.52 COX / Last: 641.52 COX / 1 book",
+    "Aisle 2, bay B / 641.8 – 900 / First: 641.8 DAY (all 2) / Last: 900 ELM"
+      + " / 4 books, leave room for 1 on loan",
+    "Aisle &lt;1&gt;, bay B / REF / First: REF 030 WOR / Last: REF 030 WOR / 1 book",
+  ]
+}

@@ -25,4 +25,11 @@
   .finder table { width: 100%; border-collapse: collapse; }
   .finder tr { break-inside: avoid; }
   .finder th, .finder td { padding: 3pt 8pt 3pt 0; border-bottom: 1px solid #888; text-align: left; }
+
+  .label {
+    display: inline-block; box-sizing: border-box; width: 90mm; min-height: 45mm; padding: 4mm;
+    border: 1px dashed #888; vertical-align: top; break-inside: avoid; font-size: 10pt;
+  }
+  .label h2 { font-size: 14pt; }
+  .label > .range { margin: 2mm 0; font-size: 20pt; line-height: 1.1; }
 </style>
