@@ -39,9 +39,10 @@ pub fn Catalog.has(self, number: CallNumber) -> Bool {
   @books.get(@count_before(number)) is some(book) and book.number.key == number.key
 }
 
-// How many of the books have this very call number.
-pub fn Catalog.copies_of(self, number: CallNumber) -> Int {
-  @section_in(Range { start: number, end: number, ends_exactly: true }).size()
+// The books that have this very call number.
+pub fn Catalog.copies_of(self, number: CallNumber) -> [Book] {
+  copies = @section_in(Range { start: number, end: number, ends_exactly: true })
+  @books[copies.from..copies.to]
 }
 
 pub fn Catalog.loans_in(self, section: Section) -> Int {

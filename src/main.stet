@@ -76,6 +76,8 @@ fn run(options: Options) {
   io.with_stdout(add => add(summary.of_bays(layout, subjects))) catch e {
     fail Failure.unwritten("{e}")
   }
+
+  for caution in summary.cautions(layout) { say("note: {caution}") }
 }
 
 fn say(message: Str) {

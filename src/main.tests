@@ -89,3 +89,17 @@ test "a folder that can't be made is reported" with scenarios {
     }
   })
 }
+
+test "what only a look at the shelves can settle is noted" with scenarios {
+  with_example(() => {
+    extra = "000.1 ABE,,\nFIC MURAKAMI,,\nFIC MURAKAMI,,on loan\nFIC AUSTEN,,on loan\n"
+    write_file("catalog.csv", catalog_file + extra)
+    result = run_command(command)
+    expect result.exit_code == 0
+    expect result.stderr.lines() == [
+      "shelf-signs: note: 000.1 ABE sorts before the first bay's first book and isn't marked as "
+        + "on loan, so that bay's range reaches back to it",
+      "shelf-signs: note: check that all 2 shelved books marked FIC MURAKAMI are in aisle 3, bay B",
+    ]
+  })
+}

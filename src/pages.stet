@@ -105,7 +105,7 @@ pub fn cart_labels(layout: Layout) -> Html {
 // No range can separate books with one call number, so the shelver has to keep them in one bay.
 fn with_copies(catalog: Catalog, at: Int) -> Text {
   number = catalog.books[at].number
-  copies = catalog.copies_of(number)
+  copies = catalog.copies_of(number).size
   if copies == 1 { number.text } else { "{number.text} (all {copies.with_commas()})" }
 }
 

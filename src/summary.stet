@@ -13,3 +13,28 @@ pub fn of_bays(layout: Layout, subjects: Subjects) -> Text {
 
   unicode.format_table(rows, [:left, :left, :right])
 }
+
+// What the files allow but can't confirm, so that someone should look at the shelves.
+pub fn cautions(layout: Layout) -> List<Text> {
+  var found = List<Text>()
+  (catalog, opening) = (layout.catalog, layout.bays[0])
+  earlier = catalog.books[..catalog.count_before(opening.first)]
+  if earlier.first_where(book => not book.is_on_loan) is some(stray) {
+    found.push(
+      "{stray.number.text} sorts before the first bay's first book and isn't marked as on loan, "
+        + "so that bay's range reaches back to it"
+    )
+  }
+
+  for bay in layout.bays[1..] {
+    shelved = catalog.copies_of(bay.first).count(book => not book.is_on_loan)
+    if shelved > 1 {
+      found.push(
+        "check that all {shelved.with_commas()} shelved books marked {bay.first.text} "
+          + "are in aisle {bay.aisle}, bay {bay.name}"
+      )
+    }
+  }
+
+  found
+}
