@@ -1,5 +1,5 @@
 // These tests run the real main on a simulated machine.
-import server/scenarios { CommandResult, read_file, run_command, write_file }
+import server/scenarios { CommandResult, check_concurrent, read_file, run_command, write_file }
 
 const catalog_file: Str = embed "../example/catalog.csv"
 const bays_file: Str = embed "../example/bays.csv"
@@ -101,5 +101,28 @@ test "what only a look at the shelves can settle is noted" with scenarios {
         + "on loan, so that bay's range reaches back to it",
       "shelf-signs: note: check that all 2 shelved books marked FIC MURAKAMI are in aisle 3, bay B",
     ]
+  })
+}
+
+test "two runs at once leave one run's pages, and not a mixture" with scenarios {
+  with_example(() => {
+    write_file("other.csv", "aisle,bay,first_book\n9,Z,005.133 KER\n")
+    check_concurrent(command, command.replace("bays", "other"))
+  })
+}
+
+test "a damaged file is refused or used, and never crashes the program" (at: u16, byte: u8?)
+    with scenarios {
+  (name, text) =
+    each(("catalog.csv", catalog_file), ("bays.csv", bays_file), ("subjects.csv", subjects_file))
+
+  var damaged = copy text.bytes
+  index = Int(at) % damaged.size
+  if byte is some(wrong) { damaged[index] = wrong } else { damaged.truncate(index) }
+  with_example(() => {
+    write_file(name, damaged)
+    result = run_command(command)
+    expect if damaged.utf8() is none { result.exit_code == 2 } else { result.exit_code <= 1 }
+    expect (result.exit_code == 0) == (read_file("signs/signs.html") is not none)
   })
 }
