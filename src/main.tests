@@ -1,5 +1,7 @@
 // These tests run the real main on a simulated machine.
-import server/scenarios { CommandResult, check_concurrent, read_file, run_command, write_file }
+import server/scenarios {
+  CommandResult, check_concurrent, main_host, read_file, run_command, write_file,
+}
 
 const catalog_file: Str = embed "../example/catalog.csv"
 const bays_file: Str = embed "../example/bays.csv"
@@ -124,5 +126,39 @@ test "a damaged file is refused or used, and never crashes the program" (at: u16
     result = run_command(command)
     expect if damaged.utf8() is none { result.exit_code == 2 } else { result.exit_code <= 1 }
     expect (result.exit_code == 0) == (read_file("signs/signs.html") is not none)
+  })
+}
+
+fn saved_pages() -> List<Text?> {
+  ["signs", "finder", "carts"].map(name => read_file("signs/{name}.html"))
+}
+
+// Runs the example, and then changes its bays. Returns the pages from before and after the change,
+// and leaves the earlier ones on the disk.
+fn before_and_after_a_shift() -> (List<Text?>, List<Text?>) {
+  write_file("shifted.csv", "aisle,bay,first_book\n9,Z,005.133 KER\n")
+  expect run_command(command.replace("bays", "shifted")).exit_code == 0
+  after = saved_pages()
+  expect run_command(command).exit_code == 0
+  (saved_pages(), after)
+}
+
+test "a disk with room for only some of the pages keeps all the old ones" with scenarios {
+  with_example(() => {
+    (before, after) = before_and_after_a_shift()
+    room = after.sum(page => (page else "").size) - 1
+    main_host().edit_disk((edit disk) => { disk.free_bytes = room })
+    expect run_command(command.replace("bays", "shifted")).exit_code == 3
+    expect saved_pages() == before
+  })
+}
+
+test "whatever fails, each page is whole, and all are new if the run succeeds" with scenarios {
+  with_example(() => {
+    (before, after) = before_and_after_a_shift()
+    result = simulate(() => run_command(command.replace("bays", "shifted")))
+    for at, page in saved_pages() {
+      expect page == after[at] or (result.exit_code != 0 and page == before[at])
+    }
   })
 }
