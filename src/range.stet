@@ -35,6 +35,9 @@ pub fn Range.between(
   claim if previous is some(book) { book.key < result.start.key }
   claim if next is some(book) { not result.reaches(book) }
   claim result.start.key <= result.end.key
+  claim result.start == shortest_start(previous, first)
+  claim result.end == shortest_end(result.start, last, next)
+  claim if result.ends_exactly { result.end == last and runs_into(last, next) }
 
   start = shortest_start(previous, first)
   end = shortest_end(start, last, next)
