@@ -7,7 +7,10 @@
   of the earlier bay, since staff named the later one's first book. But if the later bay opens the
   loan's collection, it goes there.
 - **What if copies of one call number stand on both sides of a boundary?** No range can separate
-  them, and the input doesn't show it. They all belong to the later bay.
+  them, and the input doesn't show it. They all belong to the later bay, and a note asks staff to
+  check that they're there. Two bays with the same first book are refused: list them as one.
+- **Do readers expect a range's end to be included?** It is, along with all that begins with it. So
+  ranges have gaps between them, and a book that's bought later may fall into one.
 
 ## Rules that must always hold
 1. Every cataloged book, on the shelf or on loan, is in exactly one bay's range and one aisle's.
@@ -16,3 +19,37 @@
 4. A boundary is no longer than it has to be, and no range reads backwards.
 5. Call numbers sort by their parts: decimals as decimals, and whole numbers by their value.
 6. If the input has a mistake, I'm told where, and the signs that I had are left alone.
+
+## Other rules
+Filing:
+- Nothing comes before something, and numbers before words. So the numbered books come first, and
+  then the collections in alphabetical order, wherever they stand in the building.
+- Case, accents and apostrophes are ignored, and other punctuation separates parts.
+- Leading zeros and a decimal's trailing zeros are ignored. 92 files as 092, and not with 920.
+- A class number may have slashes in it, a space before its point, or a comma for its point.
+- Digits that are joined to letters are a Cutter number, which is a decimal: S649 is before S65.
+- But joined to the first word they're a class number, as in J599.7, so a Cutter number can't come
+  first. With `--scheme lc`, so is the first number after any word, as in REF E184.
+- Volumes and copies are whole numbers if they're written as v.2, v 2, vol2, bk2 or pt2. A bare v2
+  or c2 can't be told from a Cutter number.
+
+Ranges:
+- An end is cut from the call number as the catalog writes it. It's never cut inside a whole number
+  or a collection's name, which is the first word and any FIC or BIO after it.
+- Whole numbers are read by their value, so a range that ends at v.1 doesn't include v.10.
+- A range whose two ends are the same is printed as one call number.
+- Books that sort before the first bay's first book go in that bay, with a note unless they're loans.
+- An aisle that comes up again later in the bays' file gets one sign, with a range for each stretch.
+
+Subjects:
+- A book takes the narrowest subject that holds it. Of two that overlap, it takes the one that
+  starts later, and of two with the same range, the later row.
+- Subjects go by the whole call number, so J 599 needs a row of its own beside 599.
+- Up to three subjects lead, by their number of books, and ties are in shelf order.
+- The finder leaves out subjects with no books, and a wide one includes the narrow ones inside it.
+
+Files:
+- Headings may have capitals, or spaces for underscores. Cells may be separated by commas,
+  semicolons, tabs or bars. Blank rows are skipped, but a book with no call number is a mistake.
+- A status that isn't one of README.md's four counts as on the shelf.
+- A run that's killed or fails as it saves may leave some pages old and some new, but none in part.
