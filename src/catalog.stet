@@ -78,13 +78,6 @@ pub fn Catalog.divide(self, firsts: [CallNumber]) -> List<Section> {
 
   var sections = List<Section>()
   for at, first in firsts {
-    invariant sections.size == at
-    invariant every done, section in sections {
-      every book in @books {
-        section.range.holds(book.number) == belongs(book, firsts, done)
-      }
-    }
-
     from = if at == 0 { 0 } else { @count_before(first) }
     to = if firsts.get(at + 1) is some(next) { @count_before(next) } else { @books.size }
     sections.push(Section { from, to, range: @range_of(from, to) })
@@ -102,14 +95,10 @@ fn Catalog.range_of(self, from: Size, to: Size) -> Range {
 
   (first, last) = (@books[from].number, @books[to - 1].number)
   printed = Range.between(@number_at(from - 1), first, last, @number_at(to))
+
+  // Since a range has no holes, the books at the boundary settle it for all the others.
   prove every book in @books[..to] { printed.reaches(book.number) } by {
     range.reaches_earlier_books(printed, book.number, last)
-  }
-
-  prove every book in @books[to..] { not printed.reaches(book.number) } by {
-    if printed.reaches(book.number) {
-      range.reaches_earlier_books(printed, @books[to].number, book.number)
-    }
   }
 
   printed

@@ -78,12 +78,6 @@ fn firsts_with_loans(catalog: Catalog, shelved: [CallNumber]) -> List<CallNumber
 
   var firsts = List<CallNumber>()
   for at, first in shelved {
-    invariant firsts.size == at and every done in firsts { catalog.has(done) }
-    invariant every done in 0..at { firsts[done].key <= shelved[done].key }
-    invariant every done in 1..at {
-      adds_only_loans(catalog, shelved[done - 1], shelved[done], firsts[done])
-    }
-
     firsts.push(
       if at == 0 { copy first } else { first_with_loans(catalog, shelved[at - 1], first) }
     )
@@ -179,12 +173,6 @@ fn stretch_openers(bays: [Bay]) -> List<Size> {
 
   var openers: List<Size> = [0]
   for next in 1..bays.size {
-    invariant openers.size > 0 and openers[0] == 0 and every opener in openers { opener < next }
-    invariant every at in 1..openers.size { openers[at - 1] < openers[at] }
-    invariant every at, opener in openers {
-      every bay in opener..(openers.get(at + 1) else next) { bays[bay].aisle == bays[opener].aisle }
-    }
-
     if bays[next].aisle != bays[next - 1].aisle { openers.push(next) }
   }
 

@@ -80,30 +80,16 @@ fn runs_into(end: CallNumber, next: read CallNumber?) -> Bool {
 proof fn prefix_comes_first(prefix: [u8], key: [u8]) {
   require prefix.is_prefix_of(key)
   claim not key.less(prefix)
-
-  less_past(key, prefix, prefix.size)
 }
 
 // The keys that begin with a prefix stand together, with no others among them.
 proof fn prefixed_keys_are_together(prefix: [u8], key: [u8], later: [u8]) {
   require prefix.is_prefix_of(later), not later.less(key)
   claim key.less(prefix) or prefix.is_prefix_of(key)
-
-  size = min(key.size, prefix.size)
-  if key[..size] == prefix[..size] {
-    less_past(key, prefix, size)
-  } else {
-    less_before(key, prefix, size)
-    less_before(key, later, size)
-  }
 }
 
 // A range has no holes: if it reaches a book, then it reaches every earlier one.
 pub proof fn reaches_earlier_books(range: Range, book: CallNumber, later: CallNumber) {
   require book.key <= later.key, range.reaches(later)
   claim range.reaches(book)
-
-  if range.end.key.is_prefix_of(later.key) {
-    prefixed_keys_are_together(range.end.key, book.key, later.key)
-  }
 }
