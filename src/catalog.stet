@@ -12,6 +12,13 @@ pub type Catalog { pub readonly books: List<Book> }
 // The catalog's books from `from` up to `to`, and the range that's printed for them.
 pub data Section { from: Size, to: Size, range: Range }
 
+// Whether a section's books, from `from` up to `to`, are just those that its range holds.
+pub spec fn Catalog.agrees_with(self, section: Section) -> Bool {
+  section.from <= section.to <= @books.size and every at, book in @books {
+    section.range.holds(book.number) == (section.from <= at < section.to)
+  }
+}
+
 pub fn Section.size(self) -> Int { @to - @from }
 
 pub fn Section.overlaps(self, other: Section) -> Bool {
@@ -41,16 +48,25 @@ pub fn Catalog.has(self, number: CallNumber) -> Bool {
 
 // The books that have this very call number.
 pub fn Catalog.copies_of(self, number: CallNumber) -> [Book] {
+  claim every book in result { book.number.key == number.key }
+  claim result.size == @books.count(book => book.number.key == number.key)
+
   copies = @section_in(Range { start: number, end: number, ends_exactly: true })
   @books[copies.from..copies.to]
 }
 
 pub fn Catalog.loans_in(self, section: Section) -> Int {
+  claim if @agrees_with(section) {
+    result == @books.count(book => book.is_on_loan and section.range.holds(book.number))
+  }
+
   @books[section.from..section.to].count(book => book.is_on_loan)
 }
 
 // The books that a range holds, which may be none.
 pub fn Catalog.section_in(self, take range: Range) -> Section {
+  claim result.range == old range and @agrees_with(result)
+
   from = @count_before(range.start)
   size = @books[from..].partition_point(book => range.reaches(book.number))
   Section { from, to: from + size, range }
@@ -70,6 +86,7 @@ pub fn Catalog.divide(self, firsts: [CallNumber]) -> List<Section> {
   require every at in 1..firsts.size { firsts[at - 1].key < firsts[at].key }
 
   claim result.size == firsts.size
+  claim every section in result { section.from < section.to and @agrees_with(section) }
   claim every at, section in result {
     every book in @books {
       section.range.holds(book.number) == belongs(book, firsts, at)

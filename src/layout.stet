@@ -17,6 +17,9 @@ pub type Layout {
   pub readonly stretches: List<Stretch>,
 }
   claim @sections.size == @bays.size
+  // The books that are counted and labeled for a range are the ones that it holds.
+  claim every section in @sections { section.from < section.to and @catalog.agrees_with(section) }
+  claim every stretch in @stretches { @catalog.agrees_with(stretch.section) }
   claim every book in @catalog.books { is_in_one(book, @sections) }
   claim every book in @catalog.books { is_in_one(book, @stretches.map(each => each.section)) }
   // The sign that has a book is on the aisle that has its bay.
@@ -126,6 +129,7 @@ fn stretches_of(catalog: Catalog, bays: [Bay], firsts: [CallNumber]) -> List<Str
   require bays.size == firsts.size > 0, every first in firsts { catalog.has(first) }
   require every at in 1..firsts.size { firsts[at - 1].key < firsts[at].key }
 
+  claim every stretch in result { catalog.agrees_with(stretch.section) }
   claim every book in catalog.books { is_in_one(book, result.map(each => each.section)) }
   claim every book in catalog.books {
     every at, bay in bays {
