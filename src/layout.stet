@@ -32,6 +32,33 @@ pub type Layout {
       }
     }
   }
+  claim covers_bays(@stretches, @bays)
+  // A sign's range holds a book just when the sign lists that book's bay.
+  claim every book in @catalog.books {
+    every at, section in @sections {
+      every stretch in @stretches {
+        if section.range.holds(book.number) {
+          stretch.section.range.holds(book.number) == (stretch.from_bay <= at < stretch.to_bay)
+        }
+      }
+    }
+  }
+
+// The stretches list each bay once, in order and under its own aisle, and a new one begins only
+// where the aisle changes.
+spec fn covers_bays(stretches: [Stretch], bays: [Bay]) -> Bool {
+  stretches.size > 0
+    and stretches[0].from_bay == 0
+    and stretches[stretches.size - 1].to_bay == bays.size
+    and (every at in 1..stretches.size {
+      stretches[at - 1].to_bay == stretches[at].from_bay
+        and stretches[at - 1].aisle != stretches[at].aisle
+    })
+    and every stretch in stretches {
+      stretch.from_bay < stretch.to_bay <= bays.size
+        and every at in stretch.from_bay..stretch.to_bay { bays[at].aisle == stretch.aisle }
+    }
+}
 
 spec fn is_in_one(book: Book, sections: [Section]) -> Bool {
   (any section in sections { section.range.holds(book.number) }) and every a in 0..sections.size {
@@ -131,11 +158,12 @@ fn stretches_of(catalog: Catalog, bays: [Bay], firsts: [CallNumber]) -> List<Str
 
   claim every stretch in result { catalog.agrees_with(stretch.section) }
   claim every book in catalog.books { is_in_one(book, result.map(each => each.section)) }
+  claim covers_bays(result, bays)
   claim every book in catalog.books {
-    every at, bay in bays {
+    every at in 0..bays.size {
       every stretch in result {
-        if belongs(book, firsts, at) and stretch.section.range.holds(book.number) {
-          stretch.aisle == bay.aisle
+        if belongs(book, firsts, at) {
+          stretch.section.range.holds(book.number) == (stretch.from_bay <= at < stretch.to_bay)
         }
       }
     }
@@ -160,6 +188,18 @@ fn stretches_of(catalog: Catalog, bays: [Bay], firsts: [CallNumber]) -> List<Str
   })
 
   prove stretches.map(each => each.section) == sections
+
+  // Both ranges are bounded by the bays' first books, which are in order.
+  prove every book in catalog.books {
+    every at in 0..bays.size {
+      every index, stretch in stretches {
+        if belongs(book, firsts, at) {
+          belongs(book, stretch_firsts, index) == (stretch.from_bay <= at < stretch.to_bay)
+        }
+      }
+    }
+  }
+
   stretches
 }
 
@@ -168,7 +208,10 @@ fn stretch_openers(bays: [Bay]) -> List<Size> {
   require bays.size > 0
 
   claim result.size > 0 and result[0] == 0 and every opener in result { opener < bays.size }
-  claim every at in 1..result.size { result[at - 1] < result[at] }
+  claim every at in 1..result.size {
+    result[at - 1] < result[at] and bays[result[at - 1]].aisle != bays[result[at]].aisle
+  }
+
   claim every at, opener in result {
     every bay in opener..(result.get(at + 1) else bays.size) {
       bays[bay].aisle == bays[opener].aisle
