@@ -35,7 +35,8 @@ Filing:
 
 Ranges:
 - An end is cut from the call number as the catalog writes it. It's never cut inside a whole number
-  or a collection's name, which is the first word and any FIC or BIO after it.
+  or a collection's name, which is the first word and any FIC or BIO after it, however they're
+  punctuated. A word that stands alone is taken for an author's name, and can be cut.
 - Whole numbers are read by their value, so a range that ends at v.1 doesn't include v.10.
 - A range whose two ends are the same is printed as one call number.
 - Books that sort before the first bay's first book go in that bay, with a note unless they're loans.

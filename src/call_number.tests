@@ -22,9 +22,14 @@ test "a call number's collection" {
     ("J599.7", "J"),
     ("J Fic Dahl", "J Fic"),
     ("B BIONDI M", "B"),
+    ("J BIO KING", "J BIO"),
+    ("J FIC", "J FIC"),
+    ("J/FIC DAHL", "J FIC"),
+    ("[Fic] Dahl", "FIC"),
+    ("O'BRIEN T", "OBRIEN"),
   )
 
-  expect number(text).collection() == collection
+  expect collection_of(number(text).key) == key_of(collection, :dewey)
 }
 
 test "decimals and names can be cut, but not whole numbers or collections" {
@@ -32,4 +37,10 @@ test "decimals and names can be cut, but not whole numbers or collections" {
     == ["641", "641.5", "641.503", "641.503 S", "641.503 S6", "641.503 S65"]
   expect short_forms("000.5 v.12") == ["000", "000.5", "000.5 v", "000.5 v.12"]
   expect short_forms("J FIC Bö") == ["J FIC", "J FIC B", "J FIC Bö"]
+}
+
+test "punctuation doesn't let a collection's name be cut" {
+  expect short_forms("[Fic] Bo") == ["[Fic", "[Fic] B", "[Fic] Bo"]
+  expect short_forms("J/FIC B") == ["J/FIC", "J/FIC B"]
+  expect short_forms("J FIC") == ["J FIC"]
 }

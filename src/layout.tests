@@ -35,6 +35,12 @@ test "a loan goes with its own collection when the next bay opens that" {
     == ["1: 900 – 999", "2: Fic"]
 }
 
+test "a loan goes with its own collection, however that's punctuated" {
+  expect two_aisles(["J 900", "J/FIC BELL"], ["J/FIC ABE"], "J 900", "J/FIC BELL")
+    == ["1: J – J 900", "2: J/FIC"]
+  expect two_aisles(["900", "FIC BELL"], ["[Fic] ABE"], "900", "FIC BELL") == ["1: 900", "2: [Fic"]
+}
+
 test "a loan stays in the earlier bay if its collection has begun there" {
   expect two_aisles(["900", "FIC ABE", "FIC BELL"], ["FIC ARK"], "900", "FIC BELL")
     == ["1: 900 – FIC A", "2: FIC B"]

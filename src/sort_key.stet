@@ -22,6 +22,9 @@ const whole_digit_mark: u8 = ':'  // This sorts above every digit.
 // Digits that are joined to one of these words count volumes.
 const volume_words: List<Text> = ["BK", "PT", "VOL"]
 
+// These belong to a collection's name when they follow its first word, as in J FIC.
+const subcollections: List<Text> = ["FIC", "BIO"]
+
 pub fn key_of(text: Str, scheme: Scheme) -> List<u8> {
   folded = fold(text)
   var key = List<u8>(), rest = folded.bytes, has_class = false
@@ -39,6 +42,25 @@ pub fn key_of(text: Str, scheme: Scheme) -> List<u8> {
   }
 
   key
+}
+
+// The start of a key that names its collection, such as FIC or J FIC. It's empty if there's none.
+// A word that stands alone is taken for an author's name.
+pub fn collection_of(key: [u8]) -> [u8] {
+  word = first_part(key)
+  if key.first() != word_tag or word.size == key.size { return key[..0] }
+  next = first_part(key[word.size..])
+  if subcollections.any(name => name.bytes == next[1..]) {
+    key[..word.size + next.size]
+  } else {
+    word
+  }
+}
+
+fn first_part(key: [u8]) -> [u8] {
+  if key.is_empty() { return key }
+  size = key[1..].find_where(byte => byte == word_tag or byte == number_tag) else return key
+  key[..size + 1]
 }
 
 // Adds the number that `text` begins with, and returns what follows it.
