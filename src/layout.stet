@@ -85,6 +85,16 @@ pub fn Layout.of(take catalog: Catalog, take bays: List<Bay>) -> Layout {
     }
   }
 
+  // And a loan is moved just when that bay opens its collection.
+  claim every book in result.catalog.books {
+    every at in 1..result.bays.size {
+      if belongs(book, result.bays.map(bay => bay.first), at - 1) {
+        result.sections[at].range.holds(book.number)
+          == opens_with(result.catalog, result.bays[at - 1].first, result.bays[at].first, book)
+      }
+    }
+  }
+
   firsts = firsts_with_loans(catalog, bays.map(bay => copy bay.first))
   sections = catalog.divide(firsts)
   prove every book in catalog.books { is_in_one(book, sections) } by {
@@ -106,6 +116,10 @@ fn firsts_with_loans(catalog: Catalog, shelved: [CallNumber]) -> List<CallNumber
     adds_only_loans(catalog, shelved[at - 1], shelved[at], result[at])
   }
 
+  claim every at in 1..result.size {
+    adds_opening_loans(catalog, shelved[at - 1], shelved[at], result[at])
+  }
+
   var firsts = List<CallNumber>()
   for at, first in shelved {
     firsts.push(
@@ -120,10 +134,11 @@ fn firsts_with_loans(catalog: Catalog, shelved: [CallNumber]) -> List<CallNumber
 // collection. Nobody would shelve FIC AARON after the 999s, just because it was out on the day when
 // FIC ABBOTT was the first novel on the shelves.
 fn first_with_loans(catalog: Catalog, previous: CallNumber, first: CallNumber) -> CallNumber {
-  require previous.key < first.key and catalog.has(first)
+  require previous.key < first.key and catalog.has(previous) and catalog.has(first)
 
   claim catalog.has(result) and result.key <= first.key
   claim adds_only_loans(catalog, previous, first, result)
+  claim adds_opening_loans(catalog, previous, first, result)
 
   earlier = catalog.books[..catalog.count_before(first)]
   at = earlier.find_last_where(book => {
@@ -148,6 +163,41 @@ spec fn adds_only_loans(
 ) -> Bool {
   previous.key < start.key and every book in catalog.books {
     if start.key <= book.number.key < first.key { book.is_on_loan }
+  }
+}
+
+// Beginning a bay at `start` in place of `first` takes the loans that open its collection, and no
+// other book.
+spec fn adds_opening_loans(
+  catalog: Catalog,
+  previous: CallNumber,
+  first: CallNumber,
+  start: CallNumber,
+) -> Bool {
+  every book in catalog.books {
+    if book.number.key < first.key {
+      (start.key <= book.number.key) == opens_with(catalog, previous, first, book)
+    }
+  }
+}
+
+// Whether a book that sorts before `first` opens a collection along with it. The previous bay has
+// an earlier book of another collection, and from there up to `first` there's nothing but loans of
+// this one.
+pub spec fn opens_with(
+  catalog: Catalog,
+  previous: CallNumber,
+  first: CallNumber,
+  book: Book,
+) -> Bool {
+  any other in catalog.books {
+    previous.key <= other.number.key < book.number.key
+      and not other.number.shares_collection(first)
+      and every between in catalog.books {
+        if other.number.key < between.number.key < first.key {
+          between.is_on_loan and between.number.shares_collection(first)
+        }
+      }
   }
 }
 
