@@ -20,6 +20,8 @@ pub fn CallNumber.shares_collection(self, other: CallNumber) -> Bool {
 // The first `size` bytes of the text, if this call number can be shortened to them. 641.52 can be
 // shortened to 641.5, but not to 64, which is another number.
 pub fn CallNumber.cut(self, size: Int) -> CallNumber? {
+  claim (result is not none) == @allows_cut(@text.first_bytes(size))
+  claim if result is some(short) { short.text == @text.first_bytes(size) }
   claim if result is some(short) {
     short.text.is_prefix_of(@text)
       and short.text.size <= max(size, 0)
@@ -34,6 +36,18 @@ pub fn CallNumber.cut(self, size: Int) -> CallNumber? {
   splits_zeros = @text.get(text.size - 1) == '0' and @text.get(text.size) is some('0'..='9')
   if splits_zeros or key.size < collection_of(@key).size { return none }
   CallNumber { text, key, scheme: @scheme }
+}
+
+// Whether this start of the text can stand for the call number. It has to file as a start of it,
+// have the whole of its collection's name, and not stop at a zero that another digit follows.
+pub spec fn CallNumber.allows_cut(self, text: Str) -> Bool {
+  key = key_of(text, @scheme)
+  key.size > 0
+    and key.is_prefix_of(@key)
+    and collection_of(@key).is_prefix_of(key)
+    and not (0 < text.size < @text.size
+      and @text[text.size - 1] == '0'
+      and @text[text.size].is_digit())
 }
 
 // The shortest form of this call number that `is_enough` accepts, or else all of it.

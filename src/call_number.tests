@@ -1,3 +1,4 @@
+import ./model
 import ./samples { number }
 
 fn short_forms(text: Str) -> List<Text> {
@@ -43,4 +44,8 @@ test "punctuation doesn't let a collection's name be cut" {
   expect short_forms("[Fic] Bo") == ["[Fic", "[Fic] B", "[Fic] Bo"]
   expect short_forms("J/FIC B") == ["J/FIC", "J/FIC B"]
   expect short_forms("J FIC") == ["J FIC"]
+}
+
+test "a call number can be cut wherever the model's can, and nowhere else" (code: model.Code) {
+  expect short_forms(code.text()) == code.short_forms()
 }

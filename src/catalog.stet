@@ -19,6 +19,17 @@ pub spec fn Catalog.agrees_with(self, section: Section) -> Bool {
   }
 }
 
+// Whether a section has books, and the shortest range that tells them from those on either side.
+pub spec fn Catalog.is_shortest(self, section: Section) -> Bool {
+  section.from < section.to <= @books.size
+    and section.range.is_shortest(
+      @number_at(section.from - 1),
+      @books[section.from].number,
+      @books[section.to - 1].number,
+      @number_at(section.to),
+    )
+}
+
 pub fn Section.size(self) -> Int { @to - @from }
 
 pub fn Section.overlaps(self, other: Section) -> Bool {
@@ -87,6 +98,8 @@ pub fn Catalog.divide(self, firsts: [CallNumber]) -> List<Section> {
 
   claim result.size == firsts.size
   claim every section in result { section.from < section.to and @agrees_with(section) }
+  claim every section in result { @is_shortest(section) }
+  claim every section in result { section.range.start.key <= section.range.end.key }
   claim every at, section in result {
     every book in @books {
       section.range.holds(book.number) == belongs(book, firsts, at)
@@ -109,6 +122,8 @@ fn Catalog.range_of(self, from: Size, to: Size) -> Range {
   require to == @books.size or @books[to - 1].number.key < @books[to].number.key
 
   claim every at, book in @books { result.holds(book.number) == (from <= at < to) }
+  claim @is_shortest(Section { from, to, range: result })
+  claim result.start.key <= result.end.key
 
   (first, last) = (@books[from].number, @books[to - 1].number)
   printed = Range.between(@number_at(from - 1), first, last, @number_at(to))

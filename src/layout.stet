@@ -20,6 +20,9 @@ pub type Layout {
   // The books that are counted and labeled for a range are the ones that it holds.
   claim every section in @sections { section.from < section.to and @catalog.agrees_with(section) }
   claim every stretch in @stretches { @catalog.agrees_with(stretch.section) }
+  // No range is longer than it has to be, or reads backwards.
+  claim every section in @sections { is_concise(section, @catalog) }
+  claim every stretch in @stretches { is_concise(stretch.section, @catalog) }
   claim every book in @catalog.books { is_in_one(book, @sections) }
   claim every book in @catalog.books { is_in_one(book, @stretches.map(each => each.section)) }
   // The sign that has a book is on the aisle that has its bay.
@@ -43,6 +46,10 @@ pub type Layout {
       }
     }
   }
+
+spec fn is_concise(section: Section, catalog: Catalog) -> Bool {
+  catalog.is_shortest(section) and section.range.start.key <= section.range.end.key
+}
 
 // The stretches list each bay once, in order and under its own aisle, and a new one begins only
 // where the aisle changes.
@@ -207,6 +214,7 @@ fn stretches_of(catalog: Catalog, bays: [Bay], firsts: [CallNumber]) -> List<Str
   require every at in 1..firsts.size { firsts[at - 1].key < firsts[at].key }
 
   claim every stretch in result { catalog.agrees_with(stretch.section) }
+  claim every stretch in result { is_concise(stretch.section, catalog) }
   claim every book in catalog.books { is_in_one(book, result.map(each => each.section)) }
   claim covers_bays(result, bays)
   claim every book in catalog.books {

@@ -35,6 +35,34 @@ pub fn Code.text(self) -> Text {
   text
 }
 
+// Each different start of the call number that a sign may print, from the shortest.
+pub fn Code.short_forms(self) -> List<Text> {
+  var forms = List<Text>(), text = "{@collection.label}{@class.zero_pad(3)}"
+  if @collection != :adult { forms.push(@collection.label.trim()) }
+  forms.push(text)
+  if not @decimals.is_empty() { add_decimals(edit forms, edit text, ".", @decimals) }
+  if @author is some((author, cutter)) {
+    text.add(" ")
+    for letter in author.letters.chars {
+      text.push_char(letter)
+      forms.push(text)
+    }
+
+    add_decimals(edit forms, edit text, "", cutter)
+  }
+
+  if @volume is some(volume) { forms.append(["{text} v", "{text} v.{volume}"]) }
+  forms
+}
+
+fn add_decimals(edit forms: List<Text>, edit text: Text, point: Str, digits: [Digit]) {
+  text.add(point)
+  for digit in digits {
+    text.add_int(digit)
+    if digit != 0 { forms.push(text) }
+  }
+}
+
 fn written(digits: [Digit]) -> Text { digits.map(digit => "{digit}").join("") }
 
 // Where a call number stands: for each part, its letters (a number has none) and its value.

@@ -20,6 +20,32 @@ pub Range is Shown {
   }
 }
 
+// Whether the ends are cut from `first` and `last`, and neither could be cut any sooner. A shorter
+// start would take in the previous book, and a shorter end would take in the next or read
+// backwards. And the range says "exactly" only if all of `last` would otherwise take in the next
+// book.
+pub spec fn Range.is_shortest(
+  self,
+  previous: read CallNumber?,
+  first: CallNumber,
+  last: CallNumber,
+  next: read CallNumber?,
+) -> Bool {
+  @start.text.is_prefix_of(first.text)
+    and @end.text.is_prefix_of(last.text)
+    and (every size in 1..@start.text.size {
+      if first.cut(size) is some(short) { previous is some(book) and short.key <= book.key }
+    })
+    and (every size in 1..@end.text.size {
+      if last.cut(size) is some(short) {
+        short.key < @start.key or (next is some(book) and short.key.is_prefix_of(book.key))
+      }
+    })
+    and if @ends_exactly {
+      @end == last and next is some(book) and last.key.is_prefix_of(book.key)
+    }
+}
+
 // The shortest range that holds `first` and `last`, but neither of the books on either side.
 pub fn Range.between(
   previous: read CallNumber?,
@@ -38,6 +64,7 @@ pub fn Range.between(
   claim result.start == shortest_start(previous, first)
   claim result.end == shortest_end(result.start, last, next)
   claim if result.ends_exactly { result.end == last and runs_into(last, next) }
+  claim result.is_shortest(previous, first, last, next)
 
   start = shortest_start(previous, first)
   end = shortest_end(start, last, next)
