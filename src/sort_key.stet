@@ -82,10 +82,11 @@ fn add_number(edit key: List<u8>, text: [u8], is_class: Bool) -> [u8] {
 }
 
 // Returns what follows the decimal point that `text` begins with, if it does. A class number may be
-// written as 641/.5, 641 .5 or 641,5.
+// written as 641/.5, 641./5, 641 .5 or 641,5.
 fn after_point(text: [u8], is_class: Bool) -> [u8]? {
   fraction = try if is_class {
-    text.trim_start_chars(ascii_set("/ ")).strip_prefix(".") else text.strip_prefix(",")
+    point = text.trim_start_chars(ascii_set("/ "))
+    (try (point.strip_prefix(".") else point.strip_prefix(","))).trim_start_chars("/")
   } else {
     text.strip_prefix(".")
   }

@@ -38,6 +38,9 @@ test "ways of writing one call number sort together" {
     ("641.5'945", "641.5945"),
     ("641 .5", "641.5"),
     ("641,5", "641.5"),
+    ("641./5", "641.5"),
+    ("641/,5/9", "641.59"),
+    ("641 ,5", "641.5"),
     ("641.5 .S650", "641.5 S65"),
     ("j599.7", "J 599.7"),
     ("Fic O'Brien, T.", "FIC OBRIEN T"),
