@@ -1,4 +1,5 @@
 import ./model
+import ./spelling { Call }
 
 fn expect_ascending(texts: [Str], scheme: Scheme = :dewey) {
   keyed = texts.map(text => (key_of(text, scheme), text))
@@ -60,6 +61,15 @@ test "keys sort as the model's parts do" (codes: List<model.Code>) {
       (left, right) = (key_of(a.text(), :dewey), key_of(b.text(), :dewey))
       expect (left < right) == (a.position() < b.position())
     }
+  }
+}
+
+test "both schemes sort by value, however a call number is written" (one: Call, other: Call) {
+  scheme = each(Scheme.all)
+  calls = (one.blends(other) + other.blends(one)).map(call => call.spelled(scheme))
+  keyed = calls.map(call => (key_of(call.text, scheme), copy call.place))
+  for (key, place) in keyed {
+    for (other_key, other_place) in keyed { expect (key < other_key) == (place < other_place) }
   }
 }
 

@@ -1,0 +1,132 @@
+// Call numbers of both schemes, in all the ways that NOTES.md lets a catalog write them. Each is
+// built from its values, so where it belongs is known without reading any text.
+import ./model { Digits }
+import ./sort_key { Scheme }
+
+// A part's letters (a number has none), its whole number, and its decimals in thousandths.
+pub type Place = List<(Text, Int, Int)>
+
+pub data Spelled { text: Text, place: Place }
+
+type Whole = Int where it == 0 or it == 9 or it == 10 or it == 76 or it == 641 or it == 9999
+type Year = Int where it == 999 or it == 1999 or it == 2000
+type Count = Int where it == 1 or it == 2 or it == 10
+type Position = Int where 0 <= it <= 4
+
+table Word | written: Str | filed: Str {
+  e        | "E"          | "E"
+  j        | "j"          | "J"
+  q        | "Q"          | "Q"
+  qa       | "QA"         | "QA"
+  ref      | "Réf"        | "REF"
+}
+
+table Point | written: Str {
+  plain     | "."
+  spaced    | " ."
+  comma     | ","
+  after     | "/."
+  before    | "./"
+  both      | "/,/"
+}
+
+table Gap | written: Str {
+  space   | " "
+  point   | "."
+  both    | " ."
+  dash    | "-"
+  comma   | ", "
+}
+
+table Counter | written: Str | filed: Str {
+  point       | "v."         | "V"
+  space       | "v "         | "V"
+  volume      | "vol"        | "VOL"
+  book        | "bk"         | "BK"
+  part        | "Pt"         | "PT"
+  copies      | "c."         | "C"
+}
+
+// The letters before the number are a Dewey collection, or a Library of Congress class.
+data Lead { collection: Word?, letters: Word?, is_joined: Bool }
+data Class { whole: Whole, width: Position, point: Point, decimals: Digits, slash_at: Position }
+data Cutter { gap: Gap, letters: Word, decimals: Digits }
+
+pub data Call {
+  lead: Lead,
+  class: Class,
+  first_cutter: Cutter?,
+  second_cutter: Cutter?,
+  year: Year?,
+  volume: (Counter, Count)?,
+}
+
+// Call numbers that begin as this one does and end as `other` does, so that every part gets to
+// decide the order.
+pub fn Call.blends(self, other: Call) -> List<Call> {
+  [
+    other,
+    Call { ..other, lead: @lead },
+    Call { ..other, lead: @lead, class: Class { ..other.class, whole: @class.whole } },
+    Call { ..other, lead: @lead, class: @class },
+    Call { ..self, first_cutter: with_decimals_of(@first_cutter, other) },
+    Call { ..self, second_cutter: other.second_cutter, year: other.year, volume: other.volume },
+    Call { ..self, second_cutter: with_decimals_of(@second_cutter, other) },
+    Call { ..self, year: other.year, volume: other.volume },
+    Call { ..self, volume: other.volume },
+    self,
+  ]
+}
+
+fn with_decimals_of(cutter: Cutter?, other: Call) -> Cutter? {
+  Cutter { ..try cutter, decimals: other.class.decimals }
+}
+
+pub fn Call.spelled(self, scheme: Scheme) -> Spelled {
+  var call = Spelled { text: "", place: [] }
+  call.add_lead(@lead, scheme)
+  call.add_class(@class)
+  for each_cutter in [@first_cutter, @second_cutter] {
+    cutter = each_cutter else continue
+    call.text.add("{cutter.gap.written}{cutter.letters.written}{joined(cutter.decimals)}")
+    call.place.push((cutter.letters.filed, 0, thousandths(cutter.decimals)))
+  }
+
+  if @year is some(year) {
+    call.text.add(" {year}")
+    call.place.push(("", year, 0))
+  }
+
+  if @volume is some((counter, count)) {
+    call.text.add(" {counter.written}{count}")
+    call.place.append([(counter.filed, 0, 0), ("", count, 0)])
+  }
+
+  call
+}
+
+fn Spelled.add_lead(edit self, lead: Lead, scheme: Scheme) {
+  words = [lead.collection, lead.letters].filter_map(word => word)
+  for word in words { @place.push((word.filed, 0, 0)) }
+  @text.add(words.map(word => word.written).join(" "))
+
+  // In a Dewey call number, digits that are joined to a second word are a Cutter number.
+  if not lead.is_joined or (scheme == :dewey and words.size > 1) { @text.add(" ") }
+}
+
+fn Spelled.add_class(edit self, class: Class) {
+  @text.add(class.whole.zero_pad(class.width))
+  if not class.decimals.is_empty() {
+    var digits = joined(class.decimals)
+    if 0 < class.slash_at <= digits.size { digits.insert(class.slash_at, "/") }
+    @text.add("{class.point.written}{digits}")
+  }
+
+  @place.push(("", class.whole, thousandths(class.decimals)))
+}
+
+fn joined(digits: Digits) -> Text { digits.map(digit => "{digit}").join("") }
+
+fn thousandths(digits: Digits) -> Int {
+  100 * (digits.get(0) else 0) + 10 * (digits.get(1) else 0) + (digits.get(2) else 0)
+}
