@@ -11,6 +11,9 @@
 // The tags sort below every digit and letter, so a part that ends comes before one that goes on.
 // And a call number begins with another just when its key begins with the other's key.
 import unicode
+import ./filing { Part, are_digits, is_part, part_before, to_places, value }
+
+part proofs/key_order
 
 // Dewey or Library of Congress. They differ only over a word with digits joined to it.
 pub type Scheme = dewey | lc
@@ -26,9 +29,14 @@ const volume_words: List<Text> = ["BK", "PT", "VOL"]
 const subcollections: List<Text> = ["FIC", "BIO"]
 
 pub fn key_of(text: Str, scheme: Scheme) -> List<u8> {
+  claim result == encoded(filing.parts_of(fold(text), scheme == :lc))
+
   folded = fold(text)
   var key = List<u8>(), rest = folded.bytes, has_class = false
   while rest.first() is some(byte) {
+    invariant key + encoded(filing.parts_from(rest, scheme == :lc, key.is_empty(), has_class))
+      == encoded(filing.parts_of(folded, scheme == :lc))
+
     if byte.is_digit() {
       rest = add_number(edit key, rest, is_class: not has_class)
       has_class = true
@@ -42,6 +50,19 @@ pub fn key_of(text: Str, scheme: Scheme) -> List<u8> {
   }
 
   key
+}
+
+// Call numbers sort by their parts: whole numbers by their value, and decimals as decimals.
+pub proof fn sorts_by_parts(a: Str, b: Str, scheme: Scheme) {
+  claim (key_of(a, scheme) < key_of(b, scheme)) == filing.files_before(
+    filing.parts_of(fold(a), scheme == :lc),
+    filing.parts_of(fold(b), scheme == :lc),
+  )
+
+  encoding_keeps_order(
+    filing.parts_of(fold(a), scheme == :lc),
+    filing.parts_of(fold(b), scheme == :lc),
+  )
 }
 
 // The start of a key that names its collection, such as FIC or J FIC. It's empty if there's none.
@@ -65,6 +86,9 @@ fn first_part(key: [u8]) -> [u8] {
 
 // Adds the number that `text` begins with, and returns what follows it.
 fn add_number(edit key: List<u8>, text: [u8], is_class: Bool) -> [u8] {
+  spec number = filing.read_number(text, is_class)
+  claim key == old key + tagged(number.part) and result == text[number.size..]
+
   whole = leading_digits(text)
   significant = whole.trim_start_chars("0")
   key.push(number_tag)
@@ -84,9 +108,12 @@ fn add_number(edit key: List<u8>, text: [u8], is_class: Bool) -> [u8] {
 // Returns what follows the decimal point that `text` begins with, if it does. A class number may be
 // written as 641/.5, 641./5, 641 .5 or 641,5.
 fn after_point(text: [u8], is_class: Bool) -> [u8]? {
+  spec point = filing.point_in(text, is_class)
+  claim if result is some(rest) { point > 0 and rest == text[point..] } else { point == 0 }
+
   fraction = try if is_class {
-    point = text.trim_start_chars(ascii_set("/ "))
-    (try (point.strip_prefix(".") else point.strip_prefix(","))).trim_start_chars("/")
+    at_point = text.trim_start_chars(ascii_set("/ "))
+    (try (at_point.strip_prefix(".") else at_point.strip_prefix(","))).trim_start_chars("/")
   } else {
     text.strip_prefix(".")
   }
@@ -96,6 +123,11 @@ fn after_point(text: [u8], is_class: Bool) -> [u8]? {
 
 // Adds the word that `text` begins with, and returns what follows it.
 fn add_word(edit key: List<u8>, text: [u8], may_lead_class: Bool) -> [u8] {
+  proved require text.size > 0 and filing.is_letter(text[0])
+
+  spec reading = filing.read_word(text, may_lead_class)
+  claim key == old key + tagged(reading.part) and result == text[reading.size..]
+
   word = text[..text.find_where(byte => not is_letter(byte)) else text.size]
   key.push(word_tag)
   key.extend(word)

@@ -1,0 +1,135 @@
+// The filing rules, as the proofs state them: what a call number's parts are, and which of two
+// comes first. Nothing here runs, or knows about sort keys. All text is already in capitals, with
+// no accents.
+
+// A number has whole digits and no letters, and a word has letters and no whole digits.
+pub spec data Part { letters: List<u8>, whole: List<u8>, decimals: List<u8> }
+
+// The first part that differs decides, and nothing comes before something.
+pub spec fn files_before(a: [Part], b: [Part]) -> Bool {
+  decreases a.size
+
+  if a.size == 0 or b.size == 0 { return b.size > 0 }
+  if part_before(a[0], b[0]) { return true }
+  not part_before(b[0], a[0]) and files_before(a[1..], b[1..])
+}
+
+// Numbers come before words, since they have no letters.
+pub spec fn part_before(a: Part, b: Part) -> Bool {
+  if a.letters != b.letters { return a.letters.less(b.letters) }
+  if value(a.whole) != value(b.whole) { return value(a.whole) < value(b.whole) }
+  is_smaller_decimal(a.decimals, b.decimals)
+}
+
+// Whether 0.a is less than 0.b. Both are written out to the same number of places.
+pub spec fn is_smaller_decimal(a: [u8], b: [u8]) -> Bool {
+  places = max(a.size, b.size)
+  value(to_places(a, places)) < value(to_places(b, places))
+}
+
+pub spec fn to_places(decimals: [u8], places: Int) -> [u8] {
+  decimals + repeated_byte('0', max(places - decimals.size, 0))
+}
+
+pub spec fn value(digits: [u8]) -> Int { value_of_digits(digits, 10) }
+
+pub spec fn are_digits(text: [u8]) -> Bool {
+  every byte in text { is_digit(byte) }
+}
+
+pub spec fn are_letters(text: [u8]) -> Bool {
+  every byte in text { is_letter(byte) }
+}
+
+pub spec fn is_digit(byte: u8) -> Bool { '0' <= byte <= '9' }
+pub spec fn is_letter(byte: u8) -> Bool { 'A' <= byte <= 'Z' or 'a' <= byte <= 'z' or byte >= 128 }
+
+pub spec fn is_part(part: Part) -> Bool {
+  are_letters(part.letters)
+    and are_digits(part.whole)
+    and are_digits(part.decimals)
+    and (part.letters.size == 0) != (part.whole.size == 0)
+}
+
+pub spec fn parts_of(text: [u8], is_lc: Bool) -> [Part] { parts_from(text, is_lc, true, false) }
+
+// The parts of what's left of a call number. Its first number is its class.
+pub spec fn parts_from(text: [u8], is_lc: Bool, is_first: Bool, has_class: Bool) -> [Part] {
+  decreases text.size
+  claim every part in result { is_part(part) }
+
+  byte = text.first() else return []
+  if is_digit(byte) {
+    number = read_number(text, not has_class)
+    [number.part] + parts_from(text[number.size..], is_lc, false, true)
+  } else if is_letter(byte) {
+    word = read_word(text, is_first or (is_lc and not has_class))
+    [word.part] + parts_from(text[word.size..], is_lc, false, has_class)
+  } else {
+    parts_from(text[1..], is_lc, is_first, has_class)
+  }
+}
+
+// The part that some text begins with, and how many bytes it takes up.
+pub spec data Reading { part: Part, size: Int }
+
+pub spec fn read_number(text: [u8], is_class: Bool) -> Reading {
+  opaque
+
+  claim 0 <= result.size <= text.size
+  claim if text.size > 0 and is_digit(text[0]) { result.size > 0 and is_part(result.part) }
+
+  whole = text[..digits_in(text)]
+  point = point_in(text[whole.size..], is_class)
+  rest = text[whole.size + point..]
+  size = if point == 0 { 0 } else if is_class { class_decimals_in(rest) } else { digits_in(rest) }
+  decimals = rest[..size].filter(byte => byte != '/')
+  Reading { part: Part { letters: [], whole, decimals }, size: whole.size + point + size }
+}
+
+// The size of the decimal point that the text begins with, or 0 if there's none with a digit after
+// it. A class number's may be a comma, with spaces or slashes before it and slashes after it.
+pub spec fn point_in(text: [u8], is_class: Bool) -> Int {
+  opaque
+
+  claim 0 <= result <= text.size
+
+  at = if is_class { spacers_in(text) } else { 0 }
+  if at == text.size or not (text[at] == '.' or (is_class and text[at] == ',')) { return 0 }
+  size = at + 1 + if is_class { slashes_in(text[at + 1..]) } else { 0 }
+  if size < text.size and is_digit(text[size]) { size } else { 0 }
+}
+
+// Digits that are joined to a word are its decimals, unless they're a class or count volumes.
+pub spec fn read_word(text: [u8], may_lead_class: Bool) -> Reading {
+  opaque
+
+  claim 0 <= result.size <= text.size
+  claim if text.size > 0 and is_letter(text[0]) { result.size > 0 and is_part(result.part) }
+
+  letters = text[..letters_in(text)]
+  rest = text[letters.size..]
+  size = if may_lead_class or counts_volumes(letters) { 0 } else { digits_in(rest) }
+  Reading { part: Part { letters, whole: [], decimals: rest[..size] }, size: letters.size + size }
+}
+
+pub spec fn counts_volumes(word: [u8]) -> Bool { word == "BK" or word == "PT" or word == "VOL" }
+
+// How many bytes of each kind the text begins with.
+pub spec fn digits_in(text: [u8]) -> Int {
+  text.find_where(byte => not is_digit(byte)) else text.size
+}
+
+pub spec fn letters_in(text: [u8]) -> Int {
+  text.find_where(byte => not is_letter(byte)) else text.size
+}
+
+pub spec fn slashes_in(text: [u8]) -> Int { text.find_where(byte => byte != '/') else text.size }
+
+pub spec fn spacers_in(text: [u8]) -> Int {
+  text.find_where(byte => byte != '/' and byte != ' ') else text.size
+}
+
+pub spec fn class_decimals_in(text: [u8]) -> Int {
+  text.find_where(byte => not is_digit(byte) and byte != '/') else text.size
+}
