@@ -11,9 +11,11 @@
 // The tags sort below every digit and letter, so a part that ends comes before one that goes on.
 // And a call number begins with another just when its key begins with the other's key.
 import unicode
-import ./filing { Part, are_digits, is_part, part_before, to_places, value }
+import ./filing {
+  Part, are_digits, are_letters, is_part, parts_from, part_before, to_places, value,
+}
 
-part proofs/key_order
+part proofs/key_order, proofs/decimals
 
 // Dewey or Library of Congress. They differ only over a word with digits joined to it.
 pub type Scheme = dewey | lc
@@ -150,6 +152,8 @@ fn is_letter(byte: u8) -> Bool { byte.is_letter() or byte >= 128 }
 
 // Puts text in capitals, without accents or apostrophes, so that García files as GARCIA.
 fn fold(text: Str) -> Text {
+  claim if text.is_ascii() and not text.bytes.has('\'') { result == text.upper_ascii() }
+
   if text.is_ascii() { return text.upper_ascii().replace("'", "") }
   var folded = ""
   for char in unicode.upper(unicode.nfkd(text)).chars {

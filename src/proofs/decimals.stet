@@ -1,0 +1,221 @@
+// Decimals sort as decimals. These claims are about the text as a reader sees it, so they'd fail if
+// the code and filing.stet both divided a call number wrongly.
+part of sort_key
+
+// Two call numbers that begin alike, go on with some decimals, and may end with anything at all.
+pub spec data Pair {
+  start: List<u8>,
+  smaller: List<u8>,
+  larger: List<u8>,
+  ends: (List<u8>, List<u8>),
+}
+
+spec fn Pair.describes(self, a: [u8], b: [u8]) -> Bool {
+  a == @start + @smaller + @ends.0
+    and b == @start + @larger + @ends.1
+    and are_decimals(@smaller, @ends.0)
+    and are_decimals(@larger, @ends.1)
+    and filing.is_smaller_decimal(@smaller, @larger)
+}
+
+spec fn are_decimals(digits: [u8], end: [u8]) -> Bool {
+  digits.size > 0
+    and are_digits(digits)
+    and (end.size == 0 or not (filing.is_digit(end[0]) or end[0] == '/'))
+}
+
+// J 641.49 ZED is before J 641.5 ABE, and QA76.73 is before QA76.8.
+pub proof fn classes_sort_as_decimals(
+  a: Str,
+  b: Str,
+  scheme: Scheme,
+  lead: [u8],
+  whole: [u8],
+  pair: Pair,
+) {
+  require pair.describes(fold(a), fold(b)), pair.start == lead + whole + "."
+  require not has_digit(lead), whole.size > 0, are_digits(whole)
+  require scheme == :lc or are_letters(lead) or not ends_with_letter(lead)
+
+  claim key_of(a, scheme) < key_of(b, scheme)
+
+  is_lc = scheme == :lc
+  (rest_a, rest_b) =
+    (whole + "." + pair.smaller + pair.ends.0, whole + "." + pair.larger + pair.ends.1)
+  prove fold(a).bytes == lead + rest_a and fold(b).bytes == lead + rest_b
+  divides_before_class(lead, rest_a, is_lc, true)
+  divides_before_class(lead, rest_b, is_lc, true)
+  reads_class(whole, pair.smaller, pair.ends.0)
+  reads_class(whole, pair.larger, pair.ends.1)
+  skips_shared_parts(
+    parts_from(lead, is_lc, true, false),
+    parts_from(rest_a, is_lc, false, false),
+    parts_from(rest_b, is_lc, false, false),
+  )
+  sorts_by_parts(a, b, scheme)
+}
+
+// 641.5 S649 is before 641.5 S65, B L699 is before B L7, and QA76.J38 is before QA76.J4.
+pub proof fn cutters_sort_as_decimals(
+  a: Str,
+  b: Str,
+  scheme: Scheme,
+  lead: [u8],
+  letters: [u8],
+  pair: Pair,
+) {
+  require pair.describes(fold(a), fold(b)), pair.start == lead + letters
+  require if scheme == :lc { has_digit(lead) } else { has_part(lead) }, not ends_with_letter(lead)
+  require letters.size > 0, are_letters(letters), not filing.counts_volumes(letters)
+
+  claim key_of(a, scheme) < key_of(b, scheme)
+
+  is_lc = scheme == :lc
+  (rest_a, rest_b) = (letters + pair.smaller + pair.ends.0, letters + pair.larger + pair.ends.1)
+  prove fold(a).bytes == lead + rest_a and fold(b).bytes == lead + rest_b
+  divides_before_word(lead, rest_a, is_lc, true, false)
+  divides_before_word(lead, rest_b, is_lc, true, false)
+  reads_cutter(letters, pair.smaller, pair.ends.0)
+  reads_cutter(letters, pair.larger, pair.ends.1)
+  before = parts_from(lead, is_lc, true, false)
+  skips_shared_parts(
+    before,
+    parts_from(rest_a, is_lc, false, has_number(before)),
+    parts_from(rest_b, is_lc, false, has_number(before)),
+  )
+  sorts_by_parts(a, b, scheme)
+}
+
+spec fn has_digit(text: [u8]) -> Bool {
+  any byte in text { filing.is_digit(byte) }
+}
+
+spec fn has_part(text: [u8]) -> Bool {
+  has_digit(text) or any byte in text { filing.is_letter(byte) }
+}
+
+spec fn has_number(parts: [Part]) -> Bool {
+  any part in parts { part.whole.size > 0 }
+}
+
+spec fn ends_with_letter(text: [u8]) -> Bool {
+  text.size > 0 and filing.is_letter(text[text.size - 1])
+}
+
+proof fn reads_class(whole: [u8], decimals: [u8], end: [u8]) {
+  require whole.size > 0, are_digits(whole), are_decimals(decimals, end)
+  claim filing.read_number(whole + "." + decimals + end, true).part
+    == Part { letters: [], whole, decimals }
+
+  text = whole + "." + decimals + end
+  prove filing.digits_in(text) == whole.size
+  prove filing.point_in(text[whole.size..], true) == 1
+  prove text[whole.size + 1..] == decimals + end
+  prove filing.class_decimals_in(decimals + end) == decimals.size
+}
+
+proof fn reads_cutter(letters: [u8], decimals: [u8], end: [u8]) {
+  require are_letters(letters), not filing.counts_volumes(letters), are_decimals(decimals, end)
+  claim filing.read_word(letters + decimals + end, false).part
+    == Part { letters, whole: [], decimals }
+
+  prove filing.letters_in(letters + decimals + end) == letters.size
+  prove filing.digits_in(decimals + end) == decimals.size
+}
+
+proof fn skips_shared_parts(shared: [Part], a: [Part], b: [Part]) {
+  decreases shared.size
+  claim filing.files_before(shared + a, shared + b) == filing.files_before(a, b)
+
+  if shared.size > 0 { skips_shared_parts(shared[1..], a, b) }
+}
+
+// What leads up to a class number has the same parts as it would by itself.
+proof fn divides_before_class(lead: [u8], rest: [u8], is_lc: Bool, is_first: Bool) {
+  require not has_digit(lead), rest.size > 0, filing.is_digit(rest[0])
+  require is_lc or (is_first and are_letters(lead)) or not ends_with_letter(lead)
+  decreases lead.size
+
+  claim parts_from(lead + rest, is_lc, is_first, false)
+    == parts_from(lead, is_lc, is_first, false) + parts_from(rest, is_lc, false, false)
+
+  if lead.size == 0 { return }
+  if filing.is_letter(lead[0]) {
+    word = filing.read_word(lead, is_first or is_lc)
+    prove filing.letters_in(lead + rest) == filing.letters_in(lead)
+    prove filing.read_word(lead + rest, is_first or is_lc) == word
+    prove (lead + rest)[word.size..] == lead[word.size..] + rest
+    divides_before_class(lead[word.size..], rest, is_lc, false)
+  } else {
+    prove (lead + rest)[1..] == lead[1..] + rest
+    divides_before_class(lead[1..], rest, is_lc, is_first)
+  }
+}
+
+// So does what leads up to a Cutter number.
+proof fn divides_before_word(lead: [u8], rest: [u8], is_lc: Bool, is_first: Bool, has_class: Bool) {
+  require not ends_with_letter(lead), rest.size > 0, filing.is_letter(rest[0])
+  require if is_lc { has_class or has_digit(lead) } else { true }
+  require not is_first or (not has_class and has_part(lead))
+  decreases lead.size
+
+  spec before = parts_from(lead, is_lc, is_first, has_class)
+  claim if is_lc { has_class or has_number(before) }
+  claim parts_from(lead + rest, is_lc, is_first, has_class)
+    == before + parts_from(rest, is_lc, false, has_class or has_number(before))
+
+  if lead.size == 0 { return }
+  if filing.is_digit(lead[0]) {
+    number = filing.read_number(lead, not has_class)
+    number_stops_at_word(lead, rest, not has_class)
+    prove (lead + rest)[number.size..] == lead[number.size..] + rest
+    divides_before_word(lead[number.size..], rest, is_lc, false, true)
+  } else if filing.is_letter(lead[0]) {
+    may_lead_class = is_first or (is_lc and not has_class)
+    word = filing.read_word(lead, may_lead_class)
+    word_stops_at_word(lead, rest, may_lead_class)
+    prove (lead + rest)[word.size..] == lead[word.size..] + rest
+    divides_before_word(lead[word.size..], rest, is_lc, false, has_class)
+  } else {
+    prove (lead + rest)[1..] == lead[1..] + rest
+    divides_before_word(lead[1..], rest, is_lc, is_first, has_class)
+  }
+}
+
+proof fn word_stops_at_word(lead: [u8], rest: [u8], may_lead_class: Bool) {
+  require lead.size > 0, not ends_with_letter(lead), rest.size > 0, filing.is_letter(rest[0])
+  claim filing.read_word(lead + rest, may_lead_class) == filing.read_word(lead, may_lead_class)
+
+  size = filing.letters_in(lead)
+  prove filing.letters_in(lead + rest) == size
+  runs_stop_at_word(lead, size, rest)
+}
+
+proof fn number_stops_at_word(lead: [u8], rest: [u8], is_class: Bool) {
+  require rest.size > 0, filing.is_letter(rest[0])
+  claim filing.read_number(lead + rest, is_class) == filing.read_number(lead, is_class)
+
+  whole = filing.digits_in(lead)
+  runs_stop_at_word(lead, 0, rest)
+  runs_stop_at_word(lead, whole, rest)
+  point_stops_at_word(lead[whole..], rest, is_class)
+  runs_stop_at_word(lead, whole + filing.point_in(lead[whole..], is_class), rest)
+}
+
+proof fn point_stops_at_word(lead: [u8], rest: [u8], is_class: Bool) {
+  require rest.size > 0, filing.is_letter(rest[0])
+  claim filing.point_in(lead + rest, is_class) == filing.point_in(lead, is_class)
+
+  runs_stop_at_word(lead, 0, rest)
+  runs_stop_at_word(lead, min(filing.spacers_in(lead) + 1, lead.size), rest)
+}
+
+proof fn runs_stop_at_word(lead: [u8], at: Int, rest: [u8]) {
+  require 0 <= at <= lead.size, rest.size > 0, filing.is_letter(rest[0])
+
+  claim (lead + rest)[at..] == lead[at..] + rest
+  claim filing.digits_in(lead[at..] + rest) == filing.digits_in(lead[at..])
+  claim filing.spacers_in(lead[at..] + rest) == filing.spacers_in(lead[at..])
+  claim filing.slashes_in(lead[at..] + rest) == filing.slashes_in(lead[at..])
+  claim filing.class_decimals_in(lead[at..] + rest) == filing.class_decimals_in(lead[at..])
+}
