@@ -1,6 +1,6 @@
 // Gives each book a subject, and finds the ones that lead in a bay or an aisle.
 import unicode
-import ./catalog { Catalog, Section }
+import ./catalog { Book, Catalog, Section }
 import ./range { Range }
 
 // A row of the table of subjects. Several rows may have one name.
@@ -8,14 +8,54 @@ pub data Subject { name: Text, range: Range }
 
 // `by_book` follows the catalog's order, and has a position in `rows` for each book with a subject.
 pub type Subjects { rows: List<Subject>, by_book: List<Size?> }
+  claim every row in @by_book {
+    if row is some(at) { at < @rows.size }
+  }
 
 const max_leading = 3  // More than this can't be read at a glance.
 
 // A book takes the narrowest subject that holds it, so wide ones are filled in first.
 pub fn Subjects.of(catalog: Catalog, take rows: List<Subject>) -> Subjects {
+  claim is_permutation(result.rows, old rows) and result.by_book.size == catalog.books.size
+  claim every at, book in catalog.books {
+    if result.by_book[at] is some(row) {
+      is_narrowest(result.rows[row].range, result.rows, book)
+    } else {
+      every subject in result.rows { not subject.range.holds(book.number) }
+    }
+  }
+
+  prove every a in rows {
+    every b in rows {
+      every c in rows {
+        if is_as_wide(a.range, b.range) and is_as_wide(b.range, c.range) {
+          is_as_wide(a.range, c.range)
+        }
+      }
+    }
+  } by {
+    going_as_far_is_an_order(a.range.end.key, b.range.end.key, c.range.end.key)
+  }
+
+  prove is_strict_weak_order(rows, (a, b) => is_wider(a.range, b.range))
   rows.sort_with((a, b) => is_wider(a.range, b.range))
+  prove rows.sorted((a, b) => is_wider(a.range, b.range))
+  prove every later in 0..rows.size {
+    every earlier in 0..later { is_as_wide(rows[earlier].range, rows[later].range) }
+  }
+
   var by_book = List<Size?>.filled(catalog.books.size, none)
   for at, subject in rows {
+    invariant by_book.size == catalog.books.size and every index, book in catalog.books {
+      if by_book[index] is some(row) {
+        row < at
+          and rows[row].range.holds(book.number)
+          and every later in row + 1..at { not rows[later].range.holds(book.number) }
+      } else {
+        every earlier in 0..at { not rows[earlier].range.holds(book.number) }
+      }
+    }
+
     section = catalog.section_in(subject.range)
     by_book[section.from..section.to].fill(at)
   }
@@ -23,12 +63,43 @@ pub fn Subjects.of(catalog: Catalog, take rows: List<Subject>) -> Subjects {
   Subjects { rows, by_book }
 }
 
+spec fn is_narrowest(range: Range, rows: [Subject], book: Book) -> Bool {
+  range.holds(book.number) and every other in rows {
+    if other.range.holds(book.number) { is_as_wide(other.range, range) }
+  }
+}
+
+// Whether a range starts before another, or starts with it and goes at least as far.
+spec fn is_as_wide(range: Range, other: Range) -> Bool {
+  range.start.key < other.start.key
+    or (range.start.key == other.start.key and goes_as_far(range.end.key, other.end.key))
+}
+
+// 641 goes as far as 641.5, but 641.5 doesn't go as far as 641.
+spec fn goes_as_far(end: [u8], other: [u8]) -> Bool {
+  end.is_prefix_of(other) or (other.less(end) and not other.is_prefix_of(end))
+}
+
+proof fn going_as_far_is_an_order(a: [u8], b: [u8], c: [u8]) {
+  decreases a.size
+
+  claim goes_as_far(a, b) or goes_as_far(b, a)
+  claim if goes_as_far(a, b) and goes_as_far(b, c) { goes_as_far(a, c) }
+
+  if a.size > 0 and b.size > 0 {
+    going_as_far_is_an_order(a[1..], b[1..], c[min(c.size, 1)..])
+  }
+}
+
 // Of two ranges that only overlap, the one that starts first counts as the wider.
 fn is_wider(a: Range, b: Range) -> Bool {
+  claim result == not is_as_wide(b, a)
+
   if a.start.key != b.start.key { return a.start.key < b.start.key }
 
   // An end takes in all that begins with it, so 641 reaches further than 641.5.
-  a.end.key + [u8.max_value()] > b.end.key + [u8.max_value()]
+  if a.end.key.starts_with(b.end.key) { return false }
+  b.end.key.starts_with(a.end.key) or a.end.key > b.end.key
 }
 
 // Each subject's name, in alphabetical order, with the books in its ranges. Here a wide subject
@@ -47,11 +118,49 @@ pub fn Subjects.index(self, catalog: Catalog) -> List<(Text, List<Section>)> {
 // The subjects that have the most books in this section, from the most down. Ties are in shelf
 // order.
 pub fn Subjects.leading(self, section: Section) -> List<Text> {
+  claim result.size <= 3 and result.all_distinct(name => name)
+  claim every name in result { @books_on(name, section) > 0 }
+  claim every at in 1..result.size {
+    @books_on(result[at - 1], section) >= @books_on(result[at], section)
+  }
+
+  // A subject with books is left out only for three that have at least as many.
+  claim every name: Text {
+    if @books_on(name, section) > 0 and not result.has(name) {
+      result.size == 3 and @books_on(result[2], section) >= @books_on(name, section)
+    }
+  }
+
   var counts = Map<Text, Int>()
-  for row in @by_book[section.from..section.to] {
+  for done, row in @by_book[section.from..section.to] {
+    invariant every _, count in counts { count > 0 }
+    invariant every name: Text {
+      (counts.get(name) else 0) == @tally(name, @by_book[section.from..section.to][..done])
+    }
+
     if row is some(at) { counts.increment(@rows[at].name) }
   }
 
   ranked = counts.entry_list().sorted_by(entry => -entry.value)
+  prove every entry in ranked {
+    entry.value == @books_on(entry.key, section) and entry.value > 0
+  }
+
+  prove every name: Text {
+    if @books_on(name, section) > 0 {
+      any entry in ranked { entry.key == name }
+    }
+  }
+
   ranked.first_items(max_leading).map(entry => copy entry.key)
+}
+
+// How many of a section's books have this subject.
+pub spec fn Subjects.books_on(self, name: Text, section: Section) -> Int {
+  if not section.from <= section.to <= @by_book.size { return 0 }
+  @tally(name, @by_book[section.from..section.to])
+}
+
+spec fn Subjects.tally(self, name: Text, books: [Size?]) -> Int {
+  books.count(row => row is some(at) and at < @rows.size and @rows[at].name == name)
 }
