@@ -30,6 +30,10 @@ pub spec fn Catalog.is_shortest(self, section: Section) -> Bool {
     )
 }
 
+pub spec fn Catalog.has_book_in_both(self, a: Section, b: Section) -> Bool {
+  any book in @books { a.range.holds(book.number) and b.range.holds(book.number) }
+}
+
 pub fn Section.size(self) -> Int { @to - @from }
 
 pub fn Section.overlaps(self, other: Section) -> Bool {
@@ -145,5 +149,14 @@ pub proof fn belongs_in_one_section(book: Book, firsts: [CallNumber]) {
   claim any at in 0..firsts.size { belongs(book, firsts, at) }
   claim every a in 0..firsts.size {
     every b in 0..a { not (belongs(book, firsts, a) and belongs(book, firsts, b)) }
+  }
+}
+
+pub proof fn overlaps_share_a_book(catalog: Catalog, a: Section, b: Section) {
+  require catalog.agrees_with(a), catalog.agrees_with(b)
+  claim a.overlaps(b) == catalog.has_book_in_both(a, b)
+
+  if a.overlaps(b) {
+    prove a.range.holds(catalog.books[max(a.from, b.from)].number)
   }
 }

@@ -286,9 +286,43 @@ fn stretch_openers(bays: [Bay]) -> List<Size> {
 
 // The aisles that have any of the books in these sections, in the same order as `aisles`.
 pub fn Layout.aisles_with(self, wanted: [Section]) -> List<Text> {
+  claim result.all_distinct(aisle => aisle)
+  claim if every section in wanted { @catalog.agrees_with(section) } {
+    every aisle: Text {
+      result.has(aisle) == any stretch in @stretches {
+        stretch.aisle == aisle
+          and any section in wanted { @catalog.has_book_in_both(section, stretch.section) }
+      }
+    }
+  }
+
+  prove every stretch in @stretches {
+    every section in wanted {
+      if @catalog.agrees_with(section) {
+        section.overlaps(stretch.section) == @catalog.has_book_in_both(section, stretch.section)
+      }
+    }
+  } by {
+    catalog.overlaps_share_a_book(@catalog, section, stretch.section)
+  }
+
   found = @stretches.filter(stretch => wanted.any(section => section.overlaps(stretch.section)))
+  prove every stretch in found {
+    any bay in @bays { bay.aisle == stretch.aisle }
+  } by {
+    prove @bays[stretch.from_bay].aisle == stretch.aisle
+  }
+
   @aisles().filter(aisle => found.any(stretch => stretch.aisle == aisle))
 }
 
 // The aisles' names, in the order that the call numbers first reach them.
-pub fn Layout.aisles(self) -> List<Text> { Set.of(@bays.map(bay => copy bay.aisle)).keys() }
+pub fn Layout.aisles(self) -> List<Text> {
+  // Each aisle gets one sign.
+  claim result.all_distinct(aisle => aisle)
+  claim every aisle: Text {
+    result.has(aisle) == any bay in @bays { bay.aisle == aisle }
+  }
+
+  Set.of(@bays.map(bay => copy bay.aisle)).keys()
+}

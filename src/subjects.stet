@@ -105,14 +105,40 @@ fn is_wider(a: Range, b: Range) -> Bool {
 // Each subject's name, in alphabetical order, with the books in its ranges. Here a wide subject
 // keeps the books of the narrow ones inside it.
 pub fn Subjects.index(self, catalog: Catalog) -> List<(Text, List<Section>)> {
+  claim result.all_distinct(entry => entry.0)
+  claim every row in @rows {
+    any entry in result { entry.0 == row.name }
+  }
+
+  claim every entry in result { lists_rows(entry.1, entry.0, @rows) }
+  claim every entry in result {
+    every section in entry.1 { catalog.agrees_with(section) }
+  }
+
   var by_name = Map<Text, List<Section>>()
-  for row in @rows {
+  for done, row in @rows {
+    invariant every earlier in @rows[..done] { by_name.has(earlier.name) }
+    invariant every name, sections in by_name {
+      lists_rows(sections, name, @rows[..done])
+        and every section in sections { catalog.agrees_with(section) }
+    }
+
     by_name.get_or_insert(row.name, []).push(catalog.section_in(row.range))
   }
 
   by_name
     .map((name, sections) => (copy name, copy sections))
     .sorted_by(((name, _)) => unicode.lower(unicode.nfkd(name)))
+}
+
+// Whether the sections have the ranges of the rows with this name, and no others.
+pub spec fn lists_rows(sections: [Section], name: Text, rows: [Subject]) -> Bool {
+  (every row in rows {
+    row.name != name or any section in sections { section.range == row.range }
+  })
+    and every section in sections {
+      any row in rows { row.name == name and row.range == section.range }
+    }
 }
 
 // The subjects that have the most books in this section, from the most down. Ties are in shelf
