@@ -21,6 +21,24 @@ test "a spreadsheet's export is read, with its other columns and blank rows" {
     == [("516", false), ("641.8", true)]
 }
 
+test "four statuses mark a loan, and no others" {
+  loan = each("on loan", "Loan", " CHECKED  OUT ", "out")
+  other = each("", "on shelf", "outsize", "not on loan")
+  books = read_catalog("call_number,status\n1,{loan}\n2,{other}\n", :dewey).books
+  expect books.map(book => book.is_on_loan) == [true, false]
+}
+
+test "cells may be separated by commas, semicolons, tabs or bars" {
+  text = "call_number,status\n641,out\n".replace(",", each(",", ";", "\t", "|"))
+  expect read_catalog(text, :dewey).books.map(book => (copy book.number.text, book.is_on_loan))
+    == [("641", true)]
+}
+
+test "a mistake's line counts blank rows, and the lines inside a cell" {
+  expect catalog_mistakes("call_number,title\n\n641,\"Soup\nand stew\"\n,\n???,Odd\n")
+    == ["6: ??? isn't a call number"]
+}
+
 test "every book that can't be placed is reported" {
   expect catalog_mistakes("call_number,title\n,Emma\n641,Soup\n???,Odd\n")
     == ["2: call_number is empty", "4: ??? isn't a call number"]

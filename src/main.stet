@@ -46,6 +46,15 @@ fn check_spares_inputs(options: Options, name: Str) {
 
 // All the pages are written before any is put in place, so a full disk leaves the old set whole.
 fn save_pages(options: Options, named_pages: [(Str, Html)]) {
+  claim never uses files except [
+    files.read,
+    io.make_folders,
+    io.Folder.open_to_edit,
+    io.Folder.lock,
+    file_changes.save_many,
+    file_changes.SaveBatch.stage,
+  ]
+
   io.make_folders(options.out.path())
   for (name, _) in named_pages { check_spares_inputs(options, name) }
   folder = io.Folder.open_to_edit(options.out.path())
@@ -103,6 +112,16 @@ fn report(failure: Failure) -> u8 {
 }
 
 fn main() -> u8 {
+  // No page is touched unless all three files were accepted, or by a run that ends with 1 or 2.
+  claim before save_pages {
+    inputs.read_catalog returned _
+      and inputs.read_bays returned _
+      and inputs.read_subjects returned _
+  }
+
+  claim if result == 1 or result == 2 { file_changes.save_many never called }
+  claim never uses files except [files.read, save_pages]
+
   options = cli.read<Options>("shelf-signs") catch e { return cli.report(e) }
   run(options) catch failure { return report(failure) }
   0
