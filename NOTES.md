@@ -45,10 +45,11 @@ Ranges:
 
 Subjects:
 - A book takes the narrowest subject that holds it. Of two that overlap, it takes the one that
-  starts later, and of two with the same range, the later row.
+  starts later, and of two with the same ends, the later row. 641 – 641.9 is narrower than 641.
 - Subjects go by the whole call number, so J 599 needs a row of its own beside 599.
 - Up to three subjects lead, by their number of books, and ties are in shelf order.
 - The finder leaves out subjects with no books, and a wide one includes the narrow ones inside it.
+  It files their names by the same rules as call numbers, so case and accents are ignored.
 
 Files:
 - Headings may have capitals, or spaces for underscores. Cells may be separated by commas,

@@ -1,6 +1,7 @@
 import ./layout { Bay }
 import ./range { Range }
 import ./samples { catalog_of, number, visible_lines }
+import ./subject_model { Bound, Name, Row }
 import ./subjects { Subject }
 
 // Aisle 1 has two stretches, and its name needs escaping.
@@ -66,4 +67,60 @@ test "each bay has a cart label, which counts its loans and the copies at its en
       + " / 4 books, leave room for 1 on loan",
     "Aisle &lt;1&gt;, bay B / REF / First: REF 030 WOR / Last: REF 030 WOR / 1 book",
   ]
+}
+
+type Aisle = Int where 1 <= it <= 3
+
+// A book that comes with an aisle begins a bay there, and so does the very first one.
+fn shelve(books: [(Bound, Aisle?)]) -> List<(Aisle, List<Bound>)> {
+  var bays = List<(Aisle, List<Bound>)>()
+  for copies in books
+      .sorted_by(book => book.0.thousandths())
+      .chunks_by(book => book.0.thousandths()) {
+    aisle = copies[0].1
+    if bays.is_empty() or aisle is not none { bays.push((aisle else 1, [])) }
+    bays[bays.size - 1].1.append(copies.map(book => copy book.0))
+  }
+
+  bays
+}
+
+// The finder's lines for its subjects. Aisles are in the order that the call numbers reach them.
+fn lines_by_subject(bays: [(Aisle, List<Bound>)], rows: [Row]) -> List<Text> {
+  var lines = List<Text>()
+  for name in Name.all {
+    found =
+      bays.filter(bay => rows.any(row => row.name == name and bay.1.any(book => row.holds(book))))
+    aisles = Set.of(bays.map(bay => bay.0)).keys().filter(aisle => found.any(bay => bay.0 == aisle))
+    if not aisles.is_empty() {
+      lines.push("{name.printed}|{aisles.map(aisle => "{aisle}").join(", ")}")
+    }
+  }
+
+  lines
+}
+
+test "the finder's subjects are the model's" (
+  book: Bound,
+  others: List<(Bound, Aisle?)>,
+  drawn: List<Row>,
+) {
+  books = others + [(book, none)]
+  (shelves, rows) = (shelve(books), drawn.filter(row => row.runs_forwards()))
+  catalog = catalog_of(books.map(each => each.0.text()).map(text => text[..]))
+  bays = shelves.map(((aisle, held)) => Bay {
+    aisle: "{aisle}",
+    name: "A",
+    first: number(held[0].text()),
+  })
+
+  subjects = Subjects.of(catalog, rows.map(row => Subject {
+    name: row.name.printed,
+    range: Range { start: number(row.from.text()), end: number(row.to.text()) },
+  }))
+
+  lines = visible_lines(finder(Layout.of(catalog, bays), subjects).text())[3..]
+  expect lines[..bays.size].map(line => copy (line.cut_last('|').1 else ""))
+    == shelves.map(bay => subject_model.leading(bay.1, rows).join(" · "))
+  expect lines[bays.size + 2..] == lines_by_subject(shelves, rows)
 }

@@ -1,7 +1,7 @@
 // Gives each book a subject, and finds the ones that lead in a bay or an aisle.
-import unicode
 import ./catalog { Book, Catalog, Section }
 import ./range { Range }
+import ./sort_key { key_of }
 
 // A row of the table of subjects. Several rows may have one name.
 pub data Subject { name: Text, range: Range }
@@ -128,7 +128,7 @@ pub fn Subjects.index(self, catalog: Catalog) -> List<(Text, List<Section>)> {
 
   by_name
     .map((name, sections) => (copy name, copy sections))
-    .sorted_by(((name, _)) => unicode.lower(unicode.nfkd(name)))
+    .sorted_by(((name, _)) => key_of(name, :dewey))
 }
 
 // Whether the sections have the ranges of the rows with this name, and no others.

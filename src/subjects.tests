@@ -42,3 +42,10 @@ test "rows with one name count together" {
 test "books may have no subject, and a subject no books" {
   expect leading_in(["100", "300"], [subject("200", "299", "Religion")]).is_empty()
 }
+
+test "the index is in alphabetical order, whatever the case and accents" {
+  rows = ["ethics", "Zoology", "Économie", "Art"].map(name => subject("1", "1", name))
+  catalog = catalog_of(["1"])
+  expect Subjects.of(catalog, rows).index(catalog).map(entry => copy entry.0)
+    == ["Art", "Économie", "ethics", "Zoology"]
+}
