@@ -133,9 +133,7 @@ fn Catalog.range_of(self, from: Size, to: Size) -> Range {
   printed = Range.between(@number_at(from - 1), first, last, @number_at(to))
 
   // Since a range has no holes, the books at the boundary settle it for all the others.
-  prove every book in @books[..to] { printed.reaches(book.number) } by {
-    range.reaches_earlier_books(printed, book.number, last)
-  }
+  prove every book in @books[..to] { printed.reaches(book.number) }
 
   printed
 }

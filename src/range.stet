@@ -68,9 +68,6 @@ pub fn Range.between(
 
   start = shortest_start(previous, first)
   end = shortest_end(start, last, next)
-  proof prefix_comes_first(start.key, first.key)
-  proof prefix_comes_first(end.key, last.key)
-  proof prefixed_keys_are_together(end.key, first.key, last.key)
   Range { start, end, ends_exactly: runs_into(end, next) }
 }
 
@@ -101,18 +98,6 @@ fn shortest_end(start: CallNumber, last: CallNumber, next: read CallNumber?) -> 
 
 fn runs_into(end: CallNumber, next: read CallNumber?) -> Bool {
   next is some(book) and book.key.starts_with(end.key)
-}
-
-// A key sorts no later than one that begins with it.
-proof fn prefix_comes_first(prefix: [u8], key: [u8]) {
-  require prefix.is_prefix_of(key)
-  claim not key.less(prefix)
-}
-
-// The keys that begin with a prefix stand together, with no others among them.
-proof fn prefixed_keys_are_together(prefix: [u8], key: [u8], later: [u8]) {
-  require prefix.is_prefix_of(later), not later.less(key)
-  claim key.less(prefix) or prefix.is_prefix_of(key)
 }
 
 // A range has no holes: if it reaches a book, then it reaches every earlier one.

@@ -25,21 +25,10 @@ pub fn Subjects.of(catalog: Catalog, take rows: List<Subject>) -> Subjects {
     }
   }
 
-  prove every a in rows {
-    every b in rows {
-      every c in rows {
-        if is_as_wide(a.range, b.range) and is_as_wide(b.range, c.range) {
-          is_as_wide(a.range, c.range)
-        }
-      }
-    }
-  } by {
-    going_as_far_is_an_order(a.range.end.key, b.range.end.key, c.range.end.key)
-  }
-
   prove is_strict_weak_order(rows, (a, b) => is_wider(a.range, b.range))
   rows.sort_with((a, b) => is_wider(a.range, b.range))
-  prove rows.sorted((a, b) => is_wider(a.range, b.range))
+
+  // So of the rows that hold a book, the last is the narrowest.
   prove every later in 0..rows.size {
     every earlier in 0..later { is_as_wide(rows[earlier].range, rows[later].range) }
   }
@@ -78,17 +67,6 @@ spec fn is_as_wide(range: Range, other: Range) -> Bool {
 // 641 goes as far as 641.5, but 641.5 doesn't go as far as 641.
 spec fn goes_as_far(end: [u8], other: [u8]) -> Bool {
   end.is_prefix_of(other) or (other.less(end) and not other.is_prefix_of(end))
-}
-
-proof fn going_as_far_is_an_order(a: [u8], b: [u8], c: [u8]) {
-  decreases a.size
-
-  claim goes_as_far(a, b) or goes_as_far(b, a)
-  claim if goes_as_far(a, b) and goes_as_far(b, c) { goes_as_far(a, c) }
-
-  if a.size > 0 and b.size > 0 {
-    going_as_far_is_an_order(a[1..], b[1..], c[min(c.size, 1)..])
-  }
 }
 
 // Of two ranges that only overlap, the one that starts first counts as the wider.

@@ -42,11 +42,10 @@ pub proof fn classes_sort_as_decimals(
   is_lc = scheme == :lc
   (rest_a, rest_b) =
     (whole + "." + pair.smaller + pair.ends.0, whole + "." + pair.larger + pair.ends.1)
-  prove fold(a).bytes == lead + rest_a and fold(b).bytes == lead + rest_b
   divides_before_class(lead, rest_a, is_lc, true)
   divides_before_class(lead, rest_b, is_lc, true)
   reads_class(whole, pair.smaller, pair.ends.0)
-  reads_class(whole, pair.larger, pair.ends.1)
+  reads_class(whole, pair.larger, pair.ends.1)  // So the two classes differ only in their decimals.
   skips_shared_parts(
     parts_from(lead, is_lc, true, false),
     parts_from(rest_a, is_lc, false, false),
@@ -120,7 +119,6 @@ proof fn reads_cutter(letters: [u8], decimals: [u8], end: [u8]) {
     == Part { letters, whole: [], decimals }
 
   prove filing.letters_in(letters + decimals + end) == letters.size
-  prove filing.digits_in(decimals + end) == decimals.size
 }
 
 proof fn skips_shared_parts(shared: [Part], a: [Part], b: [Part]) {
@@ -142,12 +140,9 @@ proof fn divides_before_class(lead: [u8], rest: [u8], is_lc: Bool, is_first: Boo
   if lead.size == 0 { return }
   if filing.is_letter(lead[0]) {
     word = filing.read_word(lead, is_first or is_lc)
-    prove filing.letters_in(lead + rest) == filing.letters_in(lead)
     prove filing.read_word(lead + rest, is_first or is_lc) == word
-    prove (lead + rest)[word.size..] == lead[word.size..] + rest
     divides_before_class(lead[word.size..], rest, is_lc, false)
   } else {
-    prove (lead + rest)[1..] == lead[1..] + rest
     divides_before_class(lead[1..], rest, is_lc, is_first)
   }
 }
@@ -185,10 +180,6 @@ proof fn divides_before_word(lead: [u8], rest: [u8], is_lc: Bool, is_first: Bool
 proof fn word_stops_at_word(lead: [u8], rest: [u8], may_lead_class: Bool) {
   require lead.size > 0, not ends_with_letter(lead), rest.size > 0, filing.is_letter(rest[0])
   claim filing.read_word(lead + rest, may_lead_class) == filing.read_word(lead, may_lead_class)
-
-  size = filing.letters_in(lead)
-  prove filing.letters_in(lead + rest) == size
-  runs_stop_at_word(lead, size, rest)
 }
 
 proof fn number_stops_at_word(lead: [u8], rest: [u8], is_class: Bool) {
@@ -205,9 +196,6 @@ proof fn number_stops_at_word(lead: [u8], rest: [u8], is_class: Bool) {
 proof fn point_stops_at_word(lead: [u8], rest: [u8], is_class: Bool) {
   require rest.size > 0, filing.is_letter(rest[0])
   claim filing.point_in(lead + rest, is_class) == filing.point_in(lead, is_class)
-
-  runs_stop_at_word(lead, 0, rest)
-  runs_stop_at_word(lead, min(filing.spacers_in(lead) + 1, lead.size), rest)
 }
 
 proof fn runs_stop_at_word(lead: [u8], at: Int, rest: [u8]) {

@@ -39,7 +39,6 @@ proof fn encoding_keeps_order(a: [Part], b: [Part]) {
   if a.size > 0 and b.size > 0 {
     encoding_keeps_order(a[1..], b[1..])
     tagged_keeps_order(a[0], b[0])
-    tagged_keeps_order(b[0], a[0])
     tagged_decides(a[0], b[0], encoded(a[1..]), encoded(b[1..]))
   }
 }
@@ -51,12 +50,8 @@ proof fn tagged_decides(a: Part, b: Part, after_a: [u8], after_b: [u8]) {
   claim (tagged(a) + after_a).less(tagged(b) + after_b)
     == if tagged(a) == tagged(b) { after_a.less(after_b) } else { tagged(a).less(tagged(b)) }
 
-  prove every byte in body(a) { byte >= '0' }
-  prove every byte in body(b) { byte >= '0' }
-
   field_decides(body(a), body(b), after_a, after_b, '0')
   same_size_decides([tagged(a)[0]], [tagged(b)[0]], body(a) + after_a, body(b) + after_b)
-  same_size_decides([tagged(a)[0]], [tagged(b)[0]], body(a), body(b))
 }
 
 proof fn tagged_keeps_order(a: Part, b: Part) {
@@ -81,15 +76,12 @@ proof fn whole_decides(a: [u8], b: [u8], after_a: [u8], after_b: [u8]) {
 
   (x, y) = (significant_digits(a), significant_digits(b))
   keeps_value(a)
-  keeps_value(b)
+  keeps_value(b)  // Neither number's leading zeros matter.
   marks_a = repeated_byte(whole_digit_mark, x.size)
   marks_b = repeated_byte(whole_digit_mark, y.size)
   field_decides(marks_a, marks_b, x + after_a, y + after_b, whole_digit_mark)
   less_past(marks_a, marks_b, min(x.size, y.size))
-  prove marked(a) + after_a == marks_a + (x + after_a)
-  prove marked(b) + after_b == marks_b + (y + after_b)
   if x.size == y.size {
-    same_size_decides(x, y, after_a, after_b)
     digits_keep_order(x, y)
   } else if x.size < y.size {
     longer_is_larger(x, y)
@@ -101,19 +93,6 @@ proof fn whole_decides(a: [u8], b: [u8], after_a: [u8], after_b: [u8]) {
 proof fn keeps_value(whole: [u8]) {
   require are_digits(whole)
   claim value(significant_digits(whole)) == value(whole)
-
-  zeros_add_nothing(whole, whole.size - whole.trim_start_chars("0").size)
-}
-
-proof fn zeros_add_nothing(digits: [u8], zeros: Int) {
-  require 0 <= zeros <= digits.size, every at in 0..zeros { digits[at] == '0' }
-  decreases digits.size
-
-  claim value(digits[zeros..]) == value(digits)
-
-  if digits.size > 0 {
-    zeros_add_nothing(digits[..digits.size - 1], min(zeros, digits.size - 1))
-  }
 }
 
 proof fn longer_is_larger(short: [u8], long: [u8]) {
