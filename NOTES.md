@@ -39,6 +39,7 @@ Ranges:
   or a collection's name, which is the first word and any FIC or BIO after it, however they're
   punctuated. A word that stands alone is taken for an author's name, and can be cut.
 - Whole numbers are read by their value, so a range that ends at v.1 doesn't include v.10.
+- An end that says "exactly" is the last book's call number in full, even its trailing zeros.
 - A range whose two ends are the same is printed as one call number.
 - Books that sort before the first bay's first book go in that bay, with a note unless they're loans.
 - An aisle that comes up again later in the bays' file gets one sign, with a range for each stretch.
@@ -54,5 +55,6 @@ Subjects:
 Files:
 - Headings may have capitals, or spaces for underscores. Cells may be separated by commas,
   semicolons, tabs or bars. Blank rows are skipped, but a book with no call number is a mistake.
+- The subjects' file may leave out the column `to`, which is then empty in every row.
 - A status that isn't one of README.md's four counts as on the shelf.
 - A run that's killed or fails as it saves may leave some pages old and some new, but none in part.
