@@ -14,6 +14,10 @@ test "decimal parts sort as decimals" {
   expect_ascending(["B L699", "B L7", "B L736", "B L8"])
 }
 
+test "a space after a class number's point doesn't make its decimals whole" {
+  expect_ascending(["641", "641, 2019", "641 ZED", "641.1", "641. 49", "641. 5", "641.6"])
+}
+
 test "whole numbers sort by their value, however long they are" {
   expect_ascending(["000", "005.1", "92", "100", "999.9", "99999999999999999999999"])
   expect_ascending(["030 W v.2", "030 W vol2", "030 W vol. 9", "030 W VOL10"])
