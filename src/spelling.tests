@@ -21,13 +21,19 @@ table Word | written: Str | filed: Str {
   ref      | "Réf"        | "REF"
 }
 
-table Point | written: Str {
-  plain     | "."
-  spaced    | " ."
-  comma     | ","
-  after     | "/."
-  before    | "./"
-  both      | "/,/"
+table Spacer | written: Str {
+  nothing    | ""
+  space      | " "
+  slash      | "/"
+  both       | " / "
+}
+
+data Point { before: Spacer, is_comma: Bool, after: Spacer }
+
+// A comma with a space after it only separates parts.
+fn Point.written(self) -> Text {
+  mark = if @is_comma and not @after.written.contains(" ") { "," } else { "." }
+  "{@before.written}{mark}{@after.written}"
 }
 
 table Gap | written: Str {
@@ -119,7 +125,7 @@ fn Spelled.add_class(edit self, class: Class) {
   if not class.decimals.is_empty() {
     var digits = joined(class.decimals)
     if 0 < class.slash_at <= digits.size { digits.insert(class.slash_at, "/") }
-    @text.add("{class.point.written}{digits}")
+    @text.add("{class.point.written()}{digits}")
   }
 
   @place.push(("", class.whole, thousandths(class.decimals)))
