@@ -26,8 +26,8 @@ Filing:
   then the collections in alphabetical order, wherever they stand in the building.
 - Case, accents and apostrophes are ignored, and other punctuation separates parts.
 - Leading zeros and a decimal's trailing zeros are ignored. 92 files as 092, and not with 920.
-- A class number may have slashes anywhere after its whole number, a space before its point, or a
-  comma for its point.
+- A class number may have slashes anywhere after its whole number, spaces beside its point, or a
+  comma for its point. So 641. 5 is 641.5, but 641, 2019 has a year.
 - Digits that are joined to letters are a Cutter number, which is a decimal: S649 is before S65.
 - But joined to the first word they're a class number, as in J599.7, so a Cutter number can't come
   first. With `--scheme lc`, so is the first number after any word, as in REF E184.

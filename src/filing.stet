@@ -88,7 +88,8 @@ pub spec fn read_number(text: [u8], is_class: Bool) -> Reading {
 }
 
 // The size of the decimal point that the text begins with, or 0 if there's none with a digit after
-// it. A class number's may be a comma, with spaces or slashes before it and slashes after it.
+// it. A class number's may have spaces or slashes on either side, and may be a comma if no space
+// follows it.
 pub spec fn point_in(text: [u8], is_class: Bool) -> Int {
   opaque
 
@@ -96,7 +97,9 @@ pub spec fn point_in(text: [u8], is_class: Bool) -> Int {
 
   at = if is_class { spacers_in(text) } else { 0 }
   if at == text.size or not (text[at] == '.' or (is_class and text[at] == ',')) { return 0 }
-  size = at + 1 + if is_class { slashes_in(text[at + 1..]) } else { 0 }
+  rest = text[at + 1..]
+  gap = if not is_class { 0 } else if text[at] == '.' { spacers_in(rest) } else { slashes_in(rest) }
+  size = at + 1 + gap
   if size < text.size and is_digit(text[size]) { size } else { 0 }
 }
 

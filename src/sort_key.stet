@@ -24,6 +24,8 @@ const number_tag: u8 = '#'
 const word_tag: u8 = '$'
 const whole_digit_mark: u8 = ':'  // This sorts above every digit.
 
+const spacers = ascii_set("/ ")  // These may stand beside a class number's point.
+
 // Digits that are joined to one of these words count volumes.
 const volume_words: List<Text> = ["BK", "PT", "VOL"]
 
@@ -108,14 +110,18 @@ fn add_number(edit key: List<u8>, text: [u8], is_class: Bool) -> [u8] {
 }
 
 // Returns what follows the decimal point that `text` begins with, if it does. A class number may be
-// written as 641/.5, 641./5, 641 .5 or 641,5.
+// written as 641/.5, 641./5, 641 .5, 641. 5 or 641,5.
 fn after_point(text: [u8], is_class: Bool) -> [u8]? {
   spec point = filing.point_in(text, is_class)
   claim if result is some(rest) { point > 0 and rest == text[point..] } else { point == 0 }
 
   fraction = try if is_class {
-    at_point = text.trim_start_chars(ascii_set("/ "))
-    (try (at_point.strip_prefix(".") else at_point.strip_prefix(","))).trim_start_chars("/")
+    at_point = text.trim_start_chars(spacers)
+    if at_point.strip_prefix(".") is some(rest) {
+      rest.trim_start_chars(spacers)
+    } else {
+      (try at_point.strip_prefix(",")).trim_start_chars("/")
+    }
   } else {
     text.strip_prefix(".")
   }
