@@ -18,6 +18,10 @@ test "a space after a class number's point doesn't make its decimals whole" {
   expect_ascending(["641", "641, 2019", "641 ZED", "641.1", "641. 49", "641. 5", "641.6"])
 }
 
+test "a class number's decimals are decimals when it's joined to a second word" {
+  expect_ascending(["J q599 ZED", "J q599.64", "J q599.7 ABE", "J q599.75", "J q600", "J q600.1"])
+}
+
 test "whole numbers sort by their value, however long they are" {
   expect_ascending(["000", "005.1", "92", "100", "999.9", "99999999999999999999999"])
   expect_ascending(["030 W v.2", "030 W vol2", "030 W vol. 9", "030 W VOL10"])
