@@ -1,9 +1,16 @@
 import ./model
-import ./spelling { Call }
+import ./spelling { Call, Spelled }
 
 fn expect_ascending(texts: [Str], scheme: Scheme = :dewey) {
   keyed = texts.map(text => (key_of(text, scheme), text))
   expect keyed.reversed().sorted_by(pair => pair.0).map(pair => pair.1) == texts
+}
+
+fn expect_in_place(calls: [Spelled], scheme: Scheme) {
+  keyed = calls.map(call => (key_of(call.text, scheme), copy call.place))
+  for (key, place) in keyed {
+    for (other_key, other_place) in keyed { expect (key < other_key) == (place < other_place) }
+  }
 }
 
 expect key_of("641.50 S65 v.12", :dewey) == "#:::6415$S65$V#::12".bytes
@@ -75,10 +82,13 @@ test "keys sort as the model's parts do" (codes: List<model.Code>) {
 test "both schemes sort by value, however a call number is written" (one: Call, other: Call) {
   scheme = each(Scheme.all)
   calls = (one.blends(other) + other.blends(one)).map(call => call.spelled(scheme))
-  keyed = calls.map(call => (key_of(call.text, scheme), copy call.place))
-  for (key, place) in keyed {
-    for (other_key, other_place) in keyed { expect (key < other_key) == (place < other_place) }
-  }
+  expect_in_place(calls, scheme)
+}
+
+test "a Dewey class sorts by value, whatever words lead up to it" (one: Call, other: Call) {
+  lead = each("q", "J q", "J q ", "REF J", "[Ref]/J", "YA OVERSIZE f", "J PT")
+  calls = (one.blends(other) + other.blends(one)).map(call => call.spelled_after(lead))
+  expect_in_place(calls, :dewey)
 }
 
 test "any text has a key, which spaces around it don't change" (text: Text, scheme: Scheme) {

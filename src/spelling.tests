@@ -92,23 +92,34 @@ pub fn Call.spelled(self, scheme: Scheme) -> Spelled {
   var call = Spelled { text: "", place: [] }
   call.add_lead(@lead, scheme)
   call.add_class(@class)
-  for each_cutter in [@first_cutter, @second_cutter] {
-    cutter = each_cutter else continue
-    call.text.add("{cutter.gap.written}{cutter.letters.written}{joined(cutter.decimals)}")
-    call.place.push((cutter.letters.filed, 0, thousandths(cutter.decimals)))
-  }
-
-  if @year is some(year) {
-    call.text.add(" {year}")
-    call.place.push(("", year, 0))
-  }
-
-  if @volume is some((counter, count)) {
-    call.text.add(" {counter.written}{count}")
-    call.place.append([(counter.filed, 0, 0), ("", count, 0)])
-  }
-
+  call.add_ending(self)
   call
+}
+
+// With a Dewey class of three digits, straight after some text that its place leaves out.
+pub fn Call.spelled_after(self, lead: Str) -> Spelled {
+  var call = Spelled { text: lead, place: [] }
+  call.add_class(Class { ..@class, whole: min(@class.whole, 641), width: 3 })
+  call.add_ending(self)
+  call
+}
+
+fn Spelled.add_ending(edit self, call: Call) {
+  for each_cutter in [call.first_cutter, call.second_cutter] {
+    cutter = each_cutter else continue
+    @text.add("{cutter.gap.written}{cutter.letters.written}{joined(cutter.decimals)}")
+    @place.push((cutter.letters.filed, 0, thousandths(cutter.decimals)))
+  }
+
+  if call.year is some(year) {
+    @text.add(" {year}")
+    @place.push(("", year, 0))
+  }
+
+  if call.volume is some((counter, count)) {
+    @text.add(" {counter.written}{count}")
+    @place.append([(counter.filed, 0, 0), ("", count, 0)])
+  }
 }
 
 fn Spelled.add_lead(edit self, lead: Lead, scheme: Scheme) {
@@ -116,7 +127,8 @@ fn Spelled.add_lead(edit self, lead: Lead, scheme: Scheme) {
   for word in words { @place.push((word.filed, 0, 0)) }
   @text.add(words.map(word => word.written).join(" "))
 
-  // In a Dewey call number, digits that are joined to a second word are a Cutter number.
+  // In a Dewey call number, digits that are joined to a second word don't file with those that
+  // stand apart from it, so spelled_after has them.
   if not lead.is_joined or (scheme == :dewey and words.size > 1) { @text.add(" ") }
 }
 

@@ -54,6 +54,23 @@ pub proof fn classes_sort_as_decimals(
   sorts_by_parts(a, b, scheme)
 }
 
+// And J q599.64 is before J q599.7, where the class is joined to a later word.
+pub proof fn joined_classes_sort_as_decimals(
+  a: Str,
+  b: Str,
+  lead: [u8],
+  letters: [u8],
+  whole: [u8],
+  pair: Pair,
+) {
+  require pair.describes(fold(a), fold(b)), pair.start == lead + letters + whole + "."
+  require has_part(lead), not has_digit(lead), not ends_with_letter(lead)
+  require letters.size > 0, are_letters(letters), not filing.counts_volumes(letters)
+  require whole.size == 3, are_digits(whole)
+
+  claim key_of(a, :dewey) < key_of(b, :dewey)
+}
+
 // 641.5 S649 is before 641.5 S65, B L699 is before B L7, and QA76.J38 is before QA76.J4.
 pub proof fn cutters_sort_as_decimals(
   a: Str,
