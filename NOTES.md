@@ -31,6 +31,8 @@ Filing:
 - Digits that are joined to letters are a Cutter number, which is a decimal: S649 is before S65.
 - But joined to the first word they're a class number, as in J599.7, so a Cutter number can't come
   first. With `--scheme lc`, so is the first number after any word, as in REF E184.
+- A Dewey class that's joined to a later word, as in J q599.7, is filed and cut like the Cutter
+  number q5997. That's the right order among such numbers, but they all come after J q 600.
 - Volumes and copies are whole numbers if they're written as v.2, v 2, vol2, bk2 or pt2. A bare v2
   or c2 can't be told from a Cutter number.
 

@@ -63,7 +63,7 @@ pub spec fn parts_from(text: [u8], is_lc: Bool, is_first: Bool, has_class: Bool)
     number = read_number(text, not has_class)
     [number.part] + parts_from(text[number.size..], is_lc, false, true)
   } else if is_letter(byte) {
-    word = read_word(text, is_first or (is_lc and not has_class))
+    word = read_word(text, is_first or (is_lc and not has_class), has_class)
     [word.part] + parts_from(text[word.size..], is_lc, false, has_class)
   } else {
     parts_from(text[1..], is_lc, is_first, has_class)
@@ -103,8 +103,9 @@ pub spec fn point_in(text: [u8], is_class: Bool) -> Int {
   if size < text.size and is_digit(text[size]) { size } else { 0 }
 }
 
-// Digits that are joined to a word are its decimals, unless they're a class or count volumes.
-pub spec fn read_word(text: [u8], may_lead_class: Bool) -> Reading {
+// Digits that are joined to a word are its decimals, unless they're a class or count volumes. Three
+// of them may be a Dewey class even so, and then those after its point are its decimals too.
+pub spec fn read_word(text: [u8], may_lead_class: Bool, has_class: Bool) -> Reading {
   opaque
 
   claim 0 <= result.size <= text.size
@@ -113,6 +114,12 @@ pub spec fn read_word(text: [u8], may_lead_class: Bool) -> Reading {
   letters = text[..letters_in(text)]
   rest = text[letters.size..]
   size = if may_lead_class or counts_volumes(letters) { 0 } else { digits_in(rest) }
+  if size == 3 and not has_class {
+    class = read_number(rest, true)
+    part = Part { letters, whole: [], decimals: class.part.whole + class.part.decimals }
+    return Reading { part, size: letters.size + class.size }
+  }
+
   Reading { part: Part { letters, whole: [], decimals: rest[..size] }, size: letters.size + size }
 }
 

@@ -24,6 +24,7 @@ const number_tag: u8 = '#'
 const word_tag: u8 = '$'
 const whole_digit_mark: u8 = ':'  // This sorts above every digit.
 
+const dewey_class_size = 3       // Digits before the point, as in 005.1.
 const spacers = ascii_set("/ ")  // These may stand beside a class number's point.
 
 // Digits that are joined to one of these words count volumes.
@@ -47,7 +48,7 @@ pub fn key_of(text: Str, scheme: Scheme) -> List<u8> {
     } else if is_letter(byte) {
       // The 599 of J599 and the 76 of REF QA76 are class numbers, but the 65 of FIC S65 isn't.
       may_lead_class = key.is_empty() or (scheme == :lc and not has_class)
-      rest = add_word(edit key, rest, may_lead_class)
+      rest = add_word(edit key, rest, may_lead_class, has_class)
     } else {
       rest = rest[1..]
     }
@@ -99,14 +100,19 @@ fn add_number(edit key: List<u8>, text: [u8], is_class: Bool) -> [u8] {
   key.grow_by(max(significant.size, 1), whole_digit_mark)
   if significant.is_empty() { key.push('0') } else { key.extend(significant) }
 
-  rest = text[whole.size..]
-  fraction = after_point(rest, is_class) else return rest
+  (decimals, rest) = split_decimals(text[whole.size..], is_class)
+  add_decimal(edit key, decimals)
+  rest
+}
+
+// The digits after the decimal point that `text` begins with, if it does, and what follows them.
+fn split_decimals(text: [u8], is_class: Bool) -> (List<u8>, [u8]) {
+  fraction = after_point(text, is_class) else return ([], text)
 
   // Catalogs put slashes in a class number to show where it may be cut, as in 641.5/945.
   size = fraction.find_where(byte => not byte.is_digit() and not (is_class and byte == '/'))
     else fraction.size
-  add_decimal(edit key, fraction[..size].filter(byte => byte != '/'))
-  fraction[size..]
+  (fraction[..size].filter(byte => byte != '/'), fraction[size..])
 }
 
 // Returns what follows the decimal point that `text` begins with, if it does. A class number may be
@@ -130,10 +136,10 @@ fn after_point(text: [u8], is_class: Bool) -> [u8]? {
 }
 
 // Adds the word that `text` begins with, and returns what follows it.
-fn add_word(edit key: List<u8>, text: [u8], may_lead_class: Bool) -> [u8] {
+fn add_word(edit key: List<u8>, text: [u8], may_lead_class: Bool, has_class: Bool) -> [u8] {
   proved require text.size > 0 and filing.is_letter(text[0])
 
-  spec reading = filing.read_word(text, may_lead_class)
+  spec reading = filing.read_word(text, may_lead_class, has_class)
   claim key == old key + tagged(reading.part) and result == text[reading.size..]
 
   word = text[..text.find_where(byte => not is_letter(byte)) else text.size]
@@ -142,9 +148,17 @@ fn add_word(edit key: List<u8>, text: [u8], may_lead_class: Bool) -> [u8] {
 
   rest = text[word.size..]
   if may_lead_class or volume_words.any(each => each.bytes == word) { return rest }
-  cutter = leading_digits(rest)
-  add_decimal(edit key, cutter)
-  rest[cutter.size..]
+  digits = leading_digits(rest)
+  if has_class or digits.size != dewey_class_size {
+    add_decimal(edit key, digits)
+    return rest[digits.size..]
+  }
+
+  // The 599 of J q599 is a class, though it looks like the Cutter number in B L599. Since classes
+  // are all of one size, they sort just as well as one long decimal, with the point left out.
+  (decimals, after) = split_decimals(rest[digits.size..], is_class: true)
+  add_decimal(edit key, digits + decimals)
+  after
 }
 
 fn add_decimal(edit key: List<u8>, digits: [u8]) { key.extend(digits.trim_end_chars("0")) }

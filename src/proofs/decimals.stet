@@ -69,6 +69,22 @@ pub proof fn joined_classes_sort_as_decimals(
   require whole.size == 3, are_digits(whole)
 
   claim key_of(a, :dewey) < key_of(b, :dewey)
+
+  rest_a = letters + whole + "." + pair.smaller + pair.ends.0
+  rest_b = letters + whole + "." + pair.larger + pair.ends.1
+  prove fold(a).bytes == lead + rest_a and fold(b).bytes == lead + rest_b
+  divides_before_word(lead, rest_a, false, true, false)
+  divides_before_word(lead, rest_b, false, true, false)
+  has_no_number(lead, true)
+  reads_joined_class(letters, whole, pair.smaller, pair.ends.0)
+  reads_joined_class(letters, whole, pair.larger, pair.ends.1)
+  skips_shared_digits(whole, pair.smaller, pair.larger)
+  skips_shared_parts(
+    parts_from(lead, false, true, false),
+    parts_from(rest_a, false, false, false),
+    parts_from(rest_b, false, false, false),
+  )
+  sorts_by_parts(a, b, :dewey)
 }
 
 // 641.5 S649 is before 641.5 S65, B L699 is before B L7, and QA76.J38 is before QA76.J4.
@@ -83,6 +99,9 @@ pub proof fn cutters_sort_as_decimals(
   require pair.describes(fold(a), fold(b)), pair.start == lead + letters
   require if scheme == :lc { has_digit(lead) } else { has_part(lead) }, not ends_with_letter(lead)
   require letters.size > 0, are_letters(letters), not filing.counts_volumes(letters)
+  require scheme == :lc
+    or has_number(filing.parts_of(lead, false))
+    or not (is_like_class(pair.smaller, pair.ends.0) or is_like_class(pair.larger, pair.ends.1))
 
   claim key_of(a, scheme) < key_of(b, scheme)
 
@@ -91,15 +110,20 @@ pub proof fn cutters_sort_as_decimals(
   prove fold(a).bytes == lead + rest_a and fold(b).bytes == lead + rest_b
   divides_before_word(lead, rest_a, is_lc, true, false)
   divides_before_word(lead, rest_b, is_lc, true, false)
-  reads_cutter(letters, pair.smaller, pair.ends.0)
-  reads_cutter(letters, pair.larger, pair.ends.1)
   before = parts_from(lead, is_lc, true, false)
+  reads_cutter(letters, pair.smaller, pair.ends.0, has_number(before))
+  reads_cutter(letters, pair.larger, pair.ends.1, has_number(before))
   skips_shared_parts(
     before,
     parts_from(rest_a, is_lc, false, has_number(before)),
     parts_from(rest_b, is_lc, false, has_number(before)),
   )
   sorts_by_parts(a, b, scheme)
+}
+
+// Three digits that go on past a point, as in 599.7.
+spec fn is_like_class(digits: [u8], end: [u8]) -> Bool {
+  digits.size == 3 and filing.point_in(end, true) > 0
 }
 
 spec fn has_digit(text: [u8]) -> Bool {
@@ -130,12 +154,58 @@ proof fn reads_class(whole: [u8], decimals: [u8], end: [u8]) {
   prove filing.class_decimals_in(decimals + end) == decimals.size
 }
 
-proof fn reads_cutter(letters: [u8], decimals: [u8], end: [u8]) {
+proof fn reads_joined_class(letters: [u8], whole: [u8], decimals: [u8], end: [u8]) {
+  require are_letters(letters), not filing.counts_volumes(letters)
+  require whole.size == 3, are_digits(whole), are_decimals(decimals, end)
+
+  claim filing.read_word(letters + whole + "." + decimals + end, false, false).part
+    == Part { letters, whole: [], decimals: whole + decimals }
+
+  text = letters + whole + "." + decimals + end
+  prove filing.letters_in(text) == letters.size
+  prove text[letters.size..] == whole + "." + decimals + end
+  prove filing.digits_in(text[letters.size..]) == 3
+  reads_class(whole, decimals, end)
+}
+
+proof fn reads_cutter(letters: [u8], decimals: [u8], end: [u8], has_class: Bool) {
   require are_letters(letters), not filing.counts_volumes(letters), are_decimals(decimals, end)
-  claim filing.read_word(letters + decimals + end, false).part
+  require has_class or not is_like_class(decimals, end)
+
+  claim filing.read_word(letters + decimals + end, false, has_class).part
     == Part { letters, whole: [], decimals }
 
   prove filing.letters_in(letters + decimals + end) == letters.size
+  prove (letters + decimals + end)[letters.size..] == decimals + end
+  prove filing.digits_in(decimals + end) == decimals.size
+  prove (decimals + end)[decimals.size..] == end
+}
+
+proof fn skips_shared_digits(shared: [u8], a: [u8], b: [u8]) {
+  require are_digits(shared), are_digits(a), are_digits(b)
+  claim filing.is_smaller_decimal(shared + a, shared + b) == filing.is_smaller_decimal(a, b)
+
+  places = max(a.size, b.size)
+  (long_a, long_b) = (to_places(a, places), to_places(b, places))
+  prove to_places(shared + a, shared.size + places) == shared + long_a
+  prove to_places(shared + b, shared.size + places) == shared + long_b
+  digits_keep_order(long_a, long_b)
+  digits_keep_order(shared + long_a, shared + long_b)
+  same_size_decides(shared, shared, long_a, long_b)
+}
+
+proof fn has_no_number(text: [u8], is_first: Bool) {
+  require not has_digit(text)
+  decreases text.size
+
+  claim not has_number(parts_from(text, false, is_first, false))
+
+  if text.size == 0 { return }
+  if filing.is_letter(text[0]) {
+    has_no_number(text[filing.read_word(text, is_first, false).size..], false)
+  } else {
+    has_no_number(text[1..], is_first)
+  }
 }
 
 proof fn skips_shared_parts(shared: [Part], a: [Part], b: [Part]) {
@@ -156,8 +226,8 @@ proof fn divides_before_class(lead: [u8], rest: [u8], is_lc: Bool, is_first: Boo
 
   if lead.size == 0 { return }
   if filing.is_letter(lead[0]) {
-    word = filing.read_word(lead, is_first or is_lc)
-    prove filing.read_word(lead + rest, is_first or is_lc) == word
+    word = filing.read_word(lead, is_first or is_lc, false)
+    prove filing.read_word(lead + rest, is_first or is_lc, false) == word
     divides_before_class(lead[word.size..], rest, is_lc, false)
   } else {
     divides_before_class(lead[1..], rest, is_lc, is_first)
@@ -184,8 +254,8 @@ proof fn divides_before_word(lead: [u8], rest: [u8], is_lc: Bool, is_first: Bool
     divides_before_word(lead[number.size..], rest, is_lc, false, true)
   } else if filing.is_letter(lead[0]) {
     may_lead_class = is_first or (is_lc and not has_class)
-    word = filing.read_word(lead, may_lead_class)
-    word_stops_at_word(lead, rest, may_lead_class)
+    word = filing.read_word(lead, may_lead_class, has_class)
+    word_stops_at_word(lead, rest, may_lead_class, has_class)
     prove (lead + rest)[word.size..] == lead[word.size..] + rest
     divides_before_word(lead[word.size..], rest, is_lc, false, has_class)
   } else {
@@ -194,9 +264,15 @@ proof fn divides_before_word(lead: [u8], rest: [u8], is_lc: Bool, is_first: Bool
   }
 }
 
-proof fn word_stops_at_word(lead: [u8], rest: [u8], may_lead_class: Bool) {
+proof fn word_stops_at_word(lead: [u8], rest: [u8], may_lead_class: Bool, has_class: Bool) {
   require lead.size > 0, not ends_with_letter(lead), rest.size > 0, filing.is_letter(rest[0])
-  claim filing.read_word(lead + rest, may_lead_class) == filing.read_word(lead, may_lead_class)
+  claim filing.read_word(lead + rest, may_lead_class, has_class)
+    == filing.read_word(lead, may_lead_class, has_class)
+
+  letters = filing.letters_in(lead)
+  prove filing.letters_in(lead + rest) == letters
+  runs_stop_at_word(lead, letters, rest)
+  number_stops_at_word(lead[letters..], rest, true)
 }
 
 proof fn number_stops_at_word(lead: [u8], rest: [u8], is_class: Bool) {
