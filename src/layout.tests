@@ -41,6 +41,10 @@ test "a loan goes with its own collection, however that's punctuated" {
   expect two_aisles(["900", "FIC BELL"], ["[Fic] ABE"], "900", "FIC BELL") == ["1: 900", "2: [Fic"]
 }
 
+test "a book that's marked with nothing but its collection is in that collection" {
+  expect two_aisles(["900", "FIC BELL"], ["FIC"], "900", "FIC BELL") == ["1: 900", "2: FIC"]
+}
+
 test "a loan stays in the earlier bay if its collection has begun there" {
   expect two_aisles(["900", "FIC ABE", "FIC BELL"], ["FIC ARK"], "900", "FIC BELL")
     == ["1: 900 – FIC A", "2: FIC B"]
