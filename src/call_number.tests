@@ -46,6 +46,11 @@ test "punctuation doesn't let a collection's name be cut" {
   expect short_forms("J FIC") == ["J FIC"]
 }
 
+test "FIC and BIO are never cut, whatever is before or after them" {
+  name = "{each("", "J ", "REF ")}{each("FIC", "Bio")}"
+  expect short_forms("{name}{each("", " 92", " Bo")}")[0] == name
+}
+
 test "a call number can be cut wherever the model's can, and nowhere else" (code: model.Code) {
   expect short_forms(code.text()) == code.short_forms()
 }

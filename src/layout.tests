@@ -45,6 +45,13 @@ test "a book that's marked with nothing but its collection is in that collection
   expect two_aisles(["900", "FIC BELL"], ["FIC"], "900", "FIC BELL") == ["1: 900", "2: FIC"]
 }
 
+test "whatever a loan has after its collection's name, it goes to the bay that opens that" {
+  name = each("B", "BIO", "E", "Fic", "J", "J FIC", "REF")
+  (loan, first) = ("{name}{each("", " 92", " ABE", " ABE v.2")}", "{name} BELL")
+  layout = Layout.of(catalog_of(["900", first], [loan]), [bay("1", "900"), bay("2", first)])
+  expect layout.sections.map(section => section.size()) == [1, 2]
+}
+
 test "a loan stays in the earlier bay if its collection has begun there" {
   expect two_aisles(["900", "FIC ABE", "FIC BELL"], ["FIC ARK"], "900", "FIC BELL")
     == ["1: 900 – FIC A", "2: FIC B"]
