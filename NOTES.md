@@ -39,10 +39,11 @@ Filing:
 Ranges:
 - An end is cut from the call number as the catalog writes it. It's never cut inside a whole number
   or a collection's name, which is the first word and any FIC or BIO after it, however they're
-  punctuated. A word that stands alone is taken for an author's name, and can be cut.
+  punctuated. Any other word that stands alone may be an author's name, and can be cut.
 - Whole numbers are read by their value, so a range that ends at v.1 doesn't include v.10.
 - An end that says "exactly" is the last book's call number in full, even its trailing zeros.
 - A range whose two ends are the same is printed as one call number.
+- A loan that's marked just E counts as one of the collection that E SEUSS is in.
 - Books that sort before the first bay's first book go in that bay, with a note unless they're loans.
 - An aisle that comes up again later in the bays' file gets one sign, with a range for each stretch.
 

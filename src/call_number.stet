@@ -13,8 +13,10 @@ pub fn CallNumber.read(written: Str, scheme: Scheme) -> CallNumber? {
   if key.is_empty() { none } else { CallNumber { text, key, scheme } }
 }
 
+// A bare E could be an author's name, but beside E SEUSS it's that collection's.
 pub fn CallNumber.shares_collection(self, other: CallNumber) -> Bool {
-  collection_of(@key) == collection_of(other.key)
+  (own, others) = (collection_of(@key), collection_of(other.key))
+  own == others or @key == others or own == other.key
 }
 
 // The first `size` bytes of the text, if this call number can be shortened to them. 641.52 can be

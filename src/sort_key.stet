@@ -71,17 +71,19 @@ pub proof fn sorts_by_parts(a: Str, b: Str, scheme: Scheme) {
 }
 
 // The start of a key that names its collection, such as FIC or J FIC. It's empty if there's none.
-// A word that stands alone is taken for an author's name.
+// Any other word than FIC or BIO that stands alone is taken for an author's name.
 pub fn collection_of(key: [u8]) -> [u8] {
   word = first_part(key)
-  if key.first() != word_tag or word.size == key.size { return key[..0] }
-  next = first_part(key[word.size..])
-  if subcollections.any(name => name.bytes == next[1..]) {
-    key[..word.size + next.size]
-  } else {
-    word
+  if key.first() != word_tag { return key[..0] }
+  if word.size == key.size {
+    return if is_subcollection(word) { word } else { key[..0] }
   }
+
+  next = first_part(key[word.size..])
+  if is_subcollection(next) { key[..word.size + next.size] } else { word }
 }
+
+fn is_subcollection(part: [u8]) -> Bool { subcollections.any(name => name.bytes == part[1..]) }
 
 fn first_part(key: [u8]) -> [u8] {
   if key.is_empty() { return key }
