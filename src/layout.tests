@@ -38,7 +38,7 @@ test "a loan goes with its own collection when the next bay opens that" {
 test "a loan goes with its own collection, however that's punctuated" {
   expect two_aisles(["J 900", "J/FIC BELL"], ["J/FIC ABE"], "J 900", "J/FIC BELL")
     == ["1: J – J 900", "2: J/FIC"]
-  expect two_aisles(["900", "FIC BELL"], ["[Fic] ABE"], "900", "FIC BELL") == ["1: 900", "2: [Fic"]
+  expect two_aisles(["900", "FIC BELL"], ["[Fic] ABE"], "900", "FIC BELL") == ["1: 900", "2: [Fic]"]
 }
 
 test "a book that's marked with nothing but its collection is in that collection" {
