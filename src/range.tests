@@ -1,3 +1,4 @@
+import ./model
 import ./samples { number }
 
 // "" stands for the end of the shelves.
@@ -33,4 +34,23 @@ test "a range takes in what begins with its end, unless it ends exactly" {
   expect range.holds(number(each("600", "641.5", "641.5 ZED", "641.599")))
   expect not range.holds(number(each("599.9", "641.6", "6415")))
   expect not Range { ..range, ends_exactly: true }.holds(number("641.5 ABE"))
+}
+
+test "a range's brackets are in pairs, and don't change where it ends" (
+  code: model.Code,
+  opens_at: u8,
+  span: u8,
+) {
+  (opener, closer) = each(("[", "]"), ("(", ")"), ("[(", ")]"))
+  var words = code.text().words().map(word => "{word}")
+  from = Int(opens_at) % words.size
+  words[from].insert(0, opener)
+  words[from + Int(span) % (words.size - from)].add(closer)
+  whole = number(words.join(" "))
+  for size in 1..=whole.text.size {
+    end = whole.cut(size) else continue
+    printed = "{Range { start: number("001"), end }} / {Range { start: end, end: number("Z") }}"
+    expect printed.count(opener) == printed.count(closer)
+    expect number("{Range { start: end, end }}").key == end.key
+  }
 }
