@@ -13,6 +13,22 @@ pub fn CallNumber.read(written: Str, scheme: Scheme) -> CallNumber? {
   if key.is_empty() { none } else { CallNumber { text, key, scheme } }
 }
 
+// The text with its brackets closed, since a cut may leave some open, as in [Fic.
+pub fn CallNumber.printed(self) -> Text {
+  var closers = List<Char>()
+  for char in @text.chars {
+    match char {
+      '[' => closers.push(']')
+      '(' => closers.push(')')
+      else => if closers.last() == char { _ = closers.pop() }
+    }
+  }
+
+  var text = copy @text
+  for closer in reverse closers { text.push_char(closer) }
+  text
+}
+
 // A bare E could be an author's name, but beside E SEUSS it's that collection's.
 pub fn CallNumber.shares_collection(self, other: CallNumber) -> Bool {
   (own, others) = (collection_of(@key), collection_of(other.key))

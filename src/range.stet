@@ -15,7 +15,8 @@ pub fn Range.reaches(self, book: CallNumber) -> Bool {
 
 pub Range is Shown {
   fn text(self) -> Text {
-    span = if @start.key == @end.key { copy @start.text } else { "{@start.text} – {@end.text}" }
+    (start, end) = (@start.printed(), @end.printed())
+    span = if @start.key == @end.key { start } else { "{start} – {end}" }
     if @ends_exactly { "{span} exactly" } else { span }
   }
 }
