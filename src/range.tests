@@ -29,6 +29,11 @@ test "a range ends exactly if the next book begins with the whole of its last" {
   expect between("", "600", "641.5 SMI", "641.52") == "600 – 641.5 S"
 }
 
+test "a range that's one call number exactly gives it in full" {
+  expect between("B L5", "B L650", "B L650", "B L653") == "B L6 – B L650 exactly"
+  expect between("B L64", "B L650", "B L650", "B L653") == "B L650 exactly"
+}
+
 test "a range takes in what begins with its end, unless it ends exactly" {
   range = Range { start: number("600"), end: number("641.5") }
   expect range.holds(number(each("600", "641.5", "641.5 ZED", "641.599")))
