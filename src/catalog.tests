@@ -32,3 +32,19 @@ test "each book is in its own range and no other, as a reader sees the text" (
     }
   }
 }
+
+test "a range that says exactly ends with a call number from the catalog" (
+  shelf: List<(model.Code, Bool)>,
+) {
+  // Each book is followed by one that begins with it, so that many ranges have to be exact.
+  texts = shelf.flat_map(((code, _)) => [code.text(), "{code.text()} c.2"])
+  catalog = Catalog.of(texts.map(text => Book { number: number(text) }))
+  firsts = model.first_books(shelf).flat_map(code => [code.text(), "{code.text()} c.2"])
+  for section in catalog.divide(
+    firsts.map(text => number(text)).sorted_by(first => copy first.key)
+  ) {
+    printed = "{section.range}"
+    span = printed.strip_suffix(" exactly") else continue
+    expect texts.has(span.cut_text(" – ").1 else span)
+  }
+}
