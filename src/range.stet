@@ -16,8 +16,11 @@ pub fn Range.reaches(self, book: CallNumber) -> Bool {
 pub Range is Shown {
   fn text(self) -> Text {
     (start, end) = (@start.printed(), @end.printed())
-    span = if @start.key == @end.key { start } else { "{start} – {end}" }
-    if @ends_exactly { "{span} exactly" } else { span }
+    if @start.key == @end.key {
+      return if @ends_exactly { "{end} exactly" } else { start }
+    }
+
+    if @ends_exactly { "{start} – {end} exactly" } else { "{start} – {end}" }
   }
 }
 
