@@ -40,6 +40,10 @@ test "decimals and names can be cut, but not whole numbers or collections" {
   expect short_forms("J FIC Bö") == ["J FIC", "J FIC B", "J FIC Bö"]
 }
 
+test "000 keeps its three zeros in other scripts too" {
+  expect short_forms("٠٠٠.٥") == ["٠٠٠", "٠٠٠.٥"]
+}
+
 test "punctuation doesn't let a collection's name be cut" {
   expect short_forms("[Fic] Bo") == ["[Fic", "[Fic] B", "[Fic] Bo"]
   expect short_forms("J/FIC B") == ["J/FIC", "J/FIC B"]
