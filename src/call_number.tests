@@ -58,3 +58,19 @@ test "FIC and BIO are never cut, whatever is before or after them" {
 test "a call number can be cut wherever the model's can, and nowhere else" (code: model.Code) {
   expect short_forms(code.text()) == code.short_forms()
 }
+
+test "a call number is cut at the same places in any script's digits" (code: model.Code) {
+  (text, zero) = (code.text().replace("005", "000"), each('٠', '०', '０'))
+  expect short_forms(in_digits_from(zero, text))
+    == short_forms(text).map(form => in_digits_from(zero, form))
+}
+
+fn in_digits_from(zero: Char, text: Str) -> Text {
+  var written = copy text
+  for digit in 0..10 {
+    char = Char.of(u32(Int(zero) + digit)) else panic("a script has ten digits")
+    written = written.replace("{digit}", "{char}")
+  }
+
+  written
+}
