@@ -1,6 +1,6 @@
 // A call number as it's printed, together with its place in shelf order.
 import unicode
-import ./sort_key { Scheme, collection_of, key_of }
+import ./sort_key { Scheme, collection_of, fold, key_of }
 
 pub type CallNumber { pub readonly text: Text, pub readonly key: List<u8>, scheme: Scheme }
   // A call number sorts by what is printed, even after it has been shortened.
@@ -51,7 +51,7 @@ pub fn CallNumber.cut(self, size: Int) -> CallNumber? {
   if key.is_empty() or not @key.starts_with(key) { return none }
 
   // F would be a puzzling way to write FIC on a sign, and so would 0 for 000.
-  splits_zeros = @text.get(text.size - 1) == '0' and @text.get(text.size) is some('0'..='9')
+  splits_zeros = fold(text).ends_with("0") and fold(@text[text.size..]).get(0) is some('0'..='9')
   if splits_zeros or key.size < collection_of(@key).size { return none }
   CallNumber { text, key, scheme: @scheme }
 }
@@ -63,9 +63,9 @@ pub spec fn CallNumber.allows_cut(self, text: Str) -> Bool {
   key.size > 0
     and key.is_prefix_of(@key)
     and collection_of(@key).is_prefix_of(key)
-    and not (0 < text.size < @text.size
-      and @text[text.size - 1] == '0'
-      and @text[text.size].is_digit())
+    and not (fold(text).bytes.last() == '0'
+      and fold(@text.trim_prefix(text)).bytes.first() is some(next)
+      and next.is_digit())
 }
 
 // The shortest form of this call number that `is_enough` accepts, or else all of it.

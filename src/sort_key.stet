@@ -173,7 +173,7 @@ fn leading_digits(text: [u8]) -> [u8] {
 fn is_letter(byte: u8) -> Bool { byte.is_letter() or byte >= 128 }
 
 // Puts text in capitals, without accents or apostrophes, so that García files as GARCIA.
-fn fold(text: Str) -> Text {
+pub fn fold(text: Str) -> Text {
   claim if text.is_ascii() and not text.bytes.has('\'') { result == text.upper_ascii() }
 
   if text.is_ascii() { return text.upper_ascii().replace("'", "") }
