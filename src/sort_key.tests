@@ -61,6 +61,11 @@ test "ways of writing one call number sort together" {
     ("j599.7", "J 599.7"),
     ("Fic O'Brien, T.", "FIC OBRIEN T"),
     ("FIC O’BRIEN", "FIC OBRIEN"),
+    ("FIC O´Brien", "FIC OBRIEN"),
+    ("FIC O`Brien", "FIC OBRIEN"),
+    ("FIC ʿAbd", "FIC ABD"),
+    ("FIC STRAUẞ", "FIC Strauß"),
+    ("FIC Ħabib", "FIC HABIB"),
     ("FIC García–Márquez", "FIC GARCIA MARQUEZ"),
     ("FIC Nesbø", "FIC NESBO"),
     ("FIC чехов", "FIC ЧЕХОВ"),
