@@ -75,6 +75,21 @@ test "ways of writing one call number sort together" {
   expect key_of(written, :dewey) == key_of(plain, :dewey)
 }
 
+test "every letter of Europe's Latin alphabets files under A to Z, in either case" {
+  for code in 0xc0..0x180 {
+    letter = "{Char.of(u32(code)) else panic("these are characters")}"
+    key = key_of(letter, :dewey)
+    expect key.is_ascii() and key_of(unicode.lower(letter), :dewey) == key
+  }
+}
+
+test "no mark that's used as an apostrophe changes where a call number files" (code: model.Code) {
+  for mark in "'`´‘’‛′ʹ\u{02ba}ʻʼʽʾʿ＇".chars {
+    marked = code.text().chars.map(char => "{char}{mark}").join("")
+    expect key_of(marked, :dewey) == key_of(code.text(), :dewey)
+  }
+}
+
 test "keys sort as the model's parts do" (codes: List<model.Code>) {
   for a in codes {
     for b in codes {
