@@ -174,11 +174,15 @@ fn is_letter(byte: u8) -> Bool { byte.is_letter() or byte >= 128 }
 
 // Puts text in capitals, without accents or apostrophes, so that García files as GARCIA.
 pub fn fold(text: Str) -> Text {
-  claim if text.is_ascii() and not text.bytes.has('\'') { result == text.upper_ascii() }
+  claim if text.is_ascii() and not text.bytes.has('\'') and not text.bytes.has('`') {
+    result == text.upper_ascii()
+  }
 
-  if text.is_ascii() { return text.upper_ascii().replace("'", "") }
+  if text.is_ascii() and not text.has('`') { return text.upper_ascii().replace("'", "") }
+
+  // A lone ´ is typed for an apostrophe, but Unicode would make it an accent over a space.
   var folded = ""
-  for char in unicode.upper(unicode.nfkd(text)).chars {
+  for char in unicode.upper(unicode.nfkd(text.replace("´", ""))).chars {
     if is_ignored(char) { continue }
     if plain_letters(char) is some(letters) {
       folded.add(letters)
@@ -195,7 +199,7 @@ pub fn fold(text: Str) -> Text {
 }
 
 fn is_ignored(char: Char) -> Bool {
-  char is '\'' | '‘' | '’' | 'ʻ' | 'ʼ' | 'ʹ' | '′'
+  char is '\'' | '`' | '‘' | '’' | '‛' | '′' | 'ʹ' | '\u{02ba}' | 'ʻ' | 'ʼ' | 'ʽ' | 'ʾ' | 'ʿ'
     or unicode.category(char) is :nonspacing_mark | :spacing_mark | :enclosing_mark | :format
 }
 
@@ -203,9 +207,14 @@ fn is_ignored(char: Char) -> Bool {
 table plain_letters(char: Char) -> Str? {
   'Æ'        => "AE"
   'Ð' or 'Đ' => "D"
+  'Ħ'        => "H"
+  'ĸ'        => "K"
   'Ł'        => "L"
+  'Ŋ'        => "N"
   'Ø'        => "O"
   'Œ'        => "OE"
+  'ẞ'        => "SS"
+  'Ŧ'        => "T"
   'Þ'        => "TH"
   else       => none
 }
