@@ -87,3 +87,9 @@ test "a subject needs a name, and a range that runs forwards" {
   expect mistakes(() => { _ = read_subjects(text, :dewey) })
     == ["2: 599 – 500 runs backwards", "3: subject is empty"]
 }
+
+test "subjects whose ends are under another heading are refused" {
+  expect mistakes(() => {
+    _ = read_subjects("from,through,subject\n500,599,Science\n", :dewey)
+  }) == ["1: no column is headed to"]
+}
