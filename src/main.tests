@@ -51,6 +51,21 @@ test "mistakes are reported by file and line" with scenarios {
   })
 }
 
+test "whichever heading is misspelled, staff are told which, or the pages are the same"
+    with scenarios {
+  (name, text) =
+    each(("catalog.csv", catalog_file), ("bays.csv", bays_file), ("subjects.csv", subjects_file))
+
+  heading = each(text.lines()[0].split(',').list())
+  with_example(() => {
+    expect run_command(command).exit_code == 0
+    right = saved_pages()
+    (before, after) = text.cut_text(heading)
+    write_file(name, "{before}{heading}x{after else panic("the file has its own heading")}")
+    expect run_command(command).stderr.words().has(heading) or saved_pages() == right
+  })
+}
+
 test "a file that can't be read is reported" with scenarios {
   with_example(() => {
     expect run_command(command.replace("bays", "gone"))
