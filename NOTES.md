@@ -59,6 +59,6 @@ Subjects:
 Files:
 - Headings may have capitals, or spaces for underscores. Cells may be separated by commas,
   semicolons, tabs or bars. Blank rows are skipped, but a book with no call number is a mistake.
-- The subjects' file may leave out the column `to`, which is then empty in every row.
-- A status that isn't one of README.md's four counts as on the shelf.
+- A status that isn't one of README.md's four counts as on the shelf. A note says so if no book is
+  on loan, since the column may have another heading.
 - A run that's killed or fails as it saves may leave some pages old and some new, but none in part.

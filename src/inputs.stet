@@ -70,7 +70,7 @@ fn check_order(previous: CallNumber, first: CallNumber) {
 
 pub fn read_subjects(text: Str, scheme: Scheme) -> List<Subject> {
   var rows = List<Subject>()
-  sheet.each_row(text, ["from", "subject"], row => {
+  sheet.each_row(text, ["from", "to", "subject"], row => {
     start = call_number_in(row, "from", scheme)
     end = call_number_in(row, if row.cell("to").is_empty() { "from" } else { "to" }, scheme)
     range = Range { start, end }

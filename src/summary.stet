@@ -18,6 +18,10 @@ pub fn of_bays(layout: Layout, subjects: Subjects) -> Text {
 pub fn cautions(layout: Layout) -> List<Text> {
   var found = List<Text>()
   (catalog, opening) = (layout.catalog, layout.bays[0])
+  if not catalog.books.any(book => book.is_on_loan) {
+    found.push("no book has a status of on loan, so they're all taken to be on the shelves")
+  }
+
   earlier = catalog.books[..catalog.count_before(opening.first)]
   if earlier.first_where(book => not book.is_on_loan) is some(stray) {
     found.push(
