@@ -21,6 +21,21 @@ test "a spreadsheet's export is read, with its other columns and blank rows" {
     == [("516", false), ("641.8", true)]
 }
 
+test "other columns are ignored, whatever their headings" {
+  expect catalog_mistakes("call_number,note,Note\n641,a,b\n").is_empty()
+  expect catalog_mistakes("Author, last, first;call_number\nAbe;641\n").is_empty()
+}
+
+test "blank rows are skipped, even above the headings or with too few cells" {
+  expect catalog_mistakes("{each("", ";", " ")}\ncall_number;title\n641;Soup\n \n").is_empty()
+  expect catalog_mistakes("\n\nnumber\n641\n") == ["3: no column is headed call_number"]
+}
+
+test "a row with too few cells doesn't hide the mistakes below it" {
+  expect catalog_mistakes("call_number,title\n641\n???,Odd\n")
+    == ["2: a row has a different number of cells than the header", "3: ??? isn't a call number"]
+}
+
 test "four statuses mark a loan, and no others" {
   loan = each("on loan", "Loan", " CHECKED  OUT ", "out")
   other = each("", "on shelf", "outsize", "not on loan")
