@@ -108,3 +108,41 @@ test "subjects whose ends are under another heading are refused" {
     _ = read_subjects("from,through,subject\n500,599,Science\n", :dewey)
   }) == ["1: no column is headed to"]
 }
+
+table Heading | written: Str {
+  empty       | ""
+  note        | "Note"
+  author      | "Author, last, first"
+  shelf       | "Shelf | bay; floor"
+}
+
+type BlankCells = Int where 0 <= it <= 6
+
+// A line of a file, with the blank lines above it.
+data Padded { blanks: List<BlankCells>, is_spaced: Bool }
+
+fn Padded.text(self, cells: [Str], separator: Str) -> Text {
+  gap = if @is_spaced { " " } else { "" }
+  quoted = cells.map(cell => if cell.contains(separator) { "\"{cell}\"" } else { copy cell })
+  @blanks.map(size => "{gap}{separator.repeat(size)}\n").join("") + quoted.join(separator) + "\n"
+}
+
+test "blank rows and other columns change no book, and no mistake but for its line" (
+  others: (List<Heading>, List<Heading>),
+  lines: (Padded, Padded, Padded),
+) {
+  separator = each(",", ";", "\t", "|")
+  (left, right) = (others.0.map(other => other.written), others.1.map(other => other.written))
+  text = lines.0.text(left + ["Status", "Call number"] + right, separator)
+    + lines.1.text(left + ["out", "641"] + right, separator)
+  expect read_catalog(text, :dewey).books.map(book => (copy book.number.text, book.is_on_loan))
+    == [("641", true)]
+
+  mistaken = text + lines.2.text(left + ["out", "???"] + right, separator)
+  expect catalog_mistakes(mistaken) == ["{mistaken.count("\n")}: ??? isn't a call number"]
+}
+
+test "a column that's used can't be there twice" {
+  expect catalog_mistakes("call_number,status,{each("Call Number", "Status")}\n1,2,3\n")
+    == ["1: two columns have the same name"]
+}
