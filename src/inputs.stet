@@ -3,7 +3,7 @@ import ./call_number { CallNumber }
 import ./catalog { Book, Catalog }
 import ./layout { Bay }
 import ./range { Range }
-import ./sheet { BadRow, Row }
+import ./sheet { BadRow, Columns, Row }
 import ./sort_key { Scheme }
 import ./subjects { Subject }
 
@@ -11,10 +11,11 @@ const loan_statuses: List<Text> = ["on loan", "loan", "checked out", "out"]
 
 pub fn read_catalog(text: Str, scheme: Scheme) -> Catalog {
   var books = List<Book>()
-  sheet.each_row(text, ["call_number"], row => {
+  sheet.each_row(text, Columns { required: ["call_number"], optional: ["status"] }, row => {
     books.push(Book {
       number: call_number_in(row, "call_number", scheme),
-      is_on_loan: loan_statuses.has(row.cell("status").lower_ascii()),
+      is_on_loan: row.optional_cell("status") is some(status)
+        and loan_statuses.has(status.lower_ascii()),
     })
   })
 
@@ -23,7 +24,7 @@ pub fn read_catalog(text: Str, scheme: Scheme) -> Catalog {
 
 pub fn read_bays(text: Str, scheme: Scheme, catalog: Catalog) -> List<Bay> {
   var bays = List<Bay>(), names = Set<(Text, Text)>()
-  sheet.each_row(text, ["aisle", "bay", "first_book"], row => {
+  sheet.each_row(text, Columns { required: ["aisle", "bay", "first_book"] }, row => {
     bay = Bay {
       aisle: row.required_cell("aisle"),
       name: row.required_cell("bay"),
@@ -70,7 +71,7 @@ fn check_order(previous: CallNumber, first: CallNumber) {
 
 pub fn read_subjects(text: Str, scheme: Scheme) -> List<Subject> {
   var rows = List<Subject>()
-  sheet.each_row(text, ["from", "to", "subject"], row => {
+  sheet.each_row(text, Columns { required: ["from", "to", "subject"] }, row => {
     start = call_number_in(row, "from", scheme)
     end = call_number_in(row, if row.cell("to").is_empty() { "from" } else { "to" }, scheme)
     range = Range { start, end }

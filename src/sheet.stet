@@ -10,12 +10,20 @@ pub data Mistakes { list: List<Mistake> }
 // What a row's handler fails with.
 pub data BadRow { message: Text }
 
+// The headings that a file has to have, and those that it may. All others are ignored.
+pub data Columns { required: List<Text>, optional: List<Text> = [] }
+
 pub type Row { names: [Text], cells: [Text] }
 
-// The cell without extra spaces, or "" if the file doesn't have this column.
+const separators: List<csv.Separator> = [',', ';', '\t', '|']
+
+// The cell without extra spaces, or none if the file doesn't have this column.
+pub fn Row.optional_cell(self, column: Str) -> Text? {
+  unicode.words(@cells[try @names.find_where(name => name == column)]).join(" ")
+}
+
 pub fn Row.cell(self, column: Str) -> Text {
-  at = @names.find_where(name => name == column) else return ""
-  unicode.words(@cells[at]).join(" ")
+  @optional_cell(column) else panic("{column} is a required column")
 }
 
 pub fn Row.required_cell(self, column: Str) -> Text {
@@ -24,36 +32,74 @@ pub fn Row.required_cell(self, column: Str) -> Text {
   cell
 }
 
-// Passes on each row that isn't blank. The first line has to name all of `columns`, and some row
-// has to follow it.
-pub fn each_row(text: Str, columns: [Str], handle: fn(Row) fails BadRow) {
+// Blank rows are skipped. The first of the others has the headings, and the rest are passed on.
+// There has to be at least one.
+pub fn each_row(text: Str, columns: Columns, handle: fn(Row) fails BadRow) {
   var mistakes = List<Mistake>(), has_rows = false
   {
-    var reader = open(text, columns)
-    while reader.next() {
-      if reader.row.all(cell => unicode.trim(cell).is_empty()) { continue }
+    var reader = csv.reader(text, separator_of(text, columns))
+    (line, names) = read_headings(edit reader)
+    check_headings(names, columns, line)
+    while next_row(edit reader) {
       has_rows = true
-      handle(Row { names: reader.names, cells: reader.row }) catch bad {
+      if reader.row.size != names.size {
+        mistakes.push(malformed(reader.line, :wrong_cell_count))
+        continue
+      }
+
+      handle(Row { names, cells: reader.row }) catch bad {
         mistakes.push(Mistake { line: reader.line, message: bad.message })
       }
     }
 
     if not has_rows {
-      mistakes.push(Mistake { line: 1, message: "no rows follow the headings" })
+      mistakes.push(Mistake { line, message: "no rows follow the headings" })
     }
   } catch csv.ParseError(error) {
-    mistakes.push(Mistake { line: error.line, message: "{error.kind.message()}" })
+    mistakes.push(malformed(error.line, error.kind))
   }
 
   if not mistakes.is_empty() { fail Mistakes { list: mistakes } }
 }
 
-fn open(text: Str, columns: [Str]) -> csv.Reader {
-  var reader = csv.named_reader(text, csv.guess_separator(text.cut('\n').0))
-  reader.rename_columns(name => unicode.words(name).join("_").lower_ascii())
-  missing = columns.filter(column => not reader.names.any(name => name == column))
-  if missing.is_empty() { return reader }
-  fail Mistakes {
-    list: missing.map(column => Mistake { line: 1, message: "no column is headed {column}" }),
+// The separator that brings out the required headings. If none does, a guess serves to say which
+// are missing.
+fn separator_of(text: Str, columns: Columns) -> csv.Separator {
+  for separator in separators {
+    var reader = csv.reader(text, separator)
+    (_, names) = read_headings(edit reader) catch _ { continue }
+    if columns.required.all(column => names.has(column)) { return separator }
   }
+
+  csv.guess_separator(text)
+}
+
+// The line that the headings are on, and their names.
+fn read_headings(edit reader: csv.Reader) -> (Int, List<Text>) {
+  if not next_row(edit reader) { return (1, []) }
+  (reader.line, reader.row.map(name => unicode.words(name).join("_").lower_ascii()))
+}
+
+fn check_headings(names: [Text], columns: Columns, line: Int) {
+  var list = columns.required
+    .filter(column => not names.has(column))
+    .map(column => Mistake { line, message: "no column is headed {column}" })
+  used = columns.required + columns.optional
+  if used.any(column => names.count(name => name == column) > 1) {
+    list.push(malformed(line, :duplicate_column))
+  }
+
+  if not list.is_empty() { fail Mistakes { list } }
+}
+
+fn next_row(edit reader: csv.Reader) -> Bool {
+  while reader.next() {
+    if reader.row.any(cell => not unicode.trim(cell).is_empty()) { return true }
+  }
+
+  false
+}
+
+fn malformed(line: Int, kind: csv.ErrorKind) -> Mistake {
+  Mistake { line, message: "{kind.message()}" }
 }
