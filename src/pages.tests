@@ -58,6 +58,13 @@ test "the finder lists bays by call number, and the subjects that have books by 
   ]
 }
 
+test "the signs and the finder say that 920 isn't in a range that ends at 92" {
+  expect not Range { start: number("001"), end: number("92") }.holds(number("920"))
+  (layout, subjects) = library()
+  printed = each(signs(layout, subjects), finder(layout, subjects))
+  expect printed.text().contains("92 doesn’t include 920")
+}
+
 test "each bay has a cart label, which counts its loans and the copies at its ends" {
   lines = visible_lines(cart_labels(library().0).text())
   expect lines.chunks(5).map(label => label.join(" / ")) == [
