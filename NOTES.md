@@ -41,7 +41,6 @@ Ranges:
   or a collection's name, which is the first word and any FIC or BIO after it, however they're
   punctuated. Any other word that stands alone may be an author's name, and can be cut.
 - Brackets that a cut leaves open are closed on the sign, as in [Fic] or FIC (S).
-- Whole numbers are read by their value, so a range that ends at v.1 doesn't include v.10.
 - An end that says "exactly" is the last book's call number in full, even its trailing zeros.
 - A range whose two ends are the same is printed as one call number.
 - A loan that's marked just E counts as one of the collection that E SEUSS is in.

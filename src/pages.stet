@@ -111,7 +111,8 @@ fn with_copies(catalog: Catalog, at: Int) -> Text {
 
 fn help() -> Html {
   advice = "A range includes all that begins with its last call number, unless it says “exactly”."
-  "<p class='help'>{advice}</p>\n"
+  caveat = "But class and volume numbers are read whole, so 92 doesn’t include 920."
+  "<p class='help'>{advice} {caveat}</p>\n"
 }
 
 fn page(title: Str, body: [Html]) -> Html {
