@@ -11,6 +11,21 @@
   check that they're there. Two bays with the same first book are refused: list them as one.
 - **Do readers expect a range's end to be included?** It is, along with all that begins with it. So
   ranges have gaps between them, and a book that's bought later may fall into one.
+- **Does any bay hold the end of one collection and the start of another, with a third between them
+  in the alphabet?** Say that FIC runs into MYS, and J is elsewhere. The first MYS books then go in
+  J's last bay, and only its range in the summary shows it. So do the 100s, if 92 is shelved apart.
+  For now, list such a bay twice, as 4 and 4b. The alternative is a list of the collections in order.
+- **What are the collections' names?** They're guessed: a first word, and FIC or BIO after it. So
+  J E, J FICTION and fiction that's marked with just its author aren't collections, and a loan that
+  opens one goes in the bay before. That same list would settle it.
+- **Does any call number begin with a Cutter number, or write a volume as v2, no2 or book2?** S649
+  then files after S65, like a class. And v10 files with v1 and before v2, like a Cutter number. The
+  alternative is an option that says how the library writes them.
+- **Which statuses does the catalog have?** Overdue, Checked-out and In transit count as on the
+  shelf. The alternative is to refuse a status that isn't known, or take any such for a loan.
+- **Should a subject's end be read more narrowly than a sign's?** B for biography also takes in
+  BOARD, as Q has to take in QA. And 641.50 is 641.5, so it takes in 641.59. The alternative is to
+  match whole words in Dewey, and to keep trailing zeros, which a spreadsheet may have added.
 
 ## Rules that must always hold
 1. Every cataloged book, on the shelf or on loan, is in exactly one bay's range and one aisle's.
@@ -31,8 +46,8 @@ Filing:
 - Digits that are joined to letters are a Cutter number, which is a decimal: S649 is before S65.
 - But joined to the first word they're a class number, as in J599.7, so a Cutter number can't come
   first. With `--scheme lc`, so is the first number after any word, as in REF E184.
-- A Dewey class that's joined to a later word, as in J q599.7, is filed and cut like the Cutter
-  number q5997. That's the right order among such numbers, but they all come after J q 600.
+- A Dewey class of three digits that's joined to a later word, as in J q599.7, is filed and cut like
+  the Cutter number q5997. That's the right order among such numbers, but they all follow J q 600.
 - Volumes and copies are whole numbers if they're written as v.2, v 2, vol2, bk2 or pt2. A bare v2
   or c2 can't be told from a Cutter number.
 
@@ -58,6 +73,7 @@ Subjects:
 Files:
 - Headings may have capitals, or spaces for underscores. Cells may be separated by commas,
   semicolons, tabs or bars. Blank rows are skipped, but a book with no call number is a mistake.
+- Names of aisles, bays and subjects are compared as they're written, so a and A are two aisles.
 - A status that isn't one of README.md's four counts as on the shelf. A note says so if no book is
   on loan, since the column may have another heading.
 - A run that's killed or fails as it saves may leave some pages old and some new, but none in part.
