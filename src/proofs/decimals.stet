@@ -72,7 +72,6 @@ pub proof fn joined_classes_sort_as_decimals(
 
   rest_a = letters + whole + "." + pair.smaller + pair.ends.0
   rest_b = letters + whole + "." + pair.larger + pair.ends.1
-  prove fold(a).bytes == lead + rest_a and fold(b).bytes == lead + rest_b
   divides_before_word(lead, rest_a, false, true, false)
   divides_before_word(lead, rest_b, false, true, false)
   has_no_number(lead, true)
@@ -163,8 +162,6 @@ proof fn reads_joined_class(letters: [u8], whole: [u8], decimals: [u8], end: [u8
 
   text = letters + whole + "." + decimals + end
   prove filing.letters_in(text) == letters.size
-  prove text[letters.size..] == whole + "." + decimals + end
-  prove filing.digits_in(text[letters.size..]) == 3
   reads_class(whole, decimals, end)
 }
 
@@ -174,11 +171,6 @@ proof fn reads_cutter(letters: [u8], decimals: [u8], end: [u8], has_class: Bool)
 
   claim filing.read_word(letters + decimals + end, false, has_class).part
     == Part { letters, whole: [], decimals }
-
-  prove filing.letters_in(letters + decimals + end) == letters.size
-  prove (letters + decimals + end)[letters.size..] == decimals + end
-  prove filing.digits_in(decimals + end) == decimals.size
-  prove (decimals + end)[decimals.size..] == end
 }
 
 proof fn skips_shared_digits(shared: [u8], a: [u8], b: [u8]) {
@@ -187,11 +179,8 @@ proof fn skips_shared_digits(shared: [u8], a: [u8], b: [u8]) {
 
   places = max(a.size, b.size)
   (long_a, long_b) = (to_places(a, places), to_places(b, places))
-  prove to_places(shared + a, shared.size + places) == shared + long_a
-  prove to_places(shared + b, shared.size + places) == shared + long_b
   digits_keep_order(long_a, long_b)
   digits_keep_order(shared + long_a, shared + long_b)
-  same_size_decides(shared, shared, long_a, long_b)
 }
 
 proof fn has_no_number(text: [u8], is_first: Bool) {
@@ -270,8 +259,6 @@ proof fn word_stops_at_word(lead: [u8], rest: [u8], may_lead_class: Bool, has_cl
     == filing.read_word(lead, may_lead_class, has_class)
 
   letters = filing.letters_in(lead)
-  prove filing.letters_in(lead + rest) == letters
-  runs_stop_at_word(lead, letters, rest)
   number_stops_at_word(lead[letters..], rest, true)
 }
 
