@@ -14,7 +14,7 @@
 - **Does any bay hold the end of one collection and the start of another, with a third between them
   in the alphabet?** Say that FIC runs into MYS, and J is elsewhere. The first MYS books then go in
   J's last bay, and only its range in the summary shows it. So do the 100s, if 92 is shelved apart.
-  For now, list such a bay twice, as 4 and 4b. The alternative is a list of the collections in order.
+  List such a bay twice, as 4 and 4b. The alternative is to ask for a list of collections.
 - **What are the collections' names?** They're guessed: a first word, and FIC or BIO after it. So
   J E, J FICTION and fiction that's marked with just its author aren't collections, and a loan that
   opens one goes in the bay before. That same list would settle it.
@@ -54,7 +54,7 @@ Filing:
 Ranges:
 - An end is cut from the call number as the catalog writes it. It's never cut inside a whole number
   or a collection's name, which is the first word and any FIC or BIO after it, however they're
-  punctuated. Any other word that stands alone may be an author's name, and can be cut.
+  punctuated. A lone word other than FIC or BIO may be an author's name, and can be cut.
 - Brackets that a cut leaves open are closed on the sign, as in [Fic] or FIC (S).
 - An end that says "exactly" is the last book's call number in full, even its trailing zeros.
 - A range whose two ends are the same is printed as one call number.
