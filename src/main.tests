@@ -177,3 +177,34 @@ test "whatever fails, each page is whole, and all are new if the run succeeds" w
     }
   })
 }
+
+fn write_catalog(rows: [Str]) { write_rows("catalog.csv", "call_number,status", rows) }
+fn write_bays(rows: [Str]) { write_rows("bays.csv", "aisle,bay,first_book", rows) }
+fn write_subjects(rows: [Str]) { write_rows("subjects.csv", "from,to,subject", rows) }
+
+fn write_rows(name: Str, headings: Str, rows: [Str]) {
+  write_file(name, "{headings}\n{rows.join("\n")}\n")
+}
+
+test "a bay that runs into another collection keeps its range, and is noted" with scenarios {
+  with_example(() => {
+    write_catalog([
+      "973 MCC,", "FIC ABBOTT,", "FIC YOUNG,", "J 599 BAT,", "J 811 SIL,", "MYS ADAMS,",
+      "MYS CHRISTIE,", "MYS DOYLE,on loan",
+    ])
+    write_bays(["1,A,973 MCC", "2,A,FIC ABBOTT", "5,A,J 599 BAT", "2,B,MYS CHRISTIE"])
+    write_subjects(["900,999,History", "FIC,,Fiction", "J,,Children", "MYS,,Mystery"])
+    expect run_command(command) == CommandResult {
+      stdout: """
+        Aisle  Bay  Books  Range          Leading subjects
+        1      A        1  973            History
+        2      A        2  FIC            Fiction
+        5      A        3  J – MYS A      Children, Mystery
+        2      B        2  MYS C – MYS D  Mystery
+
+        """,
+      stderr: "shelf-signs: note: check that MYS ADAMS is in aisle 5, bay A, "
+        + "or else add a row that begins with it\n",
+    }
+  })
+}
