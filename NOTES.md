@@ -11,10 +11,6 @@
   check that they're there. Two bays with the same first book are refused: list them as one.
 - **Do readers expect a range's end to be included?** It is, along with all that begins with it. So
   ranges have gaps between them, and a book that's bought later may fall into one.
-- **Does any bay hold the end of one collection and the start of another, with a third between them
-  in the alphabet?** Say that FIC runs into MYS, and J is elsewhere. The first MYS books then go in
-  J's last bay, and only its range in the summary shows it. So do the 100s, if 92 is shelved apart.
-  List such a bay twice, as 4 and 4b. The alternative is to ask for a list of collections.
 - **What are the collections' names?** They're guessed: a first word, and FIC or BIO after it. So
   J E, J FICTION and fiction that's marked with just its author aren't collections, and a loan that
   opens one goes in the bay before. That same list would settle it.
@@ -34,6 +30,7 @@
 4. A boundary is no longer than it has to be, and no range reads backwards.
 5. Call numbers sort by their parts: decimals as decimals, and whole numbers by their value.
 6. If the input has a mistake, I'm told where, and the signs that I had are left alone.
+7. A Dewey bay whose shelved books run into another collection never passes without a note.
 
 ## Other rules
 Filing:
@@ -60,6 +57,8 @@ Ranges:
 - A range whose two ends are the same is printed as one call number.
 - A loan that's marked just E counts as one of the collection that E SEUSS is in.
 - Books that sort before the first bay's first book go in that bay, with a note unless they're loans.
+- For the note on a bay that runs into another collection, books with no prefix are one collection.
+  That includes a lone word such as SMITH, except where it begins the bay and SMITH J is next.
 - An aisle that comes up again later in the bays' file gets one sign, with a range for each stretch.
 
 Subjects:

@@ -284,6 +284,44 @@ fn stretch_openers(bays: [Bay]) -> List<Size> {
   openers
 }
 
+// The first shelved book after a bay's first that's in another collection. It may well stand in
+// some other bay, since collections needn't be shelved in alphabetical order.
+pub fn Layout.stray_in(self, bay: Size) -> read Book? {
+  require bay < @bays.size
+
+  spec first = @bays[bay].first
+  claim every book in @catalog.books {
+    if @shelves_after_first(bay, book) and not book.number.shares_collection(first) {
+      result is some(stray) and stray.number.key <= book.number.key
+    }
+  }
+
+  claim if result is some(stray) {
+    @shelves_after_first(bay, stray)
+      and (not stray.number.shares_collection(first) or any book in @catalog.books {
+        @shelves_after_first(bay, book) and not stray.number.shares_collection(book.number)
+      })
+  }
+
+  (opener, section) = (@bays[bay].first, @sections[bay])
+  books = @catalog.books[section.from..section.to]
+  at = try books.find_where(book => not book.is_on_loan and opener.key < book.number.key)
+
+  // A bare E shares a collection with both E SEUSS and SMITH, so the next book settles which it is.
+  second = books[at].number
+  books[at..].first_where(book => {
+    not book.is_on_loan
+      and not (book.number.shares_collection(opener) and book.number.shares_collection(second))
+  })
+}
+
+spec fn Layout.shelves_after_first(self, bay: Int, book: Book) -> Bool {
+  0 <= bay < @bays.size
+    and not book.is_on_loan
+    and @bays[bay].first.key < book.number.key
+    and @sections[bay].range.holds(book.number)
+}
+
 // The aisles that have any of the books in these sections, in the same order as `aisles`.
 pub fn Layout.aisles_with(self, wanted: [Section]) -> List<Text> {
   claim result.all_distinct(aisle => aisle)

@@ -86,7 +86,7 @@ fn run(options: Options) {
     fail Failure.unwritten("{e}")
   }
 
-  for caution in summary.cautions(layout) { say("note: {caution}") }
+  for caution in summary.cautions(layout, options.scheme) { say("note: {caution}") }
 }
 
 fn say(message: Str) {

@@ -208,3 +208,29 @@ test "a bay that runs into another collection keeps its range, and is noted" wit
     }
   })
 }
+
+test "a bay that's listed twice gets a range for each of its collections" with scenarios {
+  with_example(() => {
+    write_catalog(["FIC ABBOTT,", "J 599 BAT,", "MYS ADAMS,", "MYS CHRISTIE,", "MYS DOYLE,out"])
+    write_bays(["2,A,FIC ABBOTT", "5,A,J 599 BAT", "2,A2,MYS ADAMS", "2,B,MYS CHRISTIE"])
+    expect run_command(command) == CommandResult {
+      stdout: """
+        Aisle  Bay  Books  Range          Leading subjects
+        2      A        1  FIC            Fiction
+        5      A        1  J
+        2      A2       1  MYS – MYS A
+        2      B        2  MYS C – MYS D
+
+        """,
+    }
+  })
+}
+
+test "a bay may run from one Library of Congress class into another" with scenarios {
+  with_example(() => {
+    write_catalog(["Q175 .K95,", "QA76.6 .K6,", "QB43 .S2,out"])
+    write_bays(["1,A,Q175 .K95"])
+    result = run_command("{command} --scheme lc")
+    expect result.exit_code == 0 and result.stderr == ""
+  })
+}

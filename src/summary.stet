@@ -1,6 +1,7 @@
 // What the command prints in the terminal, for staff to check before they use any paper.
 import unicode
 import ./layout { Layout }
+import ./sort_key { Scheme }
 import ./subjects { Subjects }
 
 pub fn of_bays(layout: Layout, subjects: Subjects) -> Text {
@@ -15,7 +16,7 @@ pub fn of_bays(layout: Layout, subjects: Subjects) -> Text {
 }
 
 // What the files allow but can't confirm, so that someone should look at the shelves.
-pub fn cautions(layout: Layout) -> List<Text> {
+pub fn cautions(layout: Layout, scheme: Scheme) -> List<Text> {
   var found = List<Text>()
   (catalog, opening) = (layout.catalog, layout.bays[0])
   if not catalog.books.any(book => book.is_on_loan) {
@@ -36,6 +37,17 @@ pub fn cautions(layout: Layout) -> List<Text> {
       found.push(
         "check that all {shelved.with_commas()} shelved books marked {bay.first.text} "
           + "are in aisle {bay.aisle}, bay {bay.name}"
+      )
+    }
+  }
+
+  // A Library of Congress number's first word is usually its class, and not a collection.
+  if scheme == :dewey {
+    for at, bay in layout.bays {
+      stray = layout.stray_in(at) else continue
+      found.push(
+        "check that {stray.number.text} is in aisle {bay.aisle}, bay {bay.name}, "
+          + "or else add a row that begins with it"
       )
     }
   }

@@ -25,7 +25,8 @@ fn stray_notes(books: [Book], firsts: [Text]) -> List<Text> {
     first: number(firsts[at]),
   })
 
-  cautions(Layout.of(Catalog.of(copy books), bays)).filter(note => note.contains("add a row"))
+  cautions(Layout.of(Catalog.of(copy books), bays), :dewey)
+    .filter(note => note.contains("add a row"))
 }
 
 fn stray_note(book: Str, at: Int) -> Text {
@@ -55,4 +56,16 @@ test "each bay that runs into another collection is noted once, by its first suc
     shelf.map(((entry, _)) => Book { number: number(entry.text()), is_on_loan: entry.is_on_loan })
 
   expect stray_notes(books, firsts.map(entry => entry.text())) == expected
+}
+
+test "a lone word has no prefix, unless it's the name of the next book's collection" {
+  (shelf, stray): (List<Text>, Text?) = each(
+    (["973 MCC", "SMITH", "SNOW"], none),
+    (["973 MCC", "FIC"], "FIC"),
+    (["E", "E SEUSS", "E WILLEMS"], none),
+    (["E", "E SEUSS", "SMITH"], "SMITH"),
+  )
+
+  expect stray_notes(shelf.map(text => Book { number: number(text) }), shelf[..1])
+    == if stray is some(book) { [stray_note(book, 0)] } else { [] }
 }
