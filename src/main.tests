@@ -234,3 +234,85 @@ test "a bay may run from one Library of Congress class into another" with scenar
     expect result.exit_code == 0 and result.stderr == ""
   })
 }
+
+test "v10 files after v2, and a bay can begin with it" with scenarios {
+  with_example(() => {
+    write_catalog([
+      "741.5 ODA v10,",
+      "741.5 ODA v1,",
+      "741.5 ODA v.3,",
+      "741.5 ODA v100,",
+      "741.5 ODA v2,",
+      "741.5 ODA v9,on loan",
+      "741.5 ODA v11,",
+    ])
+    write_bays(["1,A,741.5 ODA v1", "1,B,741.5 ODA v10"])
+    write_subjects(["741.5,,Comics"])
+    expect run_command(command) == CommandResult {
+      stdout: """
+        Aisle  Bay  Books  Range                           Leading subjects
+        1      A        4  741 – 741.5 ODA v9              Comics
+        1      B        3  741.5 ODA v10 – 741.5 ODA v100  Comics
+
+        """,
+    }
+  })
+}
+
+test "digits that are joined to NO or BOOK are a volume, but not to a capital V" with scenarios {
+  with_example(() => {
+    write_catalog([
+      "823 V6,",
+      "823 V531,",
+      "823 V7,on loan",
+      "FIC RIORDAN Book10,",
+      "FIC RIORDAN book2,",
+      "FIC RIORDAN book1,",
+      "MAG TIME no12,",
+      "MAG TIME NO3,",
+    ])
+    write_bays([
+      "1,A,823 V531",
+      "1,B,823 V6",
+      "2,A,FIC RIORDAN book1",
+      "2,B,FIC RIORDAN Book10",
+      "3,A,MAG TIME NO3",
+      "3,B,MAG TIME no12",
+    ])
+    write_subjects(["823,,Novels", "FIC,,Fiction", "MAG,,Magazines"])
+    expect run_command(command) == CommandResult {
+      stdout: """
+        Aisle  Bay  Books  Range                    Leading subjects
+        1      A        1  823 – 823 V5             Novels
+        1      B        2  823 V6 – 823 V7          Novels
+        2      A        2  FIC – FIC RIORDAN book2  Fiction
+        2      B        1  FIC RIORDAN Book10       Fiction
+        3      A        1  MAG – MAG TIME NO3       Magazines
+        3      B        1  MAG TIME no12            Magazines
+
+        """,
+    }
+  })
+}
+
+test "Library of Congress numbers have the same volumes, and Q takes QA" with scenarios {
+  with_example(() => {
+    write_catalog([
+      "Q175 .K95,",
+      "QA76.6 .K6 v10,",
+      "QA76.6 .K6 v2,",
+      "QA76.6 .K6 v1,on loan",
+      "QB43 .S2,",
+    ])
+    write_bays(["1,A,Q175 .K95", "1,B,QA76.6 .K6 v10"])
+    write_subjects(["Q,,Science"])
+    expect run_command("{command} --scheme lc") == CommandResult {
+      stdout: """
+        Aisle  Bay  Books  Range                Leading subjects
+        1      A        3  Q – QA76.6 .K6 v2    Science
+        1      B        2  QA76.6 .K6 v10 – QB  Science
+
+        """,
+    }
+  })
+}
