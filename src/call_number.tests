@@ -74,3 +74,11 @@ fn in_digits_from(zero: Char, text: Str) -> Text {
 
   written
 }
+
+test "a volume is cut at the same places with or without its point" (code: model.Code) {
+  word = each("v", "no", "Book")
+  lead = "{model.Code { ..code, volume: none }.text()} {word}"
+  count = each("2", "10", "100", "007")
+  expect short_forms("{lead}{count} c.2")
+    == short_forms("{lead}.{count} c.2").map(form => form.replace("{lead}.", lead))
+}

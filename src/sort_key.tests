@@ -114,3 +114,31 @@ test "a Dewey class sorts by value, whatever words lead up to it" (one: Call, ot
 test "any text has a key, which spaces around it don't change" (text: Text, scheme: Scheme) {
   expect key_of(" {text} ", scheme) == key_of(text, scheme)
 }
+
+test "volumes are in order, however each is spelled and wherever it stands" {
+  lead = each("", "FIC ODA ", "741.5 ODA ", "741.5 S65", "QA76.6 .K6.", "FIC GARCÍA (")
+  scheme = each(Scheme.all)
+  for joined in ["v", "vol", "VOL", "bk", "Bk", "pt", "PT", "no", "NO", "book", "Book"] {
+    word = joined.upper_ascii()
+    spellings = [joined, "{joined}.", "{joined} ", "{joined}. ", "{word}.", "{word} "]
+    for one in spellings {
+      for other in spellings {
+        expect_ascending(["{lead}{one}1", "{lead}{other}2", "{lead}{one}10"], scheme)
+        expect_ascending(["{lead}{one}99", "{lead}{other}100", "{lead}{one}101 c.2"], scheme)
+      }
+    }
+  }
+}
+
+test "a small v counts volumes whatever its accents, apostrophes and digits" {
+  written = each("v'10", "v’10", "'v10", "ṽ10", "ｖ１０", "v١٠", "–v10")
+  expect key_of("741.5 ODA {written}", :dewey) == key_of("741.5 ODA v.10", :dewey)
+}
+
+test "after a capital V, a c or the end of a longer word, digits are a Cutter number" {
+  word = each("V", "Ｖ", "c", "C", "Lev", "Év", "E\u{0301}v", "O'v", "Øv", "чv", "Juno", "Books")
+  expect_ascending(
+    ["823 {word}10", "823 {word}2", "823 {word}531", "823 {word}6"],
+    each(Scheme.all),
+  )
+}

@@ -47,8 +47,11 @@ table Gap | written: Str {
 table Counter | written: Str | filed: Str {
   point       | "v."         | "V"
   space       | "v "         | "V"
+  joined      | "v"          | "V"
   volume      | "vol"        | "VOL"
-  book        | "bk"         | "BK"
+  number      | "No"         | "NO"
+  book        | "book"       | "BOOK"
+  short_book  | "bk"         | "BK"
   part        | "Pt"         | "PT"
   copies      | "c."         | "C"
 }

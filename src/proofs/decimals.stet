@@ -2,7 +2,7 @@
 // the code and filing.stet both divided a call number wrongly.
 part of sort_key
 
-// Two call numbers that begin alike, go on with some decimals, and may end with anything at all.
+// Two call numbers that begin alike, go on with some digits, and may end with anything at all.
 pub spec data Pair {
   start: List<u8>,
   smaller: List<u8>,
