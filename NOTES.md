@@ -14,9 +14,7 @@
 - **What are the collections' names?** They're guessed: a first word, and FIC or BIO after it. So
   J E, J FICTION and fiction that's marked with just its author aren't collections, and a loan that
   opens one goes in the bay before. That same list would settle it.
-- **Does any call number begin with a Cutter number, or write a volume as v2, no2 or book2?** S649
-  then files after S65, like a class. And v10 files with v1 and before v2, like a Cutter number. The
-  alternative is an option that says how the library writes them.
+- **Does any call number begin with a Cutter number?** S649 then files after S65, like a class.
 - **Which statuses does the catalog have?** Overdue, Checked-out and In transit count as on the
   shelf. The alternative is to refuse a status that isn't known, or take any such for a loan.
 - **Should a subject's end be read more narrowly than a sign's?** B for biography also takes in
@@ -31,6 +29,7 @@
 5. Call numbers sort by their parts: decimals as decimals, and whole numbers by their value.
 6. If the input has a mistake, I'm told where, and the signs that I had are left alone.
 7. A Dewey bay whose shelved books run into another collection never passes without a note.
+8. Volume 2 files before volume 10, in every spelling that README.md lists.
 
 ## Other rules
 Filing:
@@ -45,8 +44,8 @@ Filing:
   first. With `--scheme lc`, so is the first number after any word, as in REF E184.
 - A Dewey class of three digits that's joined to a later word, as in J q599.7, is filed and cut like
   the Cutter number q5997. That's the right order among such numbers, but they all follow J q 600.
-- Volumes and copies are whole numbers if they're written as v.2, v 2, vol2, bk2 or pt2. A bare v2
-  or c2 can't be told from a Cutter number.
+- A small v is a volume's unless it follows a letter, whatever apostrophes or accents are between.
+  So S65v2 is volume 2, and O'v2 is a Cutter number.
 
 Ranges:
 - An end is cut from the call number as the catalog writes it. It's never cut inside a whole number

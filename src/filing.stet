@@ -1,6 +1,6 @@
 // The filing rules, as the proofs state them: what a call number's parts are, and which of two
 // comes first. Nothing here runs, or knows about sort keys. All text is already in capitals, with
-// no accents.
+// no accents, and with v10 written as V.10.
 
 // A number has whole digits and no letters, and a word has letters and no whole digits.
 pub spec data Part { letters: List<u8>, whole: List<u8>, decimals: List<u8> }
@@ -123,7 +123,9 @@ pub spec fn read_word(text: [u8], may_lead_class: Bool, has_class: Bool) -> Read
   Reading { part: Part { letters, whole: [], decimals: rest[..size] }, size: letters.size + size }
 }
 
-pub spec fn counts_volumes(word: [u8]) -> Bool { word == "BK" or word == "PT" or word == "VOL" }
+pub spec fn counts_volumes(word: [u8]) -> Bool {
+  word == "BK" or word == "BOOK" or word == "NO" or word == "PT" or word == "VOL"
+}
 
 // How many bytes of each kind the text begins with.
 pub spec fn digits_in(text: [u8]) -> Int {

@@ -27,8 +27,8 @@ const whole_digit_mark: u8 = ':'  // This sorts above every digit.
 const dewey_class_size = 3       // Digits before the point, as in 005.1.
 const spacers = ascii_set("/ ")  // These may stand beside a class number's point.
 
-// Digits that are joined to one of these words count volumes.
-const volume_words: List<Text> = ["BK", "PT", "VOL"]
+// Digits that are joined to one of these words count volumes. `fold` sees to those after a small v.
+const volume_words: List<Text> = ["BK", "BOOK", "NO", "PT", "VOL"]
 
 // These belong to a collection's name when they follow its first word, as in J FIC.
 const subcollections: List<Text> = ["FIC", "BIO"]
@@ -172,30 +172,62 @@ fn leading_digits(text: [u8]) -> [u8] {
 // In folded text, all that's outside ASCII is letters.
 fn is_letter(byte: u8) -> Bool { byte.is_letter() or byte >= 128 }
 
-// Puts text in capitals, without accents or apostrophes, so that García files as GARCIA.
+// Puts text in capitals, without accents or apostrophes, so that García files as GARCIA. The volume
+// v10 becomes V.10, since in capitals it couldn't be told from the Cutter number V10.
 pub fn fold(text: Str) -> Text {
   claim if text.is_ascii() and not text.bytes.has('\'') and not text.bytes.has('`') {
-    result == text.upper_ascii()
+    has_bare_volume(text.bytes) or result == text.upper_ascii()
   }
 
-  if text.is_ascii() and not text.has('`') { return text.upper_ascii().replace("'", "") }
+  plain = if text.is_ascii() and not text.has('`') { text.replace("'", "") } else { unmarked(text) }
+  with_volume_points(plain).upper_ascii()
+}
 
-  // A lone ´ is typed for an apostrophe, but Unicode would make it an accent over a space.
-  var folded = ""
-  for char in unicode.upper(unicode.nfkd(text.replace("´", ""))).chars {
-    if is_ignored(char) { continue }
-    if plain_letters(char) is some(letters) {
-      folded.add(letters)
-    } else if unicode.digit_value(char) is some(digit) {
-      folded.add_int(digit)
-    } else if Int(char) < 128 or unicode.is_letter(char) {
-      folded.push_char(char)
-    } else {
-      folded.push(' ')
+fn with_volume_points(take text: Text) -> Text {
+  claim has_bare_volume((old text).bytes) or result == old text
+
+  if not text.has('v') { return text }
+  var pointed = "", from = 0
+  for at in 1..text.size {
+    if is_bare_volume(text.bytes, at) {
+      pointed.add("{text[from..at]}.")
+      from = at
     }
   }
 
-  folded
+  if from == 0 { text } else { pointed + text[from..] }
+}
+
+// Whether there's a digit at `at` that's joined to a small v that follows no letter.
+fn is_bare_volume(text: [u8], at: Int) -> Bool {
+  text[at].is_digit() and text[at - 1] == 'v' and (at == 1 or not is_letter(text[at - 2]))
+}
+
+spec fn has_bare_volume(text: [u8]) -> Bool {
+  any at in 1..text.size {
+    filing.is_digit(text[at]) and text[at - 1] == 'v' and not ends_with_letter(text[..at - 1])
+  }
+}
+
+// The text without accents or apostrophes. Letters outside ASCII are put in capitals.
+fn unmarked(text: Str) -> Text {
+  // A lone ´ is typed for an apostrophe, but Unicode would make it an accent over a space.
+  var plain = ""
+  for written in unicode.nfkd(text.replace("´", "")).chars {
+    char = if Int(written) < 128 { written } else { unicode.upper_char(written) }
+    if is_ignored(char) { continue }
+    if plain_letters(char) is some(letters) {
+      plain.add(letters)
+    } else if unicode.digit_value(char) is some(digit) {
+      plain.add_int(digit)
+    } else if Int(char) < 128 or unicode.is_letter(char) {
+      plain.push_char(char)
+    } else {
+      plain.push(' ')
+    }
+  }
+
+  plain
 }
 
 fn is_ignored(char: Char) -> Bool {
@@ -213,7 +245,7 @@ table plain_letters(char: Char) -> Str? {
   'Ŋ'        => "N"
   'Ø'        => "O"
   'Œ'        => "OE"
-  'ẞ'        => "SS"
+  'ß' or 'ẞ' => "SS"
   'Ŧ'        => "T"
   'Þ'        => "TH"
   else       => none

@@ -42,7 +42,7 @@ def invent_dewey():
     if rng.random() < 0.9:
         text += " " + some("ABS", 1, 2) + some("0159", 0, 3)
         if rng.random() < 0.3:
-            text += f" v.{rng.randint(1, 12)}"
+            text += f" {rng.choice(['v.', 'v', 'no', 'Book'])}{rng.randint(1, 12)}"
     return text
 
 
@@ -58,7 +58,8 @@ def invent_lc():
 
 
 def words(text):
-    text = re.sub(r"^((?:REF )?[EQ]A?)(?=\d)", r"\1 ", text.replace("v.", "v "))
+    text = re.sub(r" (v|no|Book)\.?(?=\d)", r" \1 ", text)
+    text = re.sub(r"^((?:REF )?[EQ]A?)(?=\d)", r"\1 ", text)
     return re.sub(r"\.(?=[A-Z])", " ", text).upper().split()
 
 
