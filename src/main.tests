@@ -316,3 +316,47 @@ test "Library of Congress numbers have the same volumes, and Q takes QA" with sc
     }
   })
 }
+
+test "a book that's overdue, due or in transit is a loan" with scenarios {
+  with_example(() => {
+    write_catalog([
+      "973 MCC,Available",
+      "FIC AARON,Overdue",
+      "FIC AB,DUE 01-21-27",
+      "FIC ABBEY,Checked-out",
+      "FIC ABBOT,IN_TRANSIT",
+      "FIC ABBOTT,Checked in",
+      "FIC BROWN,",
+    ])
+    write_bays(["1,A,973 MCC", "2,A,FIC ABBOTT"])
+    write_subjects(["900,999,History", "FIC,,Fiction"])
+    expect run_command(command) == CommandResult {
+      stdout: """
+        Aisle  Bay  Books  Range  Leading subjects
+        1      A        1  973    History
+        2      A        6  FIC    Fiction
+
+        """,
+    }
+  })
+}
+
+test "a status that isn't known counts as on the shelf, and is noted" with scenarios {
+  with_example(() => {
+    write_catalog([
+      "973 MCC,", "FIC BROWN,Bindery", "FIC AARON,Display", "FIC ABBOTT,", "FIC COLE,on loan",
+    ])
+    write_bays(["1,A,973 MCC", "2,A,FIC ABBOTT"])
+    write_subjects(["900,999,History", "FIC,,Fiction"])
+    expect run_command(command) == CommandResult {
+      stdout: """
+        Aisle  Bay  Books  Range           Leading subjects
+        1      A        2  973 – FIC AA    History, Fiction
+        2      A        3  FIC AB – FIC C  Fiction
+
+        """,
+      stderr: "shelf-signs: note: 2 books are taken to be on the shelves with a status that "
+        + "isn't known, such as Bindery\n",
+    }
+  })
+}
