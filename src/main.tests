@@ -356,7 +356,69 @@ test "a status that isn't known counts as on the shelf, and is noted" with scena
 
         """,
       stderr: "shelf-signs: note: 2 books are taken to be on the shelves with a status that "
-        + "isn't known, such as Bindery\n",
+        + "isn't known, such as Bindery\n"
+        + "shelf-signs: note: check that FIC AARON is in aisle 1, bay A, "
+        + "or else add a row that begins with it\n",
+    }
+  })
+}
+
+type Meaning = loan | shelf | unknown
+
+table Status  | words: Str     | meaning: Meaning {
+  on_loan     | "on loan"      | :loan
+  loan        | "loan"         | :loan
+  checked_out | "checked out"  | :loan
+  out         | "out"          | :loan
+  overdue     | "overdue"      | :loan
+  in_transit  | "in transit"   | :loan
+  due         | "due"          | :loan
+  due_date    | "due 01 21 27" | :loan
+  empty       | ""             | :shelf
+  on_shelf    | "on shelf"     | :shelf
+  available   | "available"    | :shelf
+  just_in     | "in"           | :shelf
+  checked_in  | "checked in"   | :shelf
+  bindery     | "bindery"      | :unknown
+  duet        | "duet scores"  | :unknown
+  past_due    | "past due"     | :unknown
+  in_repair   | "in repair"    | :unknown
+  not_on_loan | "not on loan"  | :unknown
+}
+
+table Joiner | written: Str {
+  space      | " "
+  hyphen     | "-"
+  underscore | "_"
+  several    | " - "
+}
+
+data WrittenStatus { status: Status, joiner: Joiner, capitals: u8 }
+
+fn WrittenStatus.text(self) -> Text {
+  words = @status.words.replace(" ", @joiner.written)
+  start = words.first_bytes(@capitals)
+  start.upper_ascii() + words[start.size..]
+}
+
+test "every status is a loan, is on the shelf or is counted in the one note" (
+  drawn: List<WrittenStatus>,
+) with scenarios {
+  // The file is in reverse shelf order, and its last book is on the shelf.
+  rows = List.filled_by(drawn.size, at => "{drawn.size - at},{drawn[at].text()}")
+  loans = drawn.count(each => each.status.meaning == :loan)
+  unknown = drawn.filter(each => each.status.meaning == :unknown)
+  with_example(() => {
+    write_catalog((rows + ["0,"]).map(row => row[..]))
+    write_bays(["1,A,0"])
+    notes = run_command(command).stderr.lines().filter(line => line.contains("isn't known"))
+    labels = read_file("signs/carts.html") else panic("the run succeeds")
+    expect labels.cut_text("leave room for ").1?.cut(' ').0
+      == if loans > 0 { "{loans}" } else { none }
+    expect notes.size == min(unknown.size, 1)
+    for note in notes {
+      expect note.contains("note: {unknown.size.with_noun("book")} ")
+      expect note.ends_with(" {unknown[0].text()}")
     }
   })
 }
