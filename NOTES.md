@@ -15,8 +15,6 @@
   J E, J FICTION and fiction that's marked with just its author aren't collections, and a loan that
   opens one goes in the bay before. That same list would settle it.
 - **Does any call number begin with a Cutter number?** S649 then files after S65, like a class.
-- **Which statuses does the catalog have?** Overdue, Checked-out and In transit count as on the
-  shelf. The alternative is to refuse a status that isn't known, or take any such for a loan.
 - **Should a subject's end be read more narrowly than a sign's?** B for biography also takes in
   BOARD, as Q has to take in QA. And 641.50 is 641.5, so it takes in 641.59. The alternative is to
   match whole words in Dewey, and to keep trailing zeros, which a spreadsheet may have added.
@@ -28,7 +26,8 @@
 4. A boundary is no longer than it has to be, and no range reads backwards.
 5. Call numbers sort by their parts: decimals as decimals, and whole numbers by their value.
 6. If the input has a mistake, I'm told where, and the signs that I had are left alone.
-7. A Dewey bay whose shelved books run into another collection never passes without a note.
+7. An unknown status, or a Dewey bay whose shelved books run into another collection, never passes
+   without a note.
 8. Volume 2 files before volume 10, in every spelling that README.md lists.
 
 ## Other rules
@@ -72,6 +71,6 @@ Files:
 - Headings may have capitals, or spaces for underscores. Cells may be separated by commas,
   semicolons, tabs or bars. Blank rows are skipped, but a book with no call number is a mistake.
 - Names of aisles, bays and subjects are compared as they're written, so a and A are two aisles.
-- A status that isn't one of README.md's four counts as on the shelf. A note says so if no book is
-  on loan, since the column may have another heading.
+- Only spaces, hyphens and underscores separate a status's words, so "Due: 1/21" isn't known.
+- A note says so if no book is on loan, since the status column may have another heading.
 - A run that's killed or fails as it saves may leave some pages old and some new, but none in part.

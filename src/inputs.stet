@@ -5,21 +5,28 @@ import ./layout { Bay }
 import ./range { Range }
 import ./sheet { BadRow, Columns, Row }
 import ./sort_key { Scheme }
+import ./status { Status, UnknownStatuses }
 import ./subjects { Subject }
 
-const loan_statuses: List<Text> = ["on loan", "loan", "checked out", "out"]
+pub data CatalogFile { catalog: Catalog, unknown: UnknownStatuses? }
 
-pub fn read_catalog(text: Str, scheme: Scheme) -> Catalog {
-  var books = List<Book>()
+pub fn read_catalog(text: Str, scheme: Scheme) -> CatalogFile {
+  var books = List<Book>(), unknown: UnknownStatuses? = none
   sheet.each_row(text, Columns { required: ["call_number"], optional: ["status"] }, row => {
-    books.push(Book {
-      number: call_number_in(row, "call_number", scheme),
-      is_on_loan: row.optional_cell("status") is some(status)
-        and loan_statuses.has(status.lower_ascii()),
-    })
+    number = call_number_in(row, "call_number", scheme)
+    written = row.optional_cell("status") else ""
+    status = Status.read(written)
+    books.push(Book { number, is_on_loan: status == :on_loan })
+    if status == :unknown {
+      if edit unknown is some(found) {
+        found.books += 1
+      } else {
+        unknown = UnknownStatuses { books: 1, first: written }
+      }
+    }
   })
 
-  Catalog.of(books)
+  CatalogFile { catalog: Catalog.of(books), unknown }
 }
 
 pub fn read_bays(text: Str, scheme: Scheme, catalog: Catalog) -> List<Bay> {

@@ -17,7 +17,8 @@ fn bay_mistakes(rows: Str) -> List<Text> {
 
 test "a spreadsheet's export is read, with its other columns and blank rows" {
   text = "\u{feff}Title;Call Number;Status\r\n\"Soup; stew\";641.8 ;On Loan\r\n;;\r\nPi;516;in\r\n"
-  expect read_catalog(text, :dewey).books.map(book => (copy book.number.text, book.is_on_loan))
+  expect read_catalog(text, :dewey).catalog.books
+      .map(book => (copy book.number.text, book.is_on_loan))
     == [("516", false), ("641.8", true)]
 }
 
@@ -36,16 +37,22 @@ test "a row with too few cells doesn't hide the mistakes below it" {
     == ["2: a row has a different number of cells than the header", "3: ??? isn't a call number"]
 }
 
-test "four statuses mark a loan, and no others" {
+test "a loan's status may have extra spaces, but no other words" {
   loan = each("on loan", "Loan", " CHECKED  OUT ", "out")
   other = each("", "on shelf", "outsize", "not on loan")
-  books = read_catalog("call_number,status\n1,{loan}\n2,{other}\n", :dewey).books
+  books = read_catalog("call_number,status\n1,{loan}\n2,{other}\n", :dewey).catalog.books
   expect books.map(book => book.is_on_loan) == [true, false]
+}
+
+test "a status that's only hyphens is empty, and a catalog needn't have any" {
+  text = each("call_number,status\n1,--\n", "call_number\n1\n")
+  expect read_catalog(text, :dewey).unknown is none
 }
 
 test "cells may be separated by commas, semicolons, tabs or bars" {
   text = "call_number,status\n641,out\n".replace(",", each(",", ";", "\t", "|"))
-  expect read_catalog(text, :dewey).books.map(book => (copy book.number.text, book.is_on_loan))
+  expect read_catalog(text, :dewey).catalog.books
+      .map(book => (copy book.number.text, book.is_on_loan))
     == [("641", true)]
 }
 
@@ -135,7 +142,8 @@ test "blank rows and other columns change no book, and no mistake but for its li
   (left, right) = (others.0.map(other => other.written), others.1.map(other => other.written))
   text = lines.0.text(left + ["Status", "Call number"] + right, separator)
     + lines.1.text(left + ["out", "641"] + right, separator)
-  expect read_catalog(text, :dewey).books.map(book => (copy book.number.text, book.is_on_loan))
+  expect read_catalog(text, :dewey).catalog.books
+      .map(book => (copy book.number.text, book.is_on_loan))
     == [("641", true)]
 
   mistaken = text + lines.2.text(left + ["out", "???"] + right, separator)

@@ -4,7 +4,7 @@ import file_changes
 import io
 import markup
 import system
-import ./inputs
+import ./inputs { CatalogFile }
 import ./layout { Layout }
 import ./pages
 import ./sheet { Mistakes }
@@ -67,7 +67,8 @@ fn save_pages(options: Options, named_pages: [(Str, Html)]) {
 }
 
 fn run(options: Options) {
-  catalog = load(options.catalog, text => inputs.read_catalog(text, options.scheme))
+  CatalogFile { catalog, unknown } =
+    take load(options.catalog, text => inputs.read_catalog(text, options.scheme))
   bays = load(options.bays, text => inputs.read_bays(text, options.scheme, catalog))
   rows = load(options.subjects, text => inputs.read_subjects(text, options.scheme))
   subjects = Subjects.of(catalog, rows)
@@ -86,7 +87,7 @@ fn run(options: Options) {
     fail Failure.unwritten("{e}")
   }
 
-  for caution in summary.cautions(layout, options.scheme) { say("note: {caution}") }
+  for caution in summary.cautions(layout, options.scheme, unknown) { say("note: {caution}") }
 }
 
 fn say(message: Str) {

@@ -2,6 +2,7 @@
 import unicode
 import ./layout { Layout }
 import ./sort_key { Scheme }
+import ./status { UnknownStatuses }
 import ./subjects { Subjects }
 
 pub fn of_bays(layout: Layout, subjects: Subjects) -> Text {
@@ -16,11 +17,18 @@ pub fn of_bays(layout: Layout, subjects: Subjects) -> Text {
 }
 
 // What the files allow but can't confirm, so that someone should look at the shelves.
-pub fn cautions(layout: Layout, scheme: Scheme) -> List<Text> {
+pub fn cautions(layout: Layout, scheme: Scheme, unknown: UnknownStatuses?) -> List<Text> {
   var found = List<Text>()
   (catalog, opening) = (layout.catalog, layout.bays[0])
   if not catalog.books.any(book => book.is_on_loan) {
     found.push("no book has a status of on loan, so they're all taken to be on the shelves")
+  }
+
+  if unknown is some(statuses) {
+    found.push(
+      "{statuses.books.with_noun("book is", "books are")} taken to be on the shelves "
+        + "with a status that isn't known, such as {statuses.first}"
+    )
   }
 
   earlier = catalog.books[..catalog.count_before(opening.first)]

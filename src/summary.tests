@@ -25,7 +25,7 @@ fn stray_notes(books: [Book], firsts: [Text]) -> List<Text> {
     first: number(firsts[at]),
   })
 
-  cautions(Layout.of(Catalog.of(copy books), bays), :dewey)
+  cautions(Layout.of(Catalog.of(copy books), bays), :dewey, none)
     .filter(note => note.contains("add a row"))
 }
 
