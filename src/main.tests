@@ -422,3 +422,32 @@ test "every status is a loan, is on the shelf or is counted in the one note" (
     }
   })
 }
+
+test "a subject with no end matches its last word whole" with scenarios {
+  with_example(() => {
+    write_catalog([
+      "B LINCOLN,", "B OBAMA,on loan", "BOARD BOYNTON,", "BOARD CARLE,", "FIC SMITH,", "FIC STEEL,",
+      "FIC TAN,", "J B KELLER,", "J BOARD SEUSS,",
+    ])
+    write_bays([
+      "1,A,B LINCOLN", "2,A,BOARD BOYNTON", "3,A,FIC SMITH", "4,A,J B KELLER", "4,B,J BOARD SEUSS",
+    ])
+    write_subjects([
+      "B,,Biography",
+      "FIC S,FIC S,Authors S",
+      "FIC T,,Authors T",
+      "J B,,Young biography",
+    ])
+    expect run_command(command) == CommandResult {
+      stdout: """
+        Aisle  Bay  Books  Range      Leading subjects
+        1      A        2  B – B O    Biography
+        2      A        2  BOARD
+        3      A        3  FIC        Authors S
+        4      A        1  J – J B K  Young biography
+        4      B        1  J BO
+
+        """,
+    }
+  })
+}
