@@ -57,3 +57,59 @@ pub fn leading(books: [Bound], rows: [Row]) -> List<Text> {
     .first_items(3)
     .map(name => copy name.printed)
 }
+
+// Rows that end in words, with Dewey numbers. As text, these parts sort as they do on the shelves.
+table Part | written: Str {
+  number   | "92"
+  b        | "B"
+  cutter   | "B6"
+  longer   | "B65"
+  bo       | "BO"
+  board    | "BOARD"
+}
+
+// Digits that are joined to the first word would be a class.
+type FirstWord = Part where it == :b or it == :bo or it == :board
+
+pub data Mark { first: FirstWord, second: Part?, third: Part? }
+
+fn Mark.parts(self) -> List<Text> {
+  [some(@first), @second, @third].filter_map(part => copy (try part).written)
+}
+
+pub fn Mark.text(self) -> Text { @parts().join(" ") }
+
+pub type To = empty | same | other(Mark)
+
+pub data WordRow { from: Mark, to: To }
+
+pub fn WordRow.to_cell(self) -> Text {
+  match @to {
+    :empty => ""
+    :same => @from.text()
+    :other(mark) => mark.text()
+  }
+}
+
+// What comes just after the row's last book, where ~ is above any part and any letter.
+fn WordRow.limit(self) -> List<Text> {
+  var parts = (if @to is :other(mark) { mark } else { @from }).parts()
+  last = parts.size - 1
+  if @to == :empty and parts[last].bytes.all(byte => byte.is_letter()) { return parts + ["~"] }
+  parts[last].add("~")
+  parts
+}
+
+pub fn WordRow.holds(self, book: Mark) -> Bool { @from.parts() <= book.parts() < @limit() }
+
+// Which row starts last, then ends first, and then is the later one.
+pub fn narrowest(book: Mark, rows: [WordRow]) -> Int? {
+  var best: Int? = none
+  for at, row in rows {
+    if not row.holds(book) { continue }
+    other = rows[best else at]
+    if (other.from.parts(), row.limit()) <= (row.from.parts(), other.limit()) { best = at }
+  }
+
+  best
+}

@@ -1,4 +1,6 @@
+import ./inputs
 import ./samples { catalog_of, number }
+import ./subject_model { Mark, To, WordRow }
 
 fn subject(start: Str, end: Str, name: Str) -> Subject {
   Subject { name, range: Range { start: number(start), end: number(end) } }
@@ -48,4 +50,34 @@ test "the index is in alphabetical order, whatever the case and accents" {
   catalog = catalog_of(["1"])
   expect Subjects.of(catalog, rows).index(catalog).map(entry => copy entry.0)
     == ["Art", "Économie", "ethics", "Zoology"]
+}
+
+test "rows that end in words take the model's books, on the signs and in the finder" (
+  starts: (Mark, Mark),
+  ends: (List<To>, List<To>),
+  others: List<Mark>,
+) {
+  // Most rows share a start, so that their ends have to decide.
+  drawn = (ends.0 + [To.empty]).map(to => WordRow { from: starts.0, to })
+    + ends.1.map(to => WordRow { from: starts.1, to })
+  rows = drawn.filter(row => row.holds(row.from))
+  lines = List.filled_by(rows.size, at => "{rows[at].from.text()},{rows[at].to_cell()},{at}\n")
+  read = inputs.read_subjects("from,to,subject\n{lines.join("")}", :dewey)
+
+  near = others.flat_map(other => [
+    other,
+    Mark { ..other, first: starts.0.first },
+    Mark { ..starts.0, third: other.third },
+  ])
+
+  for book in near + [starts.0] {
+    expect leading_in([book.text()], read).first()
+      == subject_model.narrowest(book, rows).map(at => "{at}")
+
+    catalog = catalog_of([book.text()])
+    for (name, sections) in Subjects.of(catalog, read).index(catalog) {
+      row = rows[name.to_int() else panic("a subject is named for its row")]
+      expect (sections[0].size() == 1) == row.holds(book)
+    }
+  }
 }
