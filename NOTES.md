@@ -15,9 +15,9 @@
   J E, J FICTION and fiction that's marked with just its author aren't collections, and a loan that
   opens one goes in the bay before. That same list would settle it.
 - **Does any call number begin with a Cutter number?** S649 then files after S65, like a class.
-- **Should a subject's end be read more narrowly than a sign's?** B for biography also takes in
-  BOARD, as Q has to take in QA. And 641.50 is 641.5, so it takes in 641.59. The alternative is to
-  match whole words in Dewey, and to keep trailing zeros, which a spreadsheet may have added.
+- **Should a subject that ends in a word take that word with digits joined to it?** It doesn't, so
+  that `J B,,` leaves out the Cutter number J B123. But then `J q,,` leaves out J q599.7, and the row
+  has to be `J q,J q`.
 
 ## Rules that must always hold
 1. Every cataloged book, on the shelf or on loan, is in exactly one bay's range and one aisle's.
@@ -29,6 +29,8 @@
 7. An unknown status, or a Dewey bay whose shelved books run into another collection, never passes
    without a note.
 8. Volume 2 files before volume 10, in every spelling that README.md lists.
+9. A Dewey subject with no `to` never takes a book just because a longer word begins with its last
+   word.
 
 ## Other rules
 Filing:
@@ -62,6 +64,7 @@ Ranges:
 Subjects:
 - A book takes the narrowest subject that holds it. Of two that overlap, it takes the one that
   starts later, and of two with the same ends, the later row. 641 – 641.9 is narrower than 641.
+- A subject's trailing zeros are ignored too, so 641.50 takes in 641.59, and B L0 is the word B L.
 - Subjects go by the whole call number, so J 599 needs a row of its own beside 599.
 - Up to three subjects lead, by their number of books, and ties are in shelf order.
 - The finder leaves out subjects with no books, and a wide one includes the narrow ones inside it.

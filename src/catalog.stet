@@ -66,7 +66,7 @@ pub fn Catalog.copies_of(self, number: CallNumber) -> [Book] {
   claim every book in result { book.number.key == number.key }
   claim result.size == @books.count(book => book.number.key == number.key)
 
-  copies = @section_in(Range { start: number, end: number, ends_exactly: true })
+  copies = @section_in(Range { start: number, end: number, ending: :exact })
   @books[copies.from..copies.to]
 }
 

@@ -80,8 +80,12 @@ pub fn read_subjects(text: Str, scheme: Scheme) -> List<Subject> {
   var rows = List<Subject>()
   sheet.each_row(text, Columns { required: ["from", "to", "subject"] }, row => {
     start = call_number_in(row, "from", scheme)
-    end = call_number_in(row, if row.cell("to").is_empty() { "from" } else { "to" }, scheme)
-    range = Range { start, end }
+    range = if row.cell("to").is_empty() {
+      subjects.range_under(start, scheme)
+    } else {
+      Range { start, end: call_number_in(row, "to", scheme) }
+    }
+
     if not range.holds(start) { fail BadRow { message: "{range} runs backwards" } }
     rows.push(Subject { name: row.required_cell("subject"), range })
   })

@@ -1,33 +1,41 @@
 // The range that's printed for a run of books, and how a reader understands it.
 import ./call_number { CallNumber }
+import ./sort_key { begins_with_parts }
 
-// A range is read like an encyclopedia's spine: it takes in all that begins with its end, so
-// 600 – 641 holds 641.5. That won't do where the next book begins with the whole of the last one,
-// as FIC SMITHSON does with FIC SMITH. There the range says that it ends exactly.
-pub data Range { start: CallNumber, end: CallNumber, ends_exactly: Bool = false }
+pub data Range { start: CallNumber, end: CallNumber, ending: Ending = :prefix }
+
+// What a range takes in beyond its end, from the least to the most.
+pub type Ending =
+  | exact       // nothing, for a sign that has to hold FIC SMITH but not FIC SMITHSON
+  | whole_word  // any further parts, for a subject such as B, which has B LINCOLN but not BOARD
+  | prefix      // all that begins with it, as on an encyclopedia's spine: 600 – 641 holds 641.5
 
 pub fn Range.holds(self, book: CallNumber) -> Bool { @start.key <= book.key and @reaches(book) }
 
 // Whether the book comes no later than the range's end.
 pub fn Range.reaches(self, book: CallNumber) -> Bool {
-  book.key <= @end.key or (not @ends_exactly and book.key.starts_with(@end.key))
+  book.key <= @end.key or match @ending {
+    :exact => false
+    :whole_word => begins_with_parts(book.key, @end.key)
+    :prefix => book.key.starts_with(@end.key)
+  }
 }
 
 pub Range is Shown {
   fn text(self) -> Text {
-    (start, end) = (@start.printed(), @end.printed())
+    (start, end, is_exact) = (@start.printed(), @end.printed(), @ending == :exact)
     if @start.key == @end.key {
-      return if @ends_exactly { "{end} exactly" } else { start }
+      return if is_exact { "{end} exactly" } else { start }
     }
 
-    if @ends_exactly { "{start} – {end} exactly" } else { "{start} – {end}" }
+    if is_exact { "{start} – {end} exactly" } else { "{start} – {end}" }
   }
 }
 
 // Whether the ends are cut from `first` and `last`, and neither could be cut any sooner. A shorter
 // start would take in the previous book, and a shorter end would take in the next or read
 // backwards. And the range says "exactly" only if all of `last` would otherwise take in the next
-// book.
+// book. Any other takes in all that begins with its end, as the signs say.
 pub spec fn Range.is_shortest(
   self,
   previous: read CallNumber?,
@@ -45,8 +53,8 @@ pub spec fn Range.is_shortest(
         short.key < @start.key or (next is some(book) and short.key.is_prefix_of(book.key))
       }
     })
-    and if @ends_exactly {
-      @end == last and next is some(book) and last.key.is_prefix_of(book.key)
+    and if @ending != :prefix {
+      @ending == :exact and @end == last and next is some(book) and last.key.is_prefix_of(book.key)
     }
 }
 
@@ -67,12 +75,12 @@ pub fn Range.between(
   claim result.start.key <= result.end.key
   claim result.start == shortest_start(previous, first)
   claim result.end == shortest_end(result.start, last, next)
-  claim if result.ends_exactly { result.end == last and runs_into(last, next) }
+  claim if result.ending == :exact { result.end == last and runs_into(last, next) }
   claim result.is_shortest(previous, first, last, next)
 
   start = shortest_start(previous, first)
   end = shortest_end(start, last, next)
-  Range { start, end, ends_exactly: runs_into(end, next) }
+  Range { start, end, ending: if runs_into(end, next) { :exact } else { :prefix } }
 }
 
 fn shortest_start(previous: read CallNumber?, first: CallNumber) -> CallNumber {

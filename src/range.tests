@@ -38,7 +38,7 @@ test "a range takes in what begins with its end, unless it ends exactly" {
   range = Range { start: number("600"), end: number("641.5") }
   expect range.holds(number(each("600", "641.5", "641.5 ZED", "641.599")))
   expect not range.holds(number(each("599.9", "641.6", "6415")))
-  expect not Range { ..range, ends_exactly: true }.holds(number("641.5 ABE"))
+  expect not Range { ..range, ending: :exact }.holds(number("641.5 ABE"))
 }
 
 test "a range's brackets are in pairs, and don't change where it ends" (

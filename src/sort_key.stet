@@ -83,6 +83,14 @@ pub fn collection_of(key: [u8]) -> [u8] {
   if is_subcollection(next) { key[..word.size + next.size] } else { word }
 }
 
+// Whether a key has all the parts of `start`, and goes on only with other parts.
+pub fn begins_with_parts(key: [u8], start: [u8]) -> Bool {
+  key.starts_with(start) and (key.size == start.size or key[start.size] <= word_tag)
+}
+
+// Whether a key's last part is a word with no digits.
+pub fn ends_with_word(key: [u8]) -> Bool { key.last() is some(byte) and is_letter(byte) }
+
 fn is_subcollection(part: [u8]) -> Bool { subcollections.any(name => name.bytes == part[1..]) }
 
 fn first_part(key: [u8]) -> [u8] {

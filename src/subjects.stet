@@ -1,7 +1,9 @@
 // Gives each book a subject, and finds the ones that lead in a bay or an aisle.
+import ./call_number { CallNumber }
 import ./catalog { Book, Catalog, Section }
+import ./filing
 import ./range { Range }
-import ./sort_key { key_of }
+import ./sort_key { Scheme, ends_with_word, key_of }
 
 // A row of the table of subjects. Several rows may have one name.
 pub data Subject { name: Text, range: Range }
@@ -13,6 +15,25 @@ pub type Subjects { rows: List<Subject>, by_book: List<Size?> }
   }
 
 const max_leading = 3  // More than this can't be read at a glance.
+
+// The range of a row with no `to`. Dewey's B mustn't take in BOARD, but the Library of Congress's Q
+// has to take in QA.
+pub fn range_under(start: CallNumber, scheme: Scheme) -> Range {
+  // It holds no book that goes on with a longer word, and all others that begin with it.
+  claim every book: CallNumber {
+    result.holds(book)
+      == (start.key.is_prefix_of(book.key)
+        and not (scheme == :dewey and lengthens_word(book.key, start.key.size)))
+  }
+
+  is_whole = scheme == :dewey and ends_with_word(start.key)
+  Range { start, end: start, ending: if is_whole { :whole_word } else { :prefix } }
+}
+
+// Whether a key has a letter just before `at`, and doesn't end or begin another part there.
+spec fn lengthens_word(key: [u8], at: Int) -> Bool {
+  0 < at < key.size and filing.is_letter(key[at - 1]) and key[at] > '$'
+}
 
 // A book takes the narrowest subject that holds it, so wide ones are filled in first.
 pub fn Subjects.of(catalog: Catalog, take rows: List<Subject>) -> Subjects {
@@ -61,23 +82,36 @@ spec fn is_narrowest(range: Range, rows: [Subject], book: Book) -> Bool {
 // Whether a range starts before another, or starts with it and goes at least as far.
 spec fn is_as_wide(range: Range, other: Range) -> Bool {
   range.start.key < other.start.key
-    or (range.start.key == other.start.key and goes_as_far(range.end.key, other.end.key))
+    or (range.start.key == other.start.key and goes_as_far(range, other))
 }
 
-// 641 goes as far as 641.5, but 641.5 doesn't go as far as 641.
-spec fn goes_as_far(end: [u8], other: [u8]) -> Bool {
-  end.is_prefix_of(other) or (other.less(end) and not other.is_prefix_of(end))
+// 641 goes as far as 641.5, but 641.5 doesn't go as far as 641. And B goes as far as BOARD, unless
+// it's a whole word.
+spec fn goes_as_far(range: Range, other: Range) -> Bool {
+  if range.end.key == other.end.key { return Int(range.ending) >= Int(other.ending) }
+  if range.end.key.less(other.end.key) {
+    range.reaches(other.end)
+  } else {
+    not other.reaches(range.end)
+  }
 }
 
 // Of two ranges that only overlap, the one that starts first counts as the wider.
 fn is_wider(a: Range, b: Range) -> Bool {
   claim result == not is_as_wide(b, a)
 
-  if a.start.key != b.start.key { return a.start.key < b.start.key }
+  // Of two that start together, the wider has every book that the other has.
+  claim if a.start.key == b.start.key {
+    every book: CallNumber {
+      if result { a.holds(book) or not b.holds(book) } else { b.holds(book) or not a.holds(book) }
+    }
+  }
 
-  // An end takes in all that begins with it, so 641 reaches further than 641.5.
-  if a.end.key.starts_with(b.end.key) { return false }
-  b.end.key.starts_with(a.end.key) or a.end.key > b.end.key
+  if a.start.key != b.start.key { return a.start.key < b.start.key }
+  if a.end.key == b.end.key { return Int(a.ending) > Int(b.ending) }
+
+  // The earlier end may take in the later one, so 641 reaches further than 641.5.
+  if a.end.key < b.end.key { a.reaches(b.end) } else { not b.reaches(a.end) }
 }
 
 // Each subject's name, in alphabetical order, with the books in its ranges. Here a wide subject

@@ -81,3 +81,21 @@ test "rows that end in words take the model's books, on the signs and in the fin
     }
   }
 }
+
+test "only Dewey's words are matched whole, and digits make a longer word" {
+  (scheme, row, book, is_held) = each(
+    (Scheme.dewey, "J B,", "J/B (Keller)", true),
+    (Scheme.dewey, "J,", "J599.7", true),
+    (Scheme.dewey, "J B,", "J B123", false),
+    (Scheme.dewey, "J q,J q", "J q599.7", true),
+    (Scheme.dewey, "B L6,", "B L699", true),
+    (Scheme.dewey, "B L0,", "B LINCOLN", false),
+    (Scheme.dewey, "FIC Че,", "FIC Чехов", false),
+    (Scheme.dewey, "641.50,", "641.59", true),
+    (Scheme.lc, "Q,", "QA76", true),
+    (Scheme.lc, "QA76 .K,", "QA76 .K6", true),
+  )
+
+  [only] = inputs.read_subjects("from,to,subject\n{row},Any\n", scheme) else panic("one row")
+  expect only.range.holds(CallNumber.read(book, scheme) else panic("a call number")) == is_held
+}

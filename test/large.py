@@ -35,7 +35,7 @@ def some(characters, least, most):
 
 def invent_dewey():
     if rng.random() < 0.3:
-        return f"{rng.choice(['FIC', 'J FIC'])} {some('ABEMNS', 1, 7)}"
+        return f"{rng.choice(['B', 'BOARD', 'FIC', 'J FIC'])} {some('ABEMNS', 1, 7)}"
     text = f"{rng.choice(['', '', 'J ', 'REF '])}{rng.randrange(0, 1000, 7):03}"
     if rng.random() < 0.8:
         text += "." + some("0159", 1, 4)
@@ -258,7 +258,7 @@ def check(scheme, texts, subjects):
 
 
 classes = {f"{number:03}": f"Class {number:03}" for number in range(1000)}
-collections = {"J FIC": "Fiction", "J": "Junior", "FIC": "Fiction"}
+collections = {"J FIC": "Fiction", "J": "Junior", "FIC": "Fiction", "B": "Biography"}
 check("dewey", [invent_dewey() for _ in range(BOOKS)], classes | collections)
 
 lc_subjects = {"QA 76": "Computing", "QA": "Mathematics", "E": "History", "REF E": "History"}
