@@ -451,3 +451,21 @@ test "a subject with no end matches its last word whole" with scenarios {
     }
   })
 }
+
+test "a year after a point and a space isn't part of a Cutter number" with scenarios {
+  with_example(() => {
+    write_catalog(["B L6991,", "B L699. 2019,", "B L699 2020,on loan", "J q599.7,", "J q599.64,"])
+    write_bays(["1,A,B L699. 2019", "1,B,B L6991", "2,A,J q599.64", "2,B,J q599.7"])
+    write_subjects(["B,,Biography", "J,,Children"])
+    expect run_command(command) == CommandResult {
+      stdout: """
+        Aisle  Bay  Books  Range            Leading subjects
+        1      A        2  B – B L699 2020  Biography
+        1      B        1  B L6991          Biography
+        2      A        1  J – J q599.6     Children
+        2      B        1  J q599.7         Children
+
+        """,
+    }
+  })
+}
