@@ -29,6 +29,12 @@ test "a class number's decimals are decimals when it's joined to a second word" 
   expect_ascending(["J q599 ZED", "J q599.64", "J q599.7 ABE", "J q599.75", "J q600", "J q600.1"])
 }
 
+test "a point with a space after it ends a Cutter number of any size" (digits: model.Digits) {
+  cutter = "{each("B L", "J B L", "641 L")}{digits.map(digit => "{digit}").join("")}9"
+  point = each(". ", " . ", "/. ", "./ ", ". /", ", ")
+  expect key_of("{cutter}{point}2019", :dewey) == key_of("{cutter} 2019", :dewey)
+}
+
 test "whole numbers sort by their value, however long they are" {
   expect_ascending(["000", "005.1", "92", "100", "999.9", "99999999999999999999999"])
   expect_ascending(["030 W v.2", "030 W vol2", "030 W vol. 9", "030 W VOL10"])
@@ -106,8 +112,11 @@ test "both schemes sort by value, however a call number is written" (one: Call, 
 }
 
 test "a Dewey class sorts by value, whatever words lead up to it" (one: Call, other: Call) {
-  lead = each("q", "J q", "J q ", "REF J", "[Ref]/J", "YA OVERSIZE f", "J PT")
-  calls = (one.blends(other) + other.blends(one)).map(call => call.spelled_after(lead))
+  joined_later = ["J q", "REF J", "[Ref]/J", "YA OVERSIZE f"]
+  lead = each(["q", "J q ", "J PT"] + joined_later[..])
+  calls = (one.blends(other) + other.blends(one)).map(
+    call => call.spelled_after(lead, joined_later.has(lead))
+  )
   expect_in_place(calls, :dewey)
 }
 

@@ -100,9 +100,20 @@ pub fn Call.spelled(self, scheme: Scheme) -> Spelled {
 }
 
 // With a Dewey class of three digits, straight after some text that its place leaves out.
-pub fn Call.spelled_after(self, lead: Str) -> Spelled {
+pub fn Call.spelled_after(self, lead: Str, is_joined_later: Bool) -> Spelled {
   var call = Spelled { text: lead, place: [] }
-  call.add_class(Class { ..@class, whole: min(@class.whole, 641), width: 3 })
+  class = Class { ..@class, whole: min(@class.whole, 641), width: 3 }
+  call.add_class(class)
+
+  // A point with a space after it ends digits that are joined to a later word, and what follows is
+  // whole numbers.
+  if is_joined_later and class.point.after.written.contains(" ") {
+    call.place = [("", class.whole, 0)]
+    for digits in class.written_decimals().split('/') {
+      if digits.to_int() is some(number) { call.place.push(("", number, 0)) }
+    }
+  }
+
   call.add_ending(self)
   call
 }
@@ -137,13 +148,14 @@ fn Spelled.add_lead(edit self, lead: Lead, scheme: Scheme) {
 
 fn Spelled.add_class(edit self, class: Class) {
   @text.add(class.whole.zero_pad(class.width))
-  if not class.decimals.is_empty() {
-    var digits = joined(class.decimals)
-    if 0 < class.slash_at <= digits.size { digits.insert(class.slash_at, "/") }
-    @text.add("{class.point.written()}{digits}")
-  }
-
+  if not class.decimals.is_empty() { @text.add(class.point.written() + class.written_decimals()) }
   @place.push(("", class.whole, thousandths(class.decimals)))
+}
+
+fn Class.written_decimals(self) -> Text {
+  var digits = joined(@decimals)
+  if 0 < @slash_at <= digits.size { digits.insert(@slash_at, "/") }
+  digits
 }
 
 fn joined(digits: Digits) -> Text { digits.map(digit => "{digit}").join("") }

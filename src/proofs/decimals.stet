@@ -120,9 +120,10 @@ pub proof fn cutters_sort_as_decimals(
   sorts_by_parts(a, b, scheme)
 }
 
-// Three digits that go on past a point, as in 599.7.
+// Three digits that go on past a point with no space after it, as in 599.7 but not 699. 2019.
 spec fn is_like_class(digits: [u8], end: [u8]) -> Bool {
-  digits.size == 3 and filing.point_in(end, true) > 0
+  size = filing.point_in(end, true)
+  digits.size == 3 and size > 0 and every at in filing.spacers_in(end)..size { end[at] != ' ' }
 }
 
 spec fn has_digit(text: [u8]) -> Bool {
