@@ -45,6 +45,8 @@ Filing:
   first. With `--scheme lc`, so is the first number after any word, as in REF E184.
 - A Dewey class of three digits that's joined to a later word, as in J q599.7, is filed and cut like
   the Cutter number q5997. That's the right order among such numbers, but they all follow J q 600.
+- But a point with a space after it ends such digits, so B L699. 2019 has a year, and J q599. 7 has
+  the whole number 7.
 - A small v is a volume's unless it follows a letter, whatever apostrophes or accents are between.
   So S65v2 is volume 2, and O'v2 is a Cutter number.
 

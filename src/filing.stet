@@ -104,7 +104,8 @@ pub spec fn point_in(text: [u8], is_class: Bool) -> Int {
 }
 
 // Digits that are joined to a word are its decimals, unless they're a class or count volumes. Three
-// of them may be a Dewey class even so, and then those after its point are its decimals too.
+// of them may be a Dewey class even so, and then those after its point are its decimals too, unless
+// there's a space after the point.
 pub spec fn read_word(text: [u8], may_lead_class: Bool, has_class: Bool) -> Reading {
   opaque
 
@@ -114,13 +115,22 @@ pub spec fn read_word(text: [u8], may_lead_class: Bool, has_class: Bool) -> Read
   letters = text[..letters_in(text)]
   rest = text[letters.size..]
   size = if may_lead_class or counts_volumes(letters) { 0 } else { digits_in(rest) }
-  if size == 3 and not has_class {
+  if size == 3 and not has_class and not is_spaced_point(rest[size..]) {
     class = read_number(rest, true)
     part = Part { letters, whole: [], decimals: class.part.whole + class.part.decimals }
     return Reading { part, size: letters.size + class.size }
   }
 
   Reading { part: Part { letters, whole: [], decimals: rest[..size] }, size: letters.size + size }
+}
+
+pub spec fn is_spaced_point(text: [u8]) -> Bool {
+  opaque
+
+  at = spacers_in(text)
+  if at == text.size or text[at] != '.' { return false }
+  rest = text[at + 1..]
+  slashes_in(rest) < rest.size and rest[slashes_in(rest)] == ' '
 }
 
 pub spec fn counts_volumes(word: [u8]) -> Bool {

@@ -159,7 +159,7 @@ fn add_word(edit key: List<u8>, text: [u8], may_lead_class: Bool, has_class: Boo
   rest = text[word.size..]
   if may_lead_class or volume_words.any(each => each.bytes == word) { return rest }
   digits = leading_digits(rest)
-  if has_class or digits.size != dewey_class_size {
+  if has_class or digits.size != dewey_class_size or is_spaced_point(rest[digits.size..]) {
     add_decimal(edit key, digits)
     return rest[digits.size..]
   }
@@ -169,6 +169,14 @@ fn add_word(edit key: List<u8>, text: [u8], may_lead_class: Bool, has_class: Boo
   (decimals, after) = split_decimals(rest[digits.size..], is_class: true)
   add_decimal(edit key, digits + decimals)
   after
+}
+
+// Whether the text begins with a point that has a space after it, as before a year in B L699. 2019.
+fn is_spaced_point(text: [u8]) -> Bool {
+  claim result == filing.is_spaced_point(text)
+
+  text.trim_start_chars(spacers).strip_prefix(".") is some(rest)
+    and rest.trim_start_chars("/").first() == ' '
 }
 
 fn add_decimal(edit key: List<u8>, digits: [u8]) { key.extend(digits.trim_end_chars("0")) }
