@@ -73,6 +73,17 @@ test "a file that can't be read is reported" with scenarios {
   })
 }
 
+test "a file in Windows' own encoding is a mistake at its first accent" with scenarios {
+  with_example(() => {
+    accent: [u8; 1] = [0xcd]
+    write_file("catalog.csv", concat(["call_number\r\nFIC ABE\r\nFIC GARC", accent, "A\r\n"]))
+    expect run_command(command) == CommandResult {
+      exit_code: 1,
+      stderr: "shelf-signs: catalog.csv:3: this line isn't UTF-8; save the file as UTF-8\n",
+    }
+  })
+}
+
 test "a mistake leaves the earlier signs alone" with scenarios {
   with_example(() => {
     expect run_command(command).exit_code == 0
