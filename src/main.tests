@@ -84,6 +84,31 @@ test "a file in Windows' own encoding is a mistake at its first accent" with sce
   })
 }
 
+test "bad bytes in any file are reported by the first one's line, and change no page" (
+  line: u8,
+  is_last: Bool,
+) with scenarios {
+  (name, text) =
+    each(("catalog.csv", catalog_file), ("bays.csv", bays_file), ("subjects.csv", subjects_file))
+
+  // A Windows letter, a stray continuation, a character that's cut off, and a surrogate.
+  samples: List<List<u8>> = [[0xcd], [0x80], [0xe2, 0x80], [0xed, 0xa0, 0x80]]
+  bad = each(samples)
+  lines = ["\u{feff}", ""] + text.lines()[..]
+  at = Int(line) % lines.size
+  before = "{lines[..=at].join("\r\n")},\"É\n"
+  damaged = if is_last { concat([before, bad]) } else { concat([before, bad, "\"\n", text, bad]) }
+  with_example(() => {
+    write_file(name, damaged)
+    expect run_command(command) == CommandResult {
+      exit_code: 1,
+      stderr: "shelf-signs: {name}:{at + 2}: this line isn't UTF-8; save the file as UTF-8\n",
+    }
+
+    expect saved_pages().all(page => page is none)
+  })
+}
+
 test "a mistake leaves the earlier signs alone" with scenarios {
   with_example(() => {
     expect run_command(command).exit_code == 0
@@ -150,7 +175,7 @@ test "a damaged file is refused or used, and never crashes the program" (at: u16
   with_example(() => {
     write_file(name, damaged)
     result = run_command(command)
-    expect if damaged.utf8() is none { result.exit_code == 2 } else { result.exit_code <= 1 }
+    expect if damaged.utf8() is none { result.exit_code == 1 } else { result.exit_code <= 1 }
     expect (result.exit_code == 0) == (read_file("signs/signs.html") is not none)
   })
 }
