@@ -32,8 +32,8 @@ Options is cli.Cli {
 type Failure = mistaken(file: Text, Mistakes) | unusable(Text) | unwritten(Text)
 
 fn load<T: Owned>(file: cli.File, parse: fn(Str) -> T fails Mistakes) -> T {
-  text = io.read_text(file.path()) catch e { fail Failure.unusable("{e.unquoted()}") }
-  parse(text) catch mistakes { fail Failure.mistaken("{file.path()}", mistakes) }
+  bytes = io.read(file.path()) catch e { fail Failure.unusable("{e.unquoted()}") }
+  parse(sheet.text_of(bytes)) catch mistakes { fail Failure.mistaken("{file.path()}", mistakes) }
 }
 
 fn check_spares_inputs(options: Options, name: Str) {

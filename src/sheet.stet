@@ -32,6 +32,16 @@ pub fn Row.required_cell(self, column: Str) -> Text {
   cell
 }
 
+// A file's bytes as text. Only the first bad byte is reported, since saving again mends them all.
+pub fn text_of(bytes: [u8]) -> Str {
+  if bytes.utf8() is some(text) { return text }
+  at = bytes.find_invalid_utf8() else panic("what isn't UTF-8 has a bad byte")
+  line = bytes[..at].count(byte => byte == '\n') + 1
+  fail Mistakes {
+    list: [Mistake { line, message: "this line isn't UTF-8; save the file as UTF-8" }],
+  }
+}
+
 // Blank rows are skipped. The first of the others has the headings, and the rest are passed on.
 // There has to be at least one.
 pub fn each_row(text: Str, columns: Columns, handle: fn(Row) fails BadRow) {
