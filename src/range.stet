@@ -116,4 +116,11 @@ fn runs_into(end: CallNumber, next: read CallNumber?) -> Bool {
 pub proof fn reaches_earlier_books(range: Range, book: CallNumber, later: CallNumber) {
   require book.key <= later.key, range.reaches(later)
   claim range.reaches(book)
+
+  size = range.end.key.size
+  if range.end.key < book.key {
+    prove range.end.key.is_prefix_of(later.key)
+    prove range.end.key.is_prefix_of(book.key)
+    less_past(later.key, book.key, size)
+  }
 }

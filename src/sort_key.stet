@@ -158,7 +158,9 @@ fn add_word(edit key: List<u8>, text: [u8], may_lead_class: Bool, has_class: Boo
 
   rest = text[word.size..]
   if may_lead_class or volume_words.any(each => each.bytes == word) { return rest }
+  prove filing.letters_in(text) == word.size and not filing.counts_volumes(word)
   digits = leading_digits(rest)
+  prove filing.digits_in(rest) == digits.size
   if has_class or digits.size != dewey_class_size or is_spaced_point(rest[digits.size..]) {
     add_decimal(edit key, digits)
     return rest[digits.size..]
@@ -166,7 +168,13 @@ fn add_word(edit key: List<u8>, text: [u8], may_lead_class: Bool, has_class: Boo
 
   // The 599 of J q599 is a class, though it looks like the Cutter number in B L599. Since classes
   // are all of one size, they sort just as well as one long decimal, with the point left out.
+  prove reading.part.decimals == digits + filing.read_number(rest, true).part.decimals
   (decimals, after) = split_decimals(rest[digits.size..], is_class: true)
+  prove decimals == filing.read_number(rest, true).part.decimals
+  prove reading.part.letters == word
+  prove reading.part == Part { letters: word, whole: [], decimals: digits + decimals }
+  prove tagged(reading.part) == [word_tag] + word + trimmed(digits + decimals)
+  prove key == old key + [word_tag] + word
   add_decimal(edit key, digits + decimals)
   after
 }
@@ -179,7 +187,11 @@ fn is_spaced_point(text: [u8]) -> Bool {
     and rest.trim_start_chars("/").first() == ' '
 }
 
-fn add_decimal(edit key: List<u8>, digits: [u8]) { key.extend(digits.trim_end_chars("0")) }
+fn add_decimal(edit key: List<u8>, digits: [u8]) {
+  claim key == old key + trimmed(digits)
+
+  key.extend(digits.trim_end_chars("0"))
+}
 
 fn leading_digits(text: [u8]) -> [u8] {
   text[..text.find_where(byte => not byte.is_digit()) else text.size]

@@ -46,6 +46,14 @@ pub fn Subjects.of(catalog: Catalog, take rows: List<Subject>) -> Subjects {
     }
   }
 
+  prove every a in rows {
+    every b in rows {
+      every c in rows { are_ordered(a.range, b.range, c.range) }
+    }
+  } by {
+    widths_are_ordered(a.range, b.range, c.range)
+  }
+
   prove is_strict_weak_order(rows, (a, b) => is_wider(a.range, b.range))
   rows.sort_with((a, b) => is_wider(a.range, b.range))
 
@@ -94,6 +102,30 @@ spec fn goes_as_far(range: Range, other: Range) -> Bool {
   } else {
     not other.reaches(range.end)
   }
+}
+
+spec fn are_ordered(a: Range, b: Range, c: Range) -> Bool {
+  (is_as_wide(a, b) or is_as_wide(b, a))
+    and (is_as_wide(a, c) or not is_as_wide(a, b) or not is_as_wide(b, c))
+}
+
+// Ranges can be sorted by width, whichever order their ends come in.
+proof fn widths_are_ordered(a: Range, b: Range, c: Range) {
+  claim are_ordered(a, b, c)
+
+  reach_carries_over(a, b, c)
+  reach_carries_over(a, c, b)
+  reach_carries_over(b, a, c)
+  reach_carries_over(b, c, a)
+  reach_carries_over(c, a, b)
+  reach_carries_over(c, b, a)
+}
+
+proof fn reach_carries_over(a: Range, b: Range, c: Range) {
+  claim if b.end.key <= c.end.key and a.reaches(c.end) { a.reaches(b.end) }
+  claim if goes_as_far(a, b) and b.reaches(c.end) { a.reaches(c.end) }
+
+  if b.end.key <= c.end.key and a.reaches(c.end) { range.reaches_earlier_books(a, b.end, c.end) }
 }
 
 // Of two ranges that only overlap, the one that starts first counts as the wider.
