@@ -114,11 +114,6 @@ proof fn widths_are_ordered(a: Range, b: Range, c: Range) {
   claim are_ordered(a, b, c)
 
   reach_carries_over(a, b, c)
-  reach_carries_over(a, c, b)
-  reach_carries_over(b, a, c)
-  reach_carries_over(b, c, a)
-  reach_carries_over(c, a, b)
-  reach_carries_over(c, b, a)
 }
 
 proof fn reach_carries_over(a: Range, b: Range, c: Range) {

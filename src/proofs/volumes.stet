@@ -24,7 +24,6 @@ pub proof fn volumes_sort_by_value(
   is_lc = scheme == :lc
   rest_a = word + gap + pair.smaller + pair.ends.0
   rest_b = word + gap + pair.larger + pair.ends.1
-  prove fold(a).bytes == lead + rest_a and fold(b).bytes == lead + rest_b
   divides_before_word(lead, rest_a, is_lc, true, false)
   divides_before_word(lead, rest_b, is_lc, true, false)
   before = parts_from(lead, is_lc, true, false)
@@ -85,8 +84,5 @@ proof fn skips_gap(gap: [u8], rest: [u8], is_lc: Bool, has_class: Bool) {
 
   claim parts_from(gap + rest, is_lc, false, has_class) == parts_from(rest, is_lc, false, has_class)
 
-  if gap.size > 0 {
-    prove (gap + rest)[1..] == gap[1..] + rest
-    skips_gap(gap[1..], rest, is_lc, has_class)
-  }
+  if gap.size > 0 { skips_gap(gap[1..], rest, is_lc, has_class) }
 }
