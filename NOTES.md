@@ -1,23 +1,12 @@
 # Notes
 
 ## Open questions about the spec
-- **Which call numbers does the library use?** The spec doesn't say. Dewey is assumed, with
-  collections such as `FIC` and `J`, and Library of Congress numbers are an option.
-- **Which bay is the right one for a book on loan that sorts between two bays?** It goes at the end
-  of the earlier bay, since staff named the later one's first book. But if the later bay opens the
-  loan's collection, it goes there.
-- **What if copies of one call number stand on both sides of a boundary?** No range can separate
-  them, and the input doesn't show it. They all belong to the later bay, and a note asks staff to
-  check that they're there. Two bays with the same first book are refused: list them as one.
-- **Do readers expect a range's end to be included?** It is, along with all that begins with it. So
-  ranges have gaps between them, and a book that's bought later may fall into one.
-- **What are the collections' names?** They're guessed: a first word, and FIC or BIO after it. So
-  J E, J FICTION and fiction that's marked with just its author aren't collections, and a loan that
-  opens one goes in the bay before. That same list would settle it.
-- **Does any call number begin with a Cutter number?** S649 then files after S65, like a class.
 - **Should a subject that ends in a word take that word with digits joined to it?** It doesn't, so
-  that `J B,,` leaves out the Cutter number J B123. But then `J q,,` leaves out J q599.7, and the row
-  has to be `J q,J q`.
+  that `J B,,` leaves out the Cutter number J B123. But then `J q,,` leaves out J q599.7, and that
+  row has to be `J q,J q`.
+- **Should a point and a space also end a volume, or a Library of Congress class?** They don't,
+  where that's the first number. So REF QA76. 5 is still 76.5 with `--scheme lc`. And FIC ODA
+  v2. 2019 files just as v.2. 2019 does, as volume 2.2019, which is before v3 but after v2 2020.
 
 ## Rules that must always hold
 1. Every cataloged book, on the shelf or on loan, is in exactly one bay's range and one aisle's.
@@ -42,7 +31,8 @@ Filing:
   comma for its point. So 641. 5 is 641.5, but 641, 2019 has a year.
 - Digits that are joined to letters are a Cutter number, which is a decimal: S649 is before S65.
 - But joined to the first word they're a class number, as in J599.7, so a Cutter number can't come
-  first. With `--scheme lc`, so is the first number after any word, as in REF E184.
+  first: a leading S649 files after S65. With `--scheme lc`, so is the first number after any word,
+  as in REF E184.
 - A Dewey class of three digits that's joined to a later word, as in J q599.7, is filed and cut like
   the Cutter number q5997. That's the right order among such numbers, but they all follow J q 600.
 - But a point with a space after it ends such digits, so B L699. 2019 has a year, and J q599. 7 has
@@ -51,9 +41,16 @@ Filing:
   So S65v2 is volume 2, and O'v2 is a Cutter number.
 
 Ranges:
+- A collection's name is guessed: it's the first word and any FIC or BIO after it, however they're
+  punctuated. So J E, J FICTION and fiction that's marked with just its author aren't collections.
+- A loan that sorts between two bays goes at the end of the earlier one, unless the later one opens
+  the loan's collection.
+- Copies of a bay's first book all belong to that bay, and a note asks staff to check that they're
+  there. Two bays with the same first book are refused: list them as one.
+- A range includes its end, and stops there. So ranges have gaps between them, and a book that's
+  bought later may fall into one.
 - An end is cut from the call number as the catalog writes it. It's never cut inside a whole number
-  or a collection's name, which is the first word and any FIC or BIO after it, however they're
-  punctuated. A lone word other than FIC or BIO may be an author's name, and can be cut.
+  or a collection's name. A lone word other than FIC or BIO may be an author's name, and can be cut.
 - Brackets that a cut leaves open are closed on the sign, as in [Fic] or FIC (S).
 - An end that says "exactly" is the last book's call number in full, even its trailing zeros.
 - A range whose two ends are the same is printed as one call number.
