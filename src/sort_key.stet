@@ -17,7 +17,7 @@ import ./filing {
 
 part proofs/key_order, proofs/decimals, proofs/volumes
 
-// Dewey or Library of Congress. They differ only over a word with digits joined to it.
+// Dewey or Library of Congress. Their keys differ only over a word with digits joined to it.
 pub type Scheme = dewey | lc
 
 const number_tag: u8 = '#'
@@ -158,9 +158,7 @@ fn add_word(edit key: List<u8>, text: [u8], may_lead_class: Bool, has_class: Boo
 
   rest = text[word.size..]
   if may_lead_class or volume_words.any(each => each.bytes == word) { return rest }
-  prove filing.letters_in(text) == word.size and not filing.counts_volumes(word)
   digits = leading_digits(rest)
-  prove filing.digits_in(rest) == digits.size
   if has_class or digits.size != dewey_class_size or is_spaced_point(rest[digits.size..]) {
     add_decimal(edit key, digits)
     return rest[digits.size..]
@@ -168,13 +166,9 @@ fn add_word(edit key: List<u8>, text: [u8], may_lead_class: Bool, has_class: Boo
 
   // The 599 of J q599 is a class, though it looks like the Cutter number in B L599. Since classes
   // are all of one size, they sort just as well as one long decimal, with the point left out.
-  prove reading.part.decimals == digits + filing.read_number(rest, true).part.decimals
   (decimals, after) = split_decimals(rest[digits.size..], is_class: true)
   prove decimals == filing.read_number(rest, true).part.decimals
-  prove reading.part.letters == word
   prove reading.part == Part { letters: word, whole: [], decimals: digits + decimals }
-  prove tagged(reading.part) == [word_tag] + word + trimmed(digits + decimals)
-  prove key == old key + [word_tag] + word
   add_decimal(edit key, digits + decimals)
   after
 }
@@ -200,8 +194,8 @@ fn leading_digits(text: [u8]) -> [u8] {
 // In folded text, all that's outside ASCII is letters.
 fn is_letter(byte: u8) -> Bool { byte.is_letter() or byte >= 128 }
 
-// Puts text in capitals, without accents or apostrophes, so that García files as GARCIA. The volume
-// v10 becomes V.10, since in capitals it couldn't be told from the Cutter number V10.
+// Puts text in capitals, without accents or apostrophes, so that García files as GARCIA.
+// The volume v10 becomes V.10, since in capitals it couldn't be told from the Cutter number V10.
 pub fn fold(text: Str) -> Text {
   claim if text.is_ascii() and not text.bytes.has('\'') and not text.bytes.has('`') {
     has_bare_volume(text.bytes) or result == text.upper_ascii()

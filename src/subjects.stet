@@ -5,6 +5,8 @@ import ./filing
 import ./range { Range }
 import ./sort_key { Scheme, ends_with_word, key_of }
 
+part proofs/widths
+
 // A row of the table of subjects. Several rows may have one name.
 pub data Subject { name: Text, range: Range }
 
@@ -30,7 +32,8 @@ pub fn range_under(start: CallNumber, scheme: Scheme) -> Range {
   Range { start, end: start, ending: if is_whole { :whole_word } else { :prefix } }
 }
 
-// Whether a key has a letter just before `at`, and doesn't end or begin another part there.
+// Whether a key has a letter just before `at`, and more of that part at `at`. A new part would
+// begin with a tag, which is # or $.
 spec fn lengthens_word(key: [u8], at: Int) -> Bool {
   0 < at < key.size and filing.is_letter(key[at - 1]) and key[at] > '$'
 }
@@ -102,25 +105,6 @@ spec fn goes_as_far(range: Range, other: Range) -> Bool {
   } else {
     not other.reaches(range.end)
   }
-}
-
-spec fn are_ordered(a: Range, b: Range, c: Range) -> Bool {
-  (is_as_wide(a, b) or is_as_wide(b, a))
-    and (is_as_wide(a, c) or not is_as_wide(a, b) or not is_as_wide(b, c))
-}
-
-// Ranges can be sorted by width, whichever order their ends come in.
-proof fn widths_are_ordered(a: Range, b: Range, c: Range) {
-  claim are_ordered(a, b, c)
-
-  reach_carries_over(a, b, c)
-}
-
-proof fn reach_carries_over(a: Range, b: Range, c: Range) {
-  claim if b.end.key <= c.end.key and a.reaches(c.end) { a.reaches(b.end) }
-  claim if goes_as_far(a, b) and b.reaches(c.end) { a.reaches(c.end) }
-
-  if b.end.key <= c.end.key and a.reaches(c.end) { range.reaches_earlier_books(a, b.end, c.end) }
 }
 
 // Of two ranges that only overlap, the one that starts first counts as the wider.
