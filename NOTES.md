@@ -1,25 +1,27 @@
 # Notes
 
 ## Open questions about the spec
-- **Should a subject that ends in a word take that word with digits joined to it?** It doesn't, so
-  that `J B,,` leaves out the Cutter number J B123. But then `J q,,` leaves out J q599.7, and that
-  row has to be `J q,J q`.
-- **Should a point and a space also end a volume, or a Library of Congress class?** They don't,
-  where that's the first number. So REF QA76. 5 is still 76.5 with `--scheme lc`. And FIC ODA
-  v2. 2019 files just as v.2. 2019 does, as volume 2.2019, which is before v3 but after v2 2020.
+- **With J classed, should the subject `B,,` take J B123?** It doesn't. It would take a book marked
+  just B123, where the digits are a class. But in J B123 they're a Cutter number, and rule 9 says
+  that a longer word isn't taken.
+- **How should a prefix with a comma in it be printed after `except`?** It's printed as the file
+  writes it, so `J, FIC` looks like two prefixes. Write it as `J FIC`, which takes the same books.
 
 ## Rules that must always hold
-1. Every cataloged book, on the shelf or on loan, is in exactly one bay's range and one aisle's.
+1. Every cataloged book, on the shelf or on loan, is in exactly one bay's range and one stretch's,
+   when the ranges are read with their exceptions.
 2. That range is the right one: it sends the reader to where the book is shelved.
 3. A boundary is never shortened so far that it stops separating the books on either side.
 4. A boundary is no longer than it has to be, and no range reads backwards.
 5. Call numbers sort by their parts: decimals as decimals, and whole numbers by their value.
 6. If the input has a mistake, I'm told where, and the signs that I had are left alone.
-7. An unknown status, or a Dewey bay whose shelved books run into another collection, never passes
-   without a note.
+7. An unknown status never passes without a note. Nor, with no list of collections, does a Dewey bay
+   whose shelved books run into another collection.
 8. Volume 2 files before volume 10, in every spelling that README.md lists.
 9. A Dewey subject with no `to` never takes a book just because a longer word begins with its last
    word.
+10. With a list of collections, a book is only ever signed to a bay and an aisle of its own
+    collection.
 
 ## Other rules
 Filing:
@@ -37,34 +39,52 @@ Filing:
   the Cutter number q5997. That's the right order among such numbers, but they all follow J q 600.
 - But a point with a space after it ends such digits, so B L699. 2019 has a year, and J q599. 7 has
   the whole number 7.
+- It doesn't end a volume that's the first number, or a Library of Congress class. So REF QA76. 5 is
+  76.5 with `--scheme lc`, and FIC ODA v2. 2019 is volume 2.2019: before v3, but after v2 2020.
 - A small v is a volume's unless it follows a letter, whatever apostrophes or accents are between.
   So S65v2 is volume 2, and O'v2 is a Cutter number.
 
 Ranges:
-- A collection's name is guessed: it's the first word and any FIC or BIO after it, however they're
-  punctuated. So J E, J FICTION and fiction that's marked with just its author aren't collections.
-- A loan that sorts between two bays goes at the end of the earlier one, unless the later one opens
-  the loan's collection.
+- A loan that sorts between two of a collection's bays goes at the end of the earlier one.
 - Copies of a bay's first book all belong to that bay, and a note asks staff to check that they're
-  there. Two bays with the same first book are refused: list them as one.
+  there, unless it's the first bay. Two bays with the same first book are refused: list them as one.
 - A range includes its end, and stops there. So ranges have gaps between them, and a book that's
   bought later may fall into one.
 - An end is cut from the call number as the catalog writes it. It's never cut inside a whole number
-  or a collection's name. A lone word other than FIC or BIO may be an author's name, and can be cut.
+  or a collection's prefix, whether that's listed or guessed.
 - Brackets that a cut leaves open are closed on the sign, as in [Fic] or FIC (S).
 - An end that says "exactly" is the last book's call number in full, even its trailing zeros.
 - A range whose two ends are the same is printed as one call number.
-- A loan that's marked just E counts as one of the collection that E SEUSS is in.
 - Books that sort before the first bay's first book go in that bay, with a note unless they're loans.
+
+With no list of collections:
+- A collection's name is guessed: it's the first word and any FIC or BIO after it, however they're
+  punctuated. So J E, J FICTION and fiction that's marked with just its author aren't collections.
+- A lone word other than FIC or BIO may be an author's name, and can be cut.
+- A loan that sorts between two bays goes in the later one if that opens the loan's collection.
+- A loan that's marked just E counts as one of the collection that E SEUSS is in.
 - For the note on a bay that runs into another collection, books with no prefix are one collection.
   That includes a lone word such as SMITH, except where it begins the bay and SMITH J is next.
 - An aisle that comes up again later in the bays' file gets one sign, with a range for each stretch.
+
+With a list of collections:
+- Each row is a collection of its own, even if another row has the same name.
+- Each collection has its own first bay, for the rules above about early books and copies.
+- A prefix is whole parts in both schemes, and so is an exception. So `J q` doesn't take J q599.7,
+  and with `--scheme lc`, `Q` doesn't take QA76.
+- An end is cut against its neighbors in any collection, so it may look like an exception:
+  `A – B except B` has BRONTE, but not B LINCOLN.
+- A collection with no bay is only reported once the bays' file has no mistakes.
 
 Subjects:
 - A book takes the narrowest subject that holds it. Of two that overlap, it takes the one that
   starts later, and of two with the same ends, the later row. 641 – 641.9 is narrower than 641.
 - A subject's trailing zeros are ignored too, so 641.50 takes in 641.59, and B L0 is the word B L.
-- Subjects go by the whole call number, so J 599 needs a row of its own beside 599.
+- Digits that are joined to a later word make it a longer word. So `J B,,` leaves out J B123, and
+  the row for J q599.7 has to be `J q,J q`.
+- Subjects go by the whole call number, so J 599 needs a row of its own beside 599, unless J is
+  classed. Then what follows the prefix is read as a call number of its own: `q599,,` takes
+  J q599.7. A book that no row holds whole takes the narrowest that holds it that way.
 - Up to three subjects lead, by their number of books, and ties are in shelf order.
 - The finder leaves out subjects with no books, and a wide one includes the narrow ones inside it.
   It files their names by the same rules as call numbers, so case and accents are ignored.
