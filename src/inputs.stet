@@ -1,12 +1,44 @@
 // What each of the staff's files has to hold.
 import ./call_number { CallNumber }
 import ./catalog { Book, Catalog }
+import ./collection { Collection, Collections, Prefix }
 import ./layout { Bay }
 import ./range { Range }
 import ./sheet { BadRow, Columns, Row }
 import ./sort_key { Scheme }
 import ./status { Status, UnknownStatuses }
 import ./subjects { Subject }
+
+// `lines` has the line of each of the collections' rows.
+pub data CollectionsFile { collections: Collections, lines: List<Int> }
+
+pub fn read_collections(text: Str, scheme: Scheme) -> CollectionsFile {
+  var rows = List<Collection>(), lines = List<Int>(), prefixes = List<(Prefix, Int)>()
+  sheet.each_row(text, Columns { required: ["prefix", "name"], optional: ["classed"] }, row => {
+    written = row.cell("prefix")
+    prefix = Prefix.read(written, scheme)
+      else fail BadRow { message: "the prefix {written} is only punctuation" }
+    if prefixes.first_where(((earlier, _)) => earlier.files_like(prefix)) is some((_, line)) {
+      fail BadRow { message: "this prefix files like the one on line {line}" }
+    }
+
+    // The prefix is kept even if the rest of its row is wrong, so that a repeat is still reported.
+    prefixes.push((prefix, row.line))
+    rows.push(Collection { prefix, name: row.required_cell("name"), is_classed: is_classed(row) })
+    lines.push(row.line)
+  })
+
+  CollectionsFile { collections: Collections.listed(rows), lines }
+}
+
+fn is_classed(row: Row) -> Bool {
+  written = row.optional_cell("classed") else ""
+  match written.lower_ascii() {
+    "yes" => true
+    "no" | "" => false
+    else => fail BadRow { message: "classed is {written}, but has to be yes, no or empty" }
+  }
+}
 
 pub data CatalogFile { catalog: Catalog, unknown: UnknownStatuses? }
 

@@ -154,3 +154,34 @@ test "a column that's used can't be there twice" {
   expect catalog_mistakes("call_number,status,{each("Call Number", "Status")}\n1,2,3\n")
     == ["1: two columns have the same name"]
 }
+
+fn collection_mistakes(text: Str) -> List<Text> {
+  mistakes(() => { _ = read_collections(text, :dewey) })
+}
+
+test "collections are read like the other files, and needn't say which are classed" {
+  file =
+    read_collections("Name;Prefix;Classed\nKids; J  fic ;YES\n;;\nAdult;;No\nRest;*;\n", :dewey)
+  expect file.collections.rows.map(row => "{row.prefix}|{row.name}|{row.is_classed}")
+    == ["J fic|Kids|true", "|Adult|false", "*|Rest|false"]
+  expect file.lines == [2, 4, 5]
+  expect not read_collections("prefix,name\nJ,Kids\n", :dewey).collections.rows[0].is_classed
+  expect collection_mistakes("name\nKids\n") == ["1: no column is headed prefix"]
+}
+
+test "every mistake in the collections is reported" {
+  expect collection_mistakes("prefix,name,classed\nJ,,\nB,Lives,y\n**,All,\n-,Dash,\nj.,Kids,\n")
+    == [
+      "2: name is empty",
+      "3: classed is y, but has to be yes, no or empty",
+      "4: the prefix ** is only punctuation",
+      "5: the prefix - is only punctuation",
+      "6: this prefix files like the one on line 2",
+    ]
+}
+
+test "no two prefixes may file alike" {
+  (first, second) = each(("", ""), ("*", "*"), ("92", "092.0"), ("J FIC", "[J/Fíc]"))
+  expect collection_mistakes("prefix,name\n{first},One\nJ,Two\n{second},Three\n")
+    == ["4: this prefix files like the one on line 2"]
+}

@@ -1,9 +1,18 @@
 // Helpers that several modules' tests share.
 import ./call_number { CallNumber }
 import ./catalog { Book, Catalog }
+import ./collection { Collection, Collections, Prefix }
 
 pub fn number(text: Str) -> CallNumber {
   CallNumber.read(text, :dewey) else panic("{text} is a call number")
+}
+
+// Each is named for its prefix.
+pub fn collections_of(prefixes: [Str]) -> Collections {
+  Collections.listed(prefixes.map(written => Collection {
+    prefix: Prefix.read(written, :dewey) else panic("{written} is a prefix"),
+    name: "The {written} books",
+  }))
 }
 
 pub fn catalog_of(shelved: [Str], loans: [Str] = []) -> Catalog {

@@ -13,7 +13,7 @@ pub data BadRow { message: Text }
 // The headings that a file has to have, and those that it may. All others are ignored.
 pub data Columns { required: List<Text>, optional: List<Text> = [] }
 
-pub type Row { names: [Text], cells: [Text] }
+pub type Row { pub readonly line: Int, names: [Text], cells: [Text] }
 
 const separators: List<csv.Separator> = [',', ';', '\t', '|']
 
@@ -57,7 +57,7 @@ pub fn each_row(text: Str, columns: Columns, handle: fn(Row) fails BadRow) {
         continue
       }
 
-      handle(Row { names, cells: reader.row }) catch bad {
+      handle(Row { line: reader.line, names, cells: reader.row }) catch bad {
         mistakes.push(Mistake { line: reader.line, message: bad.message })
       }
     }

@@ -88,6 +88,8 @@ pub fn begins_with_parts(key: [u8], start: [u8]) -> Bool {
   key.starts_with(start) and (key.size == start.size or key[start.size] <= word_tag)
 }
 
+pub fn begins_with_number(key: [u8]) -> Bool { key.first() == number_tag }
+
 // Whether a key's last part is a word with no digits.
 pub fn ends_with_word(key: [u8]) -> Bool { key.last() is some(byte) and is_letter(byte) }
 

@@ -1,0 +1,95 @@
+// The library's collections, and which of them a book belongs to.
+import ./call_number { CallNumber }
+import ./sort_key { Scheme, begins_with_number, begins_with_parts }
+
+// What a collection's call numbers begin with.
+pub type Prefix =
+  | anything           // written as *
+  | number             // written as an empty cell
+  | parts(CallNumber)  // such as J FIC
+
+pub data Collection { prefix: Prefix, name: Text, is_classed: Bool = false }
+
+// If staff list none, all the books are shelved as one collection, and its prefixes are guessed.
+pub type Collections { pub readonly rows: List<Collection>, pub readonly are_listed: Bool }
+  claim @are_listed or @rows.size == 1
+
+// Returns none if the text is only punctuation.
+pub fn Prefix.read(written: Str, scheme: Scheme) -> Prefix? {
+  match written {
+    "*" => :anything
+    "" => :number
+    else => :parts(try CallNumber.read(written, scheme))
+  }
+}
+
+pub Prefix is Shown {
+  fn text(self) -> Text {
+    match self {
+      :anything => "*"
+      :number => ""
+      :parts(start) => start.text
+    }
+  }
+}
+
+pub fn Prefix.begins(self, book: CallNumber) -> Bool {
+  match self {
+    :anything => true
+    :number => begins_with_number(book.key)
+    :parts(start) => begins_with_parts(book.key, start.key)
+  }
+}
+
+pub fn Prefix.files_like(self, other: Prefix) -> Bool {
+  if self is :parts(own) and other is :parts(others) {
+    own.key == others.key
+  } else {
+    self == other
+  }
+}
+
+// Of two prefixes that begin one call number, the one with more parts has the higher rank.
+fn Prefix.rank(self) -> Int {
+  match self {
+    :anything => -2
+    :number => -1
+    :parts(start) => start.key.size
+  }
+}
+
+pub fn Collections.listed(take rows: List<Collection>) -> Collections {
+  Collections { rows, are_listed: true }
+}
+
+pub fn Collections.unlisted() -> Collections {
+  Collections { rows: [Collection { prefix: :anything, name: "" }], are_listed: false }
+}
+
+// The position of the row that takes a book.
+pub fn Collections.find(self, book: CallNumber) -> Size? {
+  claim if result is some(at) {
+    @takes(at, book)
+  } else {
+    every row in @rows { not row.prefix.begins(book) }
+  }
+
+  var best: Size? = none
+  for at, row in @rows {
+    if not row.prefix.begins(book) { continue }
+    if best is some(other) and @rows[other].prefix.rank() >= row.prefix.rank() { continue }
+    best = at
+  }
+
+  best
+}
+
+// Whether this row has the longest prefix that the book begins with, and is the first that has it.
+pub spec fn Collections.takes(self, at: Int, book: CallNumber) -> Bool {
+  0 <= at < @rows.size and @rows[at].prefix.begins(book) and every other, row in @rows {
+    if row.prefix.begins(book) {
+      row.prefix.rank() < @rows[at].prefix.rank()
+        or (row.prefix.rank() == @rows[at].prefix.rank() and at <= other)
+    }
+  }
+}
