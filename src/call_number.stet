@@ -6,6 +6,10 @@ pub type CallNumber { pub readonly text: Text, pub readonly key: List<u8>, schem
   // A call number sorts by what is printed, even after it has been shortened.
   claim @key == key_of(@text, @scheme)
 
+// What a cut has to keep: the name that its collection is guessed to have, or a listed prefix,
+// which is so many bytes of its key.
+pub type Kept = guessed_name | listed(Size)
+
 // Returns none if the text has no letter or digit.
 pub fn CallNumber.read(written: Str, scheme: Scheme) -> CallNumber? {
   text = unicode.nfc(unicode.words(written).join(" "))
@@ -37,8 +41,8 @@ pub fn CallNumber.shares_collection(self, other: CallNumber) -> Bool {
 
 // The first `size` bytes of the text, if this call number can be shortened to them. 641.52 can be
 // shortened to 641.5, but not to 64, which is another number.
-pub fn CallNumber.cut(self, size: Int) -> CallNumber? {
-  claim (result is not none) == @allows_cut(@text.first_bytes(size))
+pub fn CallNumber.cut(self, size: Int, kept: Kept = :guessed_name) -> CallNumber? {
+  claim (result is not none) == @allows_cut(@text.first_bytes(size), kept)
   claim if result is some(short) { short.text == @text.first_bytes(size) }
   claim if result is some(short) {
     short.text.is_prefix_of(@text)
@@ -52,26 +56,39 @@ pub fn CallNumber.cut(self, size: Int) -> CallNumber? {
 
   // F would be a puzzling way to write FIC on a sign, and so would 0 for 000.
   splits_zeros = fold(text).ends_with("0") and fold(@text[text.size..]).get(0) is some('0'..='9')
-  if splits_zeros or key.size < collection_of(@key).size { return none }
+  least = match kept {
+    :guessed_name => collection_of(@key).size
+    :listed(prefix_size) => prefix_size
+  }
+
+  if splits_zeros or key.size < least { return none }
   CallNumber { text, key, scheme: @scheme }
 }
 
 // Whether this start of the text can stand for the call number. It has to file as a start of it,
-// have the whole of its collection's name, and not stop at a zero that another digit follows.
-pub spec fn CallNumber.allows_cut(self, text: Str) -> Bool {
+// have the whole of its collection's prefix, and not stop at a zero that another digit follows.
+pub spec fn CallNumber.allows_cut(self, text: Str, kept: Kept) -> Bool {
   key = key_of(text, @scheme)
   key.size > 0
     and key.is_prefix_of(@key)
-    and collection_of(@key).is_prefix_of(key)
+    and (if kept is :listed(size) {
+      size <= key.size
+    } else {
+      collection_of(@key).is_prefix_of(key)
+    })
     and not (fold(text).bytes.last() == '0'
       and fold(@text.trim_prefix(text)).bytes.first() is some(next)
       and next.is_digit())
 }
 
 // The shortest form of this call number that `is_enough` accepts, or else all of it.
-pub inline fn CallNumber.shortest(self, is_enough: fn(CallNumber) -> Bool) -> CallNumber {
+pub inline fn CallNumber.shortest(
+  self,
+  kept: Kept,
+  is_enough: fn(CallNumber) -> Bool,
+) -> CallNumber {
   for size in 1..@text.size {
-    if @cut(size) is some(short) and is_enough(short) { return short }
+    if @cut(size, kept) is some(short) and is_enough(short) { return short }
   }
 
   self

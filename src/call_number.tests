@@ -1,11 +1,11 @@
 import ./model
 import ./samples { number }
 
-fn short_forms(text: Str) -> List<Text> {
+fn short_forms(text: Str, kept: Kept = :guessed_name) -> List<Text> {
   whole = number(text)
   var forms = List<CallNumber>()
   for size in 0..=whole.text.size {
-    if whole.cut(size) is some(short) { forms.push(short) }
+    if whole.cut(size, kept) is some(short) { forms.push(short) }
   }
 
   forms.dedup_by(form => copy form.key)
@@ -53,6 +53,14 @@ test "punctuation doesn't let a collection's name be cut" {
 test "FIC and BIO are never cut, whatever is before or after them" {
   name = "{each("", "J ", "REF ")}{each("FIC", "Bio")}"
   expect short_forms("{name}{each("", " 92", " Bo")}")[0] == name
+}
+
+test "a listed prefix is kept whole, and then no name is guessed" {
+  expect short_forms("J FIC B", :listed(number("J").key.size))
+    == ["J", "J F", "J FI", "J FIC", "J FIC B"]
+  expect short_forms("J EASY B", :listed(number("J EASY").key.size)) == ["J EASY", "J EASY B"]
+  expect short_forms("641.59 B", :listed(number("641.59").key.size)) == ["641.59", "641.59 B"]
+  expect short_forms("LEE J", :listed(0)) == ["L", "LE", "LEE", "LEE J"]
 }
 
 test "a call number can be cut wherever the model's can, and nowhere else" (code: model.Code) {

@@ -27,6 +27,7 @@ pub spec fn Catalog.is_shortest(self, section: Section) -> Bool {
       @books[section.from].number,
       @books[section.to - 1].number,
       @number_at(section.to),
+      :guessed_name,
     )
 }
 

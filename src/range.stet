@@ -1,5 +1,5 @@
 // The range that's printed for a run of books, and how a reader understands it.
-import ./call_number { CallNumber }
+import ./call_number { CallNumber, Kept }
 import ./sort_key { begins_with_parts }
 
 pub data Range { start: CallNumber, end: CallNumber, ending: Ending = :prefix }
@@ -42,14 +42,17 @@ pub spec fn Range.is_shortest(
   first: CallNumber,
   last: CallNumber,
   next: read CallNumber?,
+  kept: Kept,
 ) -> Bool {
   @start.text.is_prefix_of(first.text)
     and @end.text.is_prefix_of(last.text)
+    and keeps_prefix(@start, first, kept)
+    and keeps_prefix(@end, last, kept)
     and (every size in 1..@start.text.size {
-      if first.cut(size) is some(short) { previous is some(book) and short.key <= book.key }
+      if first.cut(size, kept) is some(short) { previous is some(book) and short.key <= book.key }
     })
     and (every size in 1..@end.text.size {
-      if last.cut(size) is some(short) {
+      if last.cut(size, kept) is some(short) {
         short.key < @start.key or (next is some(book) and short.key.is_prefix_of(book.key))
       }
     })
@@ -58,12 +61,18 @@ pub spec fn Range.is_shortest(
     }
 }
 
+spec fn keeps_prefix(short: CallNumber, whole: CallNumber, kept: Kept) -> Bool {
+  short.key.is_prefix_of(whole.key)
+    and if kept is :listed(size) { min(size, whole.key.size) <= short.key.size }
+}
+
 // The shortest range that holds `first` and `last`, but neither of the books on either side.
 pub fn Range.between(
   previous: read CallNumber?,
   first: CallNumber,
   last: CallNumber,
   next: read CallNumber?,
+  kept: Kept = :guessed_name,
 ) -> Range {
   require first.key <= last.key
   require if previous is some(book) { book.key < first.key } else { true }
@@ -73,39 +82,44 @@ pub fn Range.between(
   claim if previous is some(book) { book.key < result.start.key }
   claim if next is some(book) { not result.reaches(book) }
   claim result.start.key <= result.end.key
-  claim result.start == shortest_start(previous, first)
-  claim result.end == shortest_end(result.start, last, next)
+  claim result.start == shortest_start(previous, first, kept)
+  claim result.end == shortest_end(result.start, last, next, kept)
   claim if result.ending == :exact { result.end == last and runs_into(last, next) }
-  claim result.is_shortest(previous, first, last, next)
+  claim result.is_shortest(previous, first, last, next, kept)
 
-  start = shortest_start(previous, first)
-  end = shortest_end(start, last, next)
+  start = shortest_start(previous, first, kept)
+  end = shortest_end(start, last, next, kept)
   Range { start, end, ending: if runs_into(end, next) { :exact } else { :prefix } }
 }
 
-fn shortest_start(previous: read CallNumber?, first: CallNumber) -> CallNumber {
-  claim result.text.is_prefix_of(first.text) and result.key.is_prefix_of(first.key)
+fn shortest_start(previous: read CallNumber?, first: CallNumber, kept: Kept) -> CallNumber {
+  claim result.text.is_prefix_of(first.text) and keeps_prefix(result, first, kept)
   claim result == first or if previous is some(book) { book.key < result.key } else { true }
 
   // Any shorter start would take in the previous book.
   claim every size in 1..result.text.size {
-    if first.cut(size) is some(short) { previous is some(book) and short.key <= book.key }
+    if first.cut(size, kept) is some(short) { previous is some(book) and short.key <= book.key }
   }
 
-  first.shortest(short => if previous is some(book) { book.key < short.key } else { true })
+  first.shortest(kept, short => if previous is some(book) { book.key < short.key } else { true })
 }
 
 // The end mustn't sort before the start, since 641.52 – 641 would read backwards.
-fn shortest_end(start: CallNumber, last: CallNumber, next: read CallNumber?) -> CallNumber {
-  claim result.text.is_prefix_of(last.text) and result.key.is_prefix_of(last.key)
+fn shortest_end(
+  start: CallNumber,
+  last: CallNumber,
+  next: read CallNumber?,
+  kept: Kept,
+) -> CallNumber {
+  claim result.text.is_prefix_of(last.text) and keeps_prefix(result, last, kept)
   claim result == last or (start.key <= result.key and not runs_into(result, next))
 
   // Any shorter end would read backwards, or take in the next book.
   claim every size in 1..result.text.size {
-    if last.cut(size) is some(short) { short.key < start.key or runs_into(short, next) }
+    if last.cut(size, kept) is some(short) { short.key < start.key or runs_into(short, next) }
   }
 
-  last.shortest(short => start.key <= short.key and not runs_into(short, next))
+  last.shortest(kept, short => start.key <= short.key and not runs_into(short, next))
 }
 
 fn runs_into(end: CallNumber, next: read CallNumber?) -> Bool {
