@@ -1,10 +1,13 @@
 // All of the library's books in shelf order, and how they're divided into ranges.
 import ./call_number { CallNumber }
+import ./collection { Collections }
 import ./range { Range }
 
-pub data Book { number: CallNumber, is_on_loan: Bool = false }
+// Here and elsewhere, a `collection` is a position in the rows of the catalog's collections.
+pub data Book { number: CallNumber, is_on_loan: Bool = false, collection: Size = 0 }
 
-pub type Catalog { pub readonly books: List<Book> }
+pub type Catalog { pub readonly books: List<Book>, pub readonly collections: Collections }
+  claim every book in @books { @collections.takes(book.collection, book.number) }
   claim every i in 0..@books.size {
     every j in i..@books.size { @books[i].number.key <= @books[j].number.key }
   }
@@ -41,11 +44,16 @@ pub fn Section.overlaps(self, other: Section) -> Bool {
   max(@from, other.from) < min(@to, other.to)
 }
 
-pub fn Catalog.of(take books: List<Book>) -> Catalog {
-  claim is_permutation(result.books, old books)
+pub fn Catalog.of(
+  take books: List<Book>,
+  take collections: Collections = Collections.unlisted(),
+) -> Catalog {
+  proved require every book in books { collections.takes(book.collection, book.number) }
+
+  claim is_permutation(result.books, old books) and result.collections == old collections
 
   books.sort_with((a, b) => a.number.key < b.number.key)
-  Catalog { books }
+  Catalog { books, collections }
 }
 
 // How many books sort before this call number.

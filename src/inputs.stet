@@ -42,13 +42,19 @@ fn is_classed(row: Row) -> Bool {
 
 pub data CatalogFile { catalog: Catalog, unknown: UnknownStatuses? }
 
-pub fn read_catalog(text: Str, scheme: Scheme) -> CatalogFile {
+pub fn read_catalog(
+  text: Str,
+  scheme: Scheme,
+  collections: Collections = Collections.unlisted(),
+) -> CatalogFile {
   var books = List<Book>(), unknown: UnknownStatuses? = none
   sheet.each_row(text, Columns { required: ["call_number"], optional: ["status"] }, row => {
     number = call_number_in(row, "call_number", scheme)
+    collection = collections.find(number)
+      else fail BadRow { message: "no collection takes {number.text}; add a row for its prefix" }
     written = row.optional_cell("status") else ""
     status = Status.read(written)
-    books.push(Book { number, is_on_loan: status == :on_loan })
+    books.push(Book { number, is_on_loan: status == :on_loan, collection })
     if status == :unknown {
       if edit unknown is some(found) {
         found.books += 1
@@ -58,7 +64,7 @@ pub fn read_catalog(text: Str, scheme: Scheme) -> CatalogFile {
     }
   })
 
-  CatalogFile { catalog: Catalog.of(books), unknown }
+  CatalogFile { catalog: Catalog.of(books, collections), unknown }
 }
 
 pub fn read_bays(text: Str, scheme: Scheme, catalog: Catalog) -> List<Bay> {

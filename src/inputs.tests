@@ -1,4 +1,4 @@
-import ./samples { catalog_of }
+import ./samples { catalog_of, collections_of }
 import ./sheet { Mistakes }
 
 fn mistakes(action: fn() fails Mistakes) -> List<Text> {
@@ -184,4 +184,17 @@ test "no two prefixes may file alike" {
   (first, second) = each(("", ""), ("*", "*"), ("92", "092.0"), ("J FIC", "[J/Fíc]"))
   expect collection_mistakes("prefix,name\n{first},One\nJ,Two\n{second},Three\n")
     == ["4: this prefix files like the one on line 2"]
+}
+
+test "each book gets its collection, and every one that no row takes is reported" {
+  collections = collections_of(["B", ""])
+  books = read_catalog("call_number\nB LEE\n641\n", :dewey, collections).catalog.books
+  expect books.map(book => book.collection) == [1, 0]
+  expect mistakes(() => {
+    _ = read_catalog("call_number\nBOARD\n641\nJ 5\n", :dewey, collections)
+  })
+    == [
+      "2: no collection takes BOARD; add a row for its prefix",
+      "4: no collection takes J 5; add a row for its prefix",
+    ]
 }
