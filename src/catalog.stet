@@ -1,6 +1,6 @@
 // All of the library's books in shelf order, and how they're divided into ranges.
-import ./call_number { CallNumber }
-import ./collection { Collections }
+import ./call_number { CallNumber, Kept }
+import ./collection { Collections, Prefix }
 import ./range { Range }
 
 // Here and elsewhere, a `collection` is a position in the rows of the catalog's collections.
@@ -12,36 +12,59 @@ pub type Catalog { pub readonly books: List<Book>, pub readonly collections: Col
     every j in i..@books.size { @books[i].number.key <= @books[j].number.key }
   }
 
-// The catalog's books from `from` up to `to`, and the range that's printed for them.
-pub data Section { from: Size, to: Size, range: Range }
+// The catalog's books from `from` up to `to`, and a range that holds them.
+pub data Span { from: Size, to: Size, range: Range }
 
-// Whether a section's books, from `from` up to `to`, are just those that its range holds.
-pub spec fn Catalog.agrees_with(self, section: Section) -> Bool {
-  section.from <= section.to <= @books.size and every at, book in @books {
-    section.range.holds(book.number) == (section.from <= at < section.to)
+// One collection's books from `from` up to `to`, and what's printed for them. `exceptions` has the
+// prefixes of the other collections that have books there.
+pub data Section { from: Size, to: Size, collection: Size, range: Range, exceptions: List<Prefix> }
+
+// The call number that a section begins with.
+pub data First { number: CallNumber, collection: Size = 0 }
+
+pub Section is Shown {
+  fn text(self) -> Text {
+    if @exceptions.is_empty() { return "{@range}" }
+    "{@range} except {@exceptions.map(prefix => "{prefix}").join(", ")}"
   }
 }
 
-// Whether a section has books, and the shortest range that tells them from those on either side.
+// How a reader understands the range with its exceptions.
+pub spec fn Section.holds(self, book: CallNumber) -> Bool {
+  @range.holds(book) and every prefix in @exceptions { not prefix.begins(book) }
+}
+
+// Whether the books from `from` up to `to` are just those that the range holds.
+pub spec fn Catalog.spans(self, range: Range, from: Int, to: Int) -> Bool {
+  from <= to <= @books.size
+    and every at, book in @books { range.holds(book.number) == (from <= at < to) }
+}
+
+// Whether a section's books are just those that its range holds, when its exceptions are left out.
+pub spec fn Catalog.agrees_with(self, section: Section) -> Bool {
+  @spans(section.range, section.from, section.to) and every book in @books {
+    section.holds(book.number)
+      == (section.range.holds(book.number) and book.collection == section.collection)
+  }
+}
+
+// Whether a section begins and ends with books of its own, and has the shortest range that tells
+// them from the books on either side.
 pub spec fn Catalog.is_shortest(self, section: Section) -> Bool {
   section.from < section.to <= @books.size
+    and @books[section.from].collection == section.collection
+    and @books[section.to - 1].collection == section.collection
     and section.range.is_shortest(
       @number_at(section.from - 1),
       @books[section.from].number,
       @books[section.to - 1].number,
       @number_at(section.to),
-      :guessed_name,
+      @collections.kept_in(section.collection),
     )
 }
 
-pub spec fn Catalog.has_book_in_both(self, a: Section, b: Section) -> Bool {
-  any book in @books { a.range.holds(book.number) and b.range.holds(book.number) }
-}
-
-pub fn Section.size(self) -> Int { @to - @from }
-
-pub fn Section.overlaps(self, other: Section) -> Bool {
-  max(@from, other.from) < min(@to, other.to)
+pub spec fn Catalog.has_book_in_both(self, span: Span, section: Section) -> Bool {
+  any book in @books { span.range.holds(book.number) and section.holds(book.number) }
 }
 
 pub fn Catalog.of(
@@ -75,71 +98,176 @@ pub fn Catalog.copies_of(self, number: CallNumber) -> [Book] {
   claim every book in result { book.number.key == number.key }
   claim result.size == @books.count(book => book.number.key == number.key)
 
-  copies = @section_in(Range { start: number, end: number, ending: :exact })
+  copies = @span_of(Range { start: number, end: number, ending: :exact })
   @books[copies.from..copies.to]
+}
+
+pub fn Catalog.size_of(self, section: Section) -> Int {
+  claim if @agrees_with(section) { result == @books.count(book => section.holds(book.number)) }
+
+  @books[section.from..section.to].count(book => book.collection == section.collection)
 }
 
 pub fn Catalog.loans_in(self, section: Section) -> Int {
   claim if @agrees_with(section) {
-    result == @books.count(book => book.is_on_loan and section.range.holds(book.number))
+    result == @books.count(book => book.is_on_loan and section.holds(book.number))
   }
 
-  @books[section.from..section.to].count(book => book.is_on_loan)
+  @books[section.from..section.to].count(
+    book => book.is_on_loan and book.collection == section.collection
+  )
 }
 
 // The books that a range holds, which may be none.
-pub fn Catalog.section_in(self, take range: Range) -> Section {
-  claim result.range == old range and @agrees_with(result)
+pub fn Catalog.span_of(self, take range: Range) -> Span {
+  claim result.range == old range and @spans(result.range, result.from, result.to)
 
   from = @count_before(range.start)
   size = @books[from..].partition_point(book => range.reaches(book.number))
-  Section { from, to: from + size, range }
+  Span { from, to: from + size, range }
+}
+
+pub fn Catalog.overlaps(self, span: Span, section: Section) -> Bool {
+  claim if @spans(span.range, span.from, span.to) and @agrees_with(section) {
+    result == @has_book_in_both(span, section)
+  }
+
+  (from, to) = (max(span.from, section.from), min(span.to, section.to))
+  from < to and @books[from..to].any(book => book.collection == section.collection)
 }
 
 // Whether a book is shelved in the section that begins with `firsts[at]`. A book that sorts before
-// them all goes in the first section.
-pub spec fn belongs(book: Book, firsts: [CallNumber], at: Int) -> Bool {
+// all of its collection's sections goes in the first of them.
+pub spec fn belongs(book: Book, firsts: [First], at: Int) -> Bool {
   0 <= at < firsts.size
-    and (at == 0 or firsts[at].key <= book.number.key)
-    and (at == firsts.size - 1 or book.number.key < firsts[at + 1].key)
+    and firsts[at].collection == book.collection
+    and (firsts[at].number.key <= book.number.key
+      or every earlier in 0..at { firsts[earlier].collection != book.collection })
+    and every later in at + 1..firsts.size {
+      if firsts[later].collection == book.collection { book.number.key < firsts[later].number.key }
+    }
+}
+
+// Whether each collection's first books are in order, whatever others come between them.
+pub spec fn are_in_order(firsts: [First]) -> Bool {
+  every later in 0..firsts.size {
+    every earlier in 0..later {
+      if firsts[earlier].collection == firsts[later].collection {
+        firsts[earlier].number.key < firsts[later].number.key
+      }
+    }
+  }
+}
+
+pub fn Catalog.has_first(self, first: First) -> Bool {
+  claim result == any book in @books {
+    book.number.key == first.number.key and book.collection == first.collection
+  }
+
+  @books.get(@count_before(first.number)) is some(book)
+    and book.number.key == first.number.key
+    and book.collection == first.collection
 }
 
 // Makes a section for each of these first books.
-pub fn Catalog.divide(self, firsts: [CallNumber]) -> List<Section> {
-  require every first in firsts { @has(first) }
-  require every at in 1..firsts.size { firsts[at - 1].key < firsts[at].key }
+pub fn Catalog.divide(self, firsts: [First]) -> List<Section> {
+  require every first in firsts { @has_first(first) }
+  proved require are_in_order(firsts)
 
   claim result.size == firsts.size
-  claim every section in result { section.from < section.to and @agrees_with(section) }
-  claim every section in result { @is_shortest(section) }
+  claim every at, section in result { section.collection == firsts[at].collection }
+  claim every section in result { @agrees_with(section) and @is_shortest(section) }
   claim every section in result { section.range.start.key <= section.range.end.key }
   claim every at, section in result {
-    every book in @books {
-      section.range.holds(book.number) == belongs(book, firsts, at)
-    }
+    every book in @books { section.holds(book.number) == belongs(book, firsts, at) }
   }
 
-  var sections = List<Section>()
-  for at, first in firsts {
-    from = if at == 0 { 0 } else { @count_before(first) }
-    to = if firsts.get(at + 1) is some(next) { @count_before(next) } else { @books.size }
-    sections.push(Section { from, to, range: @range_of(from, to) })
-  }
-
-  sections
+  List.filled_by(firsts.size, at => @section_at(firsts, at))
 }
 
-fn Catalog.range_of(self, from: Size, to: Size) -> Range {
+fn Catalog.section_at(self, firsts: [First], at: Size) -> Section {
+  require at < firsts.size and @has_first(firsts[at])
+  proved require are_in_order(firsts)
+
+  claim result.collection == firsts[at].collection
+  claim @agrees_with(result) and @is_shortest(result)
+  claim result.range.start.key <= result.range.end.key
+  claim every book in @books { result.holds(book.number) == belongs(book, firsts, at) }
+
+  collection = firsts[at].collection
+  previous = firsts[..at].last_where(first => first.collection == collection)
+  next = firsts[at + 1..].first_where(first => first.collection == collection)
+  start = if previous is none { 0 } else { @count_before(firsts[at].number) }
+  stop = if next is some(first) { @count_before(first.number) } else { @books.size }
+  (from, to) = @narrowed(start, stop, collection)
+  Section {
+    from,
+    to,
+    collection,
+    range: @range_of(from, to, @collections.kept_in(collection)),
+    exceptions: @exceptions_in(from, to),
+  }
+}
+
+// Leaves out the books of other collections at either end of those from `start` up to `stop`.
+fn Catalog.narrowed(self, start: Size, stop: Size, collection: Size) -> (Size, Size) {
+  claim start <= result.0 < result.1 <= stop <= @books.size
+  claim @books[result.0].collection == collection and @books[result.1 - 1].collection == collection
+  claim every at in start..stop {
+    if @books[at].collection == collection { result.0 <= at < result.1 }
+  }
+
+  books = @books[start..stop]
+  (some(first), some(last)) = (
+    books.find_where(book => book.collection == collection),
+    books.find_last_where(book => book.collection == collection),
+  ) else panic("a section has its first book")
+
+  (start + first, start + last + 1)
+}
+
+// The prefixes of the other collections that have books between two of one collection's.
+fn Catalog.exceptions_in(self, from: Size, to: Size) -> List<Prefix> {
+  require from < to <= @books.size and @books[from].collection == @books[to - 1].collection
+
+  claim every book in @books[from..to] {
+    (book.collection == @books[from].collection)
+      == every prefix in result { not prefix.begins(book.number) }
+  }
+
+  // No exception is printed without need.
+  claim every prefix in result {
+    any book in @books[from..to] { prefix.begins(book.number) }
+  }
+
+  var is_among = List.filled(@collections.rows.size, false)
+  for book in @books[from..to] { is_among[book.collection] = true }
+
+  var prefixes = List<Prefix>()
+  for at, row in @collections.rows {
+    if is_among[at] and at != @books[from].collection { prefixes.push(row.prefix) }
+  }
+
+  prefixes
+}
+
+fn Catalog.range_of(self, from: Size, to: Size, kept: Kept) -> Range {
   require from < to <= @books.size
   require from == 0 or @books[from - 1].number.key < @books[from].number.key
   require to == @books.size or @books[to - 1].number.key < @books[to].number.key
 
   claim every at, book in @books { result.holds(book.number) == (from <= at < to) }
-  claim @is_shortest(Section { from, to, range: result })
+  claim result.is_shortest(
+    @number_at(from - 1),
+    @books[from].number,
+    @books[to - 1].number,
+    @number_at(to),
+    kept,
+  )
   claim result.start.key <= result.end.key
 
   (first, last) = (@books[from].number, @books[to - 1].number)
-  printed = Range.between(@number_at(from - 1), first, last, @number_at(to))
+  printed = Range.between(@number_at(from - 1), first, last, @number_at(to), kept)
 
   // Since a range has no holes, the books at the boundary settle it for all the others.
   prove every book in @books[..to] { printed.reaches(book.number) }
@@ -150,20 +278,11 @@ fn Catalog.range_of(self, from: Size, to: Size) -> Range {
 fn Catalog.number_at(self, at: Int) -> read CallNumber? { (try @books.get(at)).number }
 
 // No book is left off the signs, or put on two of them.
-pub proof fn belongs_in_one_section(book: Book, firsts: [CallNumber]) {
-  require firsts.size > 0, every at in 1..firsts.size { firsts[at - 1].key < firsts[at].key }
+pub proof fn belongs_in_one_section(book: Book, firsts: [First]) {
+  require are_in_order(firsts), any first in firsts { first.collection == book.collection }
 
   claim any at in 0..firsts.size { belongs(book, firsts, at) }
   claim every a in 0..firsts.size {
     every b in 0..a { not (belongs(book, firsts, a) and belongs(book, firsts, b)) }
-  }
-}
-
-pub proof fn overlaps_share_a_book(catalog: Catalog, a: Section, b: Section) {
-  require catalog.agrees_with(a), catalog.agrees_with(b)
-  claim a.overlaps(b) == catalog.has_book_in_both(a, b)
-
-  if a.overlaps(b) {
-    prove a.range.holds(catalog.books[max(a.from, b.from)].number)
   }
 }

@@ -1,9 +1,11 @@
 import ./model
-import ./samples { catalog_of, number }
+import ./samples { catalog_of, first_in, listed_catalog, number }
 
-fn ranges(books: [Str], firsts: [Str]) -> List<Text> {
-  catalog_of(books).divide(firsts.map(number)).map(section => "{section.range}")
+fn divided(catalog: Catalog, firsts: [Str]) -> List<Text> {
+  catalog.divide(firsts.map(text => first_in(catalog, text))).map(section => "{section}")
 }
+
+fn ranges(books: [Str], firsts: [Str]) -> List<Text> { divided(catalog_of(books), firsts) }
 
 test "an unsorted catalog is divided at each first book" {
   expect ranges(["641.52 COX", "FIC ABE", "005.1 KNU", "641.49 FOX"], ["005.1 KNU", "641.52 COX"])
@@ -25,10 +27,10 @@ test "each book is in its own range and no other, as a reader sees the text" (
   firsts = model.first_books(shelf)
   texts = shelf.map(((code, _)) => code.text())
   catalog = Catalog.of(texts.map(text => Book { number: number(text) }))
-  sections = catalog.divide(firsts.map(code => number(code.text())))
+  sections = catalog.divide(firsts.map(code => first_in(catalog, code.text())))
   for (code, _) in shelf {
     for at, section in sections {
-      expect model.is_in_range(code, "{section.range}") == (at == model.bay_of(code, firsts))
+      expect model.is_in_range(code, "{section}") == (at == model.bay_of(code, firsts))
     }
   }
 }
@@ -41,10 +43,29 @@ test "a range that says exactly ends with a call number from the catalog" (
   catalog = Catalog.of(texts.map(text => Book { number: number(text) }))
   firsts = model.first_books(shelf).flat_map(code => [code.text(), "{code.text()} c.2"])
   for section in catalog.divide(
-    firsts.map(text => number(text)).sorted_by(first => copy first.key)
+    firsts.map(text => first_in(catalog, text)).sorted_by(first => copy first.number.key)
   ) {
-    printed = "{section.range}"
+    printed = "{section}"
     span = printed.strip_suffix(" exactly") else continue
     expect texts.has(span.cut_text(" – ").1 else span)
   }
+}
+
+test "each collection is divided by itself, and cut against its neighbors in any collection" {
+  catalog = listed_catalog(["J", "J B"], ["J 100", "J 200", "J B ABE", "J B KELLER", "J BOARD"])
+  expect divided(catalog, ["J B KELLER", "J 200", "J BOARD"])
+    == ["J B – J B K", "J – J 200", "J BO"]
+}
+
+test "exceptions are as the list writes and orders them, and come after exactly" {
+  books = ["ABE", "B LEE", "J 5", "J FIC AVI", "SMITH", "SMITH J", "YA COX"]
+  catalog = listed_catalog(["j/Fic", "*", "DVD", "YA", "[B]", "J"], books)
+  expect divided(catalog, ["ABE", "SMITH J", "J 5"])
+    == ["A – SMITH exactly except j/Fic, [B], J", "SMITH J", "J – J 5"]
+}
+
+test "the books that a range excepts aren't counted in it" {
+  catalog = listed_catalog(["", "92"], ["001", "92 ABE"], ["92 BOX", "92 COX", "398"])
+  [section] = catalog.divide([first_in(catalog, "001")]) else panic("one section")
+  expect (catalog.size_of(section), catalog.loans_in(section)) == (2, 1)
 }

@@ -1,5 +1,5 @@
 // The library's collections, and which of them a book belongs to.
-import ./call_number { CallNumber }
+import ./call_number { CallNumber, Kept }
 import ./sort_key { Scheme, begins_with_number, begins_with_parts }
 
 // What a collection's call numbers begin with.
@@ -64,6 +64,11 @@ pub fn Collections.listed(take rows: List<Collection>) -> Collections {
 
 pub fn Collections.unlisted() -> Collections {
   Collections { rows: [Collection { prefix: :anything, name: "" }], are_listed: false }
+}
+
+pub fn Collections.kept_in(self, collection: Size) -> Kept {
+  if not @are_listed { return :guessed_name }
+  :listed(if @rows[collection].prefix is :parts(start) { start.key.size } else { 0 })
 }
 
 // The position of the row that takes a book.

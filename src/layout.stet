@@ -1,6 +1,6 @@
 // Which books go in each bay and each aisle.
 import ./call_number { CallNumber }
-import ./catalog { Book, Catalog, Section, belongs, belongs_in_one_section }
+import ./catalog { Book, Catalog, First, Section, Span, belongs, belongs_in_one_section }
 
 // A bay as the staff describe it.
 pub data Bay { aisle: Text, name: Text, first: CallNumber }
@@ -86,8 +86,9 @@ pub fn Layout.of(take catalog: Catalog, take bays: List<Bay>) -> Layout {
   claim every book in result.catalog.books {
     every at, section in result.sections {
       if section.range.holds(book.number) {
-        belongs(book, result.bays.map(bay => bay.first), at)
-          or book.is_on_loan and belongs(book, result.bays.map(bay => bay.first), at - 1)
+        belongs(book, result.bays.map(bay => First { number: bay.first }), at)
+          or book.is_on_loan
+            and belongs(book, result.bays.map(bay => First { number: bay.first }), at - 1)
       }
     }
   }
@@ -95,14 +96,15 @@ pub fn Layout.of(take catalog: Catalog, take bays: List<Bay>) -> Layout {
   // And a loan is moved just when that bay opens its collection.
   claim every book in result.catalog.books {
     every at in 1..result.bays.size {
-      if belongs(book, result.bays.map(bay => bay.first), at - 1) {
+      if belongs(book, result.bays.map(bay => First { number: bay.first }), at - 1) {
         result.sections[at].range.holds(book.number)
           == opens_with(result.catalog, result.bays[at - 1].first, result.bays[at].first, book)
       }
     }
   }
 
-  firsts = firsts_with_loans(catalog, bays.map(bay => copy bay.first))
+  firsts =
+    firsts_with_loans(catalog, bays.map(bay => copy bay.first)).map(number => First { number })
   sections = catalog.divide(firsts)
   prove every book in catalog.books { is_in_one(book, sections) } by {
     belongs_in_one_section(book, firsts)
@@ -209,9 +211,9 @@ pub spec fn opens_with(
 }
 
 // A stretch gets a range of its own, since it can often be shorter than its bays' ends are.
-fn stretches_of(catalog: Catalog, bays: [Bay], firsts: [CallNumber]) -> List<Stretch> {
-  require bays.size == firsts.size > 0, every first in firsts { catalog.has(first) }
-  require every at in 1..firsts.size { firsts[at - 1].key < firsts[at].key }
+fn stretches_of(catalog: Catalog, bays: [Bay], firsts: [First]) -> List<Stretch> {
+  require bays.size == firsts.size > 0, every first in firsts { catalog.has_first(first) }
+  require every at in 1..firsts.size { firsts[at - 1].number.key < firsts[at].number.key }
 
   claim every stretch in result { catalog.agrees_with(stretch.section) }
   claim every stretch in result { is_concise(stretch.section, catalog) }
@@ -230,7 +232,7 @@ fn stretches_of(catalog: Catalog, bays: [Bay], firsts: [CallNumber]) -> List<Str
   openers = stretch_openers(bays)
   stretch_firsts = openers.map(at => copy firsts[at])
   prove every i in 0..firsts.size {
-    every j in i + 1..firsts.size { firsts[i].key < firsts[j].key }
+    every j in i + 1..firsts.size { firsts[i].number.key < firsts[j].number.key }
   }
 
   sections = catalog.divide(stretch_firsts)
@@ -322,29 +324,19 @@ spec fn Layout.shelves_after_first(self, bay: Int, book: Book) -> Bool {
     and @sections[bay].range.holds(book.number)
 }
 
-// The aisles that have any of the books in these sections, in the same order as `aisles`.
-pub fn Layout.aisles_with(self, wanted: [Section]) -> List<Text> {
+// The aisles that have any of the books in these spans, in the same order as `aisles`.
+pub fn Layout.aisles_with(self, wanted: [Span]) -> List<Text> {
   claim result.all_distinct(aisle => aisle)
-  claim if every section in wanted { @catalog.agrees_with(section) } {
+  claim if every span in wanted { @catalog.spans(span.range, span.from, span.to) } {
     every aisle: Text {
       result.has(aisle) == any stretch in @stretches {
         stretch.aisle == aisle
-          and any section in wanted { @catalog.has_book_in_both(section, stretch.section) }
+          and any span in wanted { @catalog.has_book_in_both(span, stretch.section) }
       }
     }
   }
 
-  prove every stretch in @stretches {
-    every section in wanted {
-      if @catalog.agrees_with(section) {
-        section.overlaps(stretch.section) == @catalog.has_book_in_both(section, stretch.section)
-      }
-    }
-  } by {
-    catalog.overlaps_share_a_book(@catalog, section, stretch.section)
-  }
-
-  found = @stretches.filter(stretch => wanted.any(section => section.overlaps(stretch.section)))
+  found = @stretches.filter(stretch => wanted.any(span => @catalog.overlaps(span, stretch.section)))
   prove every stretch in found {
     any bay in @bays { bay.aisle == stretch.aisle }
   } by {

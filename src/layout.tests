@@ -49,7 +49,7 @@ test "whatever a loan has after its collection's name, it goes to the bay that o
   name = each("B", "BIO", "E", "Fic", "J", "J FIC", "REF")
   (loan, first) = ("{name}{each("", " 92", " ABE", " ABE v.2")}", "{name} BELL")
   layout = Layout.of(catalog_of(["900", first], [loan]), [bay("1", "900"), bay("2", first)])
-  expect layout.sections.map(section => section.size()) == [1, 2]
+  expect layout.sections.map(section => layout.catalog.size_of(section)) == [1, 2]
 }
 
 test "a loan stays in the earlier bay if its collection has begun there" {

@@ -21,15 +21,15 @@ pub fn signs(layout: Layout, subjects: Subjects) -> Html {
 fn sign_panel(layout: Layout, subjects: Subjects, stretch: Stretch) -> Html {
   var bays = List<Html>()
   for at in stretch.from_bay..stretch.to_bay {
-    bay_range = "{layout.sections[at].range}"
+    bay_range = "{layout.sections[at]}"
     bays.push("<li>Bay {layout.bays[at].name}: <span class='range'>{bay_range}</span></li>\n")
   }
 
-  range = "{stretch.section.range}"
+  range = "{stretch.section}"
   """
     <div class='stretch'>
     <p class='range {lettering(range.char_count())}'>{range}</p>
-    <p class='subjects'>{subjects.leading(stretch.section).join(" · ")}</p>
+    <p class='subjects'>{subjects.leading(layout.catalog, stretch.section).join(" · ")}</p>
     <ul class='bays'>
     {bays}</ul>
     </div>
@@ -49,16 +49,14 @@ pub fn finder(layout: Layout, subjects: Subjects) -> Html {
   var bay_rows = List<Html>()
   for at, bay in layout.bays {
     section = layout.sections[at]
-    leading = subjects.leading(section).join(" · ")
+    leading = subjects.leading(layout.catalog, section).join(" · ")
     place: Html = "<td>{bay.aisle}</td><td>{bay.name}</td>"
-    bay_rows.push(
-      "<tr><td class='range'>{section.range.text()}</td>{place}<td>{leading}</td></tr>\n"
-    )
+    bay_rows.push("<tr><td class='range'>{section.text()}</td>{place}<td>{leading}</td></tr>\n")
   }
 
   var subject_rows = List<Html>()
-  for (name, sections) in subjects.index(layout.catalog) {
-    aisles = layout.aisles_with(sections)
+  for (name, spans) in subjects.index(layout.catalog) {
+    aisles = layout.aisles_with(spans)
     if aisles.is_empty() { continue }
     subject_rows.push("<tr><td>{name}</td><td>{aisles.join(", ")}</td></tr>\n")
   }
@@ -90,10 +88,10 @@ pub fn cart_labels(layout: Layout) -> Html {
     labels.push("""
       <section class='label'>
       <h2>Aisle {bay.aisle}, bay {bay.name}</h2>
-      <p class='range'>{section.range.text()}</p>
+      <p class='range'>{section.text()}</p>
       <p>First: {with_copies(layout.catalog, section.from)}</p>
       <p>Last: {with_copies(layout.catalog, section.to - 1)}</p>
-      <p>{section.size().with_noun("book", "books")}{room}</p>
+      <p>{layout.catalog.size_of(section).with_noun("book", "books")}{room}</p>
       </section>
 
       """)

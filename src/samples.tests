@@ -1,6 +1,6 @@
 // Helpers that several modules' tests share.
 import ./call_number { CallNumber }
-import ./catalog { Book, Catalog }
+import ./catalog { Book, Catalog, First }
 import ./collection { Collection, Collections, Prefix }
 
 pub fn number(text: Str) -> CallNumber {
@@ -20,6 +20,21 @@ pub fn catalog_of(shelved: [Str], loans: [Str] = []) -> Catalog {
     shelved.map(text => Book { number: number(text) })
       + loans.map(text => Book { number: number(text), is_on_loan: true })
   )
+}
+
+pub fn listed_catalog(prefixes: [Str], shelved: [Str], loans: [Str] = []) -> Catalog {
+  collections = collections_of(prefixes)
+  books = catalog_of(shelved, loans).books.map(book => Book {
+    ..book,
+    collection: collections.find(book.number) else panic("a row takes {book.number.text}"),
+  })
+
+  Catalog.of(books, collections)
+}
+
+pub fn first_in(catalog: Catalog, text: Str) -> First {
+  collection = catalog.collections.find(number(text)) else panic("a row takes {text}")
+  First { number: number(text), collection }
 }
 
 // The lines of a page's body without their tags, or the help on reading a range. A table's cells

@@ -1,6 +1,6 @@
 // Gives each book a subject, and finds the ones that lead in a bay or an aisle.
 import ./call_number { CallNumber }
-import ./catalog { Book, Catalog, Section }
+import ./catalog { Book, Catalog, Section, Span }
 import ./filing
 import ./range { Range }
 import ./sort_key { Scheme, ends_with_word, key_of }
@@ -77,8 +77,8 @@ pub fn Subjects.of(catalog: Catalog, take rows: List<Subject>) -> Subjects {
       }
     }
 
-    section = catalog.section_in(subject.range)
-    by_book[section.from..section.to].fill(at)
+    span = catalog.span_of(subject.range)
+    by_book[span.from..span.to].fill(at)
   }
 
   Subjects { rows, by_book }
@@ -127,7 +127,7 @@ fn is_wider(a: Range, b: Range) -> Bool {
 
 // Each subject's name, in alphabetical order, with the books in its ranges. Here a wide subject
 // keeps the books of the narrow ones inside it.
-pub fn Subjects.index(self, catalog: Catalog) -> List<(Text, List<Section>)> {
+pub fn Subjects.index(self, catalog: Catalog) -> List<(Text, List<Span>)> {
   claim result.all_distinct(entry => entry.0)
   claim every row in @rows {
     any entry in result { entry.0 == row.name }
@@ -135,68 +135,70 @@ pub fn Subjects.index(self, catalog: Catalog) -> List<(Text, List<Section>)> {
 
   claim every entry in result { lists_rows(entry.1, entry.0, @rows) }
   claim every entry in result {
-    every section in entry.1 { catalog.agrees_with(section) }
+    every span in entry.1 { catalog.spans(span.range, span.from, span.to) }
   }
 
-  var by_name = Map<Text, List<Section>>()
+  var by_name = Map<Text, List<Span>>()
   for done, row in @rows {
     invariant every earlier in @rows[..done] { by_name.has(earlier.name) }
-    invariant every name, sections in by_name {
-      lists_rows(sections, name, @rows[..done])
-        and every section in sections { catalog.agrees_with(section) }
+    invariant every name, spans in by_name {
+      lists_rows(spans, name, @rows[..done])
+        and every span in spans { catalog.spans(span.range, span.from, span.to) }
     }
 
-    by_name.get_or_insert(row.name, []).push(catalog.section_in(row.range))
+    by_name.get_or_insert(row.name, []).push(catalog.span_of(row.range))
   }
 
   by_name
-    .map((name, sections) => (copy name, copy sections))
+    .map((name, spans) => (copy name, copy spans))
     .sorted_by(((name, _)) => key_of(name, :dewey))
 }
 
-// Whether the sections have the ranges of the rows with this name, and no others.
-pub spec fn lists_rows(sections: [Section], name: Text, rows: [Subject]) -> Bool {
+// Whether the spans have the ranges of the rows with this name, and no others.
+pub spec fn lists_rows(spans: [Span], name: Text, rows: [Subject]) -> Bool {
   (every row in rows {
-    row.name != name or any section in sections { section.range == row.range }
+    row.name != name or any span in spans { span.range == row.range }
   })
-    and every section in sections {
-      any row in rows { row.name == name and row.range == section.range }
+    and every span in spans {
+      any row in rows { row.name == name and row.range == span.range }
     }
 }
 
 // The subjects that have the most books in this section, from the most down. Ties are in shelf
 // order.
-pub fn Subjects.leading(self, section: Section) -> List<Text> {
+pub fn Subjects.leading(self, catalog: Catalog, section: Section) -> List<Text> {
   claim result.size <= 3 and result.all_distinct(name => name)
-  claim every name in result { @books_on(name, section) > 0 }
+  claim every name in result { @books_on(name, catalog, section) > 0 }
   claim every at in 1..result.size {
-    @books_on(result[at - 1], section) >= @books_on(result[at], section)
+    @books_on(result[at - 1], catalog, section) >= @books_on(result[at], catalog, section)
   }
 
   // A subject with books is left out only for three that have at least as many.
   claim every name: Text {
-    if @books_on(name, section) > 0 and not result.has(name) {
-      result.size == 3 and @books_on(result[2], section) >= @books_on(name, section)
+    if @books_on(name, catalog, section) > 0 and not result.has(name) {
+      result.size == 3
+        and @books_on(result[2], catalog, section) >= @books_on(name, catalog, section)
     }
   }
 
   var counts = Map<Text, Int>()
-  for done, row in @by_book[section.from..section.to] {
+  for at in section.from..section.to {
     invariant every _, count in counts { count > 0 }
     invariant every name: Text {
-      (counts.get(name) else 0) == @tally(name, @by_book[section.from..section.to][..done])
+      (counts.get(name) else 0) == @tally(name, catalog, section, at)
     }
 
-    if row is some(at) { counts.increment(@rows[at].name) }
+    if catalog.books[at].collection != section.collection { continue }
+    if @by_book[at] is some(row) { counts.increment(@rows[row].name) }
   }
 
   ranked = counts.entry_list().sorted_by(entry => -entry.value)
   prove every entry in ranked {
-    entry.value == @books_on(entry.key, section) and entry.value > 0
+    entry.value == @books_on(entry.key, catalog, section) and entry.value > 0
   }
 
   prove every name: Text {
-    if @books_on(name, section) > 0 {
+    if @books_on(name, catalog, section) > 0 {
       any entry in ranked { entry.key == name }
     }
   }
@@ -205,11 +207,15 @@ pub fn Subjects.leading(self, section: Section) -> List<Text> {
 }
 
 // How many of a section's books have this subject.
-pub spec fn Subjects.books_on(self, name: Text, section: Section) -> Int {
-  if not section.from <= section.to <= @by_book.size { return 0 }
-  @tally(name, @by_book[section.from..section.to])
+pub spec fn Subjects.books_on(self, name: Text, catalog: Catalog, section: Section) -> Int {
+  @tally(name, catalog, section, section.to)
 }
 
-spec fn Subjects.tally(self, name: Text, books: [Size?]) -> Int {
-  books.count(row => row is some(at) and at < @rows.size and @rows[at].name == name)
+// The same for those of its books that are before `stop`.
+spec fn Subjects.tally(self, name: Text, catalog: Catalog, section: Section, stop: Int) -> Int {
+  range_list(section.from, stop).count(at => {
+    catalog.books.get(at)?.collection == section.collection
+      and @by_book.get(at) is some(some(row))
+      and @rows.get(row)?.name == name
+  })
 }

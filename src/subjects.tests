@@ -1,5 +1,6 @@
+import ./catalog { First }
 import ./inputs
-import ./samples { catalog_of, number }
+import ./samples { catalog_of, first_in, listed_catalog, number }
 import ./subject_model { Mark, To, WordRow }
 
 fn subject(start: Str, end: Str, name: Str) -> Subject {
@@ -8,7 +9,8 @@ fn subject(start: Str, end: Str, name: Str) -> Subject {
 
 fn leading_in(books: [Str], rows: [Subject]) -> List<Text> {
   catalog = catalog_of(books)
-  Subjects.of(catalog, copy rows).leading(catalog.divide([number(books[0])])[0])
+  Subjects.of(catalog, copy rows)
+    .leading(catalog, catalog.divide([First { number: number(books[0]) }])[0])
 }
 
 test "a book takes the narrowest subject, in whatever order they're listed" {
@@ -39,6 +41,15 @@ test "the three subjects with the most books lead, and ties are in shelf order" 
 test "rows with one name count together" {
   rows = [subject("1", "1", "Art"), subject("2", "2", "Law"), subject("3", "3", "Art")]
   expect leading_in(["1", "2 A", "2 B", "3 A", "3 B"], rows) == ["Art", "Law"]
+}
+
+test "the books that a range excepts don't count for its subjects" {
+  catalog = listed_catalog(["", "92"], ["001", "92 ABE", "92 BOX", "398"])
+  rows = [subject("92", "92", "Lives"), subject("398", "398", "Folk tales")]
+  sections = catalog.divide([first_in(catalog, "001"), first_in(catalog, "92 ABE")])
+  subjects = Subjects.of(catalog, rows)
+  expect sections.map(section => subjects.leading(catalog, section).join(", "))
+    == ["Folk tales", "Lives"]
 }
 
 test "books may have no subject, and a subject no books" {
@@ -75,9 +86,9 @@ test "rows that end in words take the model's books, on the signs and in the fin
       == subject_model.narrowest(book, rows).map(at => "{at}")
 
     catalog = catalog_of([book.text()])
-    for (name, sections) in Subjects.of(catalog, read).index(catalog) {
+    for (name, spans) in Subjects.of(catalog, read).index(catalog) {
       row = rows[name.to_int() else panic("a subject is named for its row")]
-      expect (sections[0].size() == 1) == row.holds(book)
+      expect (spans[0].to - spans[0].from == 1) == row.holds(book)
     }
   }
 }

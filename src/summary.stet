@@ -9,8 +9,14 @@ pub fn of_bays(layout: Layout, subjects: Subjects) -> Text {
   var rows: List<List<Text>> = [["Aisle", "Bay", "Books", "Range", "Leading subjects"]]
   for at, bay in layout.bays {
     section = layout.sections[at]
-    leading = subjects.leading(section).join(", ")
-    rows.push([bay.aisle, bay.name, section.size().with_commas(), "{section.range}", leading])
+    leading = subjects.leading(layout.catalog, section).join(", ")
+    rows.push([
+      bay.aisle,
+      bay.name,
+      layout.catalog.size_of(section).with_commas(),
+      "{section}",
+      leading,
+    ])
   }
 
   unicode.format_table(rows, [:left, :left, :right])
