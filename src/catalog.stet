@@ -182,22 +182,30 @@ pub fn Catalog.divide(self, firsts: [First]) -> List<Section> {
     every book in @books { section.holds(book.number) == belongs(book, firsts, at) }
   }
 
-  List.filled_by(firsts.size, at => @section_at(firsts, at))
+  List.filled_by(firsts.size, at => @joined(firsts, at, at + 1))
 }
 
-fn Catalog.section_at(self, firsts: [First], at: Size) -> Section {
-  require at < firsts.size and @has_first(firsts[at])
+// One section in place of those that begin with `firsts[opener]` and with the others of its
+// collection before `until`.
+pub fn Catalog.joined(self, firsts: [First], opener: Size, until: Size) -> Section {
+  require opener < until <= firsts.size and @has_first(firsts[opener])
   proved require are_in_order(firsts)
 
-  claim result.collection == firsts[at].collection
+  claim result.collection == firsts[opener].collection
   claim @agrees_with(result) and @is_shortest(result)
   claim result.range.start.key <= result.range.end.key
-  claim every book in @books { result.holds(book.number) == belongs(book, firsts, at) }
+  claim every book in @books {
+    every at in 0..firsts.size {
+      if belongs(book, firsts, at) {
+        result.holds(book.number) == (opener <= at < until and book.collection == result.collection)
+      }
+    }
+  }
 
-  collection = firsts[at].collection
-  previous = firsts[..at].last_where(first => first.collection == collection)
-  next = firsts[at + 1..].first_where(first => first.collection == collection)
-  start = if previous is none { 0 } else { @count_before(firsts[at].number) }
+  collection = firsts[opener].collection
+  previous = firsts[..opener].last_where(first => first.collection == collection)
+  next = firsts[until..].first_where(first => first.collection == collection)
+  start = if previous is none { 0 } else { @count_before(firsts[opener].number) }
   stop = if next is some(first) { @count_before(first.number) } else { @books.size }
   (from, to) = @narrowed(start, stop, collection)
   Section {
@@ -240,15 +248,31 @@ fn Catalog.exceptions_in(self, from: Size, to: Size) -> List<Prefix> {
     any book in @books[from..to] { prefix.begins(book.number) }
   }
 
-  var is_among = List.filled(@collections.rows.size, false)
-  for book in @books[from..to] { is_among[book.collection] = true }
+  @collections_in(from, to)
+    .filter(collection => collection != @books[from].collection)
+    .map(collection => copy @collections.rows[collection].prefix)
+}
 
-  var prefixes = List<Prefix>()
-  for at, row in @collections.rows {
-    if is_among[at] and at != @books[from].collection { prefixes.push(row.prefix) }
+// The collections that have books from `from` up to `to`, in the order of their rows.
+pub fn Catalog.collections_in(self, from: Size, to: Size) -> List<Size> {
+  require from <= to <= @books.size
+
+  claim every at in from..to { result.has(@books[at].collection) }
+  claim every collection in result {
+    any at in from..to { @books[at].collection == collection }
   }
 
-  prefixes
+  claim every at in 1..result.size { result[at - 1] < result[at] }
+
+  var is_there = List.filled(@collections.rows.size, false)
+  for at in from..to { is_there[@books[at].collection] = true }
+
+  var found = List<Size>()
+  for collection, has_books in is_there {
+    if has_books { found.push(collection) }
+  }
+
+  found
 }
 
 fn Catalog.range_of(self, from: Size, to: Size, kept: Kept) -> Range {

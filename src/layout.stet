@@ -1,13 +1,21 @@
 // Which books go in each bay and each aisle.
 import ./call_number { CallNumber }
-import ./catalog { Book, Catalog, First, Section, Span, belongs, belongs_in_one_section }
+import ./catalog {
+  Book, Catalog, First, Section, Span, are_in_order, belongs, belongs_in_one_section,
+}
 
-// A bay as the staff describe it.
-pub data Bay { aisle: Text, name: Text, first: CallNumber }
+// A bay as the staff describe it. One that's shared is described once for each collection.
+pub data Bay { aisle: Text, name: Text, first: CallNumber, collection: Size = 0 }
 
-// The bays from `from_bay` up to `to_bay`, which follow one another in one aisle. An aisle has
-// several stretches if the call numbers leave it and come back.
+fn Bay.shelved_first(self) -> First { First { number: @first, collection: @collection } }
+
+// One collection's bays from `from_bay` up to `to_bay`, which are all in one aisle. A collection
+// has several stretches in an aisle if it leaves and comes back.
 pub data Stretch { aisle: Text, from_bay: Size, to_bay: Size, section: Section }
+
+pub fn Stretch.lists(self, bays: [Bay], at: Int) -> Bool {
+  @from_bay <= at < @to_bay and bays.get(at)?.collection == @section.collection
+}
 
 // `sections[at]` is what `bays[at]` holds.
 pub type Layout {
@@ -29,9 +37,18 @@ pub type Layout {
   claim every book in @catalog.books {
     every at, section in @sections {
       every stretch in @stretches {
-        if section.range.holds(book.number) and stretch.section.range.holds(book.number) {
+        if section.holds(book.number) and stretch.section.holds(book.number) {
           stretch.aisle == @bays[at].aisle
         }
+      }
+    }
+  }
+  // A book is only signed to a bay whose first book is in its own collection.
+  claim every book in @catalog.books {
+    every at, section in @sections {
+      if section.holds(book.number) {
+        @bays[at].collection == book.collection
+          and @catalog.collections.takes(book.collection, @bays[at].first)
       }
     }
   }
@@ -40,8 +57,8 @@ pub type Layout {
   claim every book in @catalog.books {
     every at, section in @sections {
       every stretch in @stretches {
-        if section.range.holds(book.number) {
-          stretch.section.range.holds(book.number) == (stretch.from_bay <= at < stretch.to_bay)
+        if section.holds(book.number) {
+          stretch.section.holds(book.number) == stretch.lists(@bays, at)
         }
       }
     }
@@ -51,60 +68,111 @@ spec fn is_concise(section: Section, catalog: Catalog) -> Bool {
   catalog.is_shortest(section) and section.range.start.key <= section.range.end.key
 }
 
-// The stretches list each bay once, in order and under its own aisle, and a new one begins only
-// where the aisle changes.
+// The stretches list each bay once, and are in the order of their first bays.
 spec fn covers_bays(stretches: [Stretch], bays: [Bay]) -> Bool {
-  stretches.size > 0
-    and stretches[0].from_bay == 0
-    and stretches[stretches.size - 1].to_bay == bays.size
-    and (every at in 1..stretches.size {
-      stretches[at - 1].to_bay == stretches[at].from_bay
-        and stretches[at - 1].aisle != stretches[at].aisle
+  (every stretch in stretches { is_whole_run(stretch, bays) })
+    and (every at in 0..bays.size {
+      any stretch in stretches { stretch.lists(bays, at) }
     })
-    and every stretch in stretches {
-      stretch.from_bay < stretch.to_bay <= bays.size
-        and every at in stretch.from_bay..stretch.to_bay { bays[at].aisle == stretch.aisle }
+    and every later in 0..stretches.size {
+      every earlier in 0..later { comes_before(stretches[earlier], stretches[later]) }
     }
 }
 
+// A stretch lists bays under their own aisle, and ends only where its collection changes aisles.
+spec fn is_whole_run(stretch: Stretch, bays: [Bay]) -> Bool {
+  stretch.to_bay <= bays.size
+    and stretch.lists(bays, stretch.from_bay)
+    and (every at in 0..bays.size {
+      if stretch.lists(bays, at) { bays[at].aisle == stretch.aisle }
+    })
+    and if stretch.to_bay < bays.size {
+      bays[stretch.to_bay].collection == stretch.section.collection
+        and bays[stretch.to_bay].aisle != stretch.aisle
+    }
+}
+
+spec fn comes_before(stretch: Stretch, later: Stretch) -> Bool {
+  stretch.from_bay < later.from_bay
+    and (stretch.section.collection != later.section.collection or stretch.to_bay <= later.from_bay)
+}
+
 spec fn is_in_one(book: Book, sections: [Section]) -> Bool {
-  (any section in sections { section.range.holds(book.number) }) and every a in 0..sections.size {
+  (any section in sections { section.holds(book.number) }) and every a in 0..sections.size {
     every b in 0..a {
       not (sections[a].range.holds(book.number) and sections[b].range.holds(book.number))
     }
   }
 }
 
+// The position of the last bay before this one that has the same collection.
+pub fn bay_before(bays: [Bay], at: Size) -> Size? {
+  bays[..at].find_last_where(bay => bay.collection == bays[at].collection)
+}
+
+fn are_listed_in_order(bays: [Bay]) -> Bool {
+  claim result == are_in_order(bays.map(bay => bay.shelved_first()))
+
+  for at, bay in bays {
+    if bay_before(bays, at) is some(previous) and bay.first.key <= bays[previous].first.key {
+      return false
+    }
+  }
+
+  true
+}
+
+// The collections that have books, but nowhere to put them.
+pub fn collections_without_bays(catalog: Catalog, bays: [Bay]) -> List<Size> {
+  claim every book in catalog.books {
+    result.has(book.collection) == every bay in bays { bay.collection != book.collection }
+  }
+
+  claim every collection in result {
+    any book in catalog.books { book.collection == collection }
+  }
+
+  catalog.collections_in(0, catalog.books.size)
+    .filter(collection => not bays.any(bay => bay.collection == collection))
+}
+
 pub fn Layout.of(take catalog: Catalog, take bays: List<Bay>) -> Layout {
-  require bays.size > 0, every bay in bays { catalog.has(bay.first) }
-  require every at in 1..bays.size { bays[at - 1].first.key < bays[at].first.key }
+  require bays.size > 0, every bay in bays { catalog.has_first(bay.shelved_first()) }
+  require are_listed_in_order(bays), collections_without_bays(catalog, bays).is_empty()
 
   claim result.catalog == old catalog and result.bays == old bays
 
   // A book that's on the shelves is in the range of the bay where it stands. So is a loan, unless
-  // it's moved to the start of the next bay.
+  // collections are guessed and it's moved to the start of the next bay.
   claim every book in result.catalog.books {
     every at, section in result.sections {
-      if section.range.holds(book.number) {
-        belongs(book, result.bays.map(bay => First { number: bay.first }), at)
-          or book.is_on_loan
-            and belongs(book, result.bays.map(bay => First { number: bay.first }), at - 1)
+      if section.holds(book.number) {
+        belongs(book, result.bays.map(bay => bay.shelved_first()), at)
+          or not result.catalog.collections.are_listed
+            and book.is_on_loan
+            and belongs(book, result.bays.map(bay => bay.shelved_first()), at - 1)
       }
     }
   }
 
-  // And a loan is moved just when that bay opens its collection.
-  claim every book in result.catalog.books {
-    every at in 1..result.bays.size {
-      if belongs(book, result.bays.map(bay => First { number: bay.first }), at - 1) {
-        result.sections[at].range.holds(book.number)
-          == opens_with(result.catalog, result.bays[at - 1].first, result.bays[at].first, book)
+  // And there a loan is moved just when that bay opens its collection.
+  claim if not result.catalog.collections.are_listed {
+    every book in result.catalog.books {
+      every at in 1..result.bays.size {
+        if belongs(book, result.bays.map(bay => bay.shelved_first()), at - 1) {
+          result.sections[at].holds(book.number)
+            == opens_with(result.catalog, result.bays[at - 1].first, result.bays[at].first, book)
+        }
       }
     }
   }
 
-  firsts =
+  firsts = if catalog.collections.are_listed {
+    bays.map(bay => bay.shelved_first())
+  } else {
     firsts_with_loans(catalog, bays.map(bay => copy bay.first)).map(number => First { number })
+  }
+
   sections = catalog.divide(firsts)
   prove every book in catalog.books { is_in_one(book, sections) } by {
     belongs_in_one_section(book, firsts)
@@ -212,78 +280,39 @@ pub spec fn opens_with(
 
 // A stretch gets a range of its own, since it can often be shorter than its bays' ends are.
 fn stretches_of(catalog: Catalog, bays: [Bay], firsts: [First]) -> List<Stretch> {
-  require bays.size == firsts.size > 0, every first in firsts { catalog.has_first(first) }
-  require every at in 1..firsts.size { firsts[at - 1].number.key < firsts[at].number.key }
+  require bays.size == firsts.size, every first in firsts { catalog.has_first(first) }
+  require every at, bay in bays { firsts[at].collection == bay.collection }
+  proved require are_in_order(firsts)
 
   claim every stretch in result { catalog.agrees_with(stretch.section) }
   claim every stretch in result { is_concise(stretch.section, catalog) }
-  claim every book in catalog.books { is_in_one(book, result.map(each => each.section)) }
   claim covers_bays(result, bays)
   claim every book in catalog.books {
     every at in 0..bays.size {
       every stretch in result {
         if belongs(book, firsts, at) {
-          stretch.section.range.holds(book.number) == (stretch.from_bay <= at < stretch.to_bay)
+          stretch.section.holds(book.number) == stretch.lists(bays, at)
         }
       }
     }
   }
 
-  openers = stretch_openers(bays)
-  stretch_firsts = openers.map(at => copy firsts[at])
-  prove every i in 0..firsts.size {
-    every j in i + 1..firsts.size { firsts[i].number.key < firsts[j].number.key }
-  }
-
-  sections = catalog.divide(stretch_firsts)
-  prove every book in catalog.books { is_in_one(book, sections) } by {
-    belongs_in_one_section(book, stretch_firsts)
-  }
-
-  stretches = List.filled_by(openers.size, at => Stretch {
-    aisle: bays[openers[at]].aisle,
-    from_bay: openers[at],
-    to_bay: openers.get(at + 1) else bays.size,
-    section: sections[at],
-  })
-
-  prove stretches.map(each => each.section) == sections
-
-  // Both ranges are bounded by the bays' first books, which are in order.
-  prove every book in catalog.books {
-    every at in 0..bays.size {
-      every index, stretch in stretches {
-        if belongs(book, firsts, at) {
-          belongs(book, stretch_firsts, index) == (stretch.from_bay <= at < stretch.to_bay)
-        }
-      }
+  var stretches = List<Stretch>()
+  for from_bay, bay in bays {
+    if bay_before(bays, from_bay) is some(previous) and bays[previous].aisle == bay.aisle {
+      continue
     }
+
+    size = bays[from_bay..].find_where(later => {
+      later.collection == bay.collection and later.aisle != bay.aisle
+    })
+
+    to_bay = if size is some(rows) { from_bay + rows } else { bays.size }
+    section = catalog.joined(firsts, from_bay, to_bay)
+    stretches.push(Stretch { aisle: bay.aisle, from_bay, to_bay, section })
   }
 
   stretches
-}
-
-// The position of the first bay of each stretch.
-fn stretch_openers(bays: [Bay]) -> List<Size> {
-  require bays.size > 0
-
-  claim result.size > 0 and result[0] == 0 and every opener in result { opener < bays.size }
-  claim every at in 1..result.size {
-    result[at - 1] < result[at] and bays[result[at - 1]].aisle != bays[result[at]].aisle
-  }
-
-  claim every at, opener in result {
-    every bay in opener..(result.get(at + 1) else bays.size) {
-      bays[bay].aisle == bays[opener].aisle
-    }
-  }
-
-  var openers: List<Size> = [0]
-  for next in 1..bays.size {
-    if bays[next].aisle != bays[next - 1].aisle { openers.push(next) }
-  }
-
-  openers
 }
 
 // The first shelved book after a bay's first that's in another collection. It may well stand in
@@ -346,9 +375,9 @@ pub fn Layout.aisles_with(self, wanted: [Span]) -> List<Text> {
   @aisles().filter(aisle => found.any(stretch => stretch.aisle == aisle))
 }
 
-// The aisles' names, in the order that the call numbers first reach them.
+// The aisles' names, in the order that the bays first reach them.
 pub fn Layout.aisles(self) -> List<Text> {
-  // Each aisle gets one sign.
+  // No aisle's signs are printed twice.
   claim result.all_distinct(aisle => aisle)
   claim every aisle: Text {
     result.has(aisle) == any bay in @bays { bay.aisle == aisle }

@@ -1,9 +1,9 @@
-import ./samples { catalog_of, number }
+import ./samples { catalog_of, layout_of, listed_catalog, number }
 
 fn bay(aisle: Str, first: Str) -> Bay { Bay { aisle, name: "from {first}", first: number(first) } }
 
 fn aisle_ranges(layout: Layout) -> List<Text> {
-  layout.stretches.map(stretch => "{stretch.aisle}: {stretch.section.range}")
+  layout.stretches.map(stretch => "{stretch.aisle}: {stretch.section}")
 }
 
 test "an aisle's range runs across its bays, and may be shorter than theirs" {
@@ -62,4 +62,25 @@ test "a loan stays in the earlier bay if its collection has begun there" {
 test "a bay keeps its first book, even if the catalog has that out on loan" {
   expect two_aisles(["900", "FIC BELL"], ["FIC ABE"], "FIC ABE", "FIC BELL")
     == ["1: 900 – FIC A", "2: FIC B"]
+}
+
+test "a stretch passes over other collections' rows, and ends where its own changes aisles" {
+  catalog = listed_catalog(["", "J"], ["100", "200", "300", "400", "J 100", "J 200"])
+  layout =
+    layout_of(catalog, ["1,A,100", "2,A,J 100", "1,B,200", "3,A,300", "1,C,400", "2,B,J 200"])
+  expect aisle_ranges(layout) == ["1: 100 – 200", "2: J", "3: 300", "1: 400"]
+}
+
+test "a stretch excepts a collection that sorts between two of its bays" {
+  layout = layout_of(listed_catalog(["", "92"], ["001", "92 LEE", "398"]), [
+    "1,A,001", "1,B,398", "1,B,92 LEE",
+  ])
+  expect layout.sections.map(section => "{section}") == ["001", "398", "92"]
+  expect aisle_ranges(layout) == ["1: 001 – 398 except 92", "1: 92"]
+}
+
+test "with a list, a loan goes in its collection's earlier bay, or else in its first" {
+  catalog = listed_catalog(["*", "MYS"], ["900", "FIC BELL", "MYS BELL"], ["FIC ABE", "MYS ABE"])
+  layout = layout_of(catalog, ["1,A,900", "2,A,FIC BELL", "3,A,MYS BELL"])
+  expect aisle_ranges(layout) == ["1: 900 – FIC A", "2: FIC B", "3: MYS"]
 }

@@ -2,6 +2,7 @@
 import ./call_number { CallNumber }
 import ./catalog { Book, Catalog, First }
 import ./collection { Collection, Collections, Prefix }
+import ./layout { Bay, Layout }
 
 pub fn number(text: Str) -> CallNumber {
   CallNumber.read(text, :dewey) else panic("{text} is a call number")
@@ -35,6 +36,14 @@ pub fn listed_catalog(prefixes: [Str], shelved: [Str], loans: [Str] = []) -> Cat
 pub fn first_in(catalog: Catalog, text: Str) -> First {
   collection = catalog.collections.find(number(text)) else panic("a row takes {text}")
   First { number: number(text), collection }
+}
+
+// Each row has an aisle, a bay and a first book, as in the bays' file.
+pub fn layout_of(catalog: Catalog, rows: [Str]) -> Layout {
+  Layout.of(catalog, rows.map(row => {
+    [aisle, name, first] = row.split(',').list() else panic("{row} has three cells")
+    Bay { aisle, name, first: number(first), collection: first_in(catalog, first).collection }
+  }))
 }
 
 // The lines of a page's body without their tags, or the help on reading a range. A table's cells
