@@ -66,6 +66,11 @@ pub fn Collections.unlisted() -> Collections {
   Collections { rows: [Collection { prefix: :anything, name: "" }], are_listed: false }
 }
 
+// Returns none if staff listed no collections.
+pub fn Collections.name_of(self, collection: Size) -> Str? {
+  if @are_listed { @rows[collection].name } else { none }
+}
+
 pub fn Collections.kept_in(self, collection: Size) -> Kept {
   if not @are_listed { return :guessed_name }
   :listed(if @rows[collection].prefix is :parts(start) { start.key.size } else { 0 })

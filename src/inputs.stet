@@ -4,7 +4,7 @@ import ./catalog { Book, Catalog }
 import ./collection { Collection, Collections, Prefix }
 import ./layout { Bay }
 import ./range { Range }
-import ./sheet { BadRow, Columns, Row }
+import ./sheet { BadRow, Columns, Mistake, Mistakes, Row }
 import ./sort_key { Scheme }
 import ./status { Status, UnknownStatuses }
 import ./subjects { Subject }
@@ -68,50 +68,69 @@ pub fn read_catalog(
 }
 
 pub fn read_bays(text: Str, scheme: Scheme, catalog: Catalog) -> List<Bay> {
-  var bays = List<Bay>(), names = Set<(Text, Text)>()
+  var bays = List<Bay>(), names = Set<(Text, Text, Size)>()
   sheet.each_row(text, Columns { required: ["aisle", "bay", "first_book"] }, row => {
-    bay = Bay {
-      aisle: row.required_cell("aisle"),
-      name: row.required_cell("bay"),
-      first: call_number_in(row, "first_book", scheme),
+    (aisle, name) = (row.required_cell("aisle"), row.required_cell("bay"))
+    first = call_number_in(row, "first_book", scheme)
+    collection = catalog.collections.find(first) else fail uncataloged(first, catalog)
+    scope = if catalog.collections.name_of(collection) is some(listed) {
+      " in {listed}"
+    } else {
+      ""
     }
 
-    if not names.add((bay.aisle, bay.name)) {
-      fail BadRow { message: "aisle {bay.aisle} already has a bay {bay.name}" }
+    if not names.add((aisle, name, collection)) {
+      fail BadRow { message: "aisle {aisle} already has a bay {name}{scope}" }
     }
 
-    check_cataloged(bay.first, catalog)
+    if not catalog.has(first) { fail uncataloged(first, catalog) }
 
     // Even a bay that's out of order is kept, so that one slip isn't blamed on all the later rows.
-    bays.push(bay)
-    if bays is [.., previous, latest] { check_order(previous.first, latest.first) }
+    bays.push(Bay { aisle, name, first, collection })
+    if layout.bay_before(bays, bays.size - 1) is some(above) {
+      check_order(bays[above].first, first, scope)
+    }
   })
 
   bays
 }
 
-fn check_cataloged(first: CallNumber, catalog: Catalog) {
-  if catalog.has(first) { return }
+fn uncataloged(first: CallNumber, catalog: Catalog) -> BadRow {
   at = catalog.count_before(first)
   nearest = catalog.books[max(at - 1, 0)..].first_items(if at == 0 { 1 } else { 2 })
   listed = nearest.map(book => copy book.number.text).join(" and ")
-  fail BadRow { message: "{first.text} isn't in the catalog (nearest: {listed})" }
+  BadRow { message: "{first.text} isn't in the catalog (nearest: {listed})" }
 }
 
-fn check_order(previous: CallNumber, first: CallNumber) {
+fn check_order(previous: CallNumber, first: CallNumber, scope: Str) {
   if first.key == previous.key {
     fail BadRow {
-      message: "the bay above also begins with {first.text}, so no range can tell them apart; "
-        + "list them as one bay, such as 3-4",
+      message: "the bay above{scope} also begins with {first.text}, so no range can tell them "
+        + "apart; list them as one bay, such as 3-4",
     }
   }
 
   if first.key < previous.key {
     fail BadRow {
-      message: "{first.text} sorts before {previous.text}, which begins the bay above; "
+      message: "{first.text} sorts before {previous.text}, which begins the bay above{scope}; "
         + "list the bays in call number order",
     }
   }
+}
+
+// These are mistakes in the collections' file, whose rows are on `lines`.
+pub fn check_collections_have_bays(catalog: Catalog, bays: [Bay], lines: [Int]) {
+  list = layout.collections_without_bays(catalog, bays).map(collection => {
+    name = catalog.collections.rows[collection].name
+    book = catalog.books.first_where(book => book.collection == collection)
+      else panic("the collection has books")
+    Mistake {
+      line: lines[collection],
+      message: "{name} has books, such as {book.number.text}, but no bay begins with one of them",
+    }
+  })
+
+  if not list.is_empty() { fail Mistakes { list } }
 }
 
 pub fn read_subjects(text: Str, scheme: Scheme) -> List<Subject> {

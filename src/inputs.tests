@@ -1,4 +1,4 @@
-import ./samples { catalog_of, collections_of }
+import ./samples { catalog_of, collections_of, listed_catalog }
 import ./sheet { Mistakes }
 
 fn mistakes(action: fn() fails Mistakes) -> List<Text> {
@@ -197,4 +197,34 @@ test "each book gets its collection, and every one that no row takes is reported
       "2: no collection takes BOARD; add a row for its prefix",
       "4: no collection takes J 5; add a row for its prefix",
     ]
+}
+
+fn listed_bay_mistakes(rows: Str) -> List<Text> {
+  catalog = listed_catalog(["J", "DVD", "", "B"], ["100", "200", "B LEE", "J 100"], ["J 200"])
+  mistakes(() => {
+    bays = read_bays("aisle,bay,first_book\n{rows}", :dewey, catalog)
+    check_collections_have_bays(catalog, bays, [2, 3, 5, 6])
+  })
+}
+
+test "collections may be interleaved and share a bay, and one with no books needs none" {
+  expect listed_bay_mistakes("1,A,J 100\n1,A,100\n1,B,J 200\n1,B,B LEE\n2,A,200\n").is_empty()
+}
+
+test "a row is checked against the others of its own collection" {
+  expect listed_bay_mistakes("1,A,J 200\n1,A,100\n1,B,J 100\n1,B,100\n1,A,200\n1,C,YA 5\n") == [
+    "4: J 100 sorts before J 200, which begins the bay above in Shelf J; "
+      + "list the bays in call number order",
+    "5: the bay above in Main also begins with 100, so no range can tell them apart; "
+      + "list them as one bay, such as 3-4",
+    "6: aisle 1 already has a bay A in Main",
+    "7: YA 5 isn't in the catalog (nearest: J 200)",
+  ]
+}
+
+test "each collection that has books but no bay is reported on its own line" {
+  expect listed_bay_mistakes("1,A,100\n") == [
+    "2: Shelf J has books, such as J 100, but no bay begins with one of them",
+    "6: Shelf B has books, such as B LEE, but no bay begins with one of them",
+  ]
 }

@@ -12,7 +12,7 @@ pub fn number(text: Str) -> CallNumber {
 pub fn collections_of(prefixes: [Str]) -> Collections {
   Collections.listed(prefixes.map(written => Collection {
     prefix: Prefix.read(written, :dewey) else panic("{written} is a prefix"),
-    name: "The {written} books",
+    name: if written.is_empty() { "Main" } else { "Shelf {written}" },
   }))
 }
 
