@@ -22,9 +22,11 @@ pub data Section { from: Size, to: Size, collection: Size, range: Range, excepti
 // The call number that a section begins with.
 pub data First { number: CallNumber, collection: Size = 0 }
 
+pub fn Section.has_exceptions(self) -> Bool { not @exceptions.is_empty() }
+
 pub Section is Shown {
   fn text(self) -> Text {
-    if @exceptions.is_empty() { return "{@range}" }
+    if not @has_exceptions() { return "{@range}" }
     "{@range} except {@exceptions.map(prefix => "{prefix}").join(", ")}"
   }
 }

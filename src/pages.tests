@@ -1,6 +1,6 @@
 import ./layout { Bay }
 import ./range { Range }
-import ./samples { catalog_of, number, visible_lines }
+import ./samples { catalog_of, layout_of, listed_catalog, number, visible_lines }
 import ./subject_model { Bound, Name, Row }
 import ./subjects { Subject }
 
@@ -74,6 +74,72 @@ test "each bay has a cart label, which counts its loans and the copies at its en
       + " / 4 books, leave room for 1 on loan",
     "Aisle &lt;1&gt;, bay B / REF / First: REF 030 WOR / Last: REF 030 WOR / 1 book",
   ]
+}
+
+// The lives sort among aisle 1's numbers but stand in aisle 2, and there are no DVDs.
+fn listed_library() -> (Layout, Subjects) {
+  catalog = listed_catalog(
+    ["<J>", "DVD", "", "92"],
+    ["001", "92 ABE", "398", "500", "900", "J 100"],
+    ["92 BOX"],
+  )
+
+  rows = [("92", "Lives"), ("500", "Science")].map(((class, name)) => {
+    Subject { name, range: Range { start: number(class), end: number(class) } }
+  })
+
+  bays: List<Str> = ["2,A,92 ABE", "1,A,001", "1,A,J 100", "1,B,500", "2,A,900"]
+  (layout_of(catalog, bays), Subjects.of(catalog, rows))
+}
+
+fn sheets(layout: Layout, subjects: Subjects) -> List<Text> {
+  signs(layout, subjects).text().split_text("<section").map(sheet => "<body><section{sheet}")[1..]
+}
+
+test "each stretch of a listed collection has its own sheet, aisle by aisle" {
+  (layout, subjects) = listed_library()
+  expect sheets(layout, subjects).map(sheet => visible_lines(sheet).join(" / ")) == [
+    "Aisle 2 / Shelf 92 / 92 / Lives / Bay A: 92",
+    "Aisle 2 / Main / 900 / Bay A: 900",
+    "Aisle 1 / Main / 001 – 500 except 92 / Science / Bay A: 001 – 398 except 92 / Bay B: 500",
+    "Aisle 1 / Shelf &lt;J&gt; / J / Bay A: J",
+  ]
+}
+
+test "the finder lists bays under their collections, and no aisle for a book that it excepts" {
+  (layout, subjects) = listed_library()
+  expect visible_lines(finder(layout, subjects).text())[3..] == [
+    "Shelf &lt;J&gt;",
+    "J|1|A|",
+    "Main",
+    "001 – 398 except 92|1|A|",
+    "500|1|B|Science",
+    "900|2|A|",
+    "Shelf 92",
+    "92|2|A|Lives",
+    "By subject",
+    "Subject|Aisles",
+    "Lives|2",
+    "Science|1",
+  ]
+}
+
+test "labels follow the bays' file, and name their collections" {
+  lines = visible_lines(cart_labels(listed_library().0).text())
+  expect lines.chunks(6).map(label => label.join(" / "))[..3] == [
+    "Aisle 2, bay A / Shelf 92 / 92 / First: 92 ABE / Last: 92 BOX"
+      + " / 2 books, leave room for 1 on loan",
+    "Aisle 1, bay A / Main / 001 – 398 except 92 / First: 001 / Last: 398 / 2 books",
+    "Aisle 1, bay A / Shelf &lt;J&gt; / J / First: J 100 / Last: J 100 / 1 book",
+  ]
+}
+
+test "except is explained just where it's used" {
+  (layout, subjects) = listed_library()
+  expect sheets(layout, subjects).map(sheet => sheet.contains("“except”"))
+    == [false, false, true, false]
+  expect finder(layout, subjects).text().contains("“except”")
+  expect not finder(library().0, library().1).text().contains("except")
 }
 
 type Aisle = Int where 1 <= it <= 3
