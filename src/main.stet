@@ -4,7 +4,8 @@ import file_changes
 import io
 import markup
 import system
-import ./inputs { CatalogFile }
+import ./collection { Collections }
+import ./inputs { CatalogFile, CollectionsFile }
 import ./layout { Layout }
 import ./pages
 import ./sheet { Mistakes }
@@ -17,6 +18,7 @@ data Options {
   catalog: cli.File,        // CSV with the column call_number, and optionally status
   bays: cli.File,           // CSV with the columns aisle, bay and first_book
   subjects: cli.File,       // CSV with the columns from, to and subject
+  collections: cli.File?,   // CSV with the columns prefix and name, and optionally classed
   out: cli.File,            // the folder to write the pages in
   scheme: Scheme = :dewey,  // Dewey or Library of Congress call numbers
 }
@@ -25,6 +27,7 @@ Options is cli.Cli {
   catalog as "CATALOG",
   bays as "BAYS",
   subjects as "SUBJECTS",
+  collections as "--collections FILE",
   out as "-o --out FOLDER",
   scheme as "--scheme"
 }
@@ -39,7 +42,8 @@ fn load<T: Owned>(file: cli.File, parse: fn(Str) -> T fails Mistakes) -> T {
 fn check_spares_inputs(options: Options, name: Str) {
   target: Path = "{options.out.path()}/{name}"
   sources = [options.catalog, options.bays, options.subjects]
-  if sources.any(source => io.is_same_file(source.path(), target)) {
+  is_list = options.collections is some(file) and io.is_same_file(file.path(), target)
+  if is_list or sources.any(source => io.is_same_file(source.path(), target)) {
     fail Failure.unusable("{target} is one of the inputs, so choose another --out")
   }
 }
@@ -67,9 +71,26 @@ fn save_pages(options: Options, named_pages: [(Str, Html)]) {
 }
 
 fn run(options: Options) {
+  claim before save_pages {
+    options.collections is none
+      or (inputs.read_collections returned _ and inputs.check_collections_have_bays returned _)
+  }
+
+  CollectionsFile { collections, lines } = take if options.collections is some(file) {
+    load(file, text => inputs.read_collections(text, options.scheme))
+  } else {
+    CollectionsFile { collections: Collections.unlisted(), lines: [] }
+  }
+
   CatalogFile { catalog, unknown } =
-    take load(options.catalog, text => inputs.read_catalog(text, options.scheme))
+    take load(options.catalog, text => inputs.read_catalog(text, options.scheme, collections))
   bays = load(options.bays, text => inputs.read_bays(text, options.scheme, catalog))
+  if options.collections is some(file) {
+    inputs.check_collections_have_bays(catalog, bays, lines) catch mistakes {
+      fail Failure.mistaken("{file.path()}", mistakes)
+    }
+  }
+
   rows = load(options.subjects, text => inputs.read_subjects(text, options.scheme))
   subjects = Subjects.of(catalog, rows)
   layout = Layout.of(catalog, bays)

@@ -1,31 +1,39 @@
 // What the command prints in the terminal, for staff to check before they use any paper.
 import unicode
-import ./layout { Layout }
+import ./layout { Bay, Layout, bay_before }
 import ./sort_key { Scheme }
 import ./status { UnknownStatuses }
 import ./subjects { Subjects }
 
 pub fn of_bays(layout: Layout, subjects: Subjects) -> Text {
-  var rows: List<List<Text>> = [["Aisle", "Bay", "Books", "Range", "Leading subjects"]]
+  var rows: List<List<Text>> = [
+    ["Aisle", "Bay", "Collection", "Books", "Range", "Leading subjects"],
+  ]
   for at, bay in layout.bays {
     section = layout.sections[at]
     leading = subjects.leading(layout.catalog, section).join(", ")
     rows.push([
       bay.aisle,
       bay.name,
+      layout.catalog.collections.rows[bay.collection].name,
       layout.catalog.size_of(section).with_commas(),
       "{section}",
       leading,
     ])
   }
 
+  if layout.catalog.collections.are_listed {
+    return unicode.format_table(rows, [:left, :left, :left, :right])
+  }
+
+  for edit row in rows { _ = row.remove(2) }
   unicode.format_table(rows, [:left, :left, :right])
 }
 
 // What the files allow but can't confirm, so that someone should look at the shelves.
 pub fn cautions(layout: Layout, scheme: Scheme, unknown: UnknownStatuses?) -> List<Text> {
   var found = List<Text>()
-  (catalog, opening) = (layout.catalog, layout.bays[0])
+  catalog = layout.catalog
   if not catalog.books.any(book => book.is_on_loan) {
     found.push("no book has a status of on loan, so they're all taken to be on the shelves")
   }
@@ -37,15 +45,19 @@ pub fn cautions(layout: Layout, scheme: Scheme, unknown: UnknownStatuses?) -> Li
     )
   }
 
-  earlier = catalog.books[..catalog.count_before(opening.first)]
-  if earlier.first_where(book => not book.is_on_loan) is some(stray) {
+  for at, bay in layout.bays {
+    if bay_before(layout.bays, at) is not none { continue }
+    earlier = catalog.books[layout.sections[at].from..catalog.count_before(bay.first)]
+    stray = earlier.first_where(book => not book.is_on_loan and book.collection == bay.collection)
+      else continue
     found.push(
       "{stray.number.text} sorts before the first bay's first book and isn't marked as on loan, "
-        + "so that bay's range reaches back to it"
+        + "so that bay's range reaches back to it{whereabouts(layout, bay)}"
     )
   }
 
-  for bay in layout.bays[1..] {
+  for at, bay in layout.bays {
+    if bay_before(layout.bays, at) is none { continue }
     shelved = catalog.copies_of(bay.first).count(book => not book.is_on_loan)
     if shelved > 1 {
       found.push(
@@ -56,7 +68,7 @@ pub fn cautions(layout: Layout, scheme: Scheme, unknown: UnknownStatuses?) -> Li
   }
 
   // A Library of Congress number's first word is usually its class, and not a collection.
-  if scheme == :dewey {
+  if scheme == :dewey and not catalog.collections.are_listed {
     for at, bay in layout.bays {
       stray = layout.stray_in(at) else continue
       found.push(
@@ -67,4 +79,10 @@ pub fn cautions(layout: Layout, scheme: Scheme, unknown: UnknownStatuses?) -> Li
   }
 
   found
+}
+
+// Each listed collection has a first bay, so a note has to say which it means.
+fn whereabouts(layout: Layout, bay: Bay) -> Text {
+  name = layout.catalog.collections.name_of(bay.collection) else return ""
+  " ({name}, aisle {bay.aisle}, bay {bay.name})"
 }

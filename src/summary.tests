@@ -1,6 +1,6 @@
 import ./catalog { Book, Catalog }
 import ./layout { Bay }
-import ./samples { number }
+import ./samples { layout_of, listed_catalog, number }
 
 // These are in shelf order.
 table Collection | prefix: Str {
@@ -68,4 +68,19 @@ test "a lone word has no prefix, unless it's the name of the next book's collect
 
   expect stray_notes(shelf.map(text => Book { number: number(text) }), shelf[..1])
     == if stray is some(book) { [stray_note(book, 0)] } else { [] }
+}
+
+test "with a list, early books and copies are noted within each collection, and strays aren't" {
+  shelved: List<Str> = [
+    "B LEE", "B LEE", "B MAY", "B MAY", "BELL", "COX", "DVD JAWS", "J 100", "J 200", "SMITH J",
+  ]
+  catalog = listed_catalog(["*", "B", "J"], shelved, ["ABE"])
+  layout = layout_of(catalog, ["1,A,J 200", "1,B,B LEE", "2,A,COX", "2,B,B MAY"])
+  early = "sorts before the first bay's first book and isn't marked as on loan, "
+    + "so that bay's range reaches back to it"
+  expect cautions(layout, :dewey, none) == [
+    "J 100 {early} (Shelf J, aisle 1, bay A)",
+    "BELL {early} (Shelf *, aisle 2, bay A)",
+    "check that all 2 shelved books marked B MAY are in aisle 2, bay B",
+  ]
 }
