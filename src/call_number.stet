@@ -1,6 +1,6 @@
 // A call number as it's printed, together with its place in shelf order.
 import unicode
-import ./sort_key { Scheme, collection_of, fold, key_of }
+import ./sort_key { Scheme, after_parts, collection_of, fold, key_of }
 
 pub type CallNumber { pub readonly text: Text, pub readonly key: List<u8>, scheme: Scheme }
   // A call number sorts by what is printed, even after it has been shortened.
@@ -31,6 +31,13 @@ pub fn CallNumber.printed(self) -> Text {
   var text = copy @text
   for closer in reverse closers { text.push_char(closer) }
   text
+}
+
+// What follows a prefix that this begins with, as a call number of its own, if anything does.
+pub fn CallNumber.without(self, prefix: CallNumber) -> CallNumber? {
+  text = after_parts(@text, prefix.key.size, @scheme)
+  key = key_of(text, @scheme)
+  if key.is_empty() { none } else { CallNumber { text, key, scheme: @scheme } }
 }
 
 // A bare E could be an author's name, but beside E SEUSS it's that collection's.

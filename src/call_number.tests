@@ -90,3 +90,17 @@ test "a volume is cut at the same places with or without its point" (code: model
   expect short_forms("{lead}{count} c.2")
     == short_forms("{lead}.{count} c.2").map(form => form.replace("{lead}.", lead))
 }
+
+test "what follows a prefix is read as a call number of its own" {
+  (text, prefix, rest) = each(
+    ("J599.7 BAT", "J", "599.7 BAT"),
+    ("[J/Fic] Bö v10", "J FIC", "BO v.10"),
+    ("092.0 LEE", "92", "LEE"),
+    ("J q599.7", "J", "q599.7"),
+    ("92 641/.5", "92", "641.5"),
+    ("Д Чехов", "д", "Чехов"),
+    ("J.", "J", ""),
+  )
+
+  expect number(text).without(number(prefix))?.key == CallNumber.read(rest, :dewey)?.key
+}

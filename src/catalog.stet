@@ -138,6 +138,21 @@ pub fn Catalog.overlaps(self, span: Span, section: Section) -> Bool {
   from < to and @books[from..to].any(book => book.collection == section.collection)
 }
 
+// Whether a section has any of the books at these positions.
+pub fn Catalog.has_any_in(self, section: Section, positions: [Size]) -> Bool {
+  proved require positions.is_sorted()
+
+  claim if @agrees_with(section) { result == @has_one_of(section, positions) }
+
+  from = positions.partition_point(at => at < section.from)
+  size = positions[from..].partition_point(at => at < section.to)
+  positions[from..from + size].any(at => @books[at].collection == section.collection)
+}
+
+pub spec fn Catalog.has_one_of(self, section: Section, positions: [Size]) -> Bool {
+  any at in positions { at < @books.size and section.holds(@books[at].number) }
+}
+
 // Whether a book is shelved in the section that begins with `firsts[at]`. A book that sorts before
 // all of its collection's sections goes in the first of them.
 pub spec fn belongs(book: Book, firsts: [First], at: Int) -> Bool {

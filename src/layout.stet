@@ -353,19 +353,26 @@ spec fn Layout.shelves_after_first(self, bay: Int, book: Book) -> Bool {
     and @sections[bay].range.holds(book.number)
 }
 
-// The aisles that have any of the books in these spans, in the same order as `aisles`.
-pub fn Layout.aisles_with(self, wanted: [Span]) -> List<Text> {
+// The aisles that have any of the books in these spans or at these positions in the catalog, in the
+// same order as `aisles`.
+pub fn Layout.aisles_with(self, spans: [Span], positions: [Size]) -> List<Text> {
   claim result.all_distinct(aisle => aisle)
-  claim if every span in wanted { @catalog.spans(span.range, span.from, span.to) } {
+  claim if every span in spans { @catalog.spans(span.range, span.from, span.to) } {
     every aisle: Text {
       result.has(aisle) == any stretch in @stretches {
         stretch.aisle == aisle
-          and any span in wanted { @catalog.has_book_in_both(span, stretch.section) }
+          and (@catalog.has_one_of(stretch.section, positions)
+            or any span in spans { @catalog.has_book_in_both(span, stretch.section) })
       }
     }
   }
 
-  found = @stretches.filter(stretch => wanted.any(span => @catalog.overlaps(span, stretch.section)))
+  sorted = positions.sorted()
+  found = @stretches.filter(stretch => {
+    @catalog.has_any_in(stretch.section, sorted)
+      or spans.any(span => @catalog.overlaps(span, stretch.section))
+  })
+
   prove every stretch in found {
     any bay in @bays { bay.aisle == stretch.aisle }
   } by {

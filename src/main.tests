@@ -2,6 +2,7 @@
 import server/scenarios {
   CommandResult, check_concurrent, main_host, read_file, run_command, write_file,
 }
+import ./samples
 
 const catalog_file: Str = embed "../example/catalog.csv"
 const bays_file: Str = embed "../example/bays.csv"
@@ -686,5 +687,89 @@ test "the list of collections is reported and spared like the other files" with 
       "catalog.csv bays.csv subjects.csv --collections carts.html --out ."
     ).exit_code == 2
     expect read_file("carts.html") == "prefix,name\n*,All\n"
+  })
+}
+
+test "a classed collection's books take the subjects of their numbers" with scenarios {
+  with_example(() => {
+    write_catalog([
+      "398.2 AND,", "599.7 SCH,", "J 398.2 GRI,", "J599.7 BAT,", "J 599.8 GOO,", "J 567.9 REX,",
+      "J B KELLER,", "J BOARD SEUSS,", "J FIC DAHL,", "J/Fic White,", "J GRAPHIC PILKEY,",
+      "DVD 599 PLA,",
+    ])
+    write_bays([
+      "4,A,J FIC DAHL", "4,B,J 398.2 GRI", "4,C,J B KELLER", "1,A,398.2 AND", "1,B,DVD 599 PLA",
+    ])
+    write_subjects(["398,,Folk tales", "567.9,,Fossils", "599,,Mammals", "J 560,J 569,Dinosaurs"])
+    write_rows("collections.csv", "prefix,name,classed", [
+      ",Nonfiction,",
+      "J,Children,Yes",
+      "J FIC,Children's fiction,no",
+      "J B,Children's lives,",
+      "DVD,Films,no",
+    ])
+    expect run_command(listed_command) == CommandResult {
+      stdout: """
+        Aisle  Bay  Collection          Books  Range                Leading subjects
+        4      A    Children's fiction      2  J FIC
+        4      B    Children                6  J except J FIC, J B  Mammals, Folk tales, Dinosaurs
+        4      C    Children's lives        1  J B – J B K
+        1      A    Nonfiction              2  398 – 599            Folk tales, Mammals
+        1      B    Films                   1  DVD
+
+        """,
+      stderr: "shelf-signs: note: no book has a status of on loan, "
+        + "so they're all taken to be on the shelves\n",
+    }
+  })
+}
+
+test "Library of Congress collections may be classed too" with scenarios {
+  with_example(() => {
+    write_catalog([
+      "E184 .A1 T35,", "QA76.73 .C15 K47,", "QB54 .S24,", "S451 .B4,", "Z250 .B74,",
+      "REF E174 .D52,", "REF QA5 .M37,out", "REF QA76.15 .D5,",
+    ])
+    write_bays(["R,1,REF E174 .D52", "1,A,E184 .A1 T35", "1,B,QB54 .S24"])
+    write_subjects(["E,,America", "Q,,Science", "QA,,Mathematics", "S,,Agriculture"])
+    write_rows("collections.csv", "prefix,name,classed", ["*,Stacks,", "REF,Reference,yes"])
+    expect run_command("{listed_command} --scheme lc") == CommandResult {
+      stdout: """
+        Aisle  Bay  Collection  Books  Range              Leading subjects
+        R      1    Reference       3  REF                Mathematics, America
+        1      A    Stacks          2  E – QA             America, Mathematics
+        1      B    Stacks          3  QB – Z except REF  Science, Agriculture
+
+        """,
+    }
+  })
+}
+
+test "a row that holds a whole call number leads, but the finder has the classed rows too"
+    with scenarios {
+  with_example(() => {
+    write_catalog([
+      "599 BAT,", "DVD 599 APE,", "J 599 CAT,", "J B123,", "J FIC 599,", "REF q599.7,",
+    ])
+    write_bays([
+      "1,A,599 BAT", "2,A,DVD 599 APE", "3,A,J 599 CAT", "4,A,J FIC 599", "5,A,REF q599.7",
+    ])
+    write_subjects(["599,,Mammals", "J 500,J 600,Young science", "B,,Lives", "q599,,Large mammals"])
+    write_rows("collections.csv", "prefix,name,classed", [
+      ",Main,yes", "DVD,Films,no", "J,Kids,yes", "J FIC,Stories,", "REF,Desk,yes",
+    ])
+    expect run_command(listed_command).exit_code == 0
+    lines = samples.visible_lines(read_file("signs/finder.html") else panic("the run succeeds"))
+    expect lines[3..].filter(line => line.contains("|")) == [
+      "599|1|A|Mammals",
+      "DVD|2|A|",
+      "J – J B|3|A|Young science",
+      "J FIC|4|A|",
+      "REF|5|A|Large mammals",
+      "Subject|Aisles",
+      "Large mammals|5",
+      "Mammals|1, 3",
+      "Young science|3",
+    ]
   })
 }

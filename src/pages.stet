@@ -71,7 +71,8 @@ pub fn finder(layout: Layout, subjects: Subjects) -> Html {
   advice = help(layout.sections.any(section => section.has_exceptions()))
   var subject_rows = List<Html>()
   for (name, spans) in subjects.index(layout.catalog) {
-    aisles = layout.aisles_with(spans)
+    classed = spans.flat_map(span => subjects.classed.held_by(layout.catalog, span.range))
+    aisles = layout.aisles_with(spans, classed)
     if aisles.is_empty() { continue }
     subject_rows.push("<tr><td>{name}</td><td>{aisles.join(", ")}</td></tr>\n")
   }

@@ -36,12 +36,25 @@ const subcollections: List<Text> = ["FIC", "BIO"]
 pub fn key_of(text: Str, scheme: Scheme) -> List<u8> {
   claim result == encoded(filing.parts_of(fold(text), scheme == :lc))
 
+  read_parts(fold(text), scheme, none).0
+}
+
+// The text after the parts that make the first `size` bytes of its key, as `fold` writes it.
+pub fn after_parts(text: Str, size: Size, scheme: Scheme) -> Text {
   folded = fold(text)
+  folded.last_bytes(read_parts(folded, scheme, size).1)
+}
+
+// Reads parts until the key has `enough` bytes. Returns it, and how much of the text is left.
+fn read_parts(folded: Str, scheme: Scheme, enough: Size?) -> (List<u8>, Size) {
+  claim if enough is none { result.0 == encoded(filing.parts_of(folded, scheme == :lc)) }
+
   var key = List<u8>(), rest = folded.bytes, has_class = false
   while rest.first() is some(byte) {
     invariant key + encoded(filing.parts_from(rest, scheme == :lc, key.is_empty(), has_class))
       == encoded(filing.parts_of(folded, scheme == :lc))
 
+    if enough is some(size) and key.size >= size { break }
     if byte.is_digit() {
       rest = add_number(edit key, rest, is_class: not has_class)
       has_class = true
@@ -54,7 +67,7 @@ pub fn key_of(text: Str, scheme: Scheme) -> List<u8> {
     }
   }
 
-  key
+  (key, rest.size)
 }
 
 // Call numbers sort by their parts: whole numbers by their value, and decimals as decimals.

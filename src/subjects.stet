@@ -1,6 +1,7 @@
 // Gives each book a subject, and finds the ones that lead in a bay or an aisle.
 import ./call_number { CallNumber }
 import ./catalog { Book, Catalog, Section, Span }
+import ./classed { Classed, holds_unprefixed }
 import ./filing
 import ./range { Range }
 import ./sort_key { Scheme, ends_with_word, key_of }
@@ -11,7 +12,7 @@ part proofs/widths
 pub data Subject { name: Text, range: Range }
 
 // `by_book` follows the catalog's order, and has a position in `rows` for each book with a subject.
-pub type Subjects { rows: List<Subject>, by_book: List<Size?> }
+pub type Subjects { rows: List<Subject>, by_book: List<Size?>, pub readonly classed: Classed }
   claim every row in @by_book {
     if row is some(at) { at < @rows.size }
   }
@@ -38,14 +39,19 @@ spec fn lengthens_word(key: [u8], at: Int) -> Bool {
   0 < at < key.size and filing.is_letter(key[at - 1]) and key[at] > '$'
 }
 
-// A book takes the narrowest subject that holds it, so wide ones are filled in first.
+// A book takes the narrowest subject that holds it, so wide ones are filled in first. Only if none
+// does, it takes the narrowest that holds it without its prefix.
 pub fn Subjects.of(catalog: Catalog, take rows: List<Subject>) -> Subjects {
   claim is_permutation(result.rows, old rows) and result.by_book.size == catalog.books.size
+  claim result.classed.is_of(catalog)
   claim every at, book in catalog.books {
     if result.by_book[at] is some(row) {
       is_narrowest(result.rows[row].range, result.rows, book)
+        or is_narrowest_unprefixed(result.rows[row].range, result.rows, book, catalog)
     } else {
-      every subject in result.rows { not subject.range.holds(book.number) }
+      every subject in result.rows {
+        not subject.range.holds(book.number) and not holds_unprefixed(subject.range, book, catalog)
+      }
     }
   }
 
@@ -65,23 +71,65 @@ pub fn Subjects.of(catalog: Catalog, take rows: List<Subject>) -> Subjects {
     every earlier in 0..later { is_as_wide(rows[earlier].range, rows[later].range) }
   }
 
-  var by_book = List<Size?>.filled(catalog.books.size, none)
+  classed = Classed.of(catalog)
+  var by_book = last_unprefixed_rows(catalog, classed, rows)
+  spec unprefixed_rows = by_book
   for at, subject in rows {
     invariant by_book.size == catalog.books.size and every index, book in catalog.books {
-      if by_book[index] is some(row) {
-        row < at
+      (by_book[index] is some(row)
+          and row < at
           and rows[row].range.holds(book.number)
-          and every later in row + 1..at { not rows[later].range.holds(book.number) }
-      } else {
-        every earlier in 0..at { not rows[earlier].range.holds(book.number) }
-      }
+          and every later in row + 1..at { not rows[later].range.holds(book.number) })
+        or (by_book[index] == unprefixed_rows[index]
+          and every earlier in 0..at { not rows[earlier].range.holds(book.number) })
     }
 
     span = catalog.span_of(subject.range)
     by_book[span.from..span.to].fill(at)
   }
 
-  Subjects { rows, by_book }
+  Subjects { rows, by_book, classed }
+}
+
+// For each book, the last row that holds it without its prefix.
+fn last_unprefixed_rows(catalog: Catalog, classed: Classed, rows: [Subject]) -> List<Size?> {
+  proved require classed.is_of(catalog)
+
+  claim result.size == catalog.books.size
+  claim every index, book in catalog.books {
+    is_last_unprefixed(result[index], rows, book, catalog)
+  }
+
+  var by_book = List<Size?>.filled(catalog.books.size, none)
+  for at, subject in rows {
+    for index in classed.held_by(catalog, subject.range) { by_book[index] = at }
+  }
+
+  by_book
+}
+
+spec fn is_last_unprefixed(found: Size?, rows: [Subject], book: Book, catalog: Catalog) -> Bool {
+  if found is some(row) {
+    row < rows.size
+      and holds_unprefixed(rows[row].range, book, catalog)
+      and every later in row + 1..rows.size {
+        not holds_unprefixed(rows[later].range, book, catalog)
+      }
+  } else {
+    every subject in rows { not holds_unprefixed(subject.range, book, catalog) }
+  }
+}
+
+spec fn is_narrowest_unprefixed(
+  range: Range,
+  rows: [Subject],
+  book: Book,
+  catalog: Catalog,
+) -> Bool {
+  holds_unprefixed(range, book, catalog) and every other in rows {
+    not other.range.holds(book.number)
+      and if holds_unprefixed(other.range, book, catalog) { is_as_wide(other.range, range) }
+  }
 }
 
 spec fn is_narrowest(range: Range, rows: [Subject], book: Book) -> Bool {
