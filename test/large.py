@@ -1,7 +1,8 @@
 #!/usr/bin/env python3
 # Runs the built program, $PROGRAM, on the catalog of a very large branch, and on a smaller one with
 # Library of Congress numbers. Then it reads the summary and the three pages as a person would, and
-# looks for every book. It shares no code with the program.
+# looks for every book. A third run has a list of collections, and only its summary is read.
+# It shares no code with the program.
 import bisect
 import html
 import itertools
@@ -162,7 +163,7 @@ class Branch:
             start -= 1
         return start
 
-    def run(self):
+    def run(self, *options):
         with open("catalog.csv", "w") as file:
             file.write("call_number,status\n")
             for book in self.catalog:
@@ -176,7 +177,7 @@ class Branch:
             file.writelines(f"{start},,{name}\n" for start, name in self.subjects.items())
 
         command = [os.environ["PROGRAM"], "catalog.csv", "bays.csv", "subjects.csv"]
-        command += ["--out", "signs", "--scheme", self.scheme]
+        command += ["--out", "signs", "--scheme", self.scheme, *options]
         run = subprocess.run(command, capture_output=True, encoding="utf-8")
         assert run.returncode == 0, run.stderr
         return run.stdout
@@ -249,6 +250,68 @@ class Branch:
         return book.text if copies == 1 else f"{book.text} (all {copies:,})"
 
 
+class ListedBranch(Branch):
+    """Its bays' file takes a row from each collection in turn. Only J is classed."""
+
+    PREFIXES = ["J FIC", "*", "091", "J", "", "B", "DVD"]
+
+    def __init__(self, texts, subjects):
+        super().__init__("dewey", texts, subjects)
+        self.prefixes = [self.prefix_of(book) for book in self.books]
+        columns = [self.bays_of(prefix) for prefix in self.PREFIXES]
+        self.shelves = [bay for row in itertools.zip_longest(*columns) for bay in row if bay]
+        self.firsts = [held[0] for held in self.shelves]
+        self.bays = [
+            Bay(str(at // BAYS_PER_AISLE + 1), f"B{at + 1}", held[0], held[-1] + 1)
+            for at, held in enumerate(self.shelves)
+        ]
+
+    def begins(self, prefix, book):
+        parts = position(prefix)
+        return book.position[: len(parts)] == parts
+
+    def prefix_of(self, book):
+        found = [each for each in self.PREFIXES if each.strip("*") and self.begins(each, book)]
+        return max(found, key=len, default="" if book.text[0].isdigit() else "*")
+
+    def subjects_of(self, text):
+        is_classed = text.startswith("J ") and not text.startswith("J FIC ")
+        return (super().subjects_of(text[2:]) if is_classed else []) + super().subjects_of(text)
+
+    def bays_of(self, prefix):
+        own = [at for at, each in enumerate(self.prefixes) if each == prefix]
+        bays = []
+        for at in own:
+            is_full = not bays or len(bays[-1]) >= BOOKS_PER_BAY
+            if is_full and self.count_before(self.positions[at]) == at:
+                bays.append([])
+            bays[-1].append(at)
+        return bays
+
+    def check_summary(self, summary):
+        assert " except 091" in summary and " except J FIC, J" in summary
+        rows = [re.split(r" {2,}", line.strip()) for line in summary.splitlines()[1:]]
+        for row, bay, held in zip(rows, self.bays, self.shelves, strict=True):
+            aisle, name, collection, count, text, *subjects = row
+            span, _, listed = text.partition(" except ")
+            assert (aisle, name, *self.read_range(span)) == bay, row
+            exceptions = listed.split(", ") if listed else []
+            assert held == [
+                at
+                for at in range(bay.start, bay.stop)
+                if not any(self.begins(prefix, self.books[at]) for prefix in exceptions)
+            ], row
+            assert (collection, count) == (f"Shelf-{self.prefixes[bay.start]}", f"{len(held):,}"), row
+            assert "".join(subjects) == ", ".join(leading(self.books[at] for at in held)), row
+
+    def check(self):
+        with open("collections.csv", "w") as file:
+            file.write("prefix,name,classed\n")
+            for prefix in self.PREFIXES:
+                file.write(f"{prefix},Shelf-{prefix},{'yes' if prefix == 'J' else ''}\n")
+        self.check_summary(self.run("--collections", "collections.csv"))
+
+
 def check(scheme, texts, subjects):
     branch = Branch(scheme, texts, subjects)
     branch.check_summary(branch.run())
@@ -263,3 +326,6 @@ check("dewey", [invent_dewey() for _ in range(BOOKS)], classes | collections)
 
 lc_subjects = {"QA 76": "Computing", "QA": "Mathematics", "E": "History", "REF E": "History"}
 check("lc", [invent_lc() for _ in range(BOOKS // 10)], lc_subjects)
+
+junior = {"J 700": "Drawing", "J FIC": "Stories", "B": "Biography"}
+ListedBranch([invent_dewey() for _ in range(BOOKS)], classes | junior).check()
