@@ -222,8 +222,9 @@ pub fn Catalog.joined(self, firsts: [First], opener: Size, until: Size) -> Secti
   collection = firsts[opener].collection
   previous = firsts[..opener].last_where(first => first.collection == collection)
   next = firsts[until..].first_where(first => first.collection == collection)
-  start = if previous is none { 0 } else { @count_before(firsts[opener].number) }
-  stop = if next is some(first) { @count_before(first.number) } else { @books.size }
+  (low, high) = @with_prefix_of(firsts[opener])
+  start = if previous is none { low } else { @count_before(firsts[opener].number) }
+  stop = if next is some(first) { @count_before(first.number) } else { high }
   (from, to) = @narrowed(start, stop, collection)
   Section {
     from,
@@ -232,6 +233,23 @@ pub fn Catalog.joined(self, firsts: [First], opener: Size, until: Size) -> Secti
     range: @range_of(from, to, @collections.kept_in(collection)),
     exceptions: @exceptions_in(from, to),
   }
+}
+
+// Where the books that have this collection's prefix start and stop. Looking for its first and last
+// books from the catalog's ends would be slow with hundreds of collections.
+fn Catalog.with_prefix_of(self, first: First) -> (Size, Size) {
+  require @has_first(first)
+
+  claim result.0 <= result.1 <= @books.size
+  claim every at, book in @books {
+    if book.collection == first.collection { result.0 <= at < result.1 }
+  }
+
+  (prefix, key) = (@collections.rows[first.collection].prefix, first.number.key)
+  (
+    @books.partition_point(book => book.number.key < key and not prefix.begins(book.number)),
+    @books.partition_point(book => book.number.key < key or prefix.begins(book.number)),
+  )
 }
 
 // Leaves out the books of other collections at either end of those from `start` up to `stop`.
