@@ -1,6 +1,6 @@
 // All of the library's books in shelf order, and how they're divided into ranges.
 import ./call_number { CallNumber, Kept }
-import ./collection { Collections, Prefix }
+import ./collection { Collections, Prefix, exception_is_longer, prefix_has_no_holes }
 import ./range { Range }
 
 // Here and elsewhere, a `collection` is a position in the rows of the catalog's collections.
@@ -65,7 +65,7 @@ pub spec fn Catalog.is_shortest(self, section: Section) -> Bool {
     )
 }
 
-pub spec fn Catalog.has_book_in_both(self, span: Span, section: Section) -> Bool {
+spec fn Catalog.has_book_in_both(self, span: Span, section: Section) -> Bool {
   any book in @books { span.range.holds(book.number) and section.holds(book.number) }
 }
 
@@ -129,7 +129,25 @@ pub fn Catalog.span_of(self, take range: Range) -> Span {
   Span { from, to: from + size, range }
 }
 
-pub fn Catalog.overlaps(self, span: Span, section: Section) -> Bool {
+// Whether a section has any of the books that are in these spans or at these positions.
+pub fn Catalog.has_any(self, section: Section, spans: [Span], positions: [Size]) -> Bool {
+  proved require positions.is_sorted()
+
+  claim if @agrees_with(section)
+      and every span in spans { @spans(span.range, span.from, span.to) } {
+    result == @has_wanted(section, spans, positions)
+  }
+
+  @has_any_at(section, positions) or spans.any(span => @overlaps(span, section))
+}
+
+pub spec fn Catalog.has_wanted(self, section: Section, spans: [Span], positions: [Size]) -> Bool {
+  opaque
+
+  @has_one_of(section, positions) or any span in spans { @has_book_in_both(span, section) }
+}
+
+fn Catalog.overlaps(self, span: Span, section: Section) -> Bool {
   claim if @spans(span.range, span.from, span.to) and @agrees_with(section) {
     result == @has_book_in_both(span, section)
   }
@@ -138,8 +156,7 @@ pub fn Catalog.overlaps(self, span: Span, section: Section) -> Bool {
   from < to and @books[from..to].any(book => book.collection == section.collection)
 }
 
-// Whether a section has any of the books at these positions.
-pub fn Catalog.has_any_in(self, section: Section, positions: [Size]) -> Bool {
+fn Catalog.has_any_at(self, section: Section, positions: [Size]) -> Bool {
   proved require positions.is_sorted()
 
   claim if @agrees_with(section) { result == @has_one_of(section, positions) }
@@ -149,7 +166,7 @@ pub fn Catalog.has_any_in(self, section: Section, positions: [Size]) -> Bool {
   positions[from..from + size].any(at => @books[at].collection == section.collection)
 }
 
-pub spec fn Catalog.has_one_of(self, section: Section, positions: [Size]) -> Bool {
+spec fn Catalog.has_one_of(self, section: Section, positions: [Size]) -> Bool {
   any at in positions { at < @books.size and section.holds(@books[at].number) }
 }
 
@@ -246,6 +263,26 @@ fn Catalog.with_prefix_of(self, first: First) -> (Size, Size) {
   }
 
   (prefix, key) = (@collections.rows[first.collection].prefix, first.number.key)
+  prove prefix.begins(first.number)
+  prove every a in @books {
+    every b in @books {
+      (if a.number.key <= b.number.key <= key and prefix.begins(a.number) {
+        prefix.begins(b.number)
+      })
+        and if key <= a.number.key <= b.number.key and prefix.begins(b.number) {
+          prefix.begins(a.number)
+        }
+    }
+  } by {
+    if a.number.key <= b.number.key <= key and prefix.begins(a.number) {
+      prefix_has_no_holes(prefix, a.number, b.number, first.number)
+    }
+
+    if key <= a.number.key <= b.number.key and prefix.begins(b.number) {
+      prefix_has_no_holes(prefix, first.number, a.number, b.number)
+    }
+  }
+
   (
     @books.partition_point(book => book.number.key < key and not prefix.begins(book.number)),
     @books.partition_point(book => book.number.key < key or prefix.begins(book.number)),
@@ -283,6 +320,28 @@ fn Catalog.exceptions_in(self, from: Size, to: Size) -> List<Prefix> {
     any book in @books[from..to] { prefix.begins(book.number) }
   }
 
+  spec own = @books[from].collection
+  prove every at in from..to {
+    if @books[at].collection != own {
+      every book in @books {
+        if book.collection == own {
+          not @collections.rows[@books[at].collection].prefix.begins(book.number)
+        }
+      }
+    }
+  } by {
+    if @books[at].collection != own {
+      exception_is_longer(
+        @collections,
+        own,
+        @books[at].collection,
+        @books[from].number,
+        @books[at].number,
+        @books[to - 1].number,
+      )
+    }
+  }
+
   @collections_in(from, to)
     .filter(collection => collection != @books[from].collection)
     .map(collection => copy @collections.rows[collection].prefix)
@@ -300,10 +359,19 @@ pub fn Catalog.collections_in(self, from: Size, to: Size) -> List<Size> {
   claim every at in 1..result.size { result[at - 1] < result[at] }
 
   var is_there = List.filled(@collections.rows.size, false)
-  for at in from..to { is_there[@books[at].collection] = true }
+  for at in from..to {
+    invariant every collection, has_books in is_there {
+      has_books == any earlier in from..at { @books[earlier].collection == collection }
+    }
+
+    is_there[@books[at].collection] = true
+  }
 
   var found = List<Size>()
   for collection, has_books in is_there {
+    invariant every earlier in 0..collection { found.has(earlier) == is_there[earlier] }
+    invariant every earlier in found { earlier < collection }
+
     if has_books { found.push(collection) }
   }
 
@@ -336,6 +404,16 @@ fn Catalog.range_of(self, from: Size, to: Size, kept: Kept) -> Range {
 
 fn Catalog.number_at(self, at: Int) -> read CallNumber? { (try @books.get(at)).number }
 
+// Both ends of a range have the whole of their collection's listed prefix.
+pub proof fn ends_keep_prefix(catalog: Catalog, section: Section) {
+  require catalog.collections.are_listed, catalog.is_shortest(section)
+
+  claim if catalog.collections.rows[section.collection].prefix is :parts(prefix) {
+    prefix.key.is_prefix_of(section.range.start.key)
+      and prefix.key.is_prefix_of(section.range.end.key)
+  }
+}
+
 // No book is left off the signs, or put on two of them.
 pub proof fn belongs_in_one_section(book: Book, firsts: [First]) {
   require are_in_order(firsts), any first in firsts { first.collection == book.collection }
@@ -344,4 +422,11 @@ pub proof fn belongs_in_one_section(book: Book, firsts: [First]) {
   claim every a in 0..firsts.size {
     every b in 0..a { not (belongs(book, firsts, a) and belongs(book, firsts, b)) }
   }
+
+  last = firsts.find_last_where(first => {
+    first.collection == book.collection and first.number.key <= book.number.key
+  })
+
+  earliest = firsts.find_where(first => first.collection == book.collection)
+  prove belongs(book, firsts, last else earliest else 0)
 }

@@ -14,11 +14,15 @@ pub type Classed { entries: List<Entry> }
 
 // Whether the entries are those of this catalog's books.
 pub spec fn Classed.is_of(self, catalog: Catalog) -> Bool {
-  (every entry in @entries {
+  are_entries_of(@entries, catalog, catalog.books.size)
+}
+
+spec fn are_entries_of(entries: [Entry], catalog: Catalog, size: Int) -> Bool {
+  (every entry in entries {
     entry.at < catalog.books.size and unprefixed(catalog.books[entry.at], catalog) == entry.rest
   })
     and every at, book in catalog.books {
-      unprefixed(book, catalog) is none or any entry in @entries { entry.at == at }
+      at >= size or unprefixed(book, catalog) is none or any entry in entries { entry.at == at }
     }
 }
 
@@ -49,6 +53,8 @@ pub fn Classed.of(catalog: Catalog) -> Classed {
 
   var entries = List<Entry>()
   for at, book in catalog.books {
+    invariant are_entries_of(entries, catalog, at)
+
     if unprefixed(book, catalog) is some(rest) { entries.push(Entry { at, rest }) }
   }
 

@@ -103,3 +103,40 @@ pub spec fn Collections.takes(self, at: Int, book: CallNumber) -> Bool {
     }
   }
 }
+
+// The books that begin with a prefix all sort together.
+pub proof fn prefix_has_no_holes(
+  prefix: Prefix,
+  low: CallNumber,
+  book: CallNumber,
+  high: CallNumber,
+) {
+  require low.key <= book.key <= high.key, prefix.begins(low), prefix.begins(high)
+  claim prefix.begins(book)
+
+  if prefix is :parts(start) {
+    prove start.key.is_prefix_of(book.key)
+    less_past(high.key, book.key, start.key.size)
+  }
+}
+
+// A book that sorts between two of another collection has a longer prefix than theirs. So its
+// prefix can be excepted from their range without losing any book of their collection.
+pub proof fn exception_is_longer(
+  collections: Collections,
+  own: Int,
+  other: Int,
+  low: CallNumber,
+  book: CallNumber,
+  high: CallNumber,
+) {
+  require collections.takes(own, low), collections.takes(own, high), collections.takes(other, book)
+  require low.key <= book.key <= high.key, own != other
+
+  claim every kept: CallNumber {
+    if collections.takes(own, kept) { not collections.rows[other].prefix.begins(kept) }
+  }
+
+  prefix_has_no_holes(collections.rows[own].prefix, low, book, high)
+  prove collections.rows[own].prefix.rank() < collections.rows[other].prefix.rank()
+}

@@ -100,7 +100,7 @@ spec fn comes_before(stretch: Stretch, later: Stretch) -> Bool {
 spec fn is_in_one(book: Book, sections: [Section]) -> Bool {
   (any section in sections { section.holds(book.number) }) and every a in 0..sections.size {
     every b in 0..a {
-      not (sections[a].range.holds(book.number) and sections[b].range.holds(book.number))
+      not (sections[a].holds(book.number) and sections[b].holds(book.number))
     }
   }
 }
@@ -142,24 +142,17 @@ pub fn Layout.of(take catalog: Catalog, take bays: List<Bay>) -> Layout {
 
   claim result.catalog == old catalog and result.bays == old bays
 
-  // A book that's on the shelves is in the range of the bay where it stands. So is a loan, unless
-  // collections are guessed and it's moved to the start of the next bay.
   claim every book in result.catalog.books {
     every at, section in result.sections {
-      if section.holds(book.number) {
-        belongs(book, result.bays.map(bay => bay.shelved_first()), at)
-          or not result.catalog.collections.are_listed
-            and book.is_on_loan
-            and belongs(book, result.bays.map(bay => bay.shelved_first()), at - 1)
-      }
+      if section.holds(book.number) { may_go_in(result.catalog, result.bays, at, book) }
     }
   }
 
-  // And there a loan is moved just when that bay opens its collection.
+  // Where collections are guessed, a loan is moved just when the next bay opens its collection.
   claim if not result.catalog.collections.are_listed {
     every book in result.catalog.books {
       every at in 1..result.bays.size {
-        if belongs(book, result.bays.map(bay => bay.shelved_first()), at - 1) {
+        if stands_in(result.bays, at - 1, book) {
           result.sections[at].holds(book.number)
             == opens_with(result.catalog, result.bays[at - 1].first, result.bays[at].first, book)
         }
@@ -167,19 +160,109 @@ pub fn Layout.of(take catalog: Catalog, take bays: List<Bay>) -> Layout {
     }
   }
 
-  firsts = if catalog.collections.are_listed {
-    bays.map(bay => bay.shelved_first())
-  } else {
-    firsts_with_loans(catalog, bays.map(bay => copy bay.first)).map(number => First { number })
-  }
-
+  firsts = firsts_of(catalog, bays)
   sections = catalog.divide(firsts)
   prove every book in catalog.books { is_in_one(book, sections) } by {
     belongs_in_one_section(book, firsts)
   }
 
   stretches = stretches_of(catalog, bays, firsts)
+  prove every book in catalog.books { is_in_one(book, stretches.map(each => each.section)) } by {
+    belongs_in_one_section(book, firsts)
+    is_in_one_stretch(book, stretches, bays, firsts)
+  }
+
   Layout { catalog, bays, sections, stretches }
+}
+
+// Just one stretch lists a book's bay, so just one holds the book.
+proof fn is_in_one_stretch(book: Book, stretches: [Stretch], bays: [Bay], firsts: [First]) {
+  require bays.size == firsts.size, covers_bays(stretches, bays)
+  require any at in 0..bays.size { belongs(book, firsts, at) }
+  require every at in 0..bays.size {
+    every stretch in stretches {
+      if belongs(book, firsts, at) {
+        stretch.section.holds(book.number) == stretch.lists(bays, at)
+      }
+    }
+  }
+
+  claim is_in_one(book, stretches.map(each => each.section))
+
+  sections = stretches.map(each => each.section)
+  prove every at, stretch in stretches { sections[at] == stretch.section }
+  prove any stretch in stretches { stretch.section.holds(book.number) }
+}
+
+spec fn stands_in(bays: [Bay], at: Int, book: Book) -> Bool {
+  belongs(book, bays.map(bay => bay.shelved_first()), at)
+}
+
+// A book that's on the shelves goes in the bay where it stands. So does a loan, unless collections
+// are guessed and it's moved to the start of the next bay.
+spec fn may_go_in(catalog: Catalog, bays: [Bay], at: Int, book: Book) -> Bool {
+  stands_in(bays, at, book)
+    or (not catalog.collections.are_listed and book.is_on_loan and stands_in(bays, at - 1, book))
+}
+
+// What each bay's section begins with.
+fn firsts_of(catalog: Catalog, bays: [Bay]) -> List<First> {
+  proved require every bay in bays { catalog.has_first(bay.shelved_first()) }
+  proved require are_in_order(bays.map(bay => bay.shelved_first()))
+
+  claim result.size == bays.size and are_in_order(result)
+  claim every at, bay in bays { result[at].collection == bay.collection }
+  claim every book in catalog.books {
+    every at in 0..bays.size {
+      if belongs(book, result, at) { may_go_in(catalog, bays, at, book) }
+    }
+  }
+
+  claim if not catalog.collections.are_listed {
+    every book in catalog.books {
+      every at in 1..bays.size {
+        if stands_in(bays, at - 1, book) {
+          belongs(book, result, at) == opens_with(catalog, bays[at - 1].first, bays[at].first, book)
+        }
+      }
+    }
+  }
+
+  if catalog.collections.are_listed { return bays.map(bay => bay.shelved_first()) }
+  prove every book in catalog.books { book.collection == 0 }
+  prove every bay in bays { bay.collection == 0 }
+  firsts =
+    firsts_with_loans(catalog, bays.map(bay => copy bay.first)).map(number => First { number })
+  prove every at, first in firsts {
+    first.collection == 0 and first.number.key <= bays[at].first.key
+  }
+
+  prove every at in 1..bays.size {
+    adds_only_loans(catalog, bays[at - 1].first, bays[at].first, firsts[at].number)
+  }
+
+  prove every at in 1..bays.size {
+    adds_opening_loans(catalog, bays[at - 1].first, bays[at].first, firsts[at].number)
+  }
+
+  prove are_in_order(firsts)
+  prove every book in catalog.books {
+    every at in 0..bays.size {
+      belongs(book, firsts, at)
+        == ((at == 0 or firsts[at].number.key <= book.number.key)
+          and (at == bays.size - 1 or book.number.key < firsts[at + 1].number.key))
+    }
+  }
+
+  prove every book in catalog.books {
+    every at in 0..bays.size {
+      stands_in(bays, at, book)
+        == ((at == 0 or bays[at].first.key <= book.number.key)
+          and (at == bays.size - 1 or book.number.key < bays[at + 1].first.key))
+    }
+  }
+
+  firsts
 }
 
 // The call number that each bay will begin with once its loans are back.
@@ -360,18 +443,34 @@ pub fn Layout.aisles_with(self, spans: [Span], positions: [Size]) -> List<Text> 
   claim if every span in spans { @catalog.spans(span.range, span.from, span.to) } {
     every aisle: Text {
       result.has(aisle) == any stretch in @stretches {
-        stretch.aisle == aisle
-          and (@catalog.has_one_of(stretch.section, positions)
-            or any span in spans { @catalog.has_book_in_both(span, stretch.section) })
+        stretch.aisle == aisle and @catalog.has_wanted(stretch.section, spans, positions)
       }
     }
   }
 
   sorted = positions.sorted()
-  found = @stretches.filter(stretch => {
-    @catalog.has_any_in(stretch.section, sorted)
-      or spans.any(span => @catalog.overlaps(span, stretch.section))
-  })
+  prove every stretch in @stretches {
+    @catalog.has_wanted(stretch.section, spans, sorted)
+      == @catalog.has_wanted(stretch.section, spans, positions)
+  }
+
+  found = @stretches.filter(stretch => @catalog.has_any(stretch.section, spans, sorted))
+  spec are_sound = every span in spans { @catalog.spans(span.range, span.from, span.to) }
+  prove if are_sound {
+    every kept in found {
+      any stretch in @stretches {
+        stretch.aisle == kept.aisle and @catalog.has_wanted(stretch.section, spans, positions)
+      }
+    }
+  }
+
+  prove if are_sound {
+    every stretch in @stretches {
+      if @catalog.has_wanted(stretch.section, spans, positions) {
+        any other in found { other.aisle == stretch.aisle }
+      }
+    }
+  }
 
   prove every stretch in found {
     any bay in @bays { bay.aisle == stretch.aisle }
@@ -379,7 +478,12 @@ pub fn Layout.aisles_with(self, spans: [Span], positions: [Size]) -> List<Text> 
     prove @bays[stretch.from_bay].aisle == stretch.aisle
   }
 
-  @aisles().filter(aisle => found.any(stretch => stretch.aisle == aisle))
+  aisles = @aisles().filter(aisle => found.any(stretch => stretch.aisle == aisle))
+  prove every aisle in aisles {
+    any stretch in found { stretch.aisle == aisle }
+  }
+
+  aisles
 }
 
 // The aisles' names, in the order that the bays first reach them.

@@ -102,7 +102,19 @@ fn last_unprefixed_rows(catalog: Catalog, classed: Classed, rows: [Subject]) -> 
 
   var by_book = List<Size?>.filled(catalog.books.size, none)
   for at, subject in rows {
-    for index in classed.held_by(catalog, subject.range) { by_book[index] = at }
+    invariant by_book.size == catalog.books.size and every index, book in catalog.books {
+      is_last_unprefixed(by_book[index], rows[..at], book, catalog)
+    }
+
+    held = classed.held_by(catalog, subject.range)
+    spec before = by_book
+    for done, position in held {
+      invariant by_book.size == before.size and every index in 0..by_book.size {
+        by_book[index] == if held[..done].has(index) { some(at) } else { before[index] }
+      }
+
+      by_book[position] = at
+    }
   }
 
   by_book
