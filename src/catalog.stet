@@ -277,10 +277,6 @@ fn Catalog.with_prefix_of(self, first: First) -> (Size, Size) {
     if a.number.key <= b.number.key <= key and prefix.begins(a.number) {
       prefix_has_no_holes(prefix, a.number, b.number, first.number)
     }
-
-    if key <= a.number.key <= b.number.key and prefix.begins(b.number) {
-      prefix_has_no_holes(prefix, first.number, a.number, b.number)
-    }
   }
 
   (

@@ -138,5 +138,7 @@ pub proof fn exception_is_longer(
   }
 
   prefix_has_no_holes(collections.rows[own].prefix, low, book, high)
+
+  // The book has both prefixes, so the one that took it is the longer.
   prove collections.rows[own].prefix.rank() < collections.rows[other].prefix.rank()
 }

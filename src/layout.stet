@@ -168,7 +168,6 @@ pub fn Layout.of(take catalog: Catalog, take bays: List<Bay>) -> Layout {
 
   stretches = stretches_of(catalog, bays, firsts)
   prove every book in catalog.books { is_in_one(book, stretches.map(each => each.section)) } by {
-    belongs_in_one_section(book, firsts)
     is_in_one_stretch(book, stretches, bays, firsts)
   }
 
@@ -188,10 +187,6 @@ proof fn is_in_one_stretch(book: Book, stretches: [Stretch], bays: [Bay], firsts
   }
 
   claim is_in_one(book, stretches.map(each => each.section))
-
-  sections = stretches.map(each => each.section)
-  prove every at, stretch in stretches { sections[at] == stretch.section }
-  prove any stretch in stretches { stretch.section.holds(book.number) }
 }
 
 spec fn stands_in(bays: [Bay], at: Int, book: Book) -> Bool {
@@ -229,6 +224,8 @@ fn firsts_of(catalog: Catalog, bays: [Bay]) -> List<First> {
   }
 
   if catalog.collections.are_listed { return bays.map(bay => bay.shelved_first()) }
+
+  // From here on there's just one collection, so a book's bay depends on only two first books.
   prove every book in catalog.books { book.collection == 0 }
   prove every bay in bays { bay.collection == 0 }
   firsts =
