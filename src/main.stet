@@ -71,6 +71,7 @@ fn save_pages(options: Options, named_pages: [(Str, Html)]) {
 }
 
 fn run(options: Options) {
+  // If collections are listed, no page is touched unless the list was accepted too.
   claim before save_pages {
     options.collections is none
       or (inputs.read_collections returned _ and inputs.check_collections_have_bays returned _)

@@ -773,3 +773,50 @@ test "a row that holds a whole call number leads, but the finder has the classed
     ]
   })
 }
+
+const branch_files: List<(Text, Text)> = [
+  ("catalog.csv", branch_catalog),
+  ("bays.csv", branch_bays),
+  ("collections.csv", branch_collections),
+]
+
+const branch_catalog: Str = embed "../example/branch/catalog.csv"
+const branch_bays: Str = embed "../example/branch/bays.csv"
+const branch_collections: Str = embed "../example/branch/collections.csv"
+
+test "the branch example's ranges" with scenarios {
+  with_example(() => {
+    for (name, text) in branch_files { write_file(name, text) }
+    expect run_command(listed_command) == CommandResult {
+      stdout: """
+        Aisle  Bay  Collection          Books  Range                Leading subjects
+        1      A    Fiction                 2  A – E except DVD
+        1      B    Fiction                 2  M – W
+        1      B    Films                   1  DVD
+        2      A    Nonfiction              2  001 – 398 except 92  General knowledge, Folk tales
+        2      B    Nonfiction              2  523 – 940            Astronomy, History
+        2      B    Biography               2  92                   General knowledge
+        3      A    Children's fiction      1  J FIC
+        3      B    Children                3  J except J FIC       Folk tales, Nature
+
+        """,
+    }
+  })
+}
+
+test "with a list too, a damaged file is refused or used, and never crashes the program" (
+  at: u16,
+  byte: u8?,
+) with scenarios {
+  (name, text) = each(branch_files)
+  var damaged = copy text.bytes
+  index = Int(at) % damaged.size
+  if byte is some(wrong) { damaged[index] = wrong } else { damaged.truncate(index) }
+  with_example(() => {
+    for (other, whole) in branch_files { write_file(other, whole) }
+    write_file(name, damaged)
+    result = run_command(listed_command)
+    expect if damaged.utf8() is none { result.exit_code == 1 } else { result.exit_code <= 1 }
+    expect (result.exit_code == 0) == (read_file("signs/signs.html") is not none)
+  })
+}
