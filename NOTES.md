@@ -1,11 +1,9 @@
 # Notes
 
 ## Open questions about the spec
-- **With J classed, should the subject `B,,` take J B123?** It doesn't. It would take a book marked
-  just B123, where the digits are a class. But in J B123 they're a Cutter number, and rule 9 says
-  that a longer word isn't taken.
-- **How should a prefix with a comma in it be printed after `except`?** It's printed as the file
-  writes it, so `J, FIC` looks like two prefixes. Write it as `J FIC`, which takes the same books.
+- **With `--capitals`, how should the volume `v10` be lettered?** It's printed as `V.10`. Plain `V10`
+  is a Cutter number, which files before `V2`, so `ODA V2 – ODA V10` would read backwards and lose
+  its books, against rules 1 to 4. The other way to keep them is to leave that v small.
 
 ## Rules that must always hold
 1. Every cataloged book, on the shelf or on loan, is in exactly one bay's range and one stretch's,
@@ -22,6 +20,9 @@
    word.
 10. With a list of collections, a book is only ever signed to a bay and an aisle of its own
     collection.
+11. A bay's range is lettered the same way in the table and on all three pages.
+12. `--capitals` changes nothing but the ranges: every count, subject, note and exit code is as it
+    is without the option.
 
 ## Other rules
 Filing:
@@ -56,6 +57,9 @@ Ranges:
 - An end that says "exactly" is the last book's call number in full, even its trailing zeros.
 - A range whose two ends are the same is printed as one call number.
 - Books that sort before the first bay's first book go in that bay, with a note unless they're loans.
+- With `--capitals`, an end is cut first and lettered afterward, so the end Straß becomes STRASS.
+- A small v gains a point only where its capital would file elsewhere. So with `--scheme lc`,
+  v25 .a1 v2 becomes V25 .A1 V.2.
 
 With no list of collections:
 - A collection's name is guessed: it's the first word and any FIC or BIO after it, however they're
@@ -74,14 +78,16 @@ With a list of collections:
   and with `--scheme lc`, `Q` doesn't take QA76.
 - An end is cut against its neighbors in any collection, so it may look like an exception:
   `A – B except B` has BRONTE, but not B LINCOLN.
+- After `except`, a prefix with a comma is put between straight double quotes, even 641,5. Any
+  quotes of its own are left as they are. A range's ends are never put in quotes.
 - A collection with no bay is only reported once the bays' file has no mistakes.
 
 Subjects:
 - A book takes the narrowest subject that holds it. Of two that overlap, it takes the one that
   starts later, and of two with the same ends, the later row. 641 – 641.9 is narrower than 641.
 - A subject's trailing zeros are ignored too, so 641.50 takes in 641.59, and B L0 is the word B L.
-- Digits that are joined to a later word make it a longer word. So `J B,,` leaves out J B123, and
-  the row for J q599.7 has to be `J q,J q`.
+- Digits that are joined to a later word make it a longer word. So `J B,,` leaves out J B123, as
+  does `B,,` with J classed, and the row for J q599.7 has to be `J q,J q`.
 - Subjects go by the whole call number, so J 599 needs a row of its own beside 599, unless J is
   classed. Then what follows the prefix is read as a call number of its own: `q599,,` takes
   J q599.7. A book that no row holds whole takes the narrowest that holds it that way.
