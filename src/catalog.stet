@@ -27,8 +27,14 @@ pub fn Section.has_exceptions(self) -> Bool { not @exceptions.is_empty() }
 pub Section is Shown {
   fn text(self) -> Text {
     if not @has_exceptions() { return "{@range}" }
-    "{@range} except {@exceptions.map(prefix => "{prefix}").join(", ")}"
+    "{@range} except {@exceptions.map(as_exception).join(", ")}"
   }
+}
+
+// Commas separate the exceptions, so a prefix that has one needs quotes to read as one prefix.
+fn as_exception(prefix: Prefix) -> Text {
+  written = "{prefix}"
+  if written.has(',') { "\"{written}\"" } else { written }
 }
 
 // How a reader understands the range with its exceptions.

@@ -64,6 +64,11 @@ test "exceptions are as the list writes and orders them, and come after exactly"
     == ["A – SMITH exactly except j/Fic, [B], J", "SMITH J", "J – J 5"]
 }
 
+test "an exception with a comma is in quotes, but an end isn't" {
+  catalog = listed_catalog(["*", "641,5", "J,B"], ["100", "641.5", "J B LEE", "LEE, A", "LEE, B"])
+  expect divided(catalog, ["100", "LEE, B"]) == [`100 – LEE, A except "641,5", "J,B"`, "LEE, B"]
+}
+
 test "the books that a range excepts aren't counted in it" {
   catalog = listed_catalog(["", "92"], ["001", "92 ABE"], ["92 BOX", "92 COX", "398"])
   [section] = catalog.divide([first_in(catalog, "001")]) else panic("one section")

@@ -820,3 +820,25 @@ test "with a list too, a damaged file is refused or used, and never crashes the 
     expect (result.exit_code == 0) == (read_file("signs/signs.html") is not none)
   })
 }
+
+test "a prefix with a comma reads as one exception" with scenarios {
+  with_example(() => {
+    write_catalog(["J 398.2 Gri,on loan", "J B Keller,", "J Fic Dahl,", "J Gn Bone,"])
+    write_bays(["1,A,J 398.2 Gri", "1,B,J Fic Dahl", "1,C,J B Keller"])
+    write_subjects(["398,,Folk tales"])
+    write_rows("collections.csv", "prefix,name,classed", [
+      "J,Children,yes",
+      `"J, Fic",Stories,`,
+      "J B,Lives,",
+    ])
+    expect run_command(listed_command) == CommandResult {
+      stdout: """
+        Aisle  Bay  Collection  Books  Range                   Leading subjects
+        1      A    Children        2  J except "J, Fic", J B  Folk tales
+        1      B    Stories         1  J Fic
+        1      C    Lives           1  J B
+
+        """,
+    }
+  })
+}
