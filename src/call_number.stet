@@ -33,6 +33,33 @@ pub fn CallNumber.printed(self) -> Text {
   text
 }
 
+// The same call number in capitals. The volume v10 becomes V.10, since V10 is a Cutter number.
+pub fn CallNumber.in_capitals(self) -> CallNumber {
+  plain = capitals_of(@text)
+  if key_of(plain, @scheme) == @key { return CallNumber { ..self, text: plain } }
+
+  // Each letter is tried in turn, to find those that need a point after them.
+  var text = copy @text, rest = @text[..]
+  for letter in unicode.graphemes(@text) {
+    done = copy text[..text.size - rest.size]
+    rest = rest[letter.size..]
+    capital = capitals_of(letter)
+    if capital == letter { continue }
+    spellings = ["{done}{capital}{rest}", "{done}{capital}.{rest}"]
+    if spellings.first_where(spelling => key_of(spelling, @scheme) == @key) is some(alike) {
+      text = alike
+    }
+  }
+
+  CallNumber { ..self, text }
+}
+
+// Greek's iota subscript files as an accent, so it's kept as one. `upper` would make it a letter.
+fn capitals_of(text: Str) -> Text {
+  subscript = "\u{0345}"
+  unicode.nfc(unicode.nfd(text).split_text(subscript).map(unicode.upper).join(subscript))
+}
+
 // What follows a prefix that this begins with, as a call number of its own, if anything does.
 pub fn CallNumber.without(self, prefix: CallNumber) -> CallNumber? {
   text = after_parts(@text, prefix.key.size, @scheme)

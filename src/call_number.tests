@@ -1,5 +1,6 @@
 import ./model
 import ./samples { number }
+import ./spelling
 
 fn short_forms(text: Str, kept: Kept = :guessed_name) -> List<Text> {
   whole = number(text)
@@ -103,4 +104,42 @@ test "what follows a prefix is read as a call number of its own" {
   )
 
   expect number(text).without(number(prefix))?.key == CallNumber.read(rest, :dewey)?.key
+}
+
+fn capitals(text: Str, scheme: Scheme = :dewey) -> Text {
+  (CallNumber.read(text, scheme) else panic("{text} is a call number")).in_capitals().text
+}
+
+test "capitals keep accents and punctuation" {
+  expect capitals("Fic Garcé") == "FIC GARCÉ"
+  expect capitals("[j/Fic] O'Brien, bk2") == "[J/FIC] O'BRIEN, BK2"
+  expect capitals("Straß Łęk Чехов Θρᾳ") == "STRASS ŁĘK ЧЕХОВ ΘΡᾼ"
+}
+
+test "a small v gains a point just where its capital would begin a Cutter number" {
+  expect capitals("741.5 Oda v10") == "741.5 ODA V.10"
+  expect capitals("823 s65v2 v3") == "823 S65V.2 V.3"
+  expect capitals("823 v.2 v 3 V4 o'v5 Lev6 v") == "823 V.2 V 3 V4 O'V5 LEV6 V"
+  expect capitals("v25 .a1 v2", each(Scheme.all)) == "V25 .A1 V.2"
+  expect capitals("Ref v25", :lc) == "REF V25"
+}
+
+test "in any spelling, a call number in capitals files where it did" (call: spelling.Call) {
+  scheme = each(Scheme.all)
+  written = CallNumber.read(call.spelled(scheme).text, scheme) else panic("it has a class")
+  printed = written.in_capitals().text
+  expect key_of(printed, scheme) == written.key
+  expect printed == unicode.upper(written.text.replace(" v1", " v.1").replace(" v2", " v.2"))
+}
+
+test "no letter that has a capital is left small, in any script" {
+  volume = each("", " v2")
+  for code in 0..0x20000 {
+    letter = "{Char.of(u32(code)) else continue}"
+    if unicode.upper(letter) == letter { continue }
+    written = number("823 {letter}10 a{letter}{volume}")
+    printed = written.in_capitals().text
+    expect printed.chars.all(char => unicode.category(char) != :lowercase_letter)
+    expect number(printed).key == written.key
+  }
 }
