@@ -24,6 +24,11 @@ pub data First { number: CallNumber, collection: Size = 0 }
 
 pub fn Section.has_exceptions(self) -> Bool { not @exceptions.is_empty() }
 
+pub fn Section.in_capitals(self) -> Section {
+  exceptions = @exceptions.map(prefix => prefix.in_capitals())
+  Section { ..self, range: @range.in_capitals(), exceptions }
+}
+
 pub Section is Shown {
   fn text(self) -> Text {
     if not @has_exceptions() { return "{@range}" }

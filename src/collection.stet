@@ -33,6 +33,10 @@ pub Prefix is Shown {
   }
 }
 
+pub fn Prefix.in_capitals(self) -> Prefix {
+  if self is :parts(start) { :parts(start.in_capitals()) } else { self }
+}
+
 pub fn Prefix.begins(self, book: CallNumber) -> Bool {
   match self {
     :anything => true

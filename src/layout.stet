@@ -23,6 +23,7 @@ pub type Layout {
   pub readonly bays: List<Bay>,
   pub readonly sections: List<Section>,
   pub readonly stretches: List<Stretch>,
+  uses_capitals: Bool,
 }
   claim @sections.size == @bays.size
   // The books that are counted and labeled for a range are the ones that it holds.
@@ -136,7 +137,11 @@ pub fn collections_without_bays(catalog: Catalog, bays: [Bay]) -> List<Size> {
     .filter(collection => not bays.any(bay => bay.collection == collection))
 }
 
-pub fn Layout.of(take catalog: Catalog, take bays: List<Bay>) -> Layout {
+pub fn Layout.of(
+  take catalog: Catalog,
+  take bays: List<Bay>,
+  uses_capitals: Bool = false,
+) -> Layout {
   require bays.size > 0, every bay in bays { catalog.has_first(bay.shelved_first()) }
   require are_listed_in_order(bays), collections_without_bays(catalog, bays).is_empty()
 
@@ -171,7 +176,7 @@ pub fn Layout.of(take catalog: Catalog, take bays: List<Bay>) -> Layout {
     is_in_one_stretch(book, stretches, bays, firsts)
   }
 
-  Layout { catalog, bays, sections, stretches }
+  Layout { catalog, bays, sections, stretches, uses_capitals }
 }
 
 // Just one stretch lists a book's bay, so just one holds the book.
@@ -393,6 +398,11 @@ fn stretches_of(catalog: Catalog, bays: [Bay], firsts: [First]) -> List<Stretch>
   }
 
   stretches
+}
+
+// A bay's or a stretch's section, as the table and all the pages print its range.
+pub fn Layout.lettered(self, section: Section) -> Section {
+  if @uses_capitals { section.in_capitals() } else { section }
 }
 
 // The first shelved book after a bay's first that's in another collection. It may well stand in

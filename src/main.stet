@@ -21,6 +21,7 @@ data Options {
   collections: cli.File?,   // CSV with the columns prefix and name, and optionally classed
   out: cli.File,            // the folder to write the pages in
   scheme: Scheme = :dewey,  // Dewey or Library of Congress call numbers
+  capitals: Bool,           // print the call numbers in ranges in capitals
 }
 
 Options is cli.Cli {
@@ -29,7 +30,8 @@ Options is cli.Cli {
   subjects as "SUBJECTS",
   collections as "--collections FILE",
   out as "-o --out FOLDER",
-  scheme as "--scheme"
+  scheme as "--scheme",
+  capitals as "--capitals"
 }
 
 type Failure = mistaken(file: Text, Mistakes) | unusable(Text) | unwritten(Text)
@@ -94,7 +96,7 @@ fn run(options: Options) {
 
   rows = load(options.subjects, text => inputs.read_subjects(text, options.scheme))
   subjects = Subjects.of(catalog, rows)
-  layout = Layout.of(catalog, bays)
+  layout = Layout.of(catalog, bays, options.capitals)
   named_pages = [
     ("signs.html", pages.signs(layout, subjects)),
     ("finder.html", pages.finder(layout, subjects)),

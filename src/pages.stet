@@ -41,11 +41,11 @@ fn sign_panel(layout: Layout, subjects: Subjects, stretch: Stretch) -> Html {
   var bays = List<Html>()
   for at in stretch.from_bay..stretch.to_bay {
     if not stretch.lists(layout.bays, at) { continue }
-    bay_range = "{layout.sections[at]}"
+    bay_range = "{layout.lettered(layout.sections[at])}"
     bays.push("<li>Bay {layout.bays[at].name}: <span class='range'>{bay_range}</span></li>\n")
   }
 
-  range = "{stretch.section}"
+  range = "{layout.lettered(stretch.section)}"
   """
     <div class='stretch'>
     <p class='range {lettering(range.char_count())}'>{range}</p>
@@ -104,9 +104,10 @@ fn finder_rows(layout: Layout, subjects: Subjects, collection: Size) -> Html {
     }
 
     section = layout.sections[at]
+    range = "{layout.lettered(section)}"
     leading = subjects.leading(layout.catalog, section).join(" · ")
     place: Html = "<td>{bay.aisle}</td><td>{bay.name}</td>"
-    rows.push("<tr><td class='range'>{section.text()}</td>{place}<td>{leading}</td></tr>\n")
+    rows.push("<tr><td class='range'>{range}</td>{place}<td>{leading}</td></tr>\n")
   }
 
   "{rows}"
@@ -117,12 +118,13 @@ pub fn cart_labels(layout: Layout) -> Html {
   var labels = List<Html>()
   for at, bay in layout.bays {
     section = layout.sections[at]
+    range = "{layout.lettered(section)}"
     loans = layout.catalog.loans_in(section)
     room = if loans == 0 { "" } else { ", leave room for {loans.with_commas()} on loan" }
     labels.push("""
       <section class='label'>
       <h2>Aisle {bay.aisle}, bay {bay.name}</h2>
-      {collection_line(layout.catalog, section)}<p class='range'>{section.text()}</p>
+      {collection_line(layout.catalog, section)}<p class='range'>{range}</p>
       <p>First: {with_copies(layout.catalog, section.from)}</p>
       <p>Last: {with_copies(layout.catalog, section.to - 1)}</p>
       <p>{layout.catalog.size_of(section).with_noun("book", "books")}{room}</p>

@@ -21,6 +21,10 @@ pub fn Range.reaches(self, book: CallNumber) -> Bool {
   }
 }
 
+pub fn Range.in_capitals(self) -> Range {
+  Range { start: @start.in_capitals(), end: @end.in_capitals(), ending: @ending }
+}
+
 pub Range is Shown {
   fn text(self) -> Text {
     (start, end, is_exact) = (@start.printed(), @end.printed(), @ending == :exact)

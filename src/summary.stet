@@ -17,7 +17,7 @@ pub fn of_bays(layout: Layout, subjects: Subjects) -> Text {
       bay.name,
       layout.catalog.collections.rows[bay.collection].name,
       layout.catalog.size_of(section).with_commas(),
-      "{section}",
+      "{layout.lettered(section)}",
       leading,
     ])
   }
