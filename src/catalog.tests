@@ -35,6 +35,23 @@ test "each book is in its own range and no other, as a reader sees the text" (
   }
 }
 
+test "in capitals too, each book is in its own range and no other, as a reader sees the text" (
+  drawn: List<(model.Code, Bool)>,
+) {
+  // Each book comes with a tenth volume, so that many ranges have to end in a volume.
+  shelf = drawn + drawn.map(((code, is_first)) => (model.Code { ..code, volume: 10 }, not is_first))
+  firsts = model.first_books(shelf)
+  texts = shelf.map(((code, _)) => code.text().lower_ascii().replace("v.", "v"))
+  catalog = Catalog.of(texts.map(text => Book { number: number(text) }))
+  for at, section in catalog.divide(firsts.map(code => first_in(catalog, code.text()))) {
+    // The model knows a volume only as v.10, and reads V10 as a Cutter number.
+    printed = "{section.in_capitals()}".replace("V.", "v.")
+    for (code, _) in shelf {
+      expect model.is_in_range(code, printed) == (at == model.bay_of(code, firsts))
+    }
+  }
+}
+
 test "a range that says exactly ends with a call number from the catalog" (
   shelf: List<(model.Code, Bool)>,
 ) {

@@ -984,3 +984,46 @@ test "in capitals, a range from v2 to v10 doesn't read backwards" with scenarios
     }
   })
 }
+
+// A page's ranges, and all of its text around them.
+fn split_at_ranges(page: Str?) -> (List<Text>, List<Text>) {
+  pieces = (page else panic("the run succeeds")).split_text("class='range").list()
+  var ranges = List<Text>(), around: List<Text> = [pieces[0]]
+  for piece in pieces[1..] {
+    (opening, some(inside)) = piece.cut('>') else panic("a tag is closed")
+    (range, some(after)) = inside.cut('<') else panic("a tag follows a range")
+    ranges.push(range)
+    around.push("{opening}><{after}")
+  }
+
+  (ranges, around)
+}
+
+test "capitals letter a bay alike on every page, and change nothing but the ranges" with scenarios {
+  with_example(() => {
+    write_catalog([
+      "Abe,lost", "Austen J,", "Dvd Jaws,", "Oda v2,out", "Oda v10,", "Oda v10,", "Zola é,",
+    ])
+    write_bays(["East,a,Austen J", "East,b,Oda v10", "west,c,Dvd Jaws"])
+    write_subjects(["Oda,,Comics"])
+    write_rows("collections.csv", "prefix,name", ["*,Fiction", "Dvd,Films"])
+    (plain, plain_pages) = (run_command(listed_command), saved_pages())
+    expect plain.stderr.contains("Abe sorts") and plain.stderr.contains("marked Oda v10")
+    expect run_command("{listed_command} --capitals") == CommandResult {
+      stdout: """
+        Aisle  Bay  Collection  Books  Range                   Leading subjects
+        East   a    Fiction         3  A – ODA V.2 except DVD  Comics
+        East   b    Fiction         3  ODA V.10 – Z            Comics
+        west   c    Films           1  DVD
+
+        """,
+      stderr: plain.stderr,
+    }
+
+    bays: List<Text> = ["A – ODA V.2 except DVD", "ODA V.10 – Z", "DVD"]
+    signs: List<Text> = ["A – Z except DVD", bays[0], bays[1], "DVD", bays[2]]
+    expect saved_pages().map(page => split_at_ranges(page).0) == [signs, bays, bays]
+    expect saved_pages().map(page => split_at_ranges(page).1)
+      == plain_pages.map(page => split_at_ranges(page).1)
+  })
+}

@@ -110,5 +110,5 @@ fn begins_with(code: Code, start: Str) -> Bool {
   last = end.size - 1
   if book.size < end.size or book[..last] != end[..last] { return false }
   (words, end_words) = (code.text().words().list(), start.words().list())
-  words[last].starts_with(end_words[last])
+  words[last].upper_ascii().starts_with(end_words[last].upper_ascii())
 }

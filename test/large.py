@@ -2,7 +2,7 @@
 # Runs the built program, $PROGRAM, on the catalog of a very large branch, and on a smaller one with
 # Library of Congress numbers. Then it reads the summary and the three pages as a person would, and
 # looks for every book. A third run has a list of collections, and only its summary is read.
-# It shares no code with the program.
+# Each is run again with --capitals. It shares no code with the program.
 import bisect
 import html
 import itertools
@@ -59,7 +59,7 @@ def invent_lc():
 
 
 def words(text):
-    text = re.sub(r" (v|no|Book)\.?(?=\d)", r" \1 ", text)
+    text = re.sub(r" (v|V(?=\.)|no|NO|Book|BOOK)\.?(?=\d)", r" \1 ", text)
     text = re.sub(r"^((?:REF )?[EQ]A?)(?=\d)", r"\1 ", text)
     return re.sub(r"\.(?=[A-Z])", " ", text).upper().split()
 
@@ -164,6 +164,7 @@ class Branch:
         return start
 
     def run(self, *options):
+        self.uses_capitals = "--capitals" in options
         with open("catalog.csv", "w") as file:
             file.write("call_number,status\n")
             for book in self.catalog:
@@ -185,6 +186,7 @@ class Branch:
     def read_range(self, text):
         """Where the books that a printed range holds start and stop."""
         ends = text.removesuffix(" exactly").split(" – ")
+        assert not self.uses_capitals or all(end == end.upper() for end in ends), text
         is_exact = text.endswith(" exactly")
         stop = bisect.bisect_left(
             self.books, True, key=lambda book: not reaches(ends[-1], is_exact, book)
@@ -310,14 +312,16 @@ class ListedBranch(Branch):
             for prefix in self.PREFIXES:
                 file.write(f"{prefix},Shelf-{prefix},{'yes' if prefix == 'J' else ''}\n")
         self.check_summary(self.run("--collections", "collections.csv"))
+        self.check_summary(self.run("--collections", "collections.csv", "--capitals"))
 
 
 def check(scheme, texts, subjects):
     branch = Branch(scheme, texts, subjects)
-    branch.check_summary(branch.run())
-    branch.check_signs()
-    branch.check_finder()
-    branch.check_carts()
+    for options in [], ["--capitals"]:
+        branch.check_summary(branch.run(*options))
+        branch.check_signs()
+        branch.check_finder()
+        branch.check_carts()
 
 
 classes = {f"{number:03}": f"Class {number:03}" for number in range(1000)}
