@@ -35,6 +35,8 @@ pub fn CallNumber.printed(self) -> Text {
 
 // The same call number in capitals. The volume v10 becomes V.10, since V10 is a Cutter number.
 pub fn CallNumber.in_capitals(self) -> CallNumber {
+  claim result.key == @key
+
   plain = capitals_of(@text)
   if key_of(plain, @scheme) == @key { return CallNumber { ..self, text: plain } }
 

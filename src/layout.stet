@@ -402,6 +402,11 @@ fn stretches_of(catalog: Catalog, bays: [Bay], firsts: [First]) -> List<Stretch>
 
 // A bay's or a stretch's section, as the table and all the pages print its range.
 pub fn Layout.lettered(self, section: Section) -> Section {
+  // Lettering moves no book into a range or out of it, and can't make one read backwards.
+  claim every book: CallNumber { result.holds(book) == section.holds(book) }
+  claim result.range.start.key == section.range.start.key
+  claim result.range.end.key == section.range.end.key
+
   if @uses_capitals { section.in_capitals() } else { section }
 }
 
