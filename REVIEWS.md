@@ -83,3 +83,76 @@ Files:
   the book `call_number`, which gets a stray book's note, and J books get the subject `subject`.
 - These are refused, with exit 1: a title such as `12" mix` in an ignored column, lines that end in
   a bare CR, and `641,5 ABC` without quotes in a catalog of one column.
+
+## 2027-01-07, second review, of 648560a
+
+The code is the same as above, so those findings stand, and aren't repeated. What was tried:
+- 20,000 libraries built from a known floor plan, in both schemes, with listed and classed
+  collections, mixed spellings and all four separators. Each label's first and last books, count and
+  loans, each bay's leading subjects, and the finder's list by subject were right.
+- Unheaded columns, prefixes with digits or symbols, other alphabets, and doing what a note says.
+- Mistakes' line numbers after blank lines and cells of several lines, a page that's too large to
+  save, and a full or closed output. All were handled.
+- A million books with 40,000 subjects (4 seconds), or with a million mistakes (1 second). Two call
+  numbers of 20,000 characters took 69 seconds with `--capitals`, but no catalog has those.
+- There's no browser here, so still nobody has seen the pages, or whether a sign fits on one sheet.
+
+Bays are written as above. Every run exits with 0, unless it says otherwise.
+
+### Bugs, worst first
+
+1. **After a prefix with a digit, Library of Congress classes are misfiled, however plainly written.**
+   This goes further than the first review's bug 1, which needs a slash, a comma or a space.
+   - Input, with `--scheme lc`: `4to QA5 .A1`, `4to QA9 .B2` (on loan), `4to QA76 .C3` and
+     `4to QA300 .D4` (on loan). Bays `1,A,4to QA5 .A1` and `2,A,4to QA76 .C3`.
+   - Right: QA9 is in aisle 1 and QA300 in aisle 2, as they are with `Folio` for `4to`. Whole numbers
+     sort by their value (rule 5).
+   - Got: each loan is in the other's aisle, with no note. Aisle 2 is `4to QA7 – 4to QA9`, and aisle
+     1's label runs from QA300 to QA5. Listing `4to` in `--collections` doesn't help.
+   - Bays that begin with `4to QA9 .B2` and then `4to QA76 .C3` are refused as out of order,
+     with exit 1.
+   - Decimals go wrong too, in both schemes. These ranges were printed: `7DAY QA76.5 – 7DAY QA76.45`,
+     and with Dewey, `MP3 J641.5 – MP3 J641.49`.
+
+2. **In a tab-separated catalog whose only heading is `call_number`, an unheaded column becomes part
+   of the call number.** A spreadsheet with a remark beside one book is saved this way.
+   - Input, with → for a tab: the lines `call_number→`, `FIC KING→`, `FIC LEE→worn`, `FIC LEE H→`
+     and `FIC MOSS→`. Bays `1,A,FIC KING` and `2,A,FIC LEE H`.
+   - Right: aisle 1 is `FIC – FIC LEE exactly`, as it is with commas, semicolons or bars. README.md
+     says that other columns are ignored, and NOTES.md allows tabs.
+   - Got: `FIC – FIC K` and `FIC L – FIC M`, so FIC LEE is signed to aisle 2. No note mentions it.
+   - A remark beside a bay's first book gets the file refused, with exit 1:
+     `FIC KING isn't in the catalog (nearest: FIC KING worn)`.
+
+### For the owner to decide
+
+Each of these was seen, and may be deliberate. None gets a note unless it says so.
+
+Books that are signed to the wrong aisle:
+- **Doing what a note says can leave books behind.** With no list, a history bay is followed by
+  picture books marked `E`, `E` and `E SEUSS`. The note names E SEUSS. Once a row begins with it, the
+  notes stop, and history is signed `900 – E exactly`. NOTES.md counts a lone word as having no
+  prefix, but README.md's list of cases with no note leaves that out. Novels marked `ABBOTT` and
+  `AUSTEN` likewise give `900 – A`, if the first bay to begin with a novel is `BRONTE`.
+- **A prefix that begins with a digit isn't guessed.** With no list, `4K DUNE` is signed with the 004s.
+- **A symbol can't mark a collection.** `+641.5 KID` is signed with the adult 641.5s, and `+` is
+  refused as a prefix. A symbol can still reach a sign, as in `600 – *641`.
+- **With `--scheme lc`, a listed `E` for picture books takes the history book `E184 .A1`.** That
+  was tried with the book on loan.
+- **One set's volumes have to be spelled alike.** `FIC ODA vol.2` is signed after `FIC ODA v.10`.
+- **A series number after a Cutter number of three digits is a decimal.** `FIC R884.10` files as
+  `FIC R884.1`, a bay before `FIC R884.2`. With `R88`, it's the tenth.
+
+Other alphabets:
+- **Letters file in Unicode's order.** The Ukrainian `UKR ІВАНИЧУК` files before А, so that loan is
+  signed to the first aisle, and not between Ж and К.
+- **A range with Arabic or Hebrew letters is likely to be scrambled on the pages,** which don't keep
+  its ends apart. With X for an Arabic letter, `956 X – 962` is laid out as `956 962 – X`. That's
+  from FriBidi, which follows the same Unicode rules as a browser.
+
+Wrong subjects:
+- **A listed prefix that begins with a digit is read as a class.** README.md's own example signs the
+  Biography bay "General knowledge", and `4K` films get "Computing". A row such as `4K,,Films` mends it.
+- **A range that's typed in one cell holds nothing.** `800-899,,Literature` is accepted, and so are
+  `600s` and `6XX`. Books with no subject don't count, so a bay with 100 books in the 800s and one at
+  910 is then signed "Travel". Should a subject with no books get a note?
