@@ -1027,3 +1027,101 @@ test "capitals letter a bay alike on every page, and change nothing but the rang
       == plain_pages.map(page => split_at_ranges(page).1)
   })
 }
+
+test "a Dewey class after MP3 has its decimals, however it's written" with scenarios {
+  with_example(() => {
+    write_catalog([
+      "\"MP3 641,3 ABE\",",
+      "\"MP3 641,49 BIT\",on loan",
+      "\"MP3 641,5 COX\",",
+      "MP3 641.5/945 DEL,",
+      "MP3 641.55 EVA,",
+      "MP3 J641.3 FOX,",
+      "MP3 J641.49 GAG,on loan",
+      "MP3 J641.5 HAY,",
+    ])
+    write_bays([
+      "1,A,\"MP3 641,3 ABE\"",
+      "2,A,\"MP3 641,5 COX\"",
+      "2,B,MP3 641.5/945 DEL",
+      "3,A,MP3 J641.3 FOX",
+      "3,B,MP3 J641.5 HAY",
+    ])
+    write_subjects(["641,,Cooking"])
+    write_rows("collections.csv", "prefix,name,classed", ["MP3,Audiobooks,yes"])
+    expect run_command(listed_command) == CommandResult {
+      stdout: """
+        Aisle  Bay  Collection  Books  Range                   Leading subjects
+        1      A    Audiobooks      2  MP3 – MP3 641,4         Cooking
+        2      A    Audiobooks      2  MP3 641,5 – MP3 641.55  Cooking
+        2      B    Audiobooks      1  MP3 641.5/9             Cooking
+        3      A    Audiobooks      2  MP3 J – MP3 J641.4
+        3      B    Audiobooks      1  MP3 J641.5
+
+        """,
+    }
+  })
+}
+
+test "a Library of Congress class may follow 4to or 14DAY, but ML3 is one" with scenarios {
+  with_example(() => {
+    write_catalog([
+      "4to QA5 .A1,",
+      "4to QA9 .B2,on loan",
+      "4to QA76 .C3,",
+      "4to QA300 .D4,on loan",
+      "14DAY QA76.4 .E5,",
+      "14DAY QA76.45 .F6,out",
+      "14DAY QA76.5 .G7,",
+      "ML3 B25,",
+      "ML3 B3,",
+    ])
+    write_bays([
+      "1,A,4to QA5 .A1",
+      "2,A,4to QA76 .C3",
+      "3,A,14DAY QA76.4 .E5",
+      "3,B,14DAY QA76.5 .G7",
+      "4,A,ML3 B25",
+      "4,B,ML3 B3",
+    ])
+    write_subjects(["ML,,Music", "QA,,Mathematics"])
+    write_rows("collections.csv", "prefix,name,classed", [
+      "4to,Quartos,yes",
+      "14DAY,Short loans,yes",
+      "*,Stacks,",
+    ])
+    expect run_command("{listed_command} --scheme lc") == CommandResult {
+      stdout: """
+        Aisle  Bay  Collection   Books  Range                 Leading subjects
+        1      A    Quartos          2  4to – 4to QA9         Mathematics
+        2      A    Quartos          2  4to QA76 – 4to QA300  Mathematics
+        3      A    Short loans      2  14DAY – 14DAY QA76.4  Mathematics
+        3      B    Short loans      1  14DAY QA76.5          Mathematics
+        4      A    Stacks           1  M – ML3 B2            Music
+        4      B    Stacks           1  ML3 B3                Music
+
+        """,
+    }
+  })
+}
+
+test "bays after REF 4to are in order by their classes, with no list" with scenarios {
+  with_example(() => {
+    write_catalog([
+      "REF 4to QA9 .B2,",
+      "REF 4to QA30 .A1,on loan",
+      "REF 4to QA76 .C3,",
+      "REF 4to QA300 .D4,",
+    ])
+    write_bays(["1,A,REF 4to QA9 .B2", "1,B,REF 4to QA76 .C3"])
+    write_subjects(["REF,,Reference"])
+    expect run_command("{command} --scheme lc") == CommandResult {
+      stdout: """
+        Aisle  Bay  Books  Range                         Leading subjects
+        1      A        2  REF – REF 4to QA30            Reference
+        1      B        2  REF 4to QA76 – REF 4to QA300  Reference
+
+        """,
+    }
+  })
+}
