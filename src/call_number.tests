@@ -29,6 +29,8 @@ test "a call number's collection" {
     ("J/FIC DAHL", "J FIC"),
     ("[Fic] Dahl", "FIC"),
     ("O'BRIEN T", "OBRIEN"),
+    ("4to 641.5", ""),
+    ("MP3 FIC DAHL", "MP"),
   )
 
   expect collection_of(number(text).key) == key_of(collection, :dewey)
@@ -90,6 +92,26 @@ test "a volume is cut at the same places with or without its point" (code: model
   count = each("2", "10", "100", "007")
   expect short_forms("{lead}{count} c.2")
     == short_forms("{lead}.{count} c.2").map(form => form.replace("{lead}.", lead))
+}
+
+// The ends of the text that it can be cut to, after its first `skipped` bytes.
+fn cuts_after(skipped: Int, whole: CallNumber, kept: Kept) -> List<Text> {
+  List.filled_by(whole.text.size - skipped, at => whole.cut(skipped + at + 1, kept))
+    .filter_map(short => copy (try short).text[skipped..])
+}
+
+test "what follows a prefix with a digit is cut as it is after CD" (
+  drawn: spelling.DigitPrefix,
+  call: spelling.Call,
+) {
+  (scheme, is_listed) = (each(Scheme.all), each(false, true))
+  cuts = (drawn.spellings(scheme) + ["CD"]).map(prefix => {
+    whole = CallNumber.read("{prefix} {call.spelled(scheme).text}", scheme) else panic("has parts")
+    kept: Kept = if is_listed { :listed(key_of(prefix, scheme).size) } else { :guessed_name }
+    cuts_after(prefix.size, whole, kept)
+  })
+
+  for each_cuts in cuts { expect each_cuts == cuts[cuts.size - 1] }
 }
 
 test "what follows a prefix is read as a call number of its own" {

@@ -15,7 +15,7 @@ import ./filing {
   Part, are_digits, are_letters, is_part, parts_from, part_before, to_places, value,
 }
 
-part proofs/key_order, proofs/decimals, proofs/volumes
+part proofs/key_order, proofs/decimals, proofs/volumes, proofs/prefixes
 
 // Dewey or Library of Congress. Their keys differ only over a word with digits joined to it.
 pub type Scheme = dewey | lc

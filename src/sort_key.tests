@@ -1,5 +1,5 @@
 import ./model
-import ./spelling { Call, Spelled }
+import ./spelling { Call, DigitPrefix, Spelled }
 
 fn expect_ascending(texts: [Str], scheme: Scheme = :dewey) {
   keyed = texts.map(text => (key_of(text, scheme), text))
@@ -118,6 +118,44 @@ test "a Dewey class sorts by value, whatever words lead up to it" (one: Call, ot
     call => call.spelled_after(lead, joined_later.has(lead))
   )
   expect_in_place(calls, :dewey)
+}
+
+test "a prefix with a digit keeps its place, and what follows files as it does after CD" (
+  drawn: DigitPrefix,
+  call: Call,
+) {
+  scheme = each(Scheme.all)
+  rest = call.spelled(scheme).text
+  after_cd = key_of("CD {rest}", scheme)[key_of("CD", scheme).size..]
+  for prefix in drawn.spellings(scheme) {
+    expect key_of("{prefix} {rest}", scheme) == key_of(prefix, scheme) + after_cd
+  }
+}
+
+test "any other first number is the class, so the next has no comma for its point" {
+  (lead, scheme) = each(
+    ("100a", Scheme.dewey),
+    ("4to5", Scheme.dewey),
+    ("4.5to", Scheme.dewey),
+    ("4 to", Scheme.dewey),
+    ("(4to)", Scheme.dewey),
+    ("REF/4to", Scheme.dewey),
+    ("641 4to", Scheme.dewey),
+    ("J92", Scheme.dewey),
+    ("J 5", Scheme.dewey),
+    ("J5a", Scheme.dewey),
+    ("J5.1", Scheme.dewey),
+    ("J5 ,1", Scheme.dewey),
+    ("v2", Scheme.dewey),
+    ("ML3", Scheme.lc),
+    ("QA76a", Scheme.lc),
+  )
+
+  expect key_of("{lead} 1,5", scheme) == key_of("{lead} 1 5", scheme)
+}
+
+test "a prefix with a digit files by its number and its letters" {
+  expect_ascending(["4 ABE", "4to 641", "4.1", "14DAY 100", "MP 2", "MP3 641", "MP 3.1", "MP10"])
 }
 
 test "any text has a key, which spaces around it don't change" (text: Text, scheme: Scheme) {

@@ -163,3 +163,20 @@ fn joined(digits: Digits) -> Text { digits.map(digit => "{digit}").join("") }
 fn thousandths(digits: Digits) -> Int {
   100 * (digits.get(0) else 0) + 10 * (digits.get(1) else 0) + (digits.get(2) else 0)
 }
+
+type PrefixDigits = Int where 0 <= it <= 99
+
+// The makings of a prefix with a digit.
+pub data DigitPrefix { earlier: Word?, number: PrefixDigits, letters: Word }
+
+// Those like 4to, REF 4to and 4to 4to, and with Dewey numbers like MP3 and MP3 4to.
+pub fn DigitPrefix.spellings(self, scheme: Scheme) -> List<Text> {
+  (numbered, lettered) = ("{@number}{@letters.written}", "{@letters.written}{@number % 10}")
+  var spellings: List<Text> = [
+    "{@earlier?.written else ""} {numbered}".trim(),
+    "{numbered} {numbered}",
+  ]
+
+  if scheme == :dewey { spellings.append([lettered, "[{lettered}]", "{lettered} {numbered}"]) }
+  spellings
+}
