@@ -23,6 +23,7 @@
 11. A bay's range is lettered the same way in the table and on all three pages.
 12. `--capitals` changes nothing but the ranges: every count, subject, note and exit code is as it
     is without the option.
+13. After a prefix such as `4to`, or Dewey's `MP3`, books file in the same order as after `CD`.
 
 ## Other rules
 Filing:
@@ -36,6 +37,8 @@ Filing:
 - But joined to the first word they're a class number, as in J599.7, so a Cutter number can't come
   first: a leading S649 files after S65. With `--scheme lc`, so is the first number after any word,
   as in REF E184.
+- But one digit makes a Dewey first word a prefix, whatever punctuation is around it, as in [MP3] or
+  MP3/641. J5 .1 has decimals, J5a goes on with a letter and v2 is v.2, so each of those has a class.
 - A Dewey class of three digits that's joined to a later word, as in J q599.7, is filed and cut like
   the Cutter number q5997. That's the right order among such numbers, but they all follow J q 600.
 - But a point with a space after it ends such digits, so B L699. 2019 has a year, and J q599. 7 has
@@ -64,6 +67,7 @@ Ranges:
 With no list of collections:
 - A collection's name is guessed: it's the first word and any FIC or BIO after it, however they're
   punctuated. So J E, J FICTION and fiction that's marked with just its author aren't collections.
+- A prefix's digits don't change the guess. So 4to has no collection, and the name of MP3 FIC is MP.
 - A lone word other than FIC or BIO may be an author's name, and can be cut.
 - A loan that sorts between two bays goes in the later one if that opens the loan's collection.
 - A loan that's marked just E counts as one of the collection that E SEUSS is in.

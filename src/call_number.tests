@@ -96,7 +96,8 @@ test "a volume is cut at the same places with or without its point" (code: model
 
 // The ends of the text that it can be cut to, after its first `skipped` bytes.
 fn cuts_after(skipped: Int, whole: CallNumber, kept: Kept) -> List<Text> {
-  List.filled_by(whole.text.size - skipped, at => whole.cut(skipped + at + 1, kept))
+  List
+    .filled_by(whole.text.size - skipped, at => whole.cut(skipped + at + 1, kept))
     .filter_map(short => copy (try short).text[skipped..])
 }
 

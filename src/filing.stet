@@ -51,22 +51,56 @@ pub spec fn is_part(part: Part) -> Bool {
     and (part.letters.size == 0) != (part.whole.size == 0)
 }
 
-pub spec fn parts_of(text: [u8], is_lc: Bool) -> [Part] { parts_from(text, is_lc, true, false) }
+pub spec fn parts_of(text: [u8], is_lc: Bool) -> [Part] {
+  parts_from(text, is_lc, true, false, :space)
+}
 
-// The parts of what's left of a call number. Its first number is its class.
-pub spec fn parts_from(text: [u8], is_lc: Bool, is_first: Bool, has_class: Bool) -> [Part] {
+// What comes just before some text. The start of a call number counts as a space.
+pub type Behind = space | first_dewey_word | other
+
+// The parts of what's left of a call number. Its class is its first number that isn't in a prefix.
+pub spec fn parts_from(
+  text: [u8],
+  is_lc: Bool,
+  is_first: Bool,
+  has_class: Bool,
+  behind: Behind,
+) -> [Part] {
   decreases text.size
   claim every part in result { is_part(part) }
 
   byte = text.first() else return []
   if is_digit(byte) {
     number = read_number(text, not has_class)
-    [number.part] + parts_from(text[number.size..], is_lc, false, true)
+    has_class_now = has_class or not is_prefix_number(text, behind)
+    [number.part] + parts_from(text[number.size..], is_lc, false, has_class_now, :other)
   } else if is_letter(byte) {
     word = read_word(text, is_first or (is_lc and not has_class), has_class)
-    [word.part] + parts_from(text[word.size..], is_lc, false, has_class)
+    [word.part] + parts_from(text[word.size..], is_lc, false, has_class, as_word(is_lc, is_first))
   } else {
-    parts_from(text[1..], is_lc, is_first, has_class)
+    parts_from(text[1..], is_lc, is_first, has_class, as_gap(byte))
+  }
+}
+
+pub spec fn as_word(is_lc: Bool, is_first: Bool) -> Behind {
+  if is_first and not is_lc { :first_dewey_word } else { :other }
+}
+
+pub spec fn as_gap(byte: u8) -> Behind {
+  if byte == ' ' { :space } else { :other }
+}
+
+// A prefix may be one or two digits and then only letters, between spaces, like 4TO. Or it may be
+// a first Dewey word and then one digit with no decimals, like MP3.
+pub spec fn is_prefix_number(text: [u8], behind: Behind) -> Bool {
+  opaque
+
+  digits = digits_in(text)
+  end = digits + letters_in(text[digits..])
+  match behind {
+    :space => 1 <= digits <= 2 and end > digits and (end == text.size or text[end] == ' ')
+    :first_dewey_word => digits == 1 and end == digits and point_in(text[end..], true) == 0
+    :other => false
   }
 }
 

@@ -12,7 +12,7 @@
 // And a call number begins with another just when its key begins with the other's key.
 import unicode
 import ./filing {
-  Part, are_digits, are_letters, is_part, parts_from, part_before, to_places, value,
+  Behind, Part, are_digits, are_letters, is_part, parts_from, part_before, to_places, value,
 }
 
 part proofs/key_order, proofs/decimals, proofs/volumes, proofs/prefixes
@@ -49,20 +49,25 @@ pub fn after_parts(text: Str, size: Size, scheme: Scheme) -> Text {
 fn read_parts(folded: Str, scheme: Scheme, enough: Size?) -> (List<u8>, Size) {
   claim if enough is none { result.0 == encoded(filing.parts_of(folded, scheme == :lc)) }
 
-  var key = List<u8>(), rest = folded.bytes, has_class = false
+  var key = List<u8>(), rest = folded.bytes, has_class = false, behind = Behind.space
   while rest.first() is some(byte) {
-    invariant key + encoded(filing.parts_from(rest, scheme == :lc, key.is_empty(), has_class))
+    invariant key
+        + encoded(filing.parts_from(rest, scheme == :lc, key.is_empty(), has_class, behind))
       == encoded(filing.parts_of(folded, scheme == :lc))
 
     if enough is some(size) and key.size >= size { break }
     if byte.is_digit() {
-      rest = add_number(edit key, rest, is_class: not has_class)
-      has_class = true
+      is_class = not has_class
+      has_class = has_class or not is_prefix_number(rest, behind)
+      rest = add_number(edit key, rest, is_class)
+      behind = :other
     } else if is_letter(byte) {
       // The 599 of J599 and the 76 of REF QA76 are class numbers, but the 65 of FIC S65 isn't.
       may_lead_class = key.is_empty() or (scheme == :lc and not has_class)
+      behind = if key.is_empty() and scheme == :dewey { :first_dewey_word } else { :other }
       rest = add_word(edit key, rest, may_lead_class, has_class)
     } else {
+      behind = if byte == ' ' { :space } else { :other }
       rest = rest[1..]
     }
   }
@@ -112,6 +117,23 @@ fn first_part(key: [u8]) -> [u8] {
   if key.is_empty() { return key }
   size = key[1..].find_where(byte => byte == word_tag or byte == number_tag) else return key
   key[..size + 1]
+}
+
+// Whether the number that `text` begins with is in a prefix such as 4to or MP3, and so no class.
+fn is_prefix_number(text: [u8], behind: Behind) -> Bool {
+  claim result == filing.is_prefix_number(text, behind)
+
+  digits = leading_digits(text)
+  rest = text[digits.size..]
+  letters = leading_letters(rest)
+  match behind {
+    :space => 1 <= digits.size <= 2
+      and not letters.is_empty()
+      and rest.get(letters.size) is none | some(' ')
+    :first_dewey_word =>
+      digits.size == 1 and letters.is_empty() and after_point(rest, is_class: true) is none
+    :other => false
+  }
 }
 
 // Adds the number that `text` begins with, and returns what follows it.
@@ -167,7 +189,7 @@ fn add_word(edit key: List<u8>, text: [u8], may_lead_class: Bool, has_class: Boo
   spec reading = filing.read_word(text, may_lead_class, has_class)
   claim key == old key + tagged(reading.part) and result == text[reading.size..]
 
-  word = text[..text.find_where(byte => not is_letter(byte)) else text.size]
+  word = leading_letters(text)
   key.push(word_tag)
   key.extend(word)
 
@@ -204,6 +226,10 @@ fn add_decimal(edit key: List<u8>, digits: [u8]) {
 
 fn leading_digits(text: [u8]) -> [u8] {
   text[..text.find_where(byte => not byte.is_digit()) else text.size]
+}
+
+fn leading_letters(text: [u8]) -> [u8] {
+  text[..text.find_where(byte => not is_letter(byte)) else text.size]
 }
 
 // In folded text, all that's outside ASCII is letters.

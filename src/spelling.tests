@@ -177,6 +177,9 @@ pub fn DigitPrefix.spellings(self, scheme: Scheme) -> List<Text> {
     "{numbered} {numbered}",
   ]
 
-  if scheme == :dewey { spellings.append([lettered, "[{lettered}]", "{lettered} {numbered}"]) }
+  if scheme == :dewey {
+    spellings.append([lettered, "[{lettered}]", "{lettered} {numbered}"])
+  }
+
   spellings
 }

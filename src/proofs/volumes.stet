@@ -13,7 +13,7 @@ pub proof fn volumes_sort_by_value(
   pair: Pair,
 ) {
   require pair.start == lead + word + gap, is_volume_label(word, gap)
-  require if scheme == :lc { has_digit(lead) } else { has_part(lead) }, not ends_with_letter(lead)
+  require has_part(lead), not ends_with_letter(lead)
   require fold(a).bytes == pair.start + pair.smaller + pair.ends.0
   require fold(b).bytes == pair.start + pair.larger + pair.ends.1
   require is_whole(pair.smaller, pair.ends.0), is_whole(pair.larger, pair.ends.1)
@@ -24,18 +24,21 @@ pub proof fn volumes_sort_by_value(
   is_lc = scheme == :lc
   rest_a = word + gap + pair.smaller + pair.ends.0
   rest_b = word + gap + pair.larger + pair.ends.1
-  divides_before_word(lead, rest_a, is_lc, true, false)
-  divides_before_word(lead, rest_b, is_lc, true, false)
-  before = parts_from(lead, is_lc, true, false)
-  reads_volume(word, gap, pair.smaller, pair.ends.0, is_lc, has_number(before))
-  reads_volume(word, gap, pair.larger, pair.ends.1, is_lc, has_number(before))
+  divides_before_word(lead, rest_a, is_lc, true, false, :space)
+  divides_before_word(lead, rest_b, is_lc, true, false, :space)
+  (class_a, class_b) = (
+    reads_class_in(lead + rest_a, lead.size, is_lc),
+    reads_class_in(lead + rest_b, lead.size, is_lc),
+  )
+  reads_volume(word, gap, pair.smaller, pair.ends.0, is_lc, class_a)
+  reads_volume(word, gap, pair.larger, pair.ends.1, is_lc, class_b)
   (after_a, after_b) = (
-    parts_from(rest_a, is_lc, false, has_number(before)),
-    parts_from(rest_b, is_lc, false, has_number(before)),
+    parts_from(rest_a, is_lc, false, class_a, :other),
+    parts_from(rest_b, is_lc, false, class_b, :other),
   )
   prove filing.files_before(after_a[1..], after_b[1..])
   prove filing.files_before(after_a, after_b)
-  skips_shared_parts(before, after_a, after_b)
+  skips_shared_parts(filing.parts_of(lead, is_lc), after_a, after_b)
   sorts_by_parts(a, b, scheme)
 }
 
@@ -64,7 +67,7 @@ proof fn reads_volume(
 ) {
   require is_volume_label(word, gap), is_whole(digits, end)
 
-  spec parts = parts_from(word + gap + digits + end, is_lc, false, has_class)
+  spec parts = parts_from(word + gap + digits + end, is_lc, false, has_class, :other)
   claim parts.size >= 2 and parts[0] == Part { letters: word, whole: [], decimals: [] }
   claim parts[1].letters.size == 0 and parts[1].whole == digits
 
@@ -73,16 +76,19 @@ proof fn reads_volume(
   prove text[word.size..] == gap + (digits + end)
   prove filing.read_word(text, is_lc and not has_class, has_class)
     == filing.Reading { part: Part { letters: word, whole: [], decimals: [] }, size: word.size }
-  skips_gap(gap, digits + end, is_lc, has_class)
+  skips_gap(gap, digits + end, is_lc, has_class, :other)
   prove filing.digits_in(digits + end) == digits.size
   prove filing.read_number(digits + end, not has_class).part.whole == digits
 }
 
-proof fn skips_gap(gap: [u8], rest: [u8], is_lc: Bool, has_class: Bool) {
+proof fn skips_gap(gap: [u8], rest: [u8], is_lc: Bool, has_class: Bool, behind: Behind) {
   require every byte in gap { byte == '.' or byte == ' ' }
   decreases gap.size
 
-  claim parts_from(gap + rest, is_lc, false, has_class) == parts_from(rest, is_lc, false, has_class)
+  claim parts_from(gap + rest, is_lc, false, has_class, behind)
+    == parts_from(rest, is_lc, false, has_class, end_of(gap, is_lc, false, behind))
 
-  if gap.size > 0 { skips_gap(gap[1..], rest, is_lc, has_class) }
+  if gap.size > 0 {
+    skips_gap(gap[1..], rest, is_lc, has_class, filing.as_gap(gap[0]))
+  }
 }
