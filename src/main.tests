@@ -1125,3 +1125,26 @@ test "bays after REF 4to are in order by their classes, with no list" with scena
     }
   })
 }
+
+test "a bay that runs into two other collections is noted by the first and last of their books"
+    with scenarios {
+  with_example(() => {
+    write_catalog([
+      "900 ABC,", "973 ZIN,on loan", "B CURIE,", "B LINCOLN,", "DVD ALIEN,", "DVD BRAVE,",
+      "DVD CARS,on loan", "DVD JAWS,", "FIC ABBOTT,",
+    ])
+    write_bays(["1,A,900 ABC", "7,B,DVD JAWS", "2,A,FIC ABBOTT"])
+    write_subjects(["900,999,History", "B,,Biography", "DVD,,Films", "FIC,,Fiction"])
+    expect run_command(command) == CommandResult {
+      stdout: """
+        Aisle  Bay  Books  Range        Leading subjects
+        1      A        7  900 – DVD C  Films, History, Biography
+        7      B        1  DVD J        Films
+        2      A        1  FIC          Fiction
+
+        """,
+      stderr: "shelf-signs: note: check that every book from B CURIE to DVD BRAVE is in aisle 1, "
+        + "bay A, or else add a row for each collection that isn't\n",
+    }
+  })
+}
