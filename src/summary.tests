@@ -33,7 +33,12 @@ fn stray_note(book: Str, at: Int) -> Text {
   "check that {book} is in aisle {at / 2}, bay {at}, or else add a row that begins with it"
 }
 
-test "each bay that runs into another collection is noted once, by its first such book" (
+fn strays_note(from: Str, to: Str, at: Int) -> Text {
+  "check that every book from {from} to {to} is in aisle {at / 2}, bay {at}, "
+    + "or else add a row for each collection that isn't"
+}
+
+test "each bay that runs into other collections has one note, which covers them all" (
   first: Entry,
   others: List<(Entry, Bool)>,
 ) {
@@ -43,13 +48,20 @@ test "each bay that runs into another collection is noted once, by its first suc
 
   var expected = List<Text>()
   for at, opener in firsts {
-    stray = shelf.map(((entry, _)) => entry).first_where(entry => {
+    strays = shelf.map(((entry, _)) => entry).filter(entry => {
       not entry.is_on_loan
         and firsts.find_last_where(each => each.place() <= entry.place()) == at
         and entry.collection != opener.collection
     })
 
-    if stray is some(entry) { expected.push(stray_note(entry.text(), at)) }
+    (some(from), some(to)) = (strays.first(), strays.last()) else continue
+    expected.push(
+      if from.collection == to.collection {
+        stray_note(from.text(), at)
+      } else {
+        strays_note(from.text(), to.text(), at)
+      }
+    )
   }
 
   books =
@@ -68,6 +80,35 @@ test "a lone word has no prefix, unless it's the name of the next book's collect
 
   expect stray_notes(shelf.map(text => Book { number: number(text) }), shelf[..1])
     == if stray is some(book) { [stray_note(book, 0)] } else { [] }
+}
+
+// These are in shelf order, and their collections are mixed in it. A lone word has no prefix.
+table Spine  | written: Str | collection: Str {
+  history    | "900 ABE"    | ""
+  lives      | "B CURIE"    | "B"
+  novel      | "COX"        | ""
+  picture    | "E"          | ""
+  seuss      | "E SEUSS"    | "E"
+  junior     | "J 599"      | "J"
+  dahl       | "J FIC DAHL" | "J FIC"
+  white      | "J FIC WU"   | "J FIC"
+  comic      | "J GRAPHIC"  | "J"
+  last_novel | "SMITH"      | ""
+}
+
+test "a note covers every other collection, even if the bay's own books come between them" {
+  // Each bit says whether a book is there.
+  chosen = each(1..1 << Spine.all.size)
+  shelf = Spine.all.filter(spine => ((chosen >> Int(spine)) & 1) == 1)
+  own = if shelf.first_items(2) == [Spine.picture, Spine.seuss] { "E" } else { shelf[0].collection }
+  strays = shelf[1..].filter(spine => spine.collection != own)
+  books = shelf.map(spine => Book { number: number(spine.written) })
+  expect stray_notes(books, [shelf[0].written])
+    == match Set.of(strays.map(spine => copy spine.collection)).size {
+      0 => []
+      1 => [stray_note(strays[0].written, 0)]
+      else => [strays_note(strays[0].written, strays[strays.size - 1].written, 0)]
+    }
 }
 
 test "with a list, early books and copies are noted within each collection, and strays aren't" {
