@@ -14,7 +14,7 @@
 5. Call numbers sort by their parts: decimals as decimals, and whole numbers by their value.
 6. If the input has a mistake, I'm told where, and the signs that I had are left alone.
 7. An unknown status never passes without a note. Nor, with no list of collections, does a Dewey bay
-   whose shelved books run into another collection.
+   whose shelved books run into another collection, and its note covers every such collection.
 8. Volume 2 files before volume 10, in every spelling that README.md lists.
 9. A Dewey subject with no `to` never takes a book just because a longer word begins with its last
    word.
@@ -73,6 +73,7 @@ With no list of collections:
 - A loan that's marked just E counts as one of the collection that E SEUSS is in.
 - For the note on a bay that runs into another collection, books with no prefix are one collection.
   That includes a lone word such as SMITH, except where it begins the bay and SMITH J is next.
+  So a bay of biographies that runs into E and E SEUSS has two other collections.
 - An aisle that comes up again later in the bays' file gets one sign, with a range for each stretch.
 
 With a list of collections:

@@ -3,6 +3,7 @@ import ./call_number { CallNumber }
 import ./catalog {
   Book, Catalog, First, Section, Span, are_in_order, belongs, belongs_in_one_section,
 }
+import ./sort_key { collection_of }
 
 // A bay as the staff describe it. One that's shared is described once for each collection.
 pub data Bay { aisle: Text, name: Text, first: CallNumber, collection: Size = 0 }
@@ -410,35 +411,97 @@ pub fn Layout.lettered(self, section: Section) -> Section {
   if @uses_capitals { section.in_capitals() } else { section }
 }
 
-// The first shelved book after a bay's first that's in another collection. It may well stand in
-// some other bay, since collections needn't be shelved in alphabetical order.
-pub fn Layout.stray_in(self, bay: Size) -> read Book? {
+// The shelved books after a bay's first that are in other collections. They may well stand in some
+// other bay, since collections needn't be shelved in alphabetical order.
+pub type Strays =
+  | of_one_collection(first: CallNumber)
+  | of_several(first: CallNumber, last: CallNumber)
+
+// Whether staff who do what the note says will find out where this book's collection stands.
+spec fn Strays.cover(self, book: CallNumber) -> Bool {
+  match self {
+    :of_one_collection(first) =>
+      first.key <= book.key and collection_of(first.key) == collection_of(book.key)
+    :of_several(first, last) => first.key <= book.key <= last.key
+  }
+}
+
+pub fn Layout.strays_in(self, bay: Size) -> Strays? {
   require bay < @bays.size
 
-  spec first = @bays[bay].first
   claim every book in @catalog.books {
-    if @shelves_after_first(bay, book) and not book.number.shares_collection(first) {
-      result is some(stray) and stray.number.key <= book.number.key
+    if @is_stray(bay, book)
+        or (@shelves_after_first(bay, book)
+          and not book.number.shares_collection(@bays[bay].first)) {
+      result is some(strays) and strays.cover(book.number)
     }
   }
 
-  claim if result is some(stray) {
-    @shelves_after_first(bay, stray)
-      and (not stray.number.shares_collection(first) or any book in @catalog.books {
-        @shelves_after_first(bay, book) and not stray.number.shares_collection(book.number)
-      })
+  claim match result {
+    none => true
+    some(:of_one_collection(first)) => @has_stray(bay, first)
+    some(:of_several(first, last)) => @has_stray(bay, first)
+      and @has_stray(bay, last)
+      and any book in @catalog.books {
+        @is_stray(bay, book) and collection_of(book.number.key) != collection_of(first.key)
+      }
   }
 
   (opener, section) = (@bays[bay].first, @sections[bay])
-  books = @catalog.books[section.from..section.to]
-  at = try books.find_where(book => not book.is_on_loan and opener.key < book.number.key)
+  held = @catalog.books[section.from..section.to]
+  books = held[try held.find_where(book => not book.is_on_loan and opener.key < book.number.key)..]
 
-  // A bare E shares a collection with both E SEUSS and SMITH, so the next book settles which it is.
-  second = books[at].number
-  books[at..].first_where(book => {
-    not book.is_on_loan
-      and not (book.number.shares_collection(opener) and book.number.shares_collection(second))
-  })
+  prove every book in @catalog.books {
+    if @shelves_after_first(bay, book) { books.has(book) }
+  }
+
+  prove every book in books {
+    @catalog.books.has(book) and (book.is_on_loan or @shelves_after_first(bay, book))
+  }
+
+  prove @is_second_in(bay, books[0])
+
+  // A bare E may be an author's name or the collection of E SEUSS, so the next book settles which.
+  next = collection_of(books[0].number.key)
+  own = if next == opener.key { next } else { collection_of(opener.key) }
+  prove own == @own_collection(bay)
+  first = (try books.first_where(book => is_shelved_outside(book, [own]))).number
+  other = collection_of(first.key)
+  if not books.any(book => is_shelved_outside(book, [own, other])) {
+    return :of_one_collection(first)
+  }
+
+  last = books.last_where(book => is_shelved_outside(book, [own])) else panic("there's a first")
+  :of_several(first, last.number)
+}
+
+fn is_shelved_outside(book: Book, collections: [[u8]]) -> Bool {
+  not book.is_on_loan and not collections.has(collection_of(book.number.key))
+}
+
+spec fn Layout.has_stray(self, bay: Size, number: CallNumber) -> Bool {
+  any book in @catalog.books { book.number == number and @is_stray(bay, book) }
+}
+
+spec fn Layout.is_stray(self, bay: Size, book: Book) -> Bool {
+  @shelves_after_first(bay, book) and collection_of(book.number.key) != @own_collection(bay)
+}
+
+// A bay's collection is its first book's, unless that's marked with just the next one's collection.
+spec fn Layout.own_collection(self, bay: Size) -> [u8] {
+  if bay >= @bays.size { return [] }
+  first = @bays[bay].first.key
+  is_name = any next in @catalog.books {
+    @is_second_in(bay, next) and collection_of(next.number.key) == first
+  }
+
+  if is_name { first } else { collection_of(first) }
+}
+
+spec fn Layout.is_second_in(self, bay: Int, next: Book) -> Bool {
+  @shelves_after_first(bay, next) and every book in @catalog.books {
+    if @shelves_after_first(bay, book) { next.number.key <= book.number.key }
+  }
 }
 
 spec fn Layout.shelves_after_first(self, bay: Int, book: Book) -> Bool {

@@ -1,6 +1,6 @@
 // What the command prints in the terminal, for staff to check before they use any paper.
 import unicode
-import ./layout { Bay, Layout, bay_before }
+import ./layout { Bay, Layout, Strays, bay_before }
 import ./sort_key { Scheme }
 import ./status { UnknownStatuses }
 import ./subjects { Subjects }
@@ -70,15 +70,21 @@ pub fn cautions(layout: Layout, scheme: Scheme, unknown: UnknownStatuses?) -> Li
   // A Library of Congress number's first word is usually its class, and not a collection.
   if scheme == :dewey and not catalog.collections.are_listed {
     for at, bay in layout.bays {
-      stray = layout.stray_in(at) else continue
-      found.push(
-        "check that {stray.number.text} is in aisle {bay.aisle}, bay {bay.name}, "
-          + "or else add a row that begins with it"
-      )
+      if layout.strays_in(at) is some(strays) { found.push(note_on(strays, bay)) }
     }
   }
 
   found
+}
+
+fn note_on(strays: Strays, bay: Bay) -> Text {
+  place = "aisle {bay.aisle}, bay {bay.name}"
+  match strays {
+    :of_one_collection(first) =>
+      "check that {first.text} is in {place}, or else add a row that begins with it"
+    :of_several(first, last) => "check that every book from {first.text} to {last.text} "
+      + "is in {place}, or else add a row for each collection that isn't"
+  }
 }
 
 // Each listed collection has a first bay, so a note has to say which it means.
