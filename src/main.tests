@@ -1148,3 +1148,71 @@ test "a bay that runs into two other collections is noted by the first and last 
     }
   })
 }
+
+test "Medicine's R doesn't take a classed REF, but REF Q does" with scenarios {
+  with_example(() => {
+    write_catalog([
+      "RA776 .B2,on loan", "REF AE5 .E5,", "REF KF156 .B5,", "REF KF240 .C6,", "REF QA5 .M3,",
+      "REF RC81 .A2,", "DVD JAWS,",
+    ])
+    write_bays(["1,A,RA776 .B2", "2,A,REF AE5 .E5", "2,B,REF QA5 .M3", "3,A,DVD JAWS"])
+    write_subjects([
+      "A,,General works",
+      "D,,World history",
+      "DVD,,Films",
+      "K,,Law",
+      "Q,,Science",
+      "R,,Medicine",
+      "REF Q,,Science reference",
+    ])
+    write_rows("collections.csv", "prefix,name,classed", [
+      "*,Stacks,", "REF,Reference,yes", "DVD,Films,",
+    ])
+    expect run_command("{listed_command} --scheme lc") == CommandResult {
+      stdout: """
+        Aisle  Bay  Collection  Books  Range          Leading subjects
+        1      A    Stacks          1  R – RA         Medicine
+        2      A    Reference       3  REF – REF K    Law, General works
+        2      B    Reference       2  REF Q – REF R  Science reference, Medicine
+        3      A    Films           1  DVD            Films
+
+        """,
+    }
+  })
+}
+
+test "novels from A to Z don't take a classed J, but YA takes a classed YA NF" with scenarios {
+  with_example(() => {
+    write_catalog([
+      "AUSTEN J,",
+      "WOOLF V,",
+      "J 398.2 GRI,on loan",
+      "J 567.9 REX,",
+      "J 599.7 BAT,",
+      "J 599.8 GOO,",
+      "YA NF 599 LIO,",
+    ])
+    write_bays(["1,A,AUSTEN J", "2,A,J 398.2 GRI", "3,A,YA NF 599 LIO"])
+    write_subjects([
+      "A,Z,Novels",
+      "398,,Folk tales",
+      "599,,Mammals",
+      "J 560,J 569,Dinosaurs",
+      "YA,,Teens",
+    ])
+    write_rows("collections.csv", "prefix,name,classed", [
+      "*,Fiction,",
+      "J,Children,yes",
+      "YA NF,Teen nonfiction,yes",
+    ])
+    expect run_command(listed_command) == CommandResult {
+      stdout: """
+        Aisle  Bay  Collection       Books  Range           Leading subjects
+        1      A    Fiction              2  A – W except J  Novels
+        2      A    Children             4  J               Mammals, Folk tales, Dinosaurs
+        3      A    Teen nonfiction      1  YA NF           Teens
+
+        """,
+    }
+  })
+}
