@@ -120,21 +120,38 @@ pub fn is_in_range(book: Mark, printed: Str) -> Bool {
   start <= text and (text <= end or (text.starts_with(end) and not range.ends_with(" exactly")))
 }
 
-// A subject's row has one mark for both its ends. Returns whether it holds the book whole, or else
-// none if it doesn't hold it at all.
-pub fn Library.holds_whole(self, subject: Text, book: Mark) -> Bool? {
-  if book.text().starts_with(subject) { return true }
+pub data Subject { from: Text, to: Text }
+
+// What comes just after the subject's last book.
+fn Subject.limit(self) -> Text { "{@to}~" }
+
+pub fn Subject.holds(self, text: Text) -> Bool { @from <= text < @limit() }
+
+// Returns whether a subject holds the book whole, or else none if it doesn't hold it at all.
+pub fn Library.holds_whole(self, subject: Subject, book: Mark) -> Bool? {
   row = @listed[@collection_of(book)]
+  is_classed = row.is_classed and row.prefix != "" and row.prefix != "*"
+  if subject.holds(book.text())
+      and (not is_classed or subject.from.cut(' ').0 == row.prefix.cut(' ').0) {
+    return true
+  }
+
   rest = try book.text().strip_prefix("{row.prefix} ")
-  if row.is_classed and rest.starts_with(subject) { false } else { none }
+  if is_classed and subject.holds(rest) { false } else { none }
 }
 
-// Each subject is named for its mark, and a longer one is narrower.
-pub fn Library.leading(self, books: [Mark], subjects: [Text]) -> List<Text> {
+// Subjects are named for their positions, and are in order from the widest to the narrowest.
+pub fn Library.leading(self, books: [Mark], subjects: [Subject]) -> List<Text> {
   names = books.filter_map(book => {
-    holders = subjects.filter(subject => @holds_whole(subject, book) is not none)
-    copy try holders.max_by(subject => (@holds_whole(subject, book) == true, subject.size))
+    whole = subjects.find_last_where(subject => @holds_whole(subject, book) == true)
+    unprefixed = subjects.find_last_where(subject => @holds_whole(subject, book) == false)
+    (whole else unprefixed).map(at => "{at}")
   })
 
   Set.of(names).keys().sorted_by(name => -names.count(each => each == name)).first_items(3)
+}
+
+// Those that start first, and of those the ones that end last.
+pub fn widest_first(subjects: [Subject]) -> List<Subject> {
+  subjects.sorted_by(subject => subject.limit()).reversed().sorted_by(subject => copy subject.from)
 }

@@ -1,15 +1,16 @@
 // Reads back all that's printed for a drawn library with listed collections.
-import ./collection_model { Entry, Library, Mark, is_in_range }
+import ./collection_model { Entry, Library, Mark, Subject, is_in_range, widest_first }
 import ./inputs
 import ./layout { Layout }
 import ./pages
 import ./samples { visible_lines }
+import ./sort_key { Scheme }
 import ./subjects { Subjects }
 
 fn file(headings: Str, rows: [Text]) -> Text { "{headings}\n{rows.join("\n")}\n" }
 
-// Bays and collections are named for their positions.
-fn lay_out(library: Library, entries: [Entry], marks: [Text]) -> (Layout, Subjects) {
+// Bays, collections and subjects are named for their positions.
+fn lay_out(library: Library, entries: [Entry], drawn: [Subject]) -> (Layout, Subjects) {
   listed = List.filled_by(library.listed.size, at => {
     row = library.listed[at]
     "{row.prefix},C{at},{if row.is_classed { "yes" } else { "no" }}"
@@ -22,8 +23,8 @@ fn lay_out(library: Library, entries: [Entry], marks: [Text]) -> (Layout, Subjec
   books = entries.map(entry => "{entry.mark.text()},{if entry.is_on_loan { "out" } else { "" }}")
   collections = inputs.read_collections(file("prefix,name,classed", listed), :dewey).collections
   catalog = inputs.read_catalog(file("call_number,status", books), :dewey, collections).catalog
-  rows =
-    inputs.read_subjects(file("from,to,subject", marks.map(mark => "{mark},{mark},{mark}")), :dewey)
+  named = List.filled_by(drawn.size, at => "{drawn[at].from},{drawn[at].to},{at}")
+  rows = inputs.read_subjects(file("from,to,subject", named), :dewey)
   (
     Layout.of(catalog, inputs.read_bays(file("aisle,bay,first_book", bays), :dewey, catalog)),
     Subjects.of(catalog, rows),
@@ -41,7 +42,7 @@ test "the sheets have the model's stretches, and each range holds just their boo
 ) {
   entries = others + [entry]
   library = Library.of(entries)
-  (layout, subjects) = lay_out(library, entries, ["NONE"])
+  (layout, subjects) = lay_out(library, entries, [Subject { from: "NONE", to: "NONE" }])
   lines = visible_lines(pages.signs(layout, subjects).text())
   var at = 0
   for run in library.sheets() {
@@ -66,12 +67,18 @@ test "the finder has the model's bays and subjects" (
   entry: Entry,
   others: List<Entry>,
   drawn: List<Mark>,
+  spans: List<(Mark, Mark)>,
 ) {
   entries = others + [entry]
   library = Library.of(entries)
   starts = drawn.map(mark => mark.parts()[..1].join("")) + drawn.map(mark => mark.text())
   marks = Set.of(starts + ["B"]).keys().sorted()
-  (layout, subjects) = lay_out(library, entries, marks)
+  wide = spans.map(((from, to)) => Subject { from: from.text(), to: to.text() })
+  rows = widest_first(
+    marks.map(mark => Subject { from: mark, to: mark }) + wide.filter(row => row.holds(row.from))
+  )
+
+  (layout, subjects) = lay_out(library, entries, rows)
   lines = visible_lines(pages.finder(layout, subjects).text())
   var at = 3
   for collection in 0..library.listed.size {
@@ -82,17 +89,57 @@ test "the finder has the model's bays and subjects" (
       if bay.collection != collection { continue }
       (range, cells) = lines[at].cut('|')
       check_range(library, range, bay.books)
-      expect cells == "{bay.aisle}|{name}|{library.leading(bay.books, marks).join(" · ")}"
+      expect cells == "{bay.aisle}|{name}|{library.leading(bay.books, rows).join(" · ")}"
       at += 1
     }
   }
 
-  expect lines[at + 2..] == marks.filter_map(mark => {
-    found =
-      library.bays.filter(bay => bay.books.any(book => library.holds_whole(mark, book) is not none))
+  expect lines[at + 2..] == List.filled_by(rows.size, name => name).filter_map(name => {
+    found = library.bays.filter(
+      bay => bay.books.any(book => library.holds_whole(rows[name], book) is not none)
+    )
     aisles = Set.of(library.bays.map(bay => bay.aisle))
       .keys()
       .filter(aisle => found.any(bay => bay.aisle == aisle))
-    if aisles.is_empty() { none } else { "{mark}|{aisles.map(aisle => "{aisle}").join(", ")}" }
+    if aisles.is_empty() { none } else { "{name}|{aisles.map(aisle => "{aisle}").join(", ")}" }
   })
+}
+
+// The leading subjects and the finder's list, for one bay of a classed collection.
+fn subjects_under(prefix: Str, books: [Text], rows: [Text], scheme: Scheme) -> List<Text> {
+  list = file("prefix,name,classed", ["{prefix},Only,yes"])
+  collections = inputs.read_collections(list, scheme).collections
+  catalog = inputs.read_catalog(file("call_number", books), scheme, collections).catalog
+  bays = inputs.read_bays(file("aisle,bay,first_book", ["1,A,{books[0]}"]), scheme, catalog)
+  subjects = Subjects.of(catalog, inputs.read_subjects(file("from,to,subject", rows), scheme))
+  lines = visible_lines(pages.finder(Layout.of(catalog, bays), subjects).text())
+  [copy (lines[4].cut_last('|').1 else panic("a row has cells"))] + lines[7..]
+}
+
+test "no row of a table of classes takes a classed book for its prefix" {
+  scheme = each(Scheme.all)
+  prefix = each("REF", "J", "YA NF", "[Dvd]", "4to", "14DAY NEW", "MP3", "92")
+  rows: List<Text> = [
+    "000,099,General", "004,,Computing", "014,,Bibliography", "599,,Mammals", "A,Z,Novels",
+    "D,,History", "M,,Music", "R,,Medicine", "Y,Y,Y",
+  ]
+
+  (book, plain) = each(("599.7 BAT", ""), ("641 COX", ""), ("RC81 .A2", "*"), ("SMITH", "*"))
+  expect subjects_under(prefix, ["{prefix} {book}"], rows, scheme)
+    == subjects_under(plain, [book], rows, scheme)
+}
+
+test "a row that begins with a classed prefix's first word holds its books whole" {
+  (prefix, from) = each(
+    ("YA NF", "YA"),
+    ("J/NF", "J"),
+    ("J", "J599"),
+    ("92 B", "092"),
+    ("4to", "4to"),
+    ("14DAY NEW", "14day"),
+    ("MP3", "MP3 599"),
+  )
+
+  expect subjects_under(prefix, ["{prefix} 599.7"], ["599,,Mammals", "{from},,Own"], :dewey)
+    == ["Own", "Mammals|1", "Own|1"]
 }
