@@ -96,6 +96,7 @@ Subjects:
 - Subjects go by the whole call number, so J 599 needs a row of its own beside 599, unless J is
   classed. Then what follows the prefix is read as a call number of its own: `q599,,` takes
   J q599.7. A book that no row holds whole takes the narrowest that holds it that way.
+- A classed prefix such as 4to, or Dewey's MP3, is one word. So `004,,` doesn't take 4to 641.5.
 - Up to three subjects lead, by their number of books, and ties are in shelf order.
 - The finder leaves out subjects with no books, and a wide one includes the narrow ones inside it.
   It files their names by the same rules as call numbers, so case and accents are ignored.

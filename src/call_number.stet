@@ -1,6 +1,6 @@
 // A call number as it's printed, together with its place in shelf order.
 import unicode
-import ./sort_key { Scheme, after_parts, collection_of, fold, key_of }
+import ./sort_key { Scheme, after_parts, collection_of, first_word_of, fold, key_of }
 
 pub type CallNumber { pub readonly text: Text, pub readonly key: List<u8>, scheme: Scheme }
   // A call number sorts by what is printed, even after it has been shortened.
@@ -68,6 +68,9 @@ pub fn CallNumber.without(self, prefix: CallNumber) -> CallNumber? {
   key = key_of(text, @scheme)
   if key.is_empty() { none } else { CallNumber { text, key, scheme: @scheme } }
 }
+
+// The start of the key that the first word or number makes, such as the YA of YA NF.
+pub fn CallNumber.first_word(self) -> [u8] { first_word_of(@key, @text, @scheme) }
 
 // A bare E could be an author's name, but beside E SEUSS it's that collection's.
 pub fn CallNumber.shares_collection(self, other: CallNumber) -> Bool {

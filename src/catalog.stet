@@ -76,8 +76,17 @@ pub spec fn Catalog.is_shortest(self, section: Section) -> Bool {
     )
 }
 
+// Whether a subject's range holds a book by its whole call number.
+pub spec fn Catalog.holds_whole(self, range: Range, book: Book) -> Bool {
+  range.holds(book.number)
+    and @collections.rows.get(book.collection) is some(row)
+    and row.admits(range.start)
+}
+
 spec fn Catalog.has_book_in_both(self, span: Span, section: Section) -> Bool {
-  any book in @books { span.range.holds(book.number) and section.holds(book.number) }
+  any book in @books {
+    @holds_whole(span.range, book) and section.holds(book.number)
+  }
 }
 
 pub fn Catalog.of(
@@ -140,7 +149,8 @@ pub fn Catalog.span_of(self, take range: Range) -> Span {
   Span { from, to: from + size, range }
 }
 
-// Whether a section has any of the books that are in these spans or at these positions.
+// Whether a section has any of the books that these subjects' spans hold whole, or that are at
+// these positions.
 pub fn Catalog.has_any(self, section: Section, spans: [Span], positions: [Size]) -> Bool {
   proved require positions.is_sorted()
 
@@ -164,7 +174,9 @@ fn Catalog.overlaps(self, span: Span, section: Section) -> Bool {
   }
 
   (from, to) = (max(span.from, section.from), min(span.to, section.to))
-  from < to and @books[from..to].any(book => book.collection == section.collection)
+  from < to
+    and @collections.rows[section.collection].admits(span.range.start)
+    and @books[from..to].any(book => book.collection == section.collection)
 }
 
 fn Catalog.has_any_at(self, section: Section, positions: [Size]) -> Bool {

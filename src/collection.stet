@@ -62,6 +62,16 @@ fn Prefix.rank(self) -> Int {
   }
 }
 
+// Whether a subject that starts at `from` may hold this collection's books by their whole call
+// numbers. A classed prefix is no class, so Medicine's R mustn't take REF KF156.
+pub fn Collection.admits(self, from: CallNumber) -> Bool {
+  if @is_classed and @prefix is :parts(start) {
+    begins_with_parts(from.key, start.first_word())
+  } else {
+    true
+  }
+}
+
 pub fn Collections.listed(take rows: List<Collection>) -> Collections {
   Collections { rows, are_listed: true }
 }
@@ -121,6 +131,24 @@ pub proof fn prefix_has_no_holes(
   if prefix is :parts(start) {
     prove start.key.is_prefix_of(book.key)
     less_past(high.key, book.key, start.key.size)
+  }
+}
+
+// The starts that a collection admits run on up to each of its books.
+pub proof fn admits_later_starts(
+  collection: Collection,
+  from: CallNumber,
+  later: CallNumber,
+  book: CallNumber,
+) {
+  require from.key <= later.key <= book.key, collection.admits(from), collection.prefix.begins(book)
+  claim collection.admits(later)
+
+  if collection.is_classed and collection.prefix is :parts(start) {
+    word = start.first_word()
+    prove begins_with_parts(book.key, word)
+    prove word.is_prefix_of(later.key)
+    less_past(book.key, later.key, word.size)
   }
 }
 

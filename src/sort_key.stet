@@ -101,6 +101,23 @@ pub fn collection_of(key: [u8]) -> [u8] {
   if is_subcollection(next) { key[..word.size + next.size] } else { word }
 }
 
+// The start of a text's key that its first word or number makes. 4to and MP3 are each one word,
+// though they file as two parts.
+pub fn first_word_of(key: [u8], text: Str, scheme: Scheme) -> [u8] {
+  claim begins_with_parts(key, result)
+
+  first = first_part(key)
+  if not begins_with_prefix_word(fold(text).bytes, scheme) { return first }
+  key[..first.size + first_part(key[first.size..]).size]
+}
+
+fn begins_with_prefix_word(folded: [u8], scheme: Scheme) -> Bool {
+  at = folded.find_where(byte => byte.is_digit() or is_letter(byte)) else return false
+  letters = leading_letters(folded[at..])
+  if letters.is_empty() { return is_prefix_number(folded[at..], :space) }
+  scheme == :dewey and is_prefix_number(folded[at + letters.size..], :first_dewey_word)
+}
+
 // Whether a key has all the parts of `start`, and goes on only with other parts.
 pub fn begins_with_parts(key: [u8], start: [u8]) -> Bool {
   key.starts_with(start) and (key.size == start.size or key[start.size] <= word_tag)

@@ -2,6 +2,7 @@
 import ./call_number { CallNumber }
 import ./catalog { Book, Catalog, Section, Span }
 import ./classed { Classed, holds_unprefixed }
+import ./collection { admits_later_starts }
 import ./filing
 import ./range { Range }
 import ./sort_key { Scheme, ends_with_word, key_of }
@@ -39,18 +40,19 @@ spec fn lengthens_word(key: [u8], at: Int) -> Bool {
   0 < at < key.size and filing.is_letter(key[at - 1]) and key[at] > '$'
 }
 
-// A book takes the narrowest subject that holds it, so wide ones are filled in first. Only if none
-// does, it takes the narrowest that holds it without its prefix.
+// A book takes the narrowest subject that holds it whole, so wide ones are filled in first. Only if
+// none does, it takes the narrowest that holds it without its prefix.
 pub fn Subjects.of(catalog: Catalog, take rows: List<Subject>) -> Subjects {
   claim is_permutation(result.rows, old rows) and result.by_book.size == catalog.books.size
   claim result.classed.is_of(catalog)
   claim every at, book in catalog.books {
     if result.by_book[at] is some(row) {
-      is_narrowest(result.rows[row].range, result.rows, book)
+      is_narrowest(result.rows[row].range, result.rows, book, catalog)
         or is_narrowest_unprefixed(result.rows[row].range, result.rows, book, catalog)
     } else {
       every subject in result.rows {
-        not subject.range.holds(book.number) and not holds_unprefixed(subject.range, book, catalog)
+        not catalog.holds_whole(subject.range, book)
+          and not holds_unprefixed(subject.range, book, catalog)
       }
     }
   }
@@ -74,21 +76,70 @@ pub fn Subjects.of(catalog: Catalog, take rows: List<Subject>) -> Subjects {
   classed = Classed.of(catalog)
   var by_book = last_unprefixed_rows(catalog, classed, rows)
   spec unprefixed_rows = by_book
-  for at, subject in rows {
-    invariant by_book.size == catalog.books.size and every index, book in catalog.books {
-      (by_book[index] is some(row)
-          and row < at
-          and rows[row].range.holds(book.number)
-          and every later in row + 1..at { not rows[later].range.holds(book.number) })
-        or (by_book[index] == unprefixed_rows[index]
-          and every earlier in 0..at { not rows[earlier].range.holds(book.number) })
+
+  // If a book's collection doesn't admit the row that starts last, it admits none that holds it.
+  in_range = last_rows_in_range(catalog, rows)
+  prove every at, book in catalog.books {
+    every other in rows {
+      if catalog.holds_whole(other.range, book) {
+        in_range[at] is some(row) and catalog.holds_whole(rows[row].range, book)
+      }
     }
+  } by {
+    if catalog.holds_whole(other.range, book) and in_range[at] is some(row) {
+      admits_later_starts(
+        catalog.collections.rows[book.collection],
+        other.range.start,
+        rows[row].range.start,
+        book.number,
+      )
+    }
+  }
+
+  for at, book in catalog.books {
+    invariant by_book.size == catalog.books.size and every index, each in catalog.books {
+      by_book[index]
+        == if index < at
+            and in_range[index] is some(row)
+            and catalog.holds_whole(rows[row].range, each) {
+              some(row)
+            } else {
+              unprefixed_rows[index]
+            }
+    }
+
+    row = in_range[at] else continue
+    if catalog.collections.rows[book.collection].admits(rows[row].range.start) { by_book[at] = row }
+  }
+
+  Subjects { rows, by_book, classed }
+}
+
+// For each book, the last row whose range has its whole call number.
+fn last_rows_in_range(catalog: Catalog, rows: [Subject]) -> List<Size?> {
+  claim result.size == catalog.books.size
+  claim every index, book in catalog.books { is_last_in_range(result[index], rows, book) }
+
+  var by_book = List<Size?>.filled(catalog.books.size, none)
+  for at, subject in rows {
+    invariant by_book.size == catalog.books.size
+      and every index, book in catalog.books { is_last_in_range(by_book[index], rows[..at], book) }
 
     span = catalog.span_of(subject.range)
     by_book[span.from..span.to].fill(at)
   }
 
-  Subjects { rows, by_book, classed }
+  by_book
+}
+
+spec fn is_last_in_range(found: Size?, rows: [Subject], book: Book) -> Bool {
+  if found is some(row) {
+    row < rows.size
+      and rows[row].range.holds(book.number)
+      and every later in row + 1..rows.size { not rows[later].range.holds(book.number) }
+  } else {
+    every subject in rows { not subject.range.holds(book.number) }
+  }
 }
 
 // For each book, the last row that holds it without its prefix.
@@ -139,14 +190,14 @@ spec fn is_narrowest_unprefixed(
   catalog: Catalog,
 ) -> Bool {
   holds_unprefixed(range, book, catalog) and every other in rows {
-    not other.range.holds(book.number)
+    not catalog.holds_whole(other.range, book)
       and if holds_unprefixed(other.range, book, catalog) { is_as_wide(other.range, range) }
   }
 }
 
-spec fn is_narrowest(range: Range, rows: [Subject], book: Book) -> Bool {
-  range.holds(book.number) and every other in rows {
-    if other.range.holds(book.number) { is_as_wide(other.range, range) }
+spec fn is_narrowest(range: Range, rows: [Subject], book: Book, catalog: Catalog) -> Bool {
+  catalog.holds_whole(range, book) and every other in rows {
+    if catalog.holds_whole(other.range, book) { is_as_wide(other.range, range) }
   }
 }
 
