@@ -1216,3 +1216,39 @@ test "novels from A to Z don't take a classed J, but YA takes a classed YA NF" w
     }
   })
 }
+
+test "three digits that are joined to a later word aren't cut, unless a class is before them"
+    with scenarios {
+  with_example(() => {
+    write_catalog([
+      "641.5 S649,",
+      "641.5 S712,",
+      "B L699,",
+      "B L736,",
+      "B M4567,",
+      "B M5,",
+      "J q398.2 GRI,",
+      "J q599.7 BAT,on loan",
+      "J q641.5 COO,",
+      "J q973 ZIN,",
+    ])
+    write_bays([
+      "1,A,641.5 S649", "1,B,641.5 S712", "2,A,B L699", "2,B,B L736", "2,C,B M5",
+      "3,A,J q398.2 GRI", "4,A,J q641.5 COO",
+    ])
+    write_subjects(["641,,Cooking", "B,,Biography", "J,,Children"])
+    expect run_command(command) == CommandResult {
+      stdout: """
+        Aisle  Bay  Books  Range            Leading subjects
+        1      A        1  641 – 641.5 S6   Cooking
+        1      B        1  641.5 S7         Cooking
+        2      A        1  B – B L699       Biography
+        2      B        2  B L736 – B M4    Biography
+        2      C        1  B M5             Biography
+        3      A        2  J – J q599       Children
+        4      A        2  J q641 – J q973  Children
+
+        """,
+    }
+  })
+}
