@@ -43,6 +43,29 @@ test "decimals and names can be cut, but not whole numbers or collections" {
   expect short_forms("J FIC Bö") == ["J FIC", "J FIC B", "J FIC Bö"]
 }
 
+test "just three joined digits are kept together, and only where they may be the class" {
+  (lead, rest, is_cut) = each(
+    ("J q5", "99.7 BAT", false),
+    ("J q59", "0", false),
+    ("J q5", "'99", false),
+    ("J q٥", "٩٩", false),
+    ("B L6", "99. 2019", false),
+    ("B L699 S6", "49", false),
+    ("B L699. 1 S6", "49", true),
+    ("4to J5", "99", false),
+    ("J q599.7", "55", true),
+    ("J q599.7 S6", "49", true),
+    ("641.5 S6", "49", true),
+    ("J92 L6", "99", true),
+    ("B M45", "67", true),
+    ("B M456", "7", true),
+    ("B L6", "9", true),
+    ("B L", "699", true),
+  )
+
+  expect (number("{lead}{rest}").cut(lead.size) is not none) == is_cut
+}
+
 test "000 keeps its three zeros in other scripts too" {
   expect short_forms("٠٠٠.٥") == ["٠٠٠", "٠٠٠.٥"]
 }

@@ -52,6 +52,51 @@ test "in capitals too, each book is in its own range and no other, as a reader s
   }
 }
 
+// Divides books that are in order as text, and expects `is_in_range` to find each in its own bay.
+fn expect_found(shelf: [(Text, Bool)], is_in_range: fn(Text, Text) -> Bool) {
+  firsts = shelf.filter(((_, is_first)) => is_first).map(((text, _)) => copy text)
+  catalog = Catalog.of(shelf.map(((text, _)) => Book { number: number(text) }))
+  for at, section in catalog.divide(firsts.map(text => first_in(catalog, text))) {
+    for (text, _) in shelf {
+      bay = firsts.find_last_where(first => first <= text) else 0
+      expect is_in_range(text, "{section}") == (at == bay)
+    }
+  }
+}
+
+// `begins` says whether a book begins with the range's end.
+fn reads(book: Text, printed: Text, begins: fn(Str) -> Bool) -> Bool {
+  (start, after_dash) = printed.trim_suffix(" exactly").cut_text(" – ")
+  end = after_dash else start
+  start <= book and (book <= end or (begins(end) and not printed.ends_with(" exactly")))
+}
+
+test "a reader who takes a joined class whole finds each book in its own range and no other" (
+  drawn: List<(model.Digit, model.Digit, model.Digit, Bool, Bool)>,
+) {
+  (lead, ending) = (each("J q", "REF J", "MP3 J", "4to J"), each(".5", " S"))
+  var shelf = drawn.map(((a, b, c, has_ending, is_first)) => {
+    ("{lead}{a}{b}{c}{if has_ending { ending } else { "" }}", is_first)
+  })
+
+  shelf.sort()
+  shelf.dedup_by(book => copy book.0)
+  expect_found(shelf, (book, printed) => reads(book, printed, end => {
+    book.starts_with(end) and not lead.size < end.size < lead.size + 3
+  }))
+}
+
+test "Cutter numbers of three digits and of other sizes are each in their own range" {
+  // Two bits say whether a book is there, and whether it begins a bay.
+  cutters = ["49", "500", "5001", "52", "590", "599"]
+  chosen = each(0..1 << (2 * cutters.size))
+  shelf = List
+    .filled_by(cutters.size, at => ("B L{cutters[at]}", (chosen >> (2 * at)) & 3))
+    .filter(((_, bits)) => bits >= 2)
+    .map(((text, bits)) => (copy text, bits == 3))
+  expect_found(shelf, (book, printed) => reads(book, printed, end => book.starts_with(end)))
+}
+
 test "a range that says exactly ends with a call number from the catalog" (
   shelf: List<(model.Code, Bool)>,
 ) {
