@@ -39,8 +39,8 @@ Filing:
   as in REF E184.
 - But one digit makes a Dewey first word a prefix, whatever punctuation is around it, as in [MP3] or
   MP3/641. J5 .1 has decimals, J5a goes on with a letter and v2 is v.2, so each of those has a class.
-- A Dewey class of three digits that's joined to a later word, as in J q599.7, is filed and cut like
-  the Cutter number q5997. That's the right order among such numbers, but they all follow J q 600.
+- A Dewey class of three digits that's joined to a later word, as in J q599.7, is filed like the
+  Cutter number q5997. That's the right order among such numbers, but they all follow J q 600.
 - But a point with a space after it ends such digits, so B L699. 2019 has a year, and J q599. 7 has
   the whole number 7.
 - It doesn't end a volume that's the first number, or a Library of Congress class. So REF QA76. 5 is
@@ -56,9 +56,13 @@ Ranges:
   bought later may fall into one.
 - An end is cut from the call number as the catalog writes it. It's never cut inside a whole number
   or a collection's prefix, whether that's listed or guessed.
+- Three joined digits count as a class before later ones only if they have decimals. So
+  J q599.7 S649 may be cut to J q599.7 S6, but the S649 of B L699 S649 or J q599 S649 stays whole.
+- Their trailing zeros are printed but still ignored, so J q500 A is cut no shorter before J q510.
 - Brackets that a cut leaves open are closed on the sign, as in [Fic] or FIC (S).
 - An end that says "exactly" is the last book's call number in full, even its trailing zeros.
-- A range whose two ends are the same is printed as one call number.
+- A range whose two ends are the same is printed as one call number. From B L500 to B L52, that's
+  B L5.
 - Books that sort before the first bay's first book go in that bay, with a note unless they're loans.
 - With `--capitals`, an end is cut first and lettered afterward, so the end Straß becomes STRASS.
 - A small v gains a point only where its capital would file elsewhere. So with `--scheme lc`,

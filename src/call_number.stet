@@ -1,6 +1,8 @@
 // A call number as it's printed, together with its place in shelf order.
 import unicode
-import ./sort_key { Scheme, after_parts, collection_of, first_word_of, fold, key_of }
+import ./sort_key {
+  Scheme, after_parts, collection_of, first_word_of, fold, key_of, splits_joined_class,
+}
 
 pub type CallNumber { pub readonly text: Text, pub readonly key: List<u8>, scheme: Scheme }
   // A call number sorts by what is printed, even after it has been shortened.
@@ -72,6 +74,8 @@ pub fn CallNumber.without(self, prefix: CallNumber) -> CallNumber? {
 // The start of the key that the first word or number makes, such as the YA of YA NF.
 pub fn CallNumber.first_word(self) -> [u8] { first_word_of(@key, @text, @scheme) }
 
+pub fn CallNumber.ends_with_zero(self) -> Bool { fold(@text).ends_with("0") }
+
 // A bare E could be an author's name, but beside E SEUSS it's that collection's.
 pub fn CallNumber.shares_collection(self, other: CallNumber) -> Bool {
   (own, others) = (collection_of(@key), collection_of(other.key))
@@ -101,11 +105,15 @@ pub fn CallNumber.cut(self, size: Int, kept: Kept = :guessed_name) -> CallNumber
   }
 
   if splits_zeros or key.size < least { return none }
+
+  // The signs say that a class is read whole, so J q5 wouldn't take in J q599.7.
+  if splits_joined_class(text, @text[text.size..], @scheme) { return none }
   CallNumber { text, key, scheme: @scheme }
 }
 
 // Whether this start of the text can stand for the call number. It has to file as a start of it,
-// have the whole of its collection's prefix, and not stop at a zero that another digit follows.
+// have the whole of its collection's prefix, and not stop at a zero that another digit follows, or
+// inside three digits that may be a class.
 pub spec fn CallNumber.allows_cut(self, text: Str, kept: Kept) -> Bool {
   key = key_of(text, @scheme)
   key.size > 0
@@ -118,6 +126,7 @@ pub spec fn CallNumber.allows_cut(self, text: Str, kept: Kept) -> Bool {
     and not (fold(text).bytes.last() == '0'
       and fold(@text.trim_prefix(text)).bytes.first() is some(next)
       and next.is_digit())
+    and not splits_joined_class(text, @text.trim_prefix(text), @scheme)
 }
 
 // The shortest form of this call number that `is_enough` accepts, or else all of it.

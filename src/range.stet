@@ -29,7 +29,10 @@ pub Range is Shown {
   fn text(self) -> Text {
     (start, end, is_exact) = (@start.printed(), @end.printed(), @ending == :exact)
     if @start.key == @end.key {
-      return if is_exact { "{end} exactly" } else { start }
+      if is_exact { return "{end} exactly" }
+
+      // B L500 files like B L5, but a reader wouldn't look for B L52 under it.
+      return if @start.ends_with_zero() and not @end.ends_with_zero() { end } else { start }
     }
 
     if is_exact { "{start} – {end} exactly" } else { "{start} – {end}" }

@@ -30,8 +30,14 @@ test "a range ends exactly if the next book begins with the whole of its last" {
 }
 
 test "a range that's one call number exactly gives it in full" {
-  expect between("B L5", "B L650", "B L650", "B L653") == "B L6 – B L650 exactly"
-  expect between("B L64", "B L650", "B L650", "B L653") == "B L650 exactly"
+  expect between("92 L5", "92 L650", "92 L650", "92 L653") == "92 L6 – 92 L650 exactly"
+  expect between(each("B L5", "B L64"), "B L650", "B L650", "B L653") == "B L650 exactly"
+}
+
+test "of two ends that file alike, the one that all its books begin with is printed" {
+  expect between("B L49", "B L500", "B L52", "B L6") == "B L5"
+  expect between("B L49", "B L5", "B L500 A", "B L6") == "B L5"
+  expect between("J q499", "J q500", "J q500.1", "J q600") == "J q500"
 }
 
 test "a range takes in what begins with its end, unless it ends exactly" {

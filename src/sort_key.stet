@@ -26,6 +26,7 @@ const whole_digit_mark: u8 = ':'  // This sorts above every digit.
 
 const dewey_class_size = 3       // Digits before the point, as in 005.1.
 const spacers = ascii_set("/ ")  // These may stand beside a class number's point.
+const ascii_digits = ascii_set("0123456789")
 
 // Digits that are joined to one of these words count volumes. `fold` sees to those after a small v.
 const volume_words: List<Text> = ["BK", "BOOK", "NO", "PT", "VOL"]
@@ -45,8 +46,32 @@ pub fn after_parts(text: Str, size: Size, scheme: Scheme) -> Text {
   folded.last_bytes(read_parts(folded, scheme, size).1)
 }
 
-// Reads parts until the key has `enough` bytes. Returns it, and how much of the text is left.
-fn read_parts(folded: Str, scheme: Scheme, enough: Size?) -> (List<u8>, Size) {
+// Whether `head` and `tail` divide three digits that may be a class, like the 599 of J q599.7.
+// Those are joined to a word, and have no class before them.
+pub fn splits_joined_class(head: Str, tail: Str, scheme: Scheme) -> Bool {
+  folded = fold(head)
+  lead = folded.bytes.trim_end_chars(ascii_digits)
+  kept = folded.size - lead.size
+  0 < kept < dewey_class_size
+    and kept + leading_digits(fold(tail).bytes).size == dewey_class_size
+    and lead.last() is some(byte)
+    and is_letter(byte)
+    and not read_parts(folded, scheme, none).2
+    and not has_decimals(lead)
+}
+
+// J q599.7 files like a Cutter number, but its point shows that it's the class.
+fn has_decimals(text: [u8]) -> Bool {
+  for at, byte in text {
+    if byte.is_digit() and after_point(text[at + 1..], is_class: true) is not none { return true }
+  }
+
+  false
+}
+
+// Reads parts until the key has `enough` bytes. Returns it, how much of the text is left, and
+// whether a number was read as the class.
+fn read_parts(folded: Str, scheme: Scheme, enough: Size?) -> (List<u8>, Size, Bool) {
   claim if enough is none { result.0 == encoded(filing.parts_of(folded, scheme == :lc)) }
 
   var key = List<u8>(), rest = folded.bytes, has_class = false, behind = Behind.space
@@ -72,7 +97,7 @@ fn read_parts(folded: Str, scheme: Scheme, enough: Size?) -> (List<u8>, Size) {
     }
   }
 
-  (key, rest.size)
+  (key, rest.size, has_class)
 }
 
 // Call numbers sort by their parts: whole numbers by their value, and decimals as decimals.
