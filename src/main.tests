@@ -1252,3 +1252,23 @@ test "three digits that are joined to a later word aren't cut, unless a class is
     }
   })
 }
+
+test "a remark in a column with no heading is ignored between tabs" with scenarios {
+  with_example(() => {
+    write_rows("catalog.csv", "call_number\t", [
+      "FIC KING\tsigned", "FIC LEE\tworn", "FIC LEE H\t", "FIC MOSS\t",
+    ])
+    write_bays(["1,A,FIC KING", "2,A,FIC LEE H"])
+    write_subjects(["FIC,,Fiction"])
+    expect run_command(command) == CommandResult {
+      stdout: """
+        Aisle  Bay  Books  Range                  Leading subjects
+        1      A        2  FIC – FIC LEE exactly  Fiction
+        2      A        2  FIC LEE H – FIC M      Fiction
+
+        """,
+      stderr: "shelf-signs: note: no book has a status of on loan, "
+        + "so they're all taken to be on the shelves\n",
+    }
+  })
+}
