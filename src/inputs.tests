@@ -150,6 +150,31 @@ test "blank rows and other columns change no book, and no mistake but for its li
   expect catalog_mistakes(mistaken) == ["{mistaken.count("\n")}: ??? isn't a call number"]
 }
 
+test "columns beside a lone call_number are ignored, with or without headings" (
+  others: (List<Heading>, List<Heading>),
+  lines: (Padded, Padded),
+) {
+  separator = each(",", ";", "\t", "|")
+  has_headings = each(false, true)
+  [left, right] = [others.0, others.1].map(side => {
+    side.map(other => if has_headings { other.written } else { "" })
+  }) else panic("there are two sides")
+
+  remarks = left.map(_ => "worn"[..]) + ["FIC LEE"] + right.map(_ => "signed"[..])
+  text = lines.0.text(left + ["call_number"] + right, separator) + lines.1.text(remarks, separator)
+  expect read_catalog(text, :dewey).catalog.books.map(book => copy book.number.text) == ["FIC LEE"]
+}
+
+test "a tab is only a space in a file that has no columns between tabs" {
+  text = each(
+    "call_number\nFIC\tLEE\n",
+    "call\tnumber\nFIC\tLEE\n",
+    "call_number\t\t,note\nFIC\tLEE,worn\n",
+  )
+
+  expect read_catalog(text, :dewey).catalog.books.map(book => copy book.number.text) == ["FIC LEE"]
+}
+
 test "a column that's used can't be there twice" {
   expect catalog_mistakes("call_number,status,{each("Call Number", "Status")}\n1,2,3\n")
     == ["1: two columns have the same name"]
