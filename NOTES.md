@@ -108,6 +108,8 @@ Subjects:
 Files:
 - Headings may have capitals, or spaces for underscores. Cells may be separated by commas,
   semicolons, tabs or bars. Blank rows are skipped, but a book with no call number is a mistake.
+- A column with no heading still needs its separator in every row, the headings' included. Under a
+  lone `call_number` with no tab beside it, a tab in a row is just a space.
 - Names of aisles, bays and subjects are compared as they're written, so a and A are two aisles.
 - Only spaces, hyphens and underscores separate a status's words, so "Due: 1/21" isn't known.
 - A note says so if no book is on loan, since the status column may have another heading.

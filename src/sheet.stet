@@ -75,13 +75,19 @@ pub fn each_row(text: Str, columns: Columns, handle: fn(Row) fails BadRow) {
 // The separator that brings out the required headings. If none does, a guess serves to say which
 // are missing.
 fn separator_of(text: Str, columns: Columns) -> csv.Separator {
+  var fallback: csv.Separator? = none
   for separator in separators {
     var reader = csv.reader(text, separator)
     (_, names) = read_headings(edit reader) catch _ { continue }
-    if columns.required.all(column => names.has(column)) { return separator }
+    if not columns.required.all(column => names.has(column)) { continue }
+
+    // Tabs around a lone heading are trimmed like spaces, so look on for a separator that splits
+    // it.
+    if names.size > 1 { return separator }
+    fallback = fallback else separator
   }
 
-  csv.guess_separator(text)
+  fallback else csv.guess_separator(text)
 }
 
 // The line that the headings are on, and their names.
