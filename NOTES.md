@@ -1,9 +1,7 @@
 # Notes
 
 ## Open questions about the spec
-- **With `--capitals`, how should the volume `v10` be lettered?** It's printed as `V.10`. Plain `V10`
-  is a Cutter number, which files before `V2`, so `ODA V2 – ODA V10` would read backwards and lose
-  its books, against rules 1 to 4. The other way to keep them is to leave that v small.
+None.
 
 ## Rules that must always hold
 1. Every cataloged book, on the shelf or on loan, is in exactly one bay's range and one stretch's,

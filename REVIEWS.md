@@ -1,5 +1,7 @@
 # Reviews
 
+The bugs in both reviews have been mended. The owner chose to leave the other points as they are.
+
 ## 2027-01-07, of cd074dd
 
 What was tried, on the built program:
