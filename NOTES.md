@@ -36,7 +36,7 @@ Filing:
   first: a leading S649 files after S65. With `--scheme lc`, so is the first number after any word,
   as in REF E184.
 - But one digit makes a Dewey first word a prefix, whatever punctuation is around it, as in [MP3] or
-  MP3/641. J5 .1 has decimals, J5a goes on with a letter and v2 is v.2, so each of those has a class.
+  MP3/641. J5 .1 has decimals, J5a goes on with a letter and v2 is v.2, so those are classes.
 - A Dewey class of three digits that's joined to a later word, as in J q599.7, is filed like the
   Cutter number q5997. That's the right order among such numbers, but they all follow J q 600.
 - But a point with a space after it ends such digits, so B L699. 2019 has a year, and J q599. 7 has
@@ -69,7 +69,8 @@ Ranges:
 With no list of collections:
 - A collection's name is guessed: it's the first word and any FIC or BIO after it, however they're
   punctuated. So J E, J FICTION and fiction that's marked with just its author aren't collections.
-- A prefix's digits don't change the guess. So 4to has no collection, and the name of MP3 FIC is MP.
+- A prefix's digits don't change the guess. So 4to has no collection, and MP3 FIC is in MP and may
+  be cut to MP3 F.
 - A lone word other than FIC or BIO may be an author's name, and can be cut.
 - A loan that sorts between two bays goes in the later one if that opens the loan's collection.
 - A loan that's marked just E counts as one of the collection that E SEUSS is in.
