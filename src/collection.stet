@@ -143,13 +143,6 @@ pub proof fn admits_later_starts(
 ) {
   require from.key <= later.key <= book.key, collection.admits(from), collection.prefix.begins(book)
   claim collection.admits(later)
-
-  if collection.is_classed and collection.prefix is :parts(start) {
-    word = start.first_word()
-    prove begins_with_parts(book.key, word)
-    prove word.is_prefix_of(later.key)
-    less_past(book.key, later.key, word.size)
-  }
 }
 
 // A book that sorts between two of another collection has a longer prefix than theirs. So its

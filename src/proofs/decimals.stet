@@ -204,20 +204,13 @@ proof fn reaches_lc_class(text: [u8], size: Int, at: Int, is_first: Bool, behind
   if filing.is_digit(text[0]) {
     if not filing.is_prefix_number(text, behind) { return }
     taken = filing.digits_in(text)
-    prove taken < text.size and filing.is_letter(text[taken])
     prove filing.point_in(text[taken..], true) == 0
     prove filing.read_number(text, true).size == taken
-    prove taken < at
-    prove text[taken..][at - taken..] == text[at..]
     reaches_lc_class(text[taken..], size - taken, at - taken, false, :other)
   } else if filing.is_letter(text[0]) {
     taken = filing.letters_in(text)
-    prove filing.read_word(text, true, false).size == taken
-    prove taken <= at
-    prove text[taken..][at - taken..] == text[at..]
     reaches_lc_class(text[taken..], size - taken, at - taken, false, :other)
   } else {
-    prove text[1..][at - 1..] == text[at..]
     reaches_lc_class(text[1..], size - 1, at - 1, is_first, filing.as_gap(text[0]))
   }
 }
@@ -315,9 +308,6 @@ proof fn divides_before_number(
       == end_of(lead, is_lc, is_first, behind)
     divides_before_number(lead[word.size..], rest, is_lc, false, filing.as_word(is_lc, is_first))
   } else {
-    prove (lead + rest)[1..] == lead[1..] + rest
-    prove end_of(lead[1..], is_lc, is_first, filing.as_gap(lead[0]))
-      == end_of(lead, is_lc, is_first, behind)
     divides_before_number(lead[1..], rest, is_lc, is_first, filing.as_gap(lead[0]))
   }
 }
@@ -381,13 +371,7 @@ proof fn prefix_stops_at_word(lead: [u8], rest: [u8], is_class: Bool, behind: Be
     or filing.is_prefix_number(lead + rest, behind) == filing.is_prefix_number(lead, behind)
 
   digits = filing.digits_in(lead)
-  runs_stop_at_word(lead, 0, rest)
-  runs_stop_at_word(lead, digits, rest)
   point_stops_at_word(lead[digits..], rest, true)
-  if digits < lead.size {
-    prove filing.letters_in(lead[digits..]) < lead.size - digits
-    prove filing.letters_in(lead[digits..] + rest) == filing.letters_in(lead[digits..])
-  }
 }
 
 proof fn word_stops_at_word(lead: [u8], rest: [u8], may_lead_class: Bool, has_class: Bool) {

@@ -20,11 +20,9 @@ pub proof fn prefixes_file_like_cd(
 
   is_lc = scheme == :lc
   reads_prefix(prefix, rest_a, scheme)
-  reads_prefix(prefix, rest_b, scheme)
+  reads_prefix(prefix, rest_b, scheme)  // So each book is read on from where CD would leave it.
   reads_word("CD", rest_a, is_lc, true, :space)
   reads_word("CD", rest_b, is_lc, true, :space)
-  prove "CD ".bytes + rest_a == "CD".bytes + " " + rest_a
-    and "CD ".bytes + rest_b == "CD".bytes + " " + rest_b
   (after_a, after_b) = (
     parts_from(rest_a, is_lc, false, false, :space),
     parts_from(rest_b, is_lc, false, false, :space),
@@ -97,10 +95,6 @@ proof fn reads_word(letters: [u8], rest: [u8], is_lc: Bool, is_first: Bool, behi
     == [word_part(letters)] + parts_from(rest, is_lc, false, false, :space)
 
   text = letters + " " + rest
-  prove filing.letters_in(text) == letters.size
   prove filing.read_word(text, is_first or is_lc, false)
     == filing.Reading { part: word_part(letters), size: letters.size }
-  prove text[letters.size..][1..] == rest
-  prove parts_from(text[letters.size..], is_lc, false, false, filing.as_word(is_lc, is_first))
-    == parts_from(rest, is_lc, false, false, :space)
 }
