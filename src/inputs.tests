@@ -154,7 +154,13 @@ test "columns beside a lone call_number are ignored, with or without headings" (
   others: (List<Heading>, List<Heading>),
   lines: (Padded, Padded),
 ) {
-  separator = each(",", ";", "\t", "|")
+  // A file of one column doesn't show its separator, so it's read with commas.
+  separator = if others.0.is_empty() and others.1.is_empty() {
+    ","
+  } else {
+    each(",", ";", "\t", "|")
+  }
+
   has_headings = each(false, true)
   [left, right] = [others.0, others.1].map(side => {
     side.map(other => if has_headings { other.written } else { "" })
@@ -163,6 +169,10 @@ test "columns beside a lone call_number are ignored, with or without headings" (
   remarks = left.map(_ => "worn"[..]) + ["FIC LEE"] + right.map(_ => "signed"[..])
   text = lines.0.text(left + ["call_number"] + right, separator) + lines.1.text(remarks, separator)
   expect read_catalog(text, :dewey).catalog.books.map(book => copy book.number.text) == ["FIC LEE"]
+}
+
+test "in a file of one column, a lone semicolon is a mistake and not a blank row" {
+  expect catalog_mistakes("call_number\n;\nFIC LEE\n") == ["2: ; isn't a call number"]
 }
 
 test "a tab is only a space in a file that has no columns between tabs" {

@@ -81,8 +81,7 @@ fn separator_of(text: Str, columns: Columns) -> csv.Separator {
     (_, names) = read_headings(edit reader) catch _ { continue }
     if not columns.required.all(column => names.has(column)) { continue }
 
-    // Tabs around a lone heading are trimmed like spaces, so look on for a separator that splits
-    // it.
+    // Tabs around a lone heading are trimmed like spaces, so a later separator may split it.
     if names.size > 1 { return separator }
     fallback = fallback else separator
   }
