@@ -1,8 +1,7 @@
 // A call number as it's printed, together with its place in shelf order.
 import unicode
-import ./sort_key {
-  Scheme, after_parts, collection_of, first_word_of, fold, key_of, splits_joined_class,
-}
+import ./folding { fold }
+import ./sort_key { Scheme, after_parts, collection_of, first_word_of, key_of, splits_joined_class }
 
 pub type CallNumber { pub readonly text: Text, pub readonly key: List<u8>, scheme: Scheme }
   // A call number sorts by what is printed, even after it has been shortened.

@@ -41,6 +41,10 @@ pub spec fn are_letters(text: [u8]) -> Bool {
   every byte in text { is_letter(byte) }
 }
 
+pub spec fn ends_with_letter(text: [u8]) -> Bool {
+  text.size > 0 and is_letter(text[text.size - 1])
+}
+
 pub spec fn is_digit(byte: u8) -> Bool { '0' <= byte <= '9' }
 pub spec fn is_letter(byte: u8) -> Bool { 'A' <= byte <= 'Z' or 'a' <= byte <= 'z' or byte >= 128 }
 

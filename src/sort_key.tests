@@ -1,3 +1,4 @@
+import unicode
 import ./model
 import ./spelling { Call, DigitPrefix, Spelled }
 

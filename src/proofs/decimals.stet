@@ -229,10 +229,6 @@ spec fn has_part(text: [u8]) -> Bool {
   has_digit(text) or any byte in text { filing.is_letter(byte) }
 }
 
-spec fn ends_with_letter(text: [u8]) -> Bool {
-  text.size > 0 and filing.is_letter(text[text.size - 1])
-}
-
 proof fn reads_class(whole: [u8], decimals: [u8], end: [u8]) {
   require whole.size > 0, are_digits(whole), are_decimals(decimals, end)
   claim filing.read_number(whole + "." + decimals + end, true).part
