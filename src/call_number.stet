@@ -1,7 +1,8 @@
 // A call number as it's printed, together with its place in shelf order.
 import unicode
 import ./folding { fold }
-import ./sort_key { Scheme, after_parts, collection_of, first_word_of, key_of, splits_joined_class }
+import ./guess { guessed_name }
+import ./sort_key { Scheme, after_parts, first_word_of, key_of, splits_joined_class }
 
 pub type CallNumber { pub readonly text: Text, pub readonly key: List<u8>, scheme: Scheme }
   // A call number sorts by what is printed, even after it has been shortened.
@@ -77,7 +78,7 @@ pub fn CallNumber.ends_with_zero(self) -> Bool { fold(@text).ends_with("0") }
 
 // A bare E could be an author's name, but beside E SEUSS it's that collection's.
 pub fn CallNumber.shares_collection(self, other: CallNumber) -> Bool {
-  (own, others) = (collection_of(@key), collection_of(other.key))
+  (own, others) = (guessed_name(@key), guessed_name(other.key))
   own == others or @key == others or own == other.key
 }
 
@@ -99,7 +100,7 @@ pub fn CallNumber.cut(self, size: Int, kept: Kept = :guessed_name) -> CallNumber
   // F would be a puzzling way to write FIC on a sign, and so would 0 for 000.
   splits_zeros = fold(text).ends_with("0") and fold(@text[text.size..]).get(0) is some('0'..='9')
   least = match kept {
-    :guessed_name => collection_of(@key).size
+    :guessed_name => guessed_name(@key).size
     :listed(prefix_size) => prefix_size
   }
 
@@ -120,7 +121,7 @@ pub spec fn CallNumber.allows_cut(self, text: Str, kept: Kept) -> Bool {
     and (if kept is :listed(size) {
       size <= key.size
     } else {
-      collection_of(@key).is_prefix_of(key)
+      guessed_name(@key).is_prefix_of(key)
     })
     and not (fold(text).bytes.last() == '0'
       and fold(@text.trim_prefix(text)).bytes.first() is some(next)

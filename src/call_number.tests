@@ -16,26 +16,6 @@ fn short_forms(text: Str, kept: Kept = :guessed_name) -> List<Text> {
 expect number("  641.5 \n Smi ").text == "641.5 Smi"
 expect CallNumber.read(each("", "  ", "--", "?"), :dewey) is none
 
-test "a call number's collection" {
-  (text, collection) = each(
-    ("641.5 SMI", ""),
-    ("SMITH", ""),
-    ("FIC SMITH", "FIC"),
-    ("J599.7", "J"),
-    ("J Fic Dahl", "J Fic"),
-    ("B BIONDI M", "B"),
-    ("J BIO KING", "J BIO"),
-    ("J FIC", "J FIC"),
-    ("J/FIC DAHL", "J FIC"),
-    ("[Fic] Dahl", "FIC"),
-    ("O'BRIEN T", "OBRIEN"),
-    ("4to 641.5", ""),
-    ("MP3 FIC DAHL", "MP"),
-  )
-
-  expect collection_of(number(text).key) == key_of(collection, :dewey)
-}
-
 test "decimals and names can be cut, but not whole numbers or collections" {
   expect short_forms("641.503 S65")
     == ["641", "641.5", "641.503", "641.503 S", "641.503 S6", "641.503 S65"]

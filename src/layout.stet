@@ -3,7 +3,7 @@ import ./call_number { CallNumber }
 import ./catalog {
   Book, Catalog, First, Section, Span, are_in_order, belongs, belongs_in_one_section,
 }
-import ./sort_key { collection_of }
+import ./guess { guessed_name }
 
 // A bay as the staff describe it. One that's shared is described once for each collection.
 pub data Bay { aisle: Text, name: Text, first: CallNumber, collection: Size = 0 }
@@ -421,7 +421,7 @@ pub type Strays =
 spec fn Strays.cover(self, book: CallNumber) -> Bool {
   match self {
     :of_one_collection(first) =>
-      first.key <= book.key and collection_of(first.key) == collection_of(book.key)
+      first.key <= book.key and guessed_name(first.key) == guessed_name(book.key)
     :of_several(first, last) => first.key <= book.key <= last.key
   }
 }
@@ -443,7 +443,7 @@ pub fn Layout.strays_in(self, bay: Size) -> Strays? {
     some(:of_several(first, last)) => @has_stray(bay, first)
       and @has_stray(bay, last)
       and any book in @catalog.books {
-        @is_stray(bay, book) and collection_of(book.number.key) != collection_of(first.key)
+        @is_stray(bay, book) and guessed_name(book.number.key) != guessed_name(first.key)
       }
   }
 
@@ -462,11 +462,11 @@ pub fn Layout.strays_in(self, bay: Size) -> Strays? {
   prove @is_second_in(bay, books[0])
 
   // A bare E may be an author's name or the collection of E SEUSS, so the next book settles which.
-  next = collection_of(books[0].number.key)
-  own = if next == opener.key { next } else { collection_of(opener.key) }
+  next = guessed_name(books[0].number.key)
+  own = if next == opener.key { next } else { guessed_name(opener.key) }
   prove own == @own_collection(bay)
   first = (try books.first_where(book => is_shelved_outside(book, [own]))).number
-  other = collection_of(first.key)
+  other = guessed_name(first.key)
   if not books.any(book => is_shelved_outside(book, [own, other])) {
     return :of_one_collection(first)
   }
@@ -476,7 +476,7 @@ pub fn Layout.strays_in(self, bay: Size) -> Strays? {
 }
 
 fn is_shelved_outside(book: Book, collections: [[u8]]) -> Bool {
-  not book.is_on_loan and not collections.has(collection_of(book.number.key))
+  not book.is_on_loan and not collections.has(guessed_name(book.number.key))
 }
 
 spec fn Layout.has_stray(self, bay: Size, number: CallNumber) -> Bool {
@@ -484,7 +484,7 @@ spec fn Layout.has_stray(self, bay: Size, number: CallNumber) -> Bool {
 }
 
 spec fn Layout.is_stray(self, bay: Size, book: Book) -> Bool {
-  @shelves_after_first(bay, book) and collection_of(book.number.key) != @own_collection(bay)
+  @shelves_after_first(bay, book) and guessed_name(book.number.key) != @own_collection(bay)
 }
 
 // A bay's collection is its first book's, unless that's marked with just the next one's collection.
@@ -492,10 +492,10 @@ spec fn Layout.own_collection(self, bay: Size) -> [u8] {
   if bay >= @bays.size { return [] }
   first = @bays[bay].first.key
   is_name = any next in @catalog.books {
-    @is_second_in(bay, next) and collection_of(next.number.key) == first
+    @is_second_in(bay, next) and guessed_name(next.number.key) == first
   }
 
-  if is_name { first } else { collection_of(first) }
+  if is_name { first } else { guessed_name(first) }
 }
 
 spec fn Layout.is_second_in(self, bay: Int, next: Book) -> Bool {

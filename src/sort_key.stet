@@ -32,9 +32,6 @@ const ascii_digits = ascii_set("0123456789")
 // Digits that are joined to one of these words count volumes. `fold` sees to those after a small v.
 const volume_words: List<Text> = ["BK", "BOOK", "NO", "PT", "VOL"]
 
-// These belong to a collection's name when they follow its first word, as in J FIC.
-const subcollections: List<Text> = ["FIC", "BIO"]
-
 pub fn key_of(text: Str, scheme: Scheme) -> List<u8> {
   claim result == encoded(filing.parts_of(fold(text), scheme == :lc))
 
@@ -114,19 +111,6 @@ pub proof fn sorts_by_parts(a: Str, b: Str, scheme: Scheme) {
   )
 }
 
-// The start of a key that names its collection, such as FIC or J FIC. It's empty if there's none.
-// Any other word than FIC or BIO that stands alone is taken for an author's name.
-pub fn collection_of(key: [u8]) -> [u8] {
-  word = first_part(key)
-  if key.first() != word_tag { return key[..0] }
-  if word.size == key.size {
-    return if is_subcollection(word) { word } else { key[..0] }
-  }
-
-  next = first_part(key[word.size..])
-  if is_subcollection(next) { key[..word.size + next.size] } else { word }
-}
-
 // The start of a text's key that its first word or number makes. 4to and MP3 are each one word,
 // though they file as two parts.
 pub fn first_word_of(key: [u8], text: Str, scheme: Scheme) -> [u8] {
@@ -150,13 +134,12 @@ pub fn begins_with_parts(key: [u8], start: [u8]) -> Bool {
 }
 
 pub fn begins_with_number(key: [u8]) -> Bool { key.first() == number_tag }
+pub fn begins_with_word(key: [u8]) -> Bool { key.first() == word_tag }
 
 // Whether a key's last part is a word with no digits.
 pub fn ends_with_word(key: [u8]) -> Bool { key.last() is some(byte) and is_letter(byte) }
 
-fn is_subcollection(part: [u8]) -> Bool { subcollections.any(name => name.bytes == part[1..]) }
-
-fn first_part(key: [u8]) -> [u8] {
+pub fn first_part(key: [u8]) -> [u8] {
   if key.is_empty() { return key }
   size = key[1..].find_where(byte => byte == word_tag or byte == number_tag) else return key
   key[..size + 1]
