@@ -41,6 +41,14 @@ pub spec fn are_letters(text: [u8]) -> Bool {
   every byte in text { is_letter(byte) }
 }
 
+pub spec fn has_digit(text: [u8]) -> Bool {
+  any byte in text { is_digit(byte) }
+}
+
+pub spec fn has_part(text: [u8]) -> Bool {
+  has_digit(text) or any byte in text { is_letter(byte) }
+}
+
 pub spec fn ends_with_letter(text: [u8]) -> Bool {
   text.size > 0 and is_letter(text[text.size - 1])
 }

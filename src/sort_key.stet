@@ -11,12 +11,12 @@
 // The tags sort below every digit and letter, so a part that ends comes before one that goes on.
 // And a call number begins with another just when its key begins with the other's key.
 import ./filing {
-  Behind, Part, are_digits, are_letters, ends_with_letter, is_part, parts_from, part_before,
-  to_places, value,
+  Behind, Part, are_digits, are_letters, ends_with_letter, has_digit, has_part, is_part, parts_from,
+  part_before, to_places, value,
 }
 import ./folding { fold, is_letter }
 
-part proofs/key_order, proofs/decimals, proofs/volumes, proofs/prefixes
+part proofs/key_order, proofs/dividing, proofs/decimals, proofs/volumes, proofs/prefixes
 
 // Dewey or Library of Congress. Their keys differ only over a word with digits joined to it.
 pub type Scheme = dewey | lc
