@@ -1,8 +1,9 @@
 // A call number as it's printed, together with its place in shelf order.
 import unicode
+import ./filing { Scheme }
 import ./folding { fold }
 import ./guess { guessed_name }
-import ./sort_key { Scheme, after_parts, first_word_of, key_of, splits_joined_class }
+import ./sort_key { after_parts, first_word_of, key_of, splits_joined_class }
 
 pub type CallNumber { pub readonly text: Text, pub readonly key: List<u8>, scheme: Scheme }
   // A call number sorts by what is printed, even after it has been shortened.

@@ -121,7 +121,20 @@ pub fn Catalog.copies_of(self, number: CallNumber) -> [Book] {
   claim result.size == @books.count(book => book.number.key == number.key)
 
   copies = @span_of(Range { start: number, end: number, ending: :exact })
+  proof counts_inside(@books, copies.from, copies.to, book => book.number.key == number.key)
   @books[copies.from..copies.to]
+}
+
+// Only the books from `from` up to `to` need counting, if no others can count.
+proof fn counts_inside(books: [Book], from: Int, to: Int, counts: fn(Book) -> Bool) {
+  require 0 <= from <= to <= books.size,
+    every at, book in books { from <= at < to or not counts(book) }
+  claim books.count(counts) == books[from..to].count(counts)
+
+  prove books == books[..from] + books[from..to] + books[to..]
+
+  count_range(books[..from], counts)
+  count_range(books[to..], counts)
 }
 
 pub fn Catalog.size_of(self, section: Section) -> Int {

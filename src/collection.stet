@@ -1,6 +1,7 @@
 // The library's collections, and which of them a book belongs to.
 import ./call_number { CallNumber, Kept }
-import ./sort_key { Scheme, begins_with_number, begins_with_parts }
+import ./filing { Scheme }
+import ./sort_key { begins_with_number, begins_with_parts }
 
 // What a collection's call numbers begin with.
 pub type Prefix =

@@ -2,6 +2,9 @@
 // comes first. Nothing here runs, or knows about sort keys. All text is already in capitals, with
 // no accents, and with v10 written as V.10.
 
+// Dewey or Library of Congress. They differ only over a word with digits joined to it.
+pub type Scheme = dewey | lc
+
 // A number has whole digits and no letters, and a word has letters and no whole digits.
 pub spec data Part { letters: List<u8>, whole: List<u8>, decimals: List<u8> }
 
@@ -63,39 +66,56 @@ pub spec fn is_part(part: Part) -> Bool {
     and (part.letters.size == 0) != (part.whole.size == 0)
 }
 
-pub spec fn parts_of(text: [u8], is_lc: Bool) -> [Part] {
-  parts_from(text, is_lc, true, false, :space)
-}
+// How far a call number has been read. Its class is its first number that isn't in a prefix.
+pub type Stage = first_part | before_class | after_class
 
 // What comes just before some text. The start of a call number counts as a space.
 pub type Behind = space | first_dewey_word | other
 
-// The parts of what's left of a call number. Its class is its first number that isn't in a prefix.
-pub spec fn parts_from(
-  text: [u8],
-  is_lc: Bool,
-  is_first: Bool,
-  has_class: Bool,
-  behind: Behind,
-) -> [Part] {
+// All that decides how the rest of a call number is read.
+pub spec data Context { scheme: Scheme, stage: Stage, behind: Behind }
+
+pub spec fn Context.at_start(scheme: Scheme) -> Context {
+  Context { scheme, stage: :first_part, behind: :space }
+}
+
+pub spec fn Context.has_class(self) -> Bool { @stage == :after_class }
+
+pub spec fn parts_of(text: [u8], scheme: Scheme) -> [Part] {
+  parts_from(text, Context.at_start(scheme))
+}
+
+// The parts of what's left of a call number.
+pub spec fn parts_from(text: [u8], context: Context) -> [Part] {
   decreases text.size
   claim every part in result { is_part(part) }
 
   byte = text.first() else return []
   if is_digit(byte) {
-    number = read_number(text, not has_class)
-    has_class_now = has_class or not is_prefix_number(text, behind)
-    [number.part] + parts_from(text[number.size..], is_lc, false, has_class_now, :other)
+    number = read_number(text, is_class: not context.has_class())
+    [number.part] + parts_from(text[number.size..], context.after_number(text))
   } else if is_letter(byte) {
-    word = read_word(text, is_first or (is_lc and not has_class), has_class)
-    [word.part] + parts_from(text[word.size..], is_lc, false, has_class, as_word(is_lc, is_first))
+    word = read_word(text, context.scheme, context.stage)
+    [word.part] + parts_from(text[word.size..], context.after_word())
   } else {
-    parts_from(text[1..], is_lc, is_first, has_class, as_gap(byte))
+    parts_from(text[1..], context.after_gap(byte))
   }
 }
 
-pub spec fn as_word(is_lc: Bool, is_first: Bool) -> Behind {
-  if is_first and not is_lc { :first_dewey_word } else { :other }
+// After the number that `text` begins with.
+pub spec fn Context.after_number(self, text: [u8]) -> Context {
+  is_prefix = not @has_class() and is_prefix_number(text, @behind)
+  Context { ..self, stage: if is_prefix { :before_class } else { :after_class }, behind: :other }
+}
+
+pub spec fn Context.after_word(self) -> Context {
+  if @stage != :first_part { return Context { ..self, behind: :other } }
+  behind: Behind = if @scheme == :dewey { :first_dewey_word } else { :other }
+  Context { ..self, stage: :before_class, behind }
+}
+
+pub spec fn Context.after_gap(self, byte: u8) -> Context {
+  Context { ..self, behind: as_gap(byte) }
 }
 
 pub spec fn as_gap(byte: u8) -> Behind {
@@ -111,7 +131,8 @@ pub spec fn is_prefix_number(text: [u8], behind: Behind) -> Bool {
   end = digits + letters_in(text[digits..])
   match behind {
     :space => 1 <= digits <= 2 and end > digits and (end == text.size or text[end] == ' ')
-    :first_dewey_word => digits == 1 and end == digits and point_in(text[end..], true) == 0
+    :first_dewey_word =>
+      digits == 1 and end == digits and point_in(text[end..], is_class: true) == 0
     :other => false
   }
 }
@@ -152,7 +173,7 @@ pub spec fn point_in(text: [u8], is_class: Bool) -> Int {
 // Digits that are joined to a word are its decimals, unless they're a class or count volumes. Three
 // of them may be a Dewey class even so, and then those after its point are its decimals too, unless
 // there's a space after the point.
-pub spec fn read_word(text: [u8], may_lead_class: Bool, has_class: Bool) -> Reading {
+pub spec fn read_word(text: [u8], scheme: Scheme, stage: Stage) -> Reading {
   opaque
 
   claim 0 <= result.size <= text.size
@@ -160,9 +181,10 @@ pub spec fn read_word(text: [u8], may_lead_class: Bool, has_class: Bool) -> Read
 
   letters = text[..letters_in(text)]
   rest = text[letters.size..]
+  may_lead_class = stage == :first_part or (scheme == :lc and stage == :before_class)
   size = if may_lead_class or counts_volumes(letters) { 0 } else { digits_in(rest) }
-  if size == 3 and not has_class and not is_spaced_point(rest[size..]) {
-    class = read_number(rest, true)
+  if size == 3 and stage != :after_class and not is_spaced_point(rest[size..]) {
+    class = read_number(rest, is_class: true)
     part = Part { letters, whole: [], decimals: class.part.whole + class.part.decimals }
     return Reading { part, size: letters.size + class.size }
   }

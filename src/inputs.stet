@@ -2,10 +2,10 @@
 import ./call_number { CallNumber }
 import ./catalog { Book, Catalog }
 import ./collection { Collection, Collections, Prefix }
+import ./filing { Scheme }
 import ./layout { Bay }
 import ./range { Range }
 import ./sheet { BadRow, Columns, Mistake, Mistakes, Row }
-import ./sort_key { Scheme }
 import ./status { Status, UnknownStatuses }
 import ./subjects { Subject }
 

@@ -1,10 +1,10 @@
 // Reads back all that's printed for a drawn library with listed collections.
 import ./collection_model { Entry, Library, Mark, Subject, is_in_range, widest_first }
+import ./filing { Scheme }
 import ./inputs
 import ./layout { Layout }
 import ./pages
 import ./samples { visible_lines }
-import ./sort_key { Scheme }
 import ./subjects { Subjects }
 
 fn file(headings: Str, rows: [Text]) -> Text { "{headings}\n{rows.join("\n")}\n" }

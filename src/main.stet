@@ -5,11 +5,11 @@ import io
 import markup
 import system
 import ./collection { Collections }
+import ./filing { Scheme }
 import ./inputs { CatalogFile, CollectionsFile }
 import ./layout { Layout }
 import ./pages
 import ./sheet { Mistakes }
-import ./sort_key { Scheme }
 import ./subjects { Subjects }
 import ./summary
 

@@ -11,15 +11,12 @@
 // The tags sort below every digit and letter, so a part that ends comes before one that goes on.
 // And a call number begins with another just when its key begins with the other's key.
 import ./filing {
-  Behind, Part, are_digits, are_letters, ends_with_letter, has_digit, has_part, is_part, parts_from,
-  part_before, to_places, value,
+  Behind, Context, Part, Scheme, Stage, are_digits, are_letters, ends_with_letter, has_digit,
+  has_part, is_part, parts_from, part_before, to_places, value,
 }
 import ./folding { fold, is_letter }
 
 part proofs/key_order, proofs/dividing, proofs/decimals, proofs/volumes, proofs/prefixes
-
-// Dewey or Library of Congress. Their keys differ only over a word with digits joined to it.
-pub type Scheme = dewey | lc
 
 const number_tag: u8 = '#'
 const word_tag: u8 = '$'
@@ -33,7 +30,7 @@ const ascii_digits = ascii_set("0123456789")
 const volume_words: List<Text> = ["BK", "BOOK", "NO", "PT", "VOL"]
 
 pub fn key_of(text: Str, scheme: Scheme) -> List<u8> {
-  claim result == encoded(filing.parts_of(fold(text), scheme == :lc))
+  claim result == encoded(filing.parts_of(fold(text), scheme))
 
   read_parts(fold(text), scheme, none).0
 }
@@ -70,45 +67,38 @@ fn has_decimals(text: [u8]) -> Bool {
 // Reads parts until the key has `enough` bytes. Returns it, how much of the text is left, and
 // whether a number was read as the class.
 fn read_parts(folded: Str, scheme: Scheme, enough: Size?) -> (List<u8>, Size, Bool) {
-  claim if enough is none { result.0 == encoded(filing.parts_of(folded, scheme == :lc)) }
+  claim if enough is none { result.0 == encoded(filing.parts_of(folded, scheme)) }
 
-  var key = List<u8>(), rest = folded.bytes, has_class = false, behind = Behind.space
+  var key = List<u8>(), rest = folded.bytes, stage = Stage.first_part, behind = Behind.space
   while rest.first() is some(byte) {
-    invariant key
-        + encoded(filing.parts_from(rest, scheme == :lc, key.is_empty(), has_class, behind))
-      == encoded(filing.parts_of(folded, scheme == :lc))
+    invariant key + encoded(parts_from(rest, Context { scheme, stage, behind }))
+      == encoded(filing.parts_of(folded, scheme))
 
     if enough is some(size) and key.size >= size { break }
     if byte.is_digit() {
-      is_class = not has_class
-      has_class = has_class or not is_prefix_number(rest, behind)
+      is_class = stage != :after_class
+      stage = if is_class and is_prefix_number(rest, behind) { :before_class } else { :after_class }
       rest = add_number(edit key, rest, is_class)
       behind = :other
     } else if is_letter(byte) {
-      // The 599 of J599 and the 76 of REF QA76 are class numbers, but the 65 of FIC S65 isn't.
-      may_lead_class = key.is_empty() or (scheme == :lc and not has_class)
-      behind = if key.is_empty() and scheme == :dewey { :first_dewey_word } else { :other }
-      rest = add_word(edit key, rest, may_lead_class, has_class)
+      rest = add_word(edit key, rest, scheme, stage)
+      behind = if stage == :first_part and scheme == :dewey { :first_dewey_word } else { :other }
+      if stage == :first_part { stage = :before_class }
     } else {
       behind = if byte == ' ' { :space } else { :other }
       rest = rest[1..]
     }
   }
 
-  (key, rest.size, has_class)
+  (key, rest.size, stage == :after_class)
 }
 
 // Call numbers sort by their parts: whole numbers by their value, and decimals as decimals.
 pub proof fn sorts_by_parts(a: Str, b: Str, scheme: Scheme) {
-  claim (key_of(a, scheme) < key_of(b, scheme)) == filing.files_before(
-    filing.parts_of(fold(a), scheme == :lc),
-    filing.parts_of(fold(b), scheme == :lc),
-  )
+  claim (key_of(a, scheme) < key_of(b, scheme))
+    == filing.files_before(filing.parts_of(fold(a), scheme), filing.parts_of(fold(b), scheme))
 
-  encoding_keeps_order(
-    filing.parts_of(fold(a), scheme == :lc),
-    filing.parts_of(fold(b), scheme == :lc),
-  )
+  encoding_keeps_order(filing.parts_of(fold(a), scheme), filing.parts_of(fold(b), scheme))
 }
 
 // The start of a text's key that its first word or number makes. 4to and MP3 are each one word,
@@ -209,17 +199,20 @@ fn after_point(text: [u8], is_class: Bool) -> [u8]? {
 }
 
 // Adds the word that `text` begins with, and returns what follows it.
-fn add_word(edit key: List<u8>, text: [u8], may_lead_class: Bool, has_class: Bool) -> [u8] {
+fn add_word(edit key: List<u8>, text: [u8], scheme: Scheme, stage: Stage) -> [u8] {
   proved require text.size > 0 and filing.is_letter(text[0])
 
-  spec reading = filing.read_word(text, may_lead_class, has_class)
+  spec reading = filing.read_word(text, scheme, stage)
   claim key == old key + tagged(reading.part) and result == text[reading.size..]
 
   word = leading_letters(text)
   key.push(word_tag)
   key.extend(word)
 
+  // The 599 of J599 and the 76 of REF QA76 are class numbers, but the 65 of FIC S65 isn't.
   rest = text[word.size..]
+  has_class = stage == :after_class
+  may_lead_class = stage == :first_part or (scheme == :lc and not has_class)
   if may_lead_class or volume_words.any(each => each.bytes == word) { return rest }
   digits = leading_digits(rest)
   if has_class or digits.size != dewey_class_size or is_spaced_point(rest[digits.size..]) {
@@ -230,7 +223,7 @@ fn add_word(edit key: List<u8>, text: [u8], may_lead_class: Bool, has_class: Boo
   // The 599 of J q599 is a class, though it looks like the Cutter number in B L599. Since classes
   // are all of one size, they sort just as well as one long decimal, with the point left out.
   (decimals, after) = split_decimals(rest[digits.size..], is_class: true)
-  prove decimals == filing.read_number(rest, true).part.decimals
+  prove decimals == filing.read_number(rest, is_class: true).part.decimals
   prove reading.part == Part { letters: word, whole: [], decimals: digits + decimals }
   add_decimal(edit key, digits + decimals)
   after

@@ -1,7 +1,7 @@
 // Call numbers of both schemes, in all the ways that NOTES.md lets a catalog write them. Each is
 // built from its values, so where it belongs is known without reading any text.
+import ./filing { Scheme }
 import ./model { Digits }
-import ./sort_key { Scheme }
 
 // A part's letters (a number has none), its whole number, and its decimals in thousandths.
 pub type Place = List<(Text, Int, Int)>

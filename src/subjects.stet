@@ -3,9 +3,9 @@ import ./call_number { CallNumber }
 import ./catalog { Book, Catalog, Section, Span }
 import ./classed { Classed, holds_unprefixed }
 import ./collection { admits_later_starts }
-import ./filing
+import ./filing { Scheme }
 import ./range { Range }
-import ./sort_key { Scheme, ends_with_word, key_of }
+import ./sort_key { ends_with_word, key_of }
 
 part proofs/widths
 

@@ -1,7 +1,7 @@
 // What the command prints in the terminal, for staff to check before they use any paper.
 import unicode
+import ./filing { Scheme }
 import ./layout { Bay, Layout, Strays, bay_before }
-import ./sort_key { Scheme }
 import ./status { UnknownStatuses }
 import ./subjects { Subjects }
 

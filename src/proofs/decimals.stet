@@ -31,18 +31,18 @@ pub proof fn classes_sort_as_decimals(
 
   claim key_of(a, scheme) < key_of(b, scheme)
 
-  is_lc = scheme == :lc
+  start = Context.at_start(scheme)
   (rest_a, rest_b) =
     (whole + "." + pair.smaller + pair.ends.0, whole + "." + pair.larger + pair.ends.1)
-  divides_before_number(lead, rest_a, is_lc, true, :space)
-  divides_before_number(lead, rest_b, is_lc, true, :space)
+  divides_before_number(lead, rest_a, start)
+  divides_before_number(lead, rest_b, start)
   reads_class(whole, pair.smaller, pair.ends.0)
   reads_class(whole, pair.larger, pair.ends.1)  // So the two classes differ only in their decimals.
-  behind = end_of(lead, is_lc, true, :space)
+  context = context_of_number(lead, start)
   skips_shared_parts(
-    filing.parts_of(lead, is_lc),
-    parts_from(rest_a, is_lc, false, false, behind),
-    parts_from(rest_b, is_lc, false, false, behind),
+    filing.parts_of(lead, scheme),
+    parts_from(rest_a, context),
+    parts_from(rest_b, context),
   )
   sorts_by_parts(a, b, scheme)
 }
@@ -65,15 +65,16 @@ pub proof fn joined_classes_sort_as_decimals(
 
   rest_a = letters + whole + "." + pair.smaller + pair.ends.0
   rest_b = letters + whole + "." + pair.larger + pair.ends.1
-  divides_before_word(lead, rest_a, false, true, false, :space)
-  divides_before_word(lead, rest_b, false, true, false, :space)
+  divides_before_word(lead, rest_a, Context.at_start(:dewey))
+  divides_before_word(lead, rest_b, Context.at_start(:dewey))
   reads_joined_class(letters, whole, pair.smaller, pair.ends.0)
   reads_joined_class(letters, whole, pair.larger, pair.ends.1)
   skips_shared_digits(whole, pair.smaller, pair.larger)
+  context = Context { scheme: :dewey, stage: :before_class, behind: :other }
   skips_shared_parts(
-    filing.parts_of(lead, false),
-    parts_from(rest_a, false, false, false, :other),
-    parts_from(rest_b, false, false, false, :other),
+    filing.parts_of(lead, :dewey),
+    parts_from(rest_a, context),
+    parts_from(rest_b, context),
   )
   sorts_by_parts(a, b, :dewey)
 }
@@ -97,26 +98,24 @@ pub proof fn cutters_sort_as_decimals(
 
   claim key_of(a, scheme) < key_of(b, scheme)
 
-  is_lc = scheme == :lc
+  start = Context.at_start(scheme)
   (rest_a, rest_b) = (letters + pair.smaller + pair.ends.0, letters + pair.larger + pair.ends.1)
   prove fold(a).bytes == lead + rest_a and fold(b).bytes == lead + rest_b
-  divides_before_word(lead, rest_a, is_lc, true, false, :space)
-  divides_before_word(lead, rest_b, is_lc, true, false, :space)
-  (class_a, class_b) = (
-    reads_class_in(lead + rest_a, lead.size, is_lc),
-    reads_class_in(lead + rest_b, lead.size, is_lc),
-  )
-  if is_lc {
+  divides_before_word(lead, rest_a, start)
+  divides_before_word(lead, rest_b, start)
+  (context_a, context_b) =
+    (context_of_word(lead, rest_a, start), context_of_word(lead, rest_b, start))
+  if scheme == :lc {
     finds_lc_class(lead + rest_a, lead.size)
     finds_lc_class(lead + rest_b, lead.size)
   }
 
-  reads_cutter(letters, pair.smaller, pair.ends.0, class_a)
-  reads_cutter(letters, pair.larger, pair.ends.1, class_b)
+  reads_cutter(letters, pair.smaller, pair.ends.0, context_a)
+  reads_cutter(letters, pair.larger, pair.ends.1, context_b)
   skips_shared_parts(
-    filing.parts_of(lead, is_lc),
-    parts_from(rest_a, is_lc, false, class_a, :other),
-    parts_from(rest_b, is_lc, false, class_b, :other),
+    filing.parts_of(lead, scheme),
+    parts_from(rest_a, context_a),
+    parts_from(rest_b, context_b),
   )
   sorts_by_parts(a, b, scheme)
 }
@@ -124,7 +123,7 @@ pub proof fn cutters_sort_as_decimals(
 // Whether a call number's class begins in its first `size` bytes. With Library of Congress numbers,
 // any digits will do that aren't a prefix's.
 spec fn has_class_in(text: [u8], size: Int, scheme: Scheme) -> Bool {
-  if scheme == :dewey { return reads_class_in(text, size, false) }
+  if scheme == :dewey { return has_class_after(text, size, Context.at_start(:dewey)) }
   any at in 0..size { opens_lc_class(text, at, :space) }
 }
 
@@ -140,49 +139,52 @@ spec fn opens_lc_class(text: [u8], at: Int, behind: Behind) -> Bool {
 
 proof fn finds_lc_class(text: [u8], size: Int) {
   require has_class_in(text, size, :lc)
-  claim reads_class_in(text, size, true)
+
+  spec start = Context.at_start(:lc)
+  claim has_class_after(text, size, start)
 
   prove every at in 0..size {
-    if opens_lc_class(text, at, :space) { reads_class_in(text, size, true) }
+    if opens_lc_class(text, at, :space) { has_class_after(text, size, start) }
   } by {
-    if opens_lc_class(text, at, :space) { reaches_lc_class(text, size, at, true, :space) }
+    if opens_lc_class(text, at, :space) { reaches_lc_class(text, size, at, start) }
   }
 }
 
-proof fn reaches_lc_class(text: [u8], size: Int, at: Int, is_first: Bool, behind: Behind) {
-  require at < size, opens_lc_class(text, at, behind), behind != :first_dewey_word
+proof fn reaches_lc_class(text: [u8], size: Int, at: Int, context: Context) {
+  require context.scheme == :lc, not context.has_class(), context.behind != :first_dewey_word
+  require at < size, opens_lc_class(text, at, context.behind)
   decreases text.size
 
-  claim has_class_after(text, size, true, is_first, false, behind)
+  claim has_class_after(text, size, context)
 
   if filing.is_digit(text[0]) {
-    if not filing.is_prefix_number(text, behind) { return }
+    if not filing.is_prefix_number(text, context.behind) { return }
     taken = filing.digits_in(text)
-    prove filing.point_in(text[taken..], true) == 0
-    prove filing.read_number(text, true).size == taken
-    reaches_lc_class(text[taken..], size - taken, at - taken, false, :other)
+    prove filing.point_in(text[taken..], is_class: true) == 0
+    prove filing.read_number(text, is_class: true).size == taken
+    reaches_lc_class(text[taken..], size - taken, at - taken, context.after_number(text))
   } else if filing.is_letter(text[0]) {
     taken = filing.letters_in(text)
-    reaches_lc_class(text[taken..], size - taken, at - taken, false, :other)
+    reaches_lc_class(text[taken..], size - taken, at - taken, context.after_word())
   } else {
-    reaches_lc_class(text[1..], size - 1, at - 1, is_first, filing.as_gap(text[0]))
+    reaches_lc_class(text[1..], size - 1, at - 1, context.after_gap(text[0]))
   }
 }
 
 // Three digits that go on past a point with no space after it, as in 599.7 but not 699. 2019.
 spec fn is_like_class(digits: [u8], end: [u8]) -> Bool {
-  size = filing.point_in(end, true)
+  size = filing.point_in(end, is_class: true)
   digits.size == 3 and size > 0 and every at in filing.spacers_in(end)..size { end[at] != ' ' }
 }
 
 proof fn reads_class(whole: [u8], decimals: [u8], end: [u8]) {
   require whole.size > 0, are_digits(whole), are_decimals(decimals, end)
-  claim filing.read_number(whole + "." + decimals + end, true).part
+  claim filing.read_number(whole + "." + decimals + end, is_class: true).part
     == Part { letters: [], whole, decimals }
 
   text = whole + "." + decimals + end
   prove filing.digits_in(text) == whole.size
-  prove filing.point_in(text[whole.size..], true) == 1
+  prove filing.point_in(text[whole.size..], is_class: true) == 1
   prove text[whole.size + 1..] == decimals + end
   prove filing.class_decimals_in(decimals + end) == decimals.size
 }
@@ -191,7 +193,7 @@ proof fn reads_joined_class(letters: [u8], whole: [u8], decimals: [u8], end: [u8
   require are_letters(letters), not filing.counts_volumes(letters)
   require whole.size == 3, are_digits(whole), are_decimals(decimals, end)
 
-  claim filing.read_word(letters + whole + "." + decimals + end, false, false).part
+  claim filing.read_word(letters + whole + "." + decimals + end, :dewey, :before_class).part
     == Part { letters, whole: [], decimals: whole + decimals }
 
   text = letters + whole + "." + decimals + end
@@ -199,11 +201,14 @@ proof fn reads_joined_class(letters: [u8], whole: [u8], decimals: [u8], end: [u8
   reads_class(whole, decimals, end)
 }
 
-proof fn reads_cutter(letters: [u8], decimals: [u8], end: [u8], has_class: Bool) {
+proof fn reads_cutter(letters: [u8], decimals: [u8], end: [u8], context: Context) {
   require are_letters(letters), not filing.counts_volumes(letters), are_decimals(decimals, end)
-  require has_class or not is_like_class(decimals, end)
+  require context.has_class()
+    or (context.scheme == :dewey
+      and context.stage == :before_class
+      and not is_like_class(decimals, end))
 
-  claim filing.read_word(letters + decimals + end, false, has_class).part
+  claim filing.read_word(letters + decimals + end, context.scheme, context.stage).part
     == Part { letters, whole: [], decimals }
 }
 

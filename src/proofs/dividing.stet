@@ -18,121 +18,90 @@ proof fn skips_shared_parts(shared: [Part], a: [Part], b: [Part]) {
 }
 
 // What leads up to the first number has the same parts as it would by itself.
-proof fn divides_before_number(
-  lead: [u8],
-  rest: [u8],
-  is_lc: Bool,
-  is_first: Bool,
-  behind: Behind,
-) {
-  require not has_digit(lead), rest.size > 0, filing.is_digit(rest[0])
-  require is_lc or (is_first and are_letters(lead)) or not ends_with_letter(lead)
+proof fn divides_before_number(lead: [u8], rest: [u8], context: Context) {
+  require not context.has_class(), not has_digit(lead), rest.size > 0, filing.is_digit(rest[0])
+  require context.scheme == :lc
+    or (context.stage == :first_part and are_letters(lead))
+    or not ends_with_letter(lead)
   decreases lead.size
 
-  claim parts_from(lead + rest, is_lc, is_first, false, behind)
-    == parts_from(lead, is_lc, is_first, false, behind)
-      + parts_from(rest, is_lc, false, false, end_of(lead, is_lc, is_first, behind))
+  claim parts_from(lead + rest, context)
+    == parts_from(lead, context) + parts_from(rest, context_of_number(lead, context))
 
   if lead.size == 0 { return }
   if filing.is_letter(lead[0]) {
-    word = filing.read_word(lead, is_first or is_lc, false)
-    prove filing.read_word(lead + rest, is_first or is_lc, false) == word
+    word = filing.read_word(lead, context.scheme, context.stage)
+    prove filing.read_word(lead + rest, context.scheme, context.stage) == word
     prove word.size == filing.letters_in(lead)
     prove (lead + rest)[word.size..] == lead[word.size..] + rest
-    prove end_of(lead[word.size..], is_lc, false, filing.as_word(is_lc, is_first))
-      == end_of(lead, is_lc, is_first, behind)
-    divides_before_number(lead[word.size..], rest, is_lc, false, filing.as_word(is_lc, is_first))
+    prove end_of(lead[word.size..], context.after_word()) == end_of(lead, context)
+    divides_before_number(lead[word.size..], rest, context.after_word())
   } else {
-    divides_before_number(lead[1..], rest, is_lc, is_first, filing.as_gap(lead[0]))
+    divides_before_number(lead[1..], rest, context.after_gap(lead[0]))
   }
 }
 
-// What's behind the number that follows such a lead.
-spec fn end_of(lead: [u8], is_lc: Bool, is_first: Bool, behind: Behind) -> Behind {
-  byte = lead.last() else return behind
-  if filing.is_letter(byte) { filing.as_word(is_lc, is_first) } else { filing.as_gap(byte) }
+// The context of the number that follows such a lead.
+spec fn context_of_number(lead: [u8], context: Context) -> Context {
+  Context { ..context, stage: :before_class, behind: end_of(lead, context) }
 }
 
-// So does what leads up to a Cutter number.
-proof fn divides_before_word(
-  lead: [u8],
-  rest: [u8],
-  is_lc: Bool,
-  is_first: Bool,
-  has_class: Bool,
-  behind: Behind,
-) {
+spec fn end_of(lead: [u8], context: Context) -> Behind {
+  byte = lead.last() else return context.behind
+  if filing.is_letter(byte) { context.after_word().behind } else { filing.as_gap(byte) }
+}
+
+// What leads up to a later word has the same parts as it would by itself.
+proof fn divides_before_word(lead: [u8], rest: [u8], context: Context) {
   require not ends_with_letter(lead), rest.size > 0, filing.is_letter(rest[0])
-  require not is_first or (not has_class and has_part(lead))
+  require context.stage != :first_part or has_part(lead)
   decreases lead.size
 
-  spec has_class_then = has_class_after(lead + rest, lead.size, is_lc, is_first, has_class, behind)
-  claim parts_from(lead + rest, is_lc, is_first, has_class, behind)
-    == parts_from(lead, is_lc, is_first, has_class, behind)
-      + parts_from(rest, is_lc, false, has_class_then, :other)
+  claim parts_from(lead + rest, context)
+    == parts_from(lead, context) + parts_from(rest, context_of_word(lead, rest, context))
 
   if lead.size == 0 { return }
   if filing.is_digit(lead[0]) {
-    number = filing.read_number(lead, not has_class)
-    number_stops_at_word(lead, rest, not has_class)
-    prefix_stops_at_word(lead, rest, not has_class, behind)
+    is_class = not context.has_class()
+    number = filing.read_number(lead, is_class)
+    number_stops_at_word(lead, rest, is_class)
+    prefix_stops_at_word(lead, rest, is_class, context.behind)
     prove (lead + rest)[number.size..] == lead[number.size..] + rest
-    has_class_now = has_class or not filing.is_prefix_number(lead + rest, behind)
-    divides_before_word(lead[number.size..], rest, is_lc, false, has_class_now, :other)
+    divides_before_word(lead[number.size..], rest, context.after_number(lead + rest))
   } else if filing.is_letter(lead[0]) {
-    may_lead_class = is_first or (is_lc and not has_class)
-    word = filing.read_word(lead, may_lead_class, has_class)
-    word_stops_at_word(lead, rest, may_lead_class, has_class)
+    word = filing.read_word(lead, context.scheme, context.stage)
+    word_stops_at_word(lead, rest, context.scheme, context.stage)
     prove (lead + rest)[word.size..] == lead[word.size..] + rest
-    divides_before_word(
-      lead[word.size..],
-      rest,
-      is_lc,
-      false,
-      has_class,
-      filing.as_word(is_lc, is_first),
-    )
+    divides_before_word(lead[word.size..], rest, context.after_word())
   } else {
     prove (lead + rest)[1..] == lead[1..] + rest
-    divides_before_word(lead[1..], rest, is_lc, is_first, has_class, filing.as_gap(lead[0]))
+    divides_before_word(lead[1..], rest, context.after_gap(lead[0]))
   }
 }
 
-spec fn reads_class_in(text: [u8], size: Int, is_lc: Bool) -> Bool {
-  has_class_after(text, size, is_lc, true, false, :space)
+// The context of the word that follows such a lead. What's just behind a word doesn't matter.
+spec fn context_of_word(lead: [u8], rest: [u8], context: Context) -> Context {
+  has_class = has_class_after(lead + rest, lead.size, context)
+  Context { ..context, stage: if has_class { :after_class } else { :before_class }, behind: :other }
 }
 
-// What `parts_from` has for `has_class`, once it has read `size` bytes.
-spec fn has_class_after(
-  text: [u8],
-  size: Int,
-  is_lc: Bool,
-  is_first: Bool,
-  has_class: Bool,
-  behind: Behind,
-) -> Bool {
+// Whether `parts_from` has come to the class, once it has read `size` bytes.
+spec fn has_class_after(text: [u8], size: Int, context: Context) -> Bool {
   decreases text.size
 
-  claim if has_class { result }
-  claim if 0 <= size <= text.size and not has_digit(text[..size]) { result == has_class }
+  claim if context.has_class() { result }
+  claim if 0 <= size <= text.size and not has_digit(text[..size]) { result == context.has_class() }
 
-  if size <= 0 or text.size == 0 { return has_class }
+  if size <= 0 or text.size == 0 { return context.has_class() }
   if filing.is_digit(text[0]) {
-    if has_class or not filing.is_prefix_number(text, behind) { return true }
-    taken = filing.read_number(text, true).size
-    has_class_after(text[taken..], size - taken, is_lc, false, false, :other)
+    if context.after_number(text).has_class() { return true }
+    taken = filing.read_number(text, is_class: true).size
+    has_class_after(text[taken..], size - taken, context.after_number(text))
   } else if filing.is_letter(text[0]) {
-    taken = filing.read_word(text, is_first or (is_lc and not has_class), has_class).size
-    has_class_after(
-      text[taken..],
-      size - taken,
-      is_lc,
-      false,
-      has_class,
-      filing.as_word(is_lc, is_first),
-    )
+    taken = filing.read_word(text, context.scheme, context.stage).size
+    has_class_after(text[taken..], size - taken, context.after_word())
   } else {
-    has_class_after(text[1..], size - 1, is_lc, is_first, has_class, filing.as_gap(text[0]))
+    has_class_after(text[1..], size - 1, context.after_gap(text[0]))
   }
 }
 
@@ -144,16 +113,15 @@ proof fn prefix_stops_at_word(lead: [u8], rest: [u8], is_class: Bool, behind: Be
     or filing.is_prefix_number(lead + rest, behind) == filing.is_prefix_number(lead, behind)
 
   digits = filing.digits_in(lead)
-  point_stops_at_word(lead[digits..], rest, true)
+  point_stops_at_word(lead[digits..], rest, is_class: true)
 }
 
-proof fn word_stops_at_word(lead: [u8], rest: [u8], may_lead_class: Bool, has_class: Bool) {
+proof fn word_stops_at_word(lead: [u8], rest: [u8], scheme: Scheme, stage: Stage) {
   require lead.size > 0, not ends_with_letter(lead), rest.size > 0, filing.is_letter(rest[0])
-  claim filing.read_word(lead + rest, may_lead_class, has_class)
-    == filing.read_word(lead, may_lead_class, has_class)
+  claim filing.read_word(lead + rest, scheme, stage) == filing.read_word(lead, scheme, stage)
 
   letters = filing.letters_in(lead)
-  number_stops_at_word(lead[letters..], rest, true)
+  number_stops_at_word(lead[letters..], rest, is_class: true)
 }
 
 proof fn number_stops_at_word(lead: [u8], rest: [u8], is_class: Bool) {

@@ -18,16 +18,13 @@ pub proof fn prefixes_file_like_cd(
   claim (key_of(books.0, scheme) < key_of(books.1, scheme))
     == (key_of(discs.0, scheme) < key_of(discs.1, scheme))
 
-  is_lc = scheme == :lc
   reads_prefix(prefix, rest_a, scheme)
   reads_prefix(prefix, rest_b, scheme)  // So each book is read on from where CD would leave it.
-  reads_word("CD", rest_a, is_lc, true, :space)
-  reads_word("CD", rest_b, is_lc, true, :space)
-  (after_a, after_b) = (
-    parts_from(rest_a, is_lc, false, false, :space),
-    parts_from(rest_b, is_lc, false, false, :space),
-  )
-  skips_shared_parts(prefix.parts(is_lc), after_a, after_b)
+  reads_word("CD", rest_a, Context.at_start(scheme))
+  reads_word("CD", rest_b, Context.at_start(scheme))
+  (after_a, after_b) =
+    (parts_from(rest_a, after_prefix(scheme)), parts_from(rest_b, after_prefix(scheme)))
+  skips_shared_parts(prefix.parts(scheme), after_a, after_b)
   skips_shared_parts([word_part("CD")], after_a, after_b)
   sorts_by_parts(books.0, books.1, scheme)
   sorts_by_parts(discs.0, discs.1, scheme)
@@ -53,48 +50,52 @@ spec fn DigitPrefix.may_lead(self, rest: [u8], scheme: Scheme) -> Bool {
     }
 }
 
-spec fn DigitPrefix.parts(self, is_lc: Bool) -> [Part] {
+spec fn DigitPrefix.parts(self, scheme: Scheme) -> [Part] {
   number = Part { letters: [], whole: @digits, decimals: [] }
-  filing.parts_of(@lead, is_lc)
+  filing.parts_of(@lead, scheme)
     + [number]
     + if @letters.size == 0 { [] } else { [word_part(@letters)] }
 }
 
 spec fn word_part(letters: [u8]) -> Part { Part { letters, whole: [], decimals: [] } }
 
+// The context after a prefix and its space.
+spec fn after_prefix(scheme: Scheme) -> Context {
+  Context { scheme, stage: :before_class, behind: :space }
+}
+
 proof fn reads_prefix(prefix: DigitPrefix, rest: [u8], scheme: Scheme) {
   require prefix.may_lead(rest, scheme)
-  claim filing.parts_of(prefix.text() + " " + rest, scheme == :lc)
-    == prefix.parts(scheme == :lc) + parts_from(rest, scheme == :lc, false, false, :space)
+  claim filing.parts_of(prefix.text() + " " + rest, scheme)
+    == prefix.parts(scheme) + parts_from(rest, after_prefix(scheme))
 
-  is_lc = scheme == :lc
   after = prefix.letters + " " + rest
   text = prefix.digits + after
   prove prefix.text() + " " + rest == prefix.lead + text
-  divides_before_number(prefix.lead, text, is_lc, true, :space)
-  behind = end_of(prefix.lead, is_lc, true, :space)
+  divides_before_number(prefix.lead, text, Context.at_start(scheme))
+  context = context_of_number(prefix.lead, Context.at_start(scheme))
   prove filing.digits_in(text) == prefix.digits.size
   prove text[prefix.digits.size..] == after
   prove filing.letters_in(after) == prefix.letters.size
-  prove filing.point_in(after, true) == 0
-  prove filing.is_prefix_number(text, behind)
+  prove filing.point_in(after, is_class: true) == 0
+  prove filing.is_prefix_number(text, context.behind)
   number = Part { letters: [], whole: prefix.digits, decimals: [] }
-  prove filing.read_number(text, true) == filing.Reading { part: number, size: prefix.digits.size }
-  prove parts_from(text, is_lc, false, false, behind)
-    == [number] + parts_from(after, is_lc, false, false, :other)
+  prove filing.read_number(text, is_class: true)
+    == filing.Reading { part: number, size: prefix.digits.size }
+  prove parts_from(text, context) == [number] + parts_from(after, context.after_number(text))
   if prefix.letters.size > 0 {
-    reads_word(prefix.letters, rest, is_lc, false, :other)
+    reads_word(prefix.letters, rest, context.after_number(text))
   } else {
     prove after[1..] == rest
   }
 }
 
-proof fn reads_word(letters: [u8], rest: [u8], is_lc: Bool, is_first: Bool, behind: Behind) {
-  require letters.size > 0, are_letters(letters)
-  claim parts_from(letters + " " + rest, is_lc, is_first, false, behind)
-    == [word_part(letters)] + parts_from(rest, is_lc, false, false, :space)
+proof fn reads_word(letters: [u8], rest: [u8], context: Context) {
+  require letters.size > 0, are_letters(letters), not context.has_class()
+  claim parts_from(letters + " " + rest, context)
+    == [word_part(letters)] + parts_from(rest, after_prefix(context.scheme))
 
   text = letters + " " + rest
-  prove filing.read_word(text, is_first or is_lc, false)
+  prove filing.read_word(text, context.scheme, context.stage)
     == filing.Reading { part: word_part(letters), size: letters.size }
 }

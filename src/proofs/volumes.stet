@@ -21,24 +21,19 @@ pub proof fn volumes_sort_by_value(
 
   claim key_of(a, scheme) < key_of(b, scheme)
 
-  is_lc = scheme == :lc
+  start = Context.at_start(scheme)
   rest_a = word + gap + pair.smaller + pair.ends.0
   rest_b = word + gap + pair.larger + pair.ends.1
-  divides_before_word(lead, rest_a, is_lc, true, false, :space)
-  divides_before_word(lead, rest_b, is_lc, true, false, :space)
-  (class_a, class_b) = (
-    reads_class_in(lead + rest_a, lead.size, is_lc),
-    reads_class_in(lead + rest_b, lead.size, is_lc),
-  )
-  reads_volume(word, gap, pair.smaller, pair.ends.0, is_lc, class_a)
-  reads_volume(word, gap, pair.larger, pair.ends.1, is_lc, class_b)
-  (after_a, after_b) = (
-    parts_from(rest_a, is_lc, false, class_a, :other),
-    parts_from(rest_b, is_lc, false, class_b, :other),
-  )
+  divides_before_word(lead, rest_a, start)
+  divides_before_word(lead, rest_b, start)
+  (context_a, context_b) =
+    (context_of_word(lead, rest_a, start), context_of_word(lead, rest_b, start))
+  reads_volume(word, gap, pair.smaller, pair.ends.0, context_a)
+  reads_volume(word, gap, pair.larger, pair.ends.1, context_b)
+  (after_a, after_b) = (parts_from(rest_a, context_a), parts_from(rest_b, context_b))
   prove filing.files_before(after_a[1..], after_b[1..])
   prove filing.files_before(after_a, after_b)
-  skips_shared_parts(filing.parts_of(lead, is_lc), after_a, after_b)
+  skips_shared_parts(filing.parts_of(lead, scheme), after_a, after_b)
   sorts_by_parts(a, b, scheme)
 }
 
@@ -57,38 +52,29 @@ spec fn is_whole(digits: [u8], end: [u8]) -> Bool {
   digits.size > 0 and are_digits(digits) and (end.size == 0 or not filing.is_digit(end[0]))
 }
 
-proof fn reads_volume(
-  word: [u8],
-  gap: [u8],
-  digits: [u8],
-  end: [u8],
-  is_lc: Bool,
-  has_class: Bool,
-) {
-  require is_volume_label(word, gap), is_whole(digits, end)
+proof fn reads_volume(word: [u8], gap: [u8], digits: [u8], end: [u8], context: Context) {
+  require is_volume_label(word, gap), is_whole(digits, end), context.stage != :first_part
 
-  spec parts = parts_from(word + gap + digits + end, is_lc, false, has_class, :other)
+  spec parts = parts_from(word + gap + digits + end, context)
   claim parts.size >= 2 and parts[0] == Part { letters: word, whole: [], decimals: [] }
   claim parts[1].letters.size == 0 and parts[1].whole == digits
 
   text = word + gap + digits + end
   prove filing.letters_in(text) == word.size
   prove text[word.size..] == gap + (digits + end)
-  prove filing.read_word(text, is_lc and not has_class, has_class)
+  prove filing.read_word(text, context.scheme, context.stage)
     == filing.Reading { part: Part { letters: word, whole: [], decimals: [] }, size: word.size }
-  skips_gap(gap, digits + end, is_lc, has_class, :other)
+  skips_gap(gap, digits + end, context.after_word())
   prove filing.digits_in(digits + end) == digits.size
-  prove filing.read_number(digits + end, not has_class).part.whole == digits
+  prove filing.read_number(digits + end, is_class: not context.has_class()).part.whole == digits
 }
 
-proof fn skips_gap(gap: [u8], rest: [u8], is_lc: Bool, has_class: Bool, behind: Behind) {
+proof fn skips_gap(gap: [u8], rest: [u8], context: Context) {
   require every byte in gap { byte == '.' or byte == ' ' }
   decreases gap.size
 
-  claim parts_from(gap + rest, is_lc, false, has_class, behind)
-    == parts_from(rest, is_lc, false, has_class, end_of(gap, is_lc, false, behind))
+  claim parts_from(gap + rest, context)
+    == parts_from(rest, Context { ..context, behind: end_of(gap, context) })
 
-  if gap.size > 0 {
-    skips_gap(gap[1..], rest, is_lc, has_class, filing.as_gap(gap[0]))
-  }
+  if gap.size > 0 { skips_gap(gap[1..], rest, context.after_gap(gap[0])) }
 }
