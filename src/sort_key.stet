@@ -32,13 +32,16 @@ const volume_words: List<Text> = ["BK", "BOOK", "NO", "PT", "VOL"]
 pub fn key_of(text: Str, scheme: Scheme) -> List<u8> {
   claim result == encoded(filing.parts_of(fold(text), scheme))
 
-  read_parts(fold(text), scheme, none).0
+  folded = fold(text)
+  Reader.at_end_of(folded, scheme).key
 }
 
 // The text after the parts that make the first `size` bytes of its key, as `fold` writes it.
 pub fn after_parts(text: Str, size: Size, scheme: Scheme) -> Text {
   folded = fold(text)
-  folded.last_bytes(read_parts(folded, scheme, size).1)
+  var reader = Reader { scheme, rest: folded.bytes }
+  while reader.key.size < size and not reader.rest.is_empty() { reader.advance() }
+  folded.last_bytes(reader.rest.size)
 }
 
 // Whether `head` and `tail` divide three digits that may be a class, like the 599 of J q599.7.
@@ -51,7 +54,7 @@ pub fn splits_joined_class(head: Str, tail: Str, scheme: Scheme) -> Bool {
     and kept + leading_digits(fold(tail).bytes).size == dewey_class_size
     and lead.last() is some(byte)
     and is_letter(byte)
-    and not read_parts(folded, scheme, none).2
+    and not Reader.at_end_of(folded, scheme).has_class()
     and not has_decimals(lead)
 }
 
@@ -64,33 +67,60 @@ fn has_decimals(text: [u8]) -> Bool {
   false
 }
 
-// Reads parts until the key has `enough` bytes. Returns it, how much of the text is left, and
-// whether a number was read as the class.
-fn read_parts(folded: Str, scheme: Scheme, enough: Size?) -> (List<u8>, Size, Bool) {
-  claim if enough is none { result.0 == encoded(filing.parts_of(folded, scheme)) }
+// Reads a folded call number a part at a time. `key` has the parts that come before `rest`.
+type Reader {
+  scheme: Scheme,
+  rest: [u8],
+  key: List<u8> = [],
+  stage: Stage = :first_part,
+  behind: Behind = :space,
+}
 
-  var key = List<u8>(), rest = folded.bytes, stage = Stage.first_part, behind = Behind.space
-  while rest.first() is some(byte) {
-    invariant key + encoded(parts_from(rest, Context { scheme, stage, behind }))
-      == encoded(filing.parts_of(folded, scheme))
+// What the key will be, by the filing rules, once the rest has been read.
+spec fn Reader.final_key(self) -> [u8] {
+  @key + encoded(parts_from(@rest, Context { scheme: @scheme, stage: @stage, behind: @behind }))
+}
 
-    if enough is some(size) and key.size >= size { break }
-    if byte.is_digit() {
-      is_class = stage != :after_class
-      stage = if is_class and is_prefix_number(rest, behind) { :before_class } else { :after_class }
-      rest = add_number(edit key, rest, is_class)
-      behind = :other
-    } else if is_letter(byte) {
-      rest = add_word(edit key, rest, scheme, stage)
-      behind = if stage == :first_part and scheme == :dewey { :first_dewey_word } else { :other }
-      if stage == :first_part { stage = :before_class }
-    } else {
-      behind = if byte == ' ' { :space } else { :other }
-      rest = rest[1..]
-    }
+fn Reader.at_end_of(folded: Str, scheme: Scheme) -> Reader {
+  claim result.key == encoded(filing.parts_of(folded, scheme))
+
+  var reader = Reader { scheme, rest: folded.bytes }
+  while not reader.rest.is_empty() {
+    invariant reader.final_key() == encoded(filing.parts_of(folded, scheme))
+
+    reader.advance()
   }
 
-  (key, rest.size, stage == :after_class)
+  reader
+}
+
+fn Reader.has_class(self) -> Bool { @stage == :after_class }
+
+// Reads the next part, or else skips a byte between two parts.
+fn Reader.advance(edit self) {
+  require not @rest.is_empty()
+  claim @final_key() == (old self).final_key()
+
+  byte = @rest[0]
+  if byte.is_digit() {
+    is_class = not @has_class()
+    @stage = if is_class and is_prefix_number(@rest, @behind) {
+      :before_class
+    } else {
+      :after_class
+    }
+
+    @rest = add_number(edit @key, @rest, is_class)
+    @behind = :other
+  } else if is_letter(byte) {
+    is_first = @stage == :first_part
+    @rest = add_word(edit @key, @rest, @scheme, @stage)
+    @behind = if is_first and @scheme == :dewey { :first_dewey_word } else { :other }
+    if is_first { @stage = :before_class }
+  } else {
+    @rest = @rest[1..]
+    @behind = if byte == ' ' { :space } else { :other }
+  }
 }
 
 // Call numbers sort by their parts: whole numbers by their value, and decimals as decimals.
