@@ -1,9 +1,9 @@
 // What each of the staff's files has to hold.
+import ./bay { Bay, bay_before, collections_without_bays }
 import ./call_number { CallNumber }
-import ./catalog { Book, Catalog }
+import ./catalog { Book, Catalog, First }
 import ./collection { Collection, Collections, Prefix }
 import ./filing { Scheme }
-import ./layout { Bay }
 import ./range { Range }
 import ./sheet { BadRow, Columns, Mistake, Mistakes, Row }
 import ./status { Status, UnknownStatuses }
@@ -86,9 +86,9 @@ pub fn read_bays(text: Str, scheme: Scheme, catalog: Catalog) -> List<Bay> {
     if not catalog.has(first) { fail uncataloged(first, catalog) }
 
     // Even a bay that's out of order is kept, so that one slip isn't blamed on all the later rows.
-    bays.push(Bay { aisle, name, first, collection })
-    if layout.bay_before(bays, bays.size - 1) is some(above) {
-      check_order(bays[above].first, first, scope)
+    bays.push(Bay { aisle, name, first: First { number: first, collection } })
+    if bay_before(bays, bays.size - 1) is some(above) {
+      check_order(bays[above].first.number, first, scope)
     }
   })
 
@@ -120,7 +120,7 @@ fn check_order(previous: CallNumber, first: CallNumber, scope: Str) {
 
 // These are mistakes in the collections' file, whose rows are on `lines`.
 pub fn check_collections_have_bays(catalog: Catalog, bays: [Bay], lines: [Int]) {
-  list = layout.collections_without_bays(catalog, bays).map(collection => {
+  list = collections_without_bays(catalog, bays).map(collection => {
     name = catalog.collections.rows[collection].name
     book = catalog.books.first_where(book => book.collection == collection)
       else panic("the collection has books")

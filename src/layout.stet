@@ -1,21 +1,19 @@
 // Which books go in each bay and each aisle.
+import ./bay {
+  Bay, are_listed_in_order, bay_before, collections_without_bays, first_books, stands_in,
+}
 import ./call_number { CallNumber }
 import ./catalog {
   Book, Catalog, First, Section, Span, are_in_order, belongs, belongs_in_one_section,
 }
 import ./guess { guessed_name }
 
-// A bay as the staff describe it. One that's shared is described once for each collection.
-pub data Bay { aisle: Text, name: Text, first: CallNumber, collection: Size = 0 }
-
-fn Bay.shelved_first(self) -> First { First { number: @first, collection: @collection } }
-
 // One collection's bays from `from_bay` up to `to_bay`, which are all in one aisle. A collection
 // has several stretches in an aisle if it leaves and comes back.
 pub data Stretch { aisle: Text, from_bay: Size, to_bay: Size, section: Section }
 
 pub fn Stretch.lists(self, bays: [Bay], at: Int) -> Bool {
-  @from_bay <= at < @to_bay and bays.get(at)?.collection == @section.collection
+  @from_bay <= at < @to_bay and bays.get(at)?.first.collection == @section.collection
 }
 
 // `sections[at]` is what `bays[at]` holds.
@@ -49,8 +47,8 @@ pub type Layout {
   claim every book in @catalog.books {
     every at, section in @sections {
       if section.holds(book.number) {
-        @bays[at].collection == book.collection
-          and @catalog.collections.takes(book.collection, @bays[at].first)
+        @bays[at].first.collection == book.collection
+          and @catalog.collections.takes(book.collection, @bays[at].first.number)
       }
     }
   }
@@ -89,7 +87,7 @@ spec fn is_whole_run(stretch: Stretch, bays: [Bay]) -> Bool {
       if stretch.lists(bays, at) { bays[at].aisle == stretch.aisle }
     })
     and if stretch.to_bay < bays.size {
-      bays[stretch.to_bay].collection == stretch.section.collection
+      bays[stretch.to_bay].first.collection == stretch.section.collection
         and bays[stretch.to_bay].aisle != stretch.aisle
     }
 }
@@ -107,43 +105,12 @@ spec fn is_in_one(book: Book, sections: [Section]) -> Bool {
   }
 }
 
-// The position of the last bay before this one that has the same collection.
-pub fn bay_before(bays: [Bay], at: Size) -> Size? {
-  bays[..at].find_last_where(bay => bay.collection == bays[at].collection)
-}
-
-fn are_listed_in_order(bays: [Bay]) -> Bool {
-  claim result == are_in_order(bays.map(bay => bay.shelved_first()))
-
-  for at, bay in bays {
-    if bay_before(bays, at) is some(previous) and bay.first.key <= bays[previous].first.key {
-      return false
-    }
-  }
-
-  true
-}
-
-// The collections that have books, but nowhere to put them.
-pub fn collections_without_bays(catalog: Catalog, bays: [Bay]) -> List<Size> {
-  claim every book in catalog.books {
-    result.has(book.collection) == every bay in bays { bay.collection != book.collection }
-  }
-
-  claim every collection in result {
-    any book in catalog.books { book.collection == collection }
-  }
-
-  catalog.collections_in(0, catalog.books.size)
-    .filter(collection => not bays.any(bay => bay.collection == collection))
-}
-
 pub fn Layout.of(
   take catalog: Catalog,
   take bays: List<Bay>,
   uses_capitals: Bool = false,
 ) -> Layout {
-  require bays.size > 0, every bay in bays { catalog.has_first(bay.shelved_first()) }
+  require bays.size > 0, every bay in bays { catalog.has_first(bay.first) }
   require are_listed_in_order(bays), collections_without_bays(catalog, bays).is_empty()
 
   claim result.catalog == old catalog and result.bays == old bays
@@ -159,8 +126,12 @@ pub fn Layout.of(
     every book in result.catalog.books {
       every at in 1..result.bays.size {
         if stands_in(result.bays, at - 1, book) {
-          result.sections[at].holds(book.number)
-            == opens_with(result.catalog, result.bays[at - 1].first, result.bays[at].first, book)
+          result.sections[at].holds(book.number) == opens_with(
+            result.catalog,
+            result.bays[at - 1].first.number,
+            result.bays[at].first.number,
+            book,
+          )
         }
       }
     }
@@ -195,10 +166,6 @@ proof fn is_in_one_stretch(book: Book, stretches: [Stretch], bays: [Bay], firsts
   claim is_in_one(book, stretches.map(each => each.section))
 }
 
-spec fn stands_in(bays: [Bay], at: Int, book: Book) -> Bool {
-  belongs(book, bays.map(bay => bay.shelved_first()), at)
-}
-
 // A book that's on the shelves goes in the bay where it stands. So does a loan, unless collections
 // are guessed and it's moved to the start of the next bay.
 spec fn may_go_in(catalog: Catalog, bays: [Bay], at: Int, book: Book) -> Bool {
@@ -208,11 +175,11 @@ spec fn may_go_in(catalog: Catalog, bays: [Bay], at: Int, book: Book) -> Bool {
 
 // What each bay's section begins with.
 fn firsts_of(catalog: Catalog, bays: [Bay]) -> List<First> {
-  proved require every bay in bays { catalog.has_first(bay.shelved_first()) }
-  proved require are_in_order(bays.map(bay => bay.shelved_first()))
+  proved require every bay in bays { catalog.has_first(bay.first) }
+  proved require are_in_order(first_books(bays))
 
   claim result.size == bays.size and are_in_order(result)
-  claim every at, bay in bays { result[at].collection == bay.collection }
+  claim every at, bay in bays { result[at].collection == bay.first.collection }
   claim every book in catalog.books {
     every at in 0..bays.size {
       if belongs(book, result, at) { may_go_in(catalog, bays, at, book) }
@@ -223,29 +190,30 @@ fn firsts_of(catalog: Catalog, bays: [Bay]) -> List<First> {
     every book in catalog.books {
       every at in 1..bays.size {
         if stands_in(bays, at - 1, book) {
-          belongs(book, result, at) == opens_with(catalog, bays[at - 1].first, bays[at].first, book)
+          belongs(book, result, at)
+            == opens_with(catalog, bays[at - 1].first.number, bays[at].first.number, book)
         }
       }
     }
   }
 
-  if catalog.collections.are_listed { return bays.map(bay => bay.shelved_first()) }
+  if catalog.collections.are_listed { return bays.map(bay => copy bay.first) }
 
   // From here on there's just one collection, so a book's bay depends on only two first books.
   prove every book in catalog.books { book.collection == 0 }
-  prove every bay in bays { bay.collection == 0 }
-  firsts =
-    firsts_with_loans(catalog, bays.map(bay => copy bay.first)).map(number => First { number })
+  prove every bay in bays { bay.first.collection == 0 }
+  firsts = firsts_with_loans(catalog, bays.map(bay => copy bay.first.number))
+    .map(number => First { number })
   prove every at, first in firsts {
-    first.collection == 0 and first.number.key <= bays[at].first.key
+    first.collection == 0 and first.number.key <= bays[at].first.number.key
   }
 
   prove every at in 1..bays.size {
-    adds_only_loans(catalog, bays[at - 1].first, bays[at].first, firsts[at].number)
+    adds_only_loans(catalog, bays[at - 1].first.number, bays[at].first.number, firsts[at].number)
   }
 
   prove every at in 1..bays.size {
-    adds_opening_loans(catalog, bays[at - 1].first, bays[at].first, firsts[at].number)
+    adds_opening_loans(catalog, bays[at - 1].first.number, bays[at].first.number, firsts[at].number)
   }
 
   prove are_in_order(firsts)
@@ -260,8 +228,8 @@ fn firsts_of(catalog: Catalog, bays: [Bay]) -> List<First> {
   prove every book in catalog.books {
     every at in 0..bays.size {
       stands_in(bays, at, book)
-        == ((at == 0 or bays[at].first.key <= book.number.key)
-          and (at == bays.size - 1 or book.number.key < bays[at + 1].first.key))
+        == ((at == 0 or bays[at].first.number.key <= book.number.key)
+          and (at == bays.size - 1 or book.number.key < bays[at + 1].first.number.key))
     }
   }
 
@@ -367,7 +335,7 @@ pub spec fn opens_with(
 // A stretch gets a range of its own, since it can often be shorter than its bays' ends are.
 fn stretches_of(catalog: Catalog, bays: [Bay], firsts: [First]) -> List<Stretch> {
   require bays.size == firsts.size, every first in firsts { catalog.has_first(first) }
-  require every at, bay in bays { firsts[at].collection == bay.collection }
+  require every at, bay in bays { firsts[at].collection == bay.first.collection }
   proved require are_in_order(firsts)
 
   claim every stretch in result { catalog.agrees_with(stretch.section) }
@@ -390,7 +358,7 @@ fn stretches_of(catalog: Catalog, bays: [Bay], firsts: [First]) -> List<Stretch>
     }
 
     size = bays[from_bay..].find_where(later => {
-      later.collection == bay.collection and later.aisle != bay.aisle
+      later.first.collection == bay.first.collection and later.aisle != bay.aisle
     })
 
     to_bay = if size is some(rows) { from_bay + rows } else { bays.size }
@@ -432,7 +400,7 @@ pub fn Layout.strays_in(self, bay: Size) -> Strays? {
   claim every book in @catalog.books {
     if @is_stray(bay, book)
         or (@shelves_after_first(bay, book)
-          and not book.number.shares_collection(@bays[bay].first)) {
+          and not book.number.shares_collection(@bays[bay].first.number)) {
       result is some(strays) and strays.cover(book.number)
     }
   }
@@ -447,7 +415,7 @@ pub fn Layout.strays_in(self, bay: Size) -> Strays? {
       }
   }
 
-  (opener, section) = (@bays[bay].first, @sections[bay])
+  (opener, section) = (@bays[bay].first.number, @sections[bay])
   held = @catalog.books[section.from..section.to]
   books = held[try held.find_where(book => not book.is_on_loan and opener.key < book.number.key)..]
 
@@ -490,7 +458,7 @@ spec fn Layout.is_stray(self, bay: Size, book: Book) -> Bool {
 // A bay's collection is its first book's, unless that's marked with just the next one's collection.
 spec fn Layout.own_collection(self, bay: Size) -> [u8] {
   if bay >= @bays.size { return [] }
-  first = @bays[bay].first.key
+  first = @bays[bay].first.number.key
   is_name = any next in @catalog.books {
     @is_second_in(bay, next) and guessed_name(next.number.key) == first
   }
@@ -507,7 +475,7 @@ spec fn Layout.is_second_in(self, bay: Int, next: Book) -> Bool {
 spec fn Layout.shelves_after_first(self, bay: Int, book: Book) -> Bool {
   0 <= bay < @bays.size
     and not book.is_on_loan
-    and @bays[bay].first.key < book.number.key
+    and @bays[bay].first.number.key < book.number.key
     and @sections[bay].range.holds(book.number)
 }
 

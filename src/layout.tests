@@ -1,6 +1,8 @@
 import ./samples { catalog_of, layout_of, listed_catalog, number }
 
-fn bay(aisle: Str, first: Str) -> Bay { Bay { aisle, name: "from {first}", first: number(first) } }
+fn bay(aisle: Str, first: Str) -> Bay {
+  Bay { aisle, name: "from {first}", first: First { number: number(first) } }
+}
 
 fn aisle_ranges(layout: Layout) -> List<Text> {
   layout.stretches.map(stretch => "{stretch.aisle}: {stretch.section}")

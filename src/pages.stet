@@ -98,7 +98,7 @@ pub fn finder(layout: Layout, subjects: Subjects) -> Html {
 fn finder_rows(layout: Layout, subjects: Subjects, collection: Size) -> Html {
   var rows = List<Html>()
   for at, bay in layout.bays {
-    if bay.collection != collection { continue }
+    if bay.first.collection != collection { continue }
     if rows.is_empty() and layout.catalog.collections.name_of(collection) is some(name) {
       rows.push("<tr class='collection'><th colspan='4'>{name}</th></tr>\n")
     }

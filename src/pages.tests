@@ -1,6 +1,6 @@
-import ./layout { Bay }
+import ./bay { Bay }
 import ./range { Range }
-import ./samples { catalog_of, layout_of, listed_catalog, number, visible_lines }
+import ./samples { catalog_of, first_in, layout_of, listed_catalog, number, visible_lines }
 import ./subject_model { Bound, Name, Row }
 import ./subjects { Subject }
 
@@ -11,17 +11,12 @@ fn library() -> (Layout, Subjects) {
     ["641.9 FOX"],
   )
 
-  bays = [
-    ("<1>", "A", "100 ABE"),
-    ("2", "A", "641.52 COX"),
-    ("2", "B", "641.8 DAY"),
-    ("<1>", "B", "REF 030 WOR"),
-  ].map(((aisle, name, first)) => Bay { aisle, name, first: number(first) })
+  bays: List<Str> = ["<1>,A,100 ABE", "2,A,641.52 COX", "2,B,641.8 DAY", "<1>,B,REF 030 WOR"]
   rows = [("900", "History"), ("641", "Food & drink"), ("200", "Religion")].map(((class, name)) => {
     Subject { name, range: Range { start: number(class), end: number(class) } }
   })
 
-  (Layout.of(catalog, bays), Subjects.of(catalog, rows))
+  (layout_of(catalog, bays), Subjects.of(catalog, rows))
 }
 
 test "each aisle has one sign, with its ranges, leading subjects and bays" {
@@ -184,7 +179,7 @@ test "the finder's subjects are the model's" (
   bays = shelves.map(((aisle, held)) => Bay {
     aisle: "{aisle}",
     name: "A",
-    first: number(held[0].text()),
+    first: first_in(catalog, held[0].text()),
   })
 
   subjects = Subjects.of(catalog, rows.map(row => Subject {

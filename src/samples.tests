@@ -1,8 +1,9 @@
 // Helpers that several modules' tests share.
+import ./bay { Bay }
 import ./call_number { CallNumber }
 import ./catalog { Book, Catalog, First }
 import ./collection { Collection, Collections, Prefix }
-import ./layout { Bay, Layout }
+import ./layout { Layout }
 
 pub fn number(text: Str) -> CallNumber {
   CallNumber.read(text, :dewey) else panic("{text} is a call number")
@@ -42,7 +43,7 @@ pub fn first_in(catalog: Catalog, text: Str) -> First {
 pub fn layout_of(catalog: Catalog, rows: [Str]) -> Layout {
   Layout.of(catalog, rows.map(row => {
     [aisle, name, first] = row.split(',').list() else panic("{row} has three cells")
-    Bay { aisle, name, first: number(first), collection: first_in(catalog, first).collection }
+    Bay { aisle, name, first: first_in(catalog, first) }
   }))
 }
 

@@ -1,7 +1,8 @@
 // What the command prints in the terminal, for staff to check before they use any paper.
 import unicode
+import ./bay { Bay, bay_before }
 import ./filing { Scheme }
-import ./layout { Bay, Layout, Strays, bay_before }
+import ./layout { Layout, Strays }
 import ./status { UnknownStatuses }
 import ./subjects { Subjects }
 
@@ -15,7 +16,7 @@ pub fn of_bays(layout: Layout, subjects: Subjects) -> Text {
     rows.push([
       bay.aisle,
       bay.name,
-      layout.catalog.collections.rows[bay.collection].name,
+      layout.catalog.collections.rows[bay.first.collection].name,
       layout.catalog.size_of(section).with_commas(),
       "{layout.lettered(section)}",
       leading,
@@ -47,9 +48,10 @@ pub fn cautions(layout: Layout, scheme: Scheme, unknown: UnknownStatuses?) -> Li
 
   for at, bay in layout.bays {
     if bay_before(layout.bays, at) is not none { continue }
-    earlier = catalog.books[layout.sections[at].from..catalog.count_before(bay.first)]
-    stray = earlier.first_where(book => not book.is_on_loan and book.collection == bay.collection)
-      else continue
+    earlier = catalog.books[layout.sections[at].from..catalog.count_before(bay.first.number)]
+    stray = earlier.first_where(
+      book => not book.is_on_loan and book.collection == bay.first.collection
+    ) else continue
     found.push(
       "{stray.number.text} sorts before the first bay's first book and isn't marked as on loan, "
         + "so that bay's range reaches back to it{whereabouts(layout, bay)}"
@@ -58,10 +60,10 @@ pub fn cautions(layout: Layout, scheme: Scheme, unknown: UnknownStatuses?) -> Li
 
   for at, bay in layout.bays {
     if bay_before(layout.bays, at) is none { continue }
-    shelved = catalog.copies_of(bay.first).count(book => not book.is_on_loan)
+    shelved = catalog.copies_of(bay.first.number).count(book => not book.is_on_loan)
     if shelved > 1 {
       found.push(
-        "check that all {shelved.with_commas()} shelved books marked {bay.first.text} "
+        "check that all {shelved.with_commas()} shelved books marked {bay.first.number.text} "
           + "are in aisle {bay.aisle}, bay {bay.name}"
       )
     }
@@ -89,6 +91,6 @@ fn note_on(strays: Strays, bay: Bay) -> Text {
 
 // Each listed collection has a first bay, so a note has to say which it means.
 fn whereabouts(layout: Layout, bay: Bay) -> Text {
-  name = layout.catalog.collections.name_of(bay.collection) else return ""
+  name = layout.catalog.collections.name_of(bay.first.collection) else return ""
   " ({name}, aisle {bay.aisle}, bay {bay.name})"
 }

@@ -1,5 +1,4 @@
-import ./catalog { Book, Catalog }
-import ./layout { Bay }
+import ./catalog { Book, Catalog, First }
 import ./samples { layout_of, listed_catalog, number }
 
 // These are in shelf order.
@@ -22,7 +21,7 @@ fn stray_notes(books: [Book], firsts: [Text]) -> List<Text> {
   bays = List.filled_by(firsts.size, at => Bay {
     aisle: "{at / 2}",
     name: "{at}",
-    first: number(firsts[at]),
+    first: First { number: number(firsts[at]) },
   })
 
   cautions(Layout.of(Catalog.of(copy books), bays), :dewey, none)
