@@ -47,6 +47,10 @@ pub fn layout_of(catalog: Catalog, rows: [Str]) -> Layout {
   }))
 }
 
+pub fn aisle_ranges(layout: Layout) -> List<Text> {
+  layout.stretches.map(stretch => "{stretch.aisle}: {stretch.section}")
+}
+
 // The lines of a page's body without their tags, or the help on reading a range. A table's cells
 // have bars between them.
 pub fn visible_lines(page: Str) -> List<Text> {
