@@ -4,7 +4,6 @@ import ./call_number { CallNumber }
 import ./catalog {
   Book, Catalog, First, Section, Span, are_in_order, belongs, belongs_in_one_section,
 }
-import ./guess { guessed_name }
 import ./loans { firsts_with_loans, may_go_in, opens_with }
 
 // One collection's bays from `from_bay` up to `to_bay`, which are all in one aisle. A collection
@@ -210,106 +209,6 @@ pub fn Layout.lettered(self, section: Section) -> Section {
   claim result.range.end.key == section.range.end.key
 
   if @uses_capitals { section.in_capitals() } else { section }
-}
-
-// The shelved books after a bay's first that are in other collections. They may well stand in some
-// other bay, since collections needn't be shelved in alphabetical order.
-pub type Strays =
-  | of_one_collection(first: CallNumber)
-  | of_several(first: CallNumber, last: CallNumber)
-
-// Whether staff who do what the note says will find out where this book's collection stands.
-spec fn Strays.cover(self, book: CallNumber) -> Bool {
-  match self {
-    :of_one_collection(first) =>
-      first.key <= book.key and guessed_name(first.key) == guessed_name(book.key)
-    :of_several(first, last) => first.key <= book.key <= last.key
-  }
-}
-
-pub fn Layout.strays_in(self, bay: Size) -> Strays? {
-  require bay < @bays.size
-
-  claim every book in @catalog.books {
-    if @is_stray(bay, book)
-        or (@shelves_after_first(bay, book)
-          and not book.number.shares_collection(@bays[bay].first.number)) {
-      result is some(strays) and strays.cover(book.number)
-    }
-  }
-
-  claim match result {
-    none => true
-    some(:of_one_collection(first)) => @has_stray(bay, first)
-    some(:of_several(first, last)) => @has_stray(bay, first)
-      and @has_stray(bay, last)
-      and any book in @catalog.books {
-        @is_stray(bay, book) and guessed_name(book.number.key) != guessed_name(first.key)
-      }
-  }
-
-  (opener, section) = (@bays[bay].first.number, @sections[bay])
-  held = @catalog.books[section.from..section.to]
-  books = held[try held.find_where(book => not book.is_on_loan and opener.key < book.number.key)..]
-
-  prove every book in @catalog.books {
-    if @shelves_after_first(bay, book) { books.has(book) }
-  }
-
-  prove every book in books {
-    @catalog.books.has(book) and (book.is_on_loan or @shelves_after_first(bay, book))
-  }
-
-  prove @is_second_in(bay, books[0])
-
-  // A bare E may be an author's name or the collection of E SEUSS, so the next book settles which.
-  next = guessed_name(books[0].number.key)
-  own = if next == opener.key { next } else { guessed_name(opener.key) }
-  prove own == @own_collection(bay)
-  first = (try books.first_where(book => is_shelved_outside(book, [own]))).number
-  other = guessed_name(first.key)
-  if not books.any(book => is_shelved_outside(book, [own, other])) {
-    return :of_one_collection(first)
-  }
-
-  last = books.last_where(book => is_shelved_outside(book, [own])) else panic("there's a first")
-  :of_several(first, last.number)
-}
-
-fn is_shelved_outside(book: Book, collections: [[u8]]) -> Bool {
-  not book.is_on_loan and not collections.has(guessed_name(book.number.key))
-}
-
-spec fn Layout.has_stray(self, bay: Size, number: CallNumber) -> Bool {
-  any book in @catalog.books { book.number == number and @is_stray(bay, book) }
-}
-
-spec fn Layout.is_stray(self, bay: Size, book: Book) -> Bool {
-  @shelves_after_first(bay, book) and guessed_name(book.number.key) != @own_collection(bay)
-}
-
-// A bay's collection is its first book's, unless that's marked with just the next one's collection.
-spec fn Layout.own_collection(self, bay: Size) -> [u8] {
-  if bay >= @bays.size { return [] }
-  first = @bays[bay].first.number.key
-  is_name = any next in @catalog.books {
-    @is_second_in(bay, next) and guessed_name(next.number.key) == first
-  }
-
-  if is_name { first } else { guessed_name(first) }
-}
-
-spec fn Layout.is_second_in(self, bay: Int, next: Book) -> Bool {
-  @shelves_after_first(bay, next) and every book in @catalog.books {
-    if @shelves_after_first(bay, book) { next.number.key <= book.number.key }
-  }
-}
-
-spec fn Layout.shelves_after_first(self, bay: Int, book: Book) -> Bool {
-  0 <= bay < @bays.size
-    and not book.is_on_loan
-    and @bays[bay].first.number.key < book.number.key
-    and @sections[bay].range.holds(book.number)
 }
 
 // The aisles that have any of the books in these spans or at these positions in the catalog, in the

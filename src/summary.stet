@@ -2,8 +2,9 @@
 import unicode
 import ./bay { Bay, bay_before }
 import ./filing { Scheme }
-import ./layout { Layout, Strays }
+import ./layout { Layout }
 import ./status { UnknownStatuses }
+import ./strays { Strays, strays_in }
 import ./subjects { Subjects }
 
 pub fn of_bays(layout: Layout, subjects: Subjects) -> Text {
@@ -72,7 +73,7 @@ pub fn cautions(layout: Layout, scheme: Scheme, unknown: UnknownStatuses?) -> Li
   // A Library of Congress number's first word is usually its class, and not a collection.
   if scheme == :dewey and not catalog.collections.are_listed {
     for at, bay in layout.bays {
-      if layout.strays_in(at) is some(strays) { found.push(note_on(strays, bay)) }
+      if strays_in(layout, at) is some(strays) { found.push(note_on(strays, bay)) }
     }
   }
 
