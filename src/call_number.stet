@@ -77,12 +77,6 @@ pub fn CallNumber.first_word(self) -> [u8] { first_word_of(@key, @text, @scheme)
 
 pub fn CallNumber.ends_with_zero(self) -> Bool { fold(@text).ends_with("0") }
 
-// A bare E could be an author's name, but beside E SEUSS it's that collection's.
-pub fn CallNumber.shares_collection(self, other: CallNumber) -> Bool {
-  (own, others) = (guessed_name(@key), guessed_name(other.key))
-  own == others or @key == others or own == other.key
-}
-
 // The first `size` bytes of the text, if this call number can be shortened to them. 641.52 can be
 // shortened to 641.5, but not to 64, which is another number.
 pub fn CallNumber.cut(self, size: Int, kept: Kept = :guessed_name) -> CallNumber? {

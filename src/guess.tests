@@ -20,3 +20,15 @@ test "a call number's collection" {
 
   expect guessed_name(number(text).key) == key_of(name, :dewey)
 }
+
+test "a lone word is a collection's name only beside a book of that collection" {
+  (text, neighbor, name) = each(
+    ("E", "E SEUSS", "E"),
+    ("E", "E", ""),
+    ("E", "FIC ABE", ""),
+    ("E SEUSS", "E", "E"),
+    ("J", "J FIC DAHL", ""),
+  )
+
+  expect guessed_name_beside(number(text).key, number(neighbor).key) == key_of(name, :dewey)
+}

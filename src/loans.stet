@@ -2,6 +2,7 @@
 import ./bay { Bay, first_books, stands_in }
 import ./call_number { CallNumber }
 import ./catalog { Book, Catalog, First, are_in_order, belongs }
+import ./guess { share_guessed_name }
 
 // What each bay will begin with once its loans are back.
 pub fn firsts_with_loans(catalog: Catalog, bays: [Bay]) -> List<First> {
@@ -111,11 +112,11 @@ fn first_with_loans(catalog: Catalog, previous: CallNumber, first: CallNumber) -
   at = earlier.find_last_where(book => {
     not book.is_on_loan
       or book.number.key <= previous.key
-      or not book.number.shares_collection(first)
+      or not share_guessed_name(book.number.key, first.key)
   }) else return first
 
   staying = earlier[at].number
-  if staying.shares_collection(first) { return first }
+  if share_guessed_name(staying.key, first.key) { return first }
   opener = earlier[at..].first_where(book => staying.key < book.number.key) else return first
   opener.number
 }
@@ -159,10 +160,10 @@ pub spec fn opens_with(
 ) -> Bool {
   any other in catalog.books {
     previous.key <= other.number.key < book.number.key
-      and not other.number.shares_collection(first)
+      and not share_guessed_name(other.number.key, first.key)
       and every between in catalog.books {
         if other.number.key < between.number.key < first.key {
-          between.is_on_loan and between.number.shares_collection(first)
+          between.is_on_loan and share_guessed_name(between.number.key, first.key)
         }
       }
   }

@@ -1,7 +1,7 @@
 // Finds where a bay runs into other collections, going by their guessed names.
 import ./call_number { CallNumber }
 import ./catalog { Book }
-import ./guess { guessed_name }
+import ./guess { guessed_name, guessed_name_beside, share_guessed_name }
 import ./layout { Layout }
 
 // The shelved books after a bay's first that are in other collections. They may well stand in some
@@ -23,9 +23,14 @@ pub fn strays_in(layout: Layout, bay: Size) -> Strays? {
   require bay < layout.bays.size
 
   claim every book in layout.catalog.books {
-    if is_stray(layout, bay, book)
-        or (shelves_after_first(layout, bay, book)
-          and not book.number.shares_collection(layout.bays[bay].first.number)) {
+    if is_stray(layout, bay, book) { result is some(strays) and strays.cover(book.number) }
+  }
+
+  // `is_stray` lets the second book settle the bay's name. However that's settled, it mustn't hide
+  // a book that has no name in common with the first.
+  claim every book in layout.catalog.books {
+    if shelves_after_first(layout, bay, book)
+        and not share_guessed_name(book.number.key, layout.bays[bay].first.number.key) {
       result is some(strays) and strays.cover(book.number)
     }
   }
@@ -54,9 +59,7 @@ pub fn strays_in(layout: Layout, bay: Size) -> Strays? {
 
   prove is_second_in(layout, bay, books[0])
 
-  // A bare E may be an author's name or the collection of E SEUSS, so the next book settles which.
-  next = guessed_name(books[0].number.key)
-  own = if next == opener.key { next } else { guessed_name(opener.key) }
+  own = guessed_name_beside(opener.key, books[0].number.key)
   prove own == own_name(layout, bay)
   first = (try books.first_where(book => is_shelved_outside(book, [own]))).number
   other = guessed_name(first.key)
