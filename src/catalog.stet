@@ -2,6 +2,7 @@
 import ./call_number { CallNumber, Kept }
 import ./collection { Collections, Prefix, exception_is_longer, prefix_has_no_holes }
 import ./range { Range }
+import ./spans { Span }
 
 // Here and elsewhere, a `collection` is a position in the rows of the catalog's collections.
 pub data Book { number: CallNumber, is_on_loan: Bool = false, collection: Size = 0 }
@@ -11,9 +12,6 @@ pub type Catalog { pub readonly books: List<Book>, pub readonly collections: Col
   claim every i in 0..@books.size {
     every j in i..@books.size { @books[i].number.key <= @books[j].number.key }
   }
-
-// The catalog's books from `from` up to `to`, and a range that holds them.
-pub data Span { from: Size, to: Size, range: Range }
 
 // One collection's books from `from` up to `to`, and what's printed for them. `exceptions` has the
 // prefixes of the other collections that have books there.
@@ -74,19 +72,6 @@ pub spec fn Catalog.is_shortest(self, section: Section) -> Bool {
       @number_at(section.to),
       @collections.kept_in(section.collection),
     )
-}
-
-// Whether a subject's range holds a book by its whole call number.
-pub spec fn Catalog.holds_whole(self, range: Range, book: Book) -> Bool {
-  range.holds(book.number)
-    and @collections.rows.get(book.collection) is some(row)
-    and row.admits(range.start)
-}
-
-spec fn Catalog.has_book_in_both(self, span: Span, section: Section) -> Bool {
-  any book in @books {
-    @holds_whole(span.range, book) and section.holds(book.number)
-  }
 }
 
 pub fn Catalog.of(
@@ -154,56 +139,12 @@ pub fn Catalog.loans_in(self, section: Section) -> Int {
 }
 
 // The books that a range holds, which may be none.
-pub fn Catalog.span_of(self, take range: Range) -> Span {
-  claim result.range == old range and @spans(result.range, result.from, result.to)
+pub fn Catalog.span_of(self, range: Range) -> Span {
+  claim @spans(range, result.from, result.to)
 
   from = @count_before(range.start)
   size = @books[from..].partition_point(book => range.reaches(book.number))
-  Span { from, to: from + size, range }
-}
-
-// Whether a section has any of the books that these subjects' spans hold whole, or that are at
-// these positions.
-pub fn Catalog.has_any(self, section: Section, spans: [Span], positions: [Size]) -> Bool {
-  proved require positions.is_sorted()
-
-  claim if @agrees_with(section)
-      and every span in spans { @spans(span.range, span.from, span.to) } {
-    result == @has_wanted(section, spans, positions)
-  }
-
-  @has_any_at(section, positions) or spans.any(span => @overlaps(span, section))
-}
-
-pub spec fn Catalog.has_wanted(self, section: Section, spans: [Span], positions: [Size]) -> Bool {
-  opaque
-
-  @has_one_of(section, positions) or any span in spans { @has_book_in_both(span, section) }
-}
-
-fn Catalog.overlaps(self, span: Span, section: Section) -> Bool {
-  claim if @spans(span.range, span.from, span.to) and @agrees_with(section) {
-    result == @has_book_in_both(span, section)
-  }
-
-  (from, to) = (max(span.from, section.from), min(span.to, section.to))
-  from < to
-    and @collections.rows[section.collection].admits(span.range.start)
-    and @books[from..to].any(book => book.collection == section.collection)
-}
-
-fn Catalog.has_any_at(self, section: Section, positions: [Size]) -> Bool {
-  proved require positions.is_sorted()
-
-  claim if @agrees_with(section) { result == @has_one_of(section, positions) }
-
-  from = positions.partition_point(at => at < section.from)
-  size = positions[from..].partition_point(at => at < section.to)
-  positions[from..from + size].any(at => @books[at].collection == section.collection)
-}
-
-spec fn Catalog.has_one_of(self, section: Section, positions: [Size]) -> Bool {
-  any at in positions { at < @books.size and section.holds(@books[at].number) }
+  Span { from, to: from + size }
 }
 
 // Whether a book is shelved in the section that begins with `firsts[at]`. A book that sorts before

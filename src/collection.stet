@@ -63,16 +63,6 @@ fn Prefix.rank(self) -> Int {
   }
 }
 
-// Whether a subject that starts at `from` may hold this collection's books by their whole call
-// numbers. A classed prefix is no class, so Medicine's R mustn't take REF KF156.
-pub fn Collection.admits(self, from: CallNumber) -> Bool {
-  if @is_classed and @prefix is :parts(start) {
-    begins_with_parts(from.key, start.first_word())
-  } else {
-    true
-  }
-}
-
 pub fn Collections.listed(take rows: List<Collection>) -> Collections {
   Collections { rows, are_listed: true }
 }
@@ -133,17 +123,6 @@ pub proof fn prefix_has_no_holes(
     prove start.key.is_prefix_of(book.key)
     less_past(high.key, book.key, start.key.size)
   }
-}
-
-// The starts that a collection admits run on up to each of its books.
-pub proof fn admits_later_starts(
-  collection: Collection,
-  from: CallNumber,
-  later: CallNumber,
-  book: CallNumber,
-) {
-  require from.key <= later.key <= book.key, collection.admits(from), collection.prefix.begins(book)
-  claim collection.admits(later)
 }
 
 // A book that sorts between two of another collection has a longer prefix than theirs. So its

@@ -20,7 +20,7 @@ pub fn guessed_name(key: [u8]) -> [u8] {
 
 // A lone E could be an author's name, but beside E SEUSS it's that collection's.
 pub fn guessed_name_beside(key: [u8], neighbor: [u8]) -> [u8] {
-  if key == guessed_name(neighbor) { key } else { guessed_name(key) }
+  if neighbor.starts_with(key) and key == guessed_name(neighbor) { key } else { guessed_name(key) }
 }
 
 pub fn share_guessed_name(a: [u8], b: [u8]) -> Bool {

@@ -1,9 +1,7 @@
 // Which books go in each bay and each aisle.
 import ./bay { Bay, are_listed_in_order, bay_before, collections_without_bays, stands_in }
 import ./call_number { CallNumber }
-import ./catalog {
-  Book, Catalog, First, Section, Span, are_in_order, belongs, belongs_in_one_section,
-}
+import ./catalog { Book, Catalog, First, Section, are_in_order, belongs, belongs_in_one_section }
 import ./loans { firsts_with_loans, may_go_in, opens_with }
 
 // One collection's bays from `from_bay` up to `to_bay`, which are all in one aisle. A collection
@@ -209,56 +207,6 @@ pub fn Layout.lettered(self, section: Section) -> Section {
   claim result.range.end.key == section.range.end.key
 
   if @uses_capitals { section.in_capitals() } else { section }
-}
-
-// The aisles that have any of the books in these spans or at these positions in the catalog, in the
-// same order as `aisles`.
-pub fn Layout.aisles_with(self, spans: [Span], positions: [Size]) -> List<Text> {
-  claim result.all_distinct(aisle => aisle)
-  claim if every span in spans { @catalog.spans(span.range, span.from, span.to) } {
-    every aisle: Text {
-      result.has(aisle) == any stretch in @stretches {
-        stretch.aisle == aisle and @catalog.has_wanted(stretch.section, spans, positions)
-      }
-    }
-  }
-
-  sorted = positions.sorted()
-  prove every stretch in @stretches {
-    @catalog.has_wanted(stretch.section, spans, sorted)
-      == @catalog.has_wanted(stretch.section, spans, positions)
-  }
-
-  found = @stretches.filter(stretch => @catalog.has_any(stretch.section, spans, sorted))
-  spec are_sound = every span in spans { @catalog.spans(span.range, span.from, span.to) }
-  prove if are_sound {
-    every kept in found {
-      any stretch in @stretches {
-        stretch.aisle == kept.aisle and @catalog.has_wanted(stretch.section, spans, positions)
-      }
-    }
-  }
-
-  prove if are_sound {
-    every stretch in @stretches {
-      if @catalog.has_wanted(stretch.section, spans, positions) {
-        any other in found { other.aisle == stretch.aisle }
-      }
-    }
-  }
-
-  prove every stretch in found {
-    any bay in @bays { bay.aisle == stretch.aisle }
-  } by {
-    prove @bays[stretch.from_bay].aisle == stretch.aisle
-  }
-
-  aisles = @aisles().filter(aisle => found.any(stretch => stretch.aisle == aisle))
-  prove every aisle in aisles {
-    any stretch in found { stretch.aisle == aisle }
-  }
-
-  aisles
 }
 
 // The aisles' names, in the order that the bays first reach them.

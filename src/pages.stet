@@ -1,6 +1,7 @@
 // The pages that staff open in a browser and print.
 import markup
 import ./catalog { Catalog, Section }
+import ./desk_finder { aisles_for }
 import ./layout { Layout, Stretch }
 import ./subjects { Subjects }
 
@@ -70,9 +71,8 @@ pub fn finder(layout: Layout, subjects: Subjects) -> Html {
   bay_rows = List.filled_by(collections.rows.size, at => finder_rows(layout, subjects, at))
   advice = help(layout.sections.any(section => section.has_exceptions()))
   var subject_rows = List<Html>()
-  for (name, spans) in subjects.index(layout.catalog) {
-    classed = spans.flat_map(span => subjects.classed.held_by(layout.catalog, span.range))
-    aisles = layout.aisles_with(spans, classed)
+  for (name, ranges) in subjects.index() {
+    aisles = aisles_for(ranges, layout, subjects)
     if aisles.is_empty() { continue }
     subject_rows.push("<tr><td>{name}</td><td>{aisles.join(", ")}</td></tr>\n")
   }

@@ -1,11 +1,11 @@
 // Gives each book a subject, and finds the ones that lead in a bay or an aisle.
 import ./call_number { CallNumber }
-import ./catalog { Book, Catalog, Section, Span }
-import ./classed { Classed, holds_unprefixed }
-import ./collection { admits_later_starts }
+import ./catalog { Book, Catalog, Section }
 import ./filing { Scheme }
+import ./holdings { Holdings, Way, holds }
 import ./range { Range }
 import ./sort_key { ends_with_word, key_of }
+import ./spans { Span, are_apart, covers, merged }
 
 part proofs/widths
 
@@ -13,10 +13,12 @@ part proofs/widths
 pub data Subject { name: Text, range: Range }
 
 // `by_book` follows the catalog's order, and has a position in `rows` for each book with a subject.
-pub type Subjects { rows: List<Subject>, by_book: List<Size?>, pub readonly classed: Classed }
+pub type Subjects { rows: List<Subject>, by_book: List<Size?>, holdings: Holdings }
   claim every row in @by_book {
     if row is some(at) { at < @rows.size }
   }
+
+pub spec fn Subjects.are_of(self, catalog: Catalog) -> Bool { @holdings.is_of(catalog) }
 
 const max_leading = 3  // More than this can't be read at a glance.
 
@@ -44,16 +46,15 @@ spec fn lengthens_word(key: [u8], at: Int) -> Bool {
 // none does, it takes the narrowest that holds it without its prefix.
 pub fn Subjects.of(catalog: Catalog, take rows: List<Subject>) -> Subjects {
   claim is_permutation(result.rows, old rows) and result.by_book.size == catalog.books.size
-  claim result.classed.is_of(catalog)
+  claim result.are_of(catalog)
   claim every at, book in catalog.books {
     if result.by_book[at] is some(row) {
-      is_narrowest(result.rows[row].range, result.rows, book, catalog)
-        or is_narrowest_unprefixed(result.rows[row].range, result.rows, book, catalog)
+      is_narrowest(result.rows[row].range, result.rows, :whole, book, catalog)
+        or (none_holds(result.rows, :whole, book, catalog)
+          and is_narrowest(result.rows[row].range, result.rows, :unprefixed, book, catalog))
     } else {
-      every subject in result.rows {
-        not catalog.holds_whole(subject.range, book)
-          and not holds_unprefixed(subject.range, book, catalog)
-      }
+      none_holds(result.rows, :whole, book, catalog)
+        and none_holds(result.rows, :unprefixed, book, catalog)
     }
   }
 
@@ -73,131 +74,73 @@ pub fn Subjects.of(catalog: Catalog, take rows: List<Subject>) -> Subjects {
     every earlier in 0..later { is_as_wide(rows[earlier].range, rows[later].range) }
   }
 
-  classed = Classed.of(catalog)
-  var by_book = last_unprefixed_rows(catalog, classed, rows)
-  spec unprefixed_rows = by_book
-
-  // If a book's collection doesn't admit the row that starts last, it admits none that holds it.
-  in_range = last_rows_in_range(catalog, rows)
-  prove every at, book in catalog.books {
-    every other in rows {
-      if catalog.holds_whole(other.range, book) {
-        in_range[at] is some(row) and catalog.holds_whole(rows[row].range, book)
-      }
-    }
-  } by {
-    if catalog.holds_whole(other.range, book) and in_range[at] is some(row) {
-      admits_later_starts(
-        catalog.collections.rows[book.collection],
-        other.range.start,
-        rows[row].range.start,
-        book.number,
-      )
-    }
-  }
-
-  for at, book in catalog.books {
-    invariant by_book.size == catalog.books.size and every index, each in catalog.books {
-      by_book[index]
-        == if index < at
-            and in_range[index] is some(row)
-            and catalog.holds_whole(rows[row].range, each) {
-              some(row)
-            } else {
-              unprefixed_rows[index]
-            }
-    }
-
-    row = in_range[at] else continue
-    if catalog.collections.rows[book.collection].admits(rows[row].range.start) { by_book[at] = row }
-  }
-
-  Subjects { rows, by_book, classed }
-}
-
-// For each book, the last row whose range has its whole call number.
-fn last_rows_in_range(catalog: Catalog, rows: [Subject]) -> List<Size?> {
-  claim result.size == catalog.books.size
-  claim every index, book in catalog.books { is_last_in_range(result[index], rows, book) }
-
+  holdings = Holdings.of(catalog)
   var by_book = List<Size?>.filled(catalog.books.size, none)
-  for at, subject in rows {
-    invariant by_book.size == catalog.books.size
-      and every index, book in catalog.books { is_last_in_range(by_book[index], rows[..at], book) }
-
-    span = catalog.span_of(subject.range)
-    by_book[span.from..span.to].fill(at)
-  }
-
-  by_book
+  fill_in(edit by_book, rows, :unprefixed, holdings, catalog)
+  fill_in(edit by_book, rows, :whole, holdings, catalog)
+  Subjects { rows, by_book, holdings }
 }
 
-spec fn is_last_in_range(found: Size?, rows: [Subject], book: Book) -> Bool {
-  if found is some(row) {
-    row < rows.size
-      and rows[row].range.holds(book.number)
-      and every later in row + 1..rows.size { not rows[later].range.holds(book.number) }
-  } else {
-    every subject in rows { not subject.range.holds(book.number) }
-  }
-}
-
-// For each book, the last row that holds it without its prefix.
-fn last_unprefixed_rows(catalog: Catalog, classed: Classed, rows: [Subject]) -> List<Size?> {
-  proved require classed.is_of(catalog)
-
-  claim result.size == catalog.books.size
-  claim every index, book in catalog.books {
-    is_last_unprefixed(result[index], rows, book, catalog)
-  }
-
-  var by_book = List<Size?>.filled(catalog.books.size, none)
-  for at, subject in rows {
-    invariant by_book.size == catalog.books.size and every index, book in catalog.books {
-      is_last_unprefixed(by_book[index], rows[..at], book, catalog)
-    }
-
-    held = classed.held_by(catalog, subject.range)
-    spec before = by_book
-    for done, position in held {
-      invariant by_book.size == before.size and every index in 0..by_book.size {
-        by_book[index] == if held[..done].has(index) { some(at) } else { before[index] }
-      }
-
-      by_book[position] = at
-    }
-  }
-
-  by_book
-}
-
-spec fn is_last_unprefixed(found: Size?, rows: [Subject], book: Book, catalog: Catalog) -> Bool {
-  if found is some(row) {
-    row < rows.size
-      and holds_unprefixed(rows[row].range, book, catalog)
-      and every later in row + 1..rows.size {
-        not holds_unprefixed(rows[later].range, book, catalog)
-      }
-  } else {
-    every subject in rows { not holds_unprefixed(subject.range, book, catalog) }
-  }
-}
-
-spec fn is_narrowest_unprefixed(
-  range: Range,
+// Gives each book the last row that holds it in this way, if any does.
+fn fill_in(
+  edit by_book: List<Size?>,
   rows: [Subject],
+  way: Way,
+  holdings: Holdings,
+  catalog: Catalog,
+) {
+  proved require holdings.is_of(catalog) and by_book.size == catalog.books.size
+
+  claim by_book.size == catalog.books.size and every at, book in catalog.books {
+    is_last_holder(by_book[at], (old by_book)[at], rows, way, book, catalog)
+  }
+
+  for row, subject in rows {
+    invariant by_book.size == catalog.books.size and every at, book in catalog.books {
+      is_last_holder(by_book[at], (old by_book)[at], rows[..row], way, book, catalog)
+    }
+
+    held = holdings.held_by(catalog, subject.range, way)
+    spec before = by_book
+    for done, span in held {
+      invariant by_book.size == before.size and every at in 0..by_book.size {
+        by_book[at] == if covers(held[..done], at) { some(row) } else { before[at] }
+      }
+
+      by_book[span.from..span.to].fill(row)
+    }
+  }
+}
+
+// Whether `found` is the last row that holds a book in this way, or `fallback` if none does.
+spec fn is_last_holder(
+  found: Size?,
+  fallback: Size?,
+  rows: [Subject],
+  way: Way,
   book: Book,
   catalog: Catalog,
 ) -> Bool {
-  holds_unprefixed(range, book, catalog) and every other in rows {
-    not catalog.holds_whole(other.range, book)
-      and if holds_unprefixed(other.range, book, catalog) { is_as_wide(other.range, range) }
-  }
+  if none_holds(rows, way, book, catalog) { return found == fallback }
+  found is some(row)
+    and row < rows.size
+    and holds(rows[row].range, way, book, catalog)
+    and every later in row + 1..rows.size { not holds(rows[later].range, way, book, catalog) }
 }
 
-spec fn is_narrowest(range: Range, rows: [Subject], book: Book, catalog: Catalog) -> Bool {
-  catalog.holds_whole(range, book) and every other in rows {
-    if catalog.holds_whole(other.range, book) { is_as_wide(other.range, range) }
+spec fn none_holds(rows: [Subject], way: Way, book: Book, catalog: Catalog) -> Bool {
+  every subject in rows { not holds(subject.range, way, book, catalog) }
+}
+
+spec fn is_narrowest(
+  range: Range,
+  rows: [Subject],
+  way: Way,
+  book: Book,
+  catalog: Catalog,
+) -> Bool {
+  holds(range, way, book, catalog) and every other in rows {
+    if holds(other.range, way, book, catalog) { is_as_wide(other.range, range) }
   }
 }
 
@@ -236,43 +179,61 @@ fn is_wider(a: Range, b: Range) -> Bool {
   if a.end.key < b.end.key { a.reaches(b.end) } else { not b.reaches(a.end) }
 }
 
-// Each subject's name, in alphabetical order, with the books in its ranges. Here a wide subject
-// keeps the books of the narrow ones inside it.
-pub fn Subjects.index(self, catalog: Catalog) -> List<(Text, List<Span>)> {
+// Each subject's name, in alphabetical order, with its ranges.
+pub fn Subjects.index(self) -> List<(Text, List<Range>)> {
   claim result.all_distinct(entry => entry.0)
   claim every row in @rows {
     any entry in result { entry.0 == row.name }
   }
 
   claim every entry in result { lists_rows(entry.1, entry.0, @rows) }
-  claim every entry in result {
-    every span in entry.1 { catalog.spans(span.range, span.from, span.to) }
-  }
 
-  var by_name = Map<Text, List<Span>>()
+  var by_name = Map<Text, List<Range>>()
   for done, row in @rows {
     invariant every earlier in @rows[..done] { by_name.has(earlier.name) }
-    invariant every name, spans in by_name {
-      lists_rows(spans, name, @rows[..done])
-        and every span in spans { catalog.spans(span.range, span.from, span.to) }
-    }
+    invariant every name, ranges in by_name { lists_rows(ranges, name, @rows[..done]) }
 
-    by_name.get_or_insert(row.name, []).push(catalog.span_of(row.range))
+    by_name.get_or_insert(row.name, []).push(row.range)
   }
 
   by_name
-    .map((name, spans) => (copy name, copy spans))
+    .map((name, ranges) => (copy name, copy ranges))
     .sorted_by(((name, _)) => key_of(name, :dewey))
 }
 
-// Whether the spans have the ranges of the rows with this name, and no others.
-pub spec fn lists_rows(spans: [Span], name: Text, rows: [Subject]) -> Bool {
-  (every row in rows {
-    row.name != name or any span in spans { span.range == row.range }
-  })
-    and every span in spans {
-      any row in rows { row.name == name and row.range == span.range }
+// Whether these are the ranges of the rows with this name, and no others.
+pub spec fn lists_rows(ranges: [Range], name: Text, rows: [Subject]) -> Bool {
+  (every row in rows { row.name != name or ranges.has(row.range) }) and every range in ranges {
+    any row in rows { row.name == name and row.range == range }
+  }
+}
+
+// All the books that these ranges hold, even those that took a narrower subject.
+pub fn Subjects.books_in(self, catalog: Catalog, ranges: [Range]) -> List<Span> {
+  claim are_apart(result)
+  claim if @are_of(catalog) {
+    every at, book in catalog.books { covers(result, at) == is_in_any(ranges, book, catalog) }
+  }
+
+  var spans = List<Span>()
+  for done, range in ranges {
+    invariant if @are_of(catalog) {
+      every at, book in catalog.books {
+        covers(spans, at) == is_in_any(ranges[..done], book, catalog)
+      }
     }
+
+    spans.append(@holdings.held_by(catalog, range, :whole))
+    spans.append(@holdings.held_by(catalog, range, :unprefixed))
+  }
+
+  merged(spans)
+}
+
+pub spec fn is_in_any(ranges: [Range], book: Book, catalog: Catalog) -> Bool {
+  any range in ranges {
+    holds(range, :whole, book, catalog) or holds(range, :unprefixed, book, catalog)
+  }
 }
 
 // The subjects that have the most books in this section, from the most down. Ties are in shelf

@@ -59,7 +59,7 @@ test "books may have no subject, and a subject no books" {
 test "the index is in alphabetical order, whatever the case and accents" {
   rows = ["ethics", "Zoology", "Économie", "Art"].map(name => subject("1", "1", name))
   catalog = catalog_of(["1"])
-  expect Subjects.of(catalog, rows).index(catalog).map(entry => copy entry.0)
+  expect Subjects.of(catalog, rows).index().map(entry => copy entry.0)
     == ["Art", "Économie", "ethics", "Zoology"]
 }
 
@@ -86,9 +86,10 @@ test "rows that end in words take the model's books, on the signs and in the fin
       == subject_model.narrowest(book, rows).map(at => "{at}")
 
     catalog = catalog_of([book.text()])
-    for (name, spans) in Subjects.of(catalog, read).index(catalog) {
+    subjects = Subjects.of(catalog, read)
+    for (name, ranges) in subjects.index() {
       row = rows[name.to_int() else panic("a subject is named for its row")]
-      expect (spans[0].to - spans[0].from == 1) == row.holds(book)
+      expect (subjects.books_in(catalog, ranges) == [Span { from: 0, to: 1 }]) == row.holds(book)
     }
   }
 }
