@@ -111,7 +111,7 @@ fn run(options: Options) {
     fail Failure.unwritten("{e}")
   }
 
-  for caution in summary.cautions(layout, options.scheme, unknown) { say("note: {caution}") }
+  for note in summary.notes(layout, options.scheme, unknown) { say("note: {note}") }
 }
 
 fn say(message: Str) {

@@ -24,7 +24,7 @@ fn stray_notes(books: [Book], firsts: [Text]) -> List<Text> {
     first: First { number: number(firsts[at]) },
   })
 
-  cautions(Layout.of(Catalog.of(copy books), bays), :dewey, none)
+  notes(Layout.of(Catalog.of(copy books), bays), :dewey, none)
     .filter(note => note.contains("add a row"))
 }
 
@@ -118,7 +118,7 @@ test "with a list, early books and copies are noted within each collection, and 
   layout = layout_of(catalog, ["1,A,J 200", "1,B,B LEE", "2,A,COX", "2,B,B MAY"])
   early = "sorts before the first bay's first book and isn't marked as on loan, "
     + "so that bay's range reaches back to it"
-  expect cautions(layout, :dewey, none) == [
+  expect notes(layout, :dewey, none) == [
     "J 100 {early} (Shelf J, aisle 1, bay A)",
     "BELL {early} (Shelf *, aisle 2, bay A)",
     "check that all 2 shelved books marked B MAY are in aisle 2, bay B",
