@@ -1,11 +1,11 @@
 import ./model
-import ./samples { catalog_of, first_in, listed_catalog, number }
+import ./samples { catalog_of, first_in, listed_catalog }
 
 fn divided(catalog: Catalog, firsts: [Str]) -> List<Text> {
   catalog.divide(firsts.map(text => first_in(catalog, text))).map(section => "{section}")
 }
 
-fn ranges(books: [Str], firsts: [Str]) -> List<Text> { divided(catalog_of(books), firsts) }
+fn ranges(books: [Text], firsts: [Str]) -> List<Text> { divided(catalog_of(books), firsts) }
 
 test "an unsorted catalog is divided at each first book" {
   expect ranges(["641.52 COX", "FIC ABE", "005.1 KNU", "641.49 FOX"], ["005.1 KNU", "641.52 COX"])
@@ -26,7 +26,7 @@ test "each book is in its own range and no other, as a reader sees the text" (
 ) {
   firsts = model.first_books(shelf)
   texts = shelf.map(((code, _)) => code.text())
-  catalog = Catalog.of(texts.map(text => Book { number: number(text) }))
+  catalog = catalog_of(texts)
   sections = catalog.divide(firsts.map(code => first_in(catalog, code.text())))
   for (code, _) in shelf {
     for at, section in sections {
@@ -42,7 +42,7 @@ test "in capitals too, each book is in its own range and no other, as a reader s
   shelf = drawn + drawn.map(((code, is_first)) => (model.Code { ..code, volume: 10 }, not is_first))
   firsts = model.first_books(shelf)
   texts = shelf.map(((code, _)) => code.text().lower_ascii().replace("v.", "v"))
-  catalog = Catalog.of(texts.map(text => Book { number: number(text) }))
+  catalog = catalog_of(texts)
   for at, section in catalog.divide(firsts.map(code => first_in(catalog, code.text()))) {
     // The model knows a volume only as v.10, and reads V10 as a Cutter number.
     printed = "{section.in_capitals()}".replace("V.", "v.")
@@ -55,7 +55,7 @@ test "in capitals too, each book is in its own range and no other, as a reader s
 // Divides books that are in order as text, and expects `is_in_range` to find each in its own bay.
 fn expect_found(shelf: [(Text, Bool)], is_in_range: fn(Text, Text) -> Bool) {
   firsts = shelf.filter(((_, is_first)) => is_first).map(((text, _)) => copy text)
-  catalog = Catalog.of(shelf.map(((text, _)) => Book { number: number(text) }))
+  catalog = catalog_of(shelf.map(((text, _)) => copy text))
   for at, section in catalog.divide(firsts.map(text => first_in(catalog, text))) {
     for (text, _) in shelf {
       bay = firsts.find_last_where(first => first <= text) else 0
@@ -102,7 +102,7 @@ test "a range that says exactly ends with a call number from the catalog" (
 ) {
   // Each book is followed by one that begins with it, so that many ranges have to be exact.
   texts = shelf.flat_map(((code, _)) => [code.text(), "{code.text()} c.2"])
-  catalog = Catalog.of(texts.map(text => Book { number: number(text) }))
+  catalog = catalog_of(texts)
   firsts = model.first_books(shelf).flat_map(code => [code.text(), "{code.text()} c.2"])
   for section in catalog.divide(
     firsts.map(text => first_in(catalog, text)).sorted_by(first => copy first.number.key)
@@ -120,7 +120,7 @@ test "each collection is divided by itself, and cut against its neighbors in any
 }
 
 test "exceptions are as the list writes and orders them, and come after exactly" {
-  books = ["ABE", "B LEE", "J 5", "J FIC AVI", "SMITH", "SMITH J", "YA COX"]
+  books: List<Text> = ["ABE", "B LEE", "J 5", "J FIC AVI", "SMITH", "SMITH J", "YA COX"]
   catalog = listed_catalog(["j/Fic", "*", "DVD", "YA", "[B]", "J"], books)
   expect divided(catalog, ["ABE", "SMITH J", "J 5"])
     == ["A – SMITH exactly except j/Fic, [B], J", "SMITH J", "J – J 5"]

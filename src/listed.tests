@@ -4,10 +4,8 @@ import ./filing { Scheme }
 import ./inputs
 import ./layout { Layout }
 import ./pages
-import ./samples { visible_lines }
+import ./samples { csv_of, visible_lines }
 import ./subjects { Subjects }
-
-fn file(headings: Str, rows: [Text]) -> Text { "{headings}\n{rows.join("\n")}\n" }
 
 // Bays, collections and subjects are named for their positions.
 fn lay_out(library: Library, entries: [Entry], drawn: [Subject]) -> (Layout, Subjects) {
@@ -21,12 +19,12 @@ fn lay_out(library: Library, entries: [Entry], drawn: [Subject]) -> (Layout, Sub
   })
 
   books = entries.map(entry => "{entry.mark.text()},{if entry.is_on_loan { "out" } else { "" }}")
-  collections = inputs.read_collections(file("prefix,name,classed", listed), :dewey).collections
-  catalog = inputs.read_catalog(file("call_number,status", books), :dewey, collections).catalog
+  collections = inputs.read_collections(csv_of("prefix,name,classed", listed), :dewey).collections
+  catalog = inputs.read_catalog(csv_of("call_number,status", books), :dewey, collections).catalog
   named = List.filled_by(drawn.size, at => "{drawn[at].from},{drawn[at].to},{at}")
-  rows = inputs.read_subjects(file("from,to,subject", named), :dewey)
+  rows = inputs.read_subjects(csv_of("from,to,subject", named), :dewey)
   (
-    Layout.of(catalog, inputs.read_bays(file("aisle,bay,first_book", bays), :dewey, catalog)),
+    Layout.of(catalog, inputs.read_bays(csv_of("aisle,bay,first_book", bays), :dewey, catalog)),
     Subjects.of(catalog, rows),
   )
 }
@@ -107,11 +105,11 @@ test "the finder has the model's bays and subjects" (
 
 // The leading subjects and the finder's list, for one bay of a classed collection.
 fn subjects_under(prefix: Str, books: [Text], rows: [Text], scheme: Scheme) -> List<Text> {
-  list = file("prefix,name,classed", ["{prefix},Only,yes"])
+  list = csv_of("prefix,name,classed", ["{prefix},Only,yes"])
   collections = inputs.read_collections(list, scheme).collections
-  catalog = inputs.read_catalog(file("call_number", books), scheme, collections).catalog
-  bays = inputs.read_bays(file("aisle,bay,first_book", ["1,A,{books[0]}"]), scheme, catalog)
-  subjects = Subjects.of(catalog, inputs.read_subjects(file("from,to,subject", rows), scheme))
+  catalog = inputs.read_catalog(csv_of("call_number", books), scheme, collections).catalog
+  bays = inputs.read_bays(csv_of("aisle,bay,first_book", ["1,A,{books[0]}"]), scheme, catalog)
+  subjects = Subjects.of(catalog, inputs.read_subjects(csv_of("from,to,subject", rows), scheme))
   lines = visible_lines(pages.finder(Layout.of(catalog, bays), subjects).text())
   [copy (lines[4].cut_last('|').1 else panic("a row has cells"))] + lines[7..]
 }

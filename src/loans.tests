@@ -1,6 +1,6 @@
 import ./samples { aisle_ranges, catalog_of, layout_of, listed_catalog }
 
-fn two_aisles(shelved: [Str], loans: [Str], first: Str, second: Str) -> List<Text> {
+fn two_aisles(shelved: [Text], loans: [Text], first: Str, second: Str) -> List<Text> {
   aisle_ranges(layout_of(catalog_of(shelved, loans), ["1,A,{first}", "2,A,{second}"]))
 }
 

@@ -2,7 +2,7 @@
 import server/scenarios {
   CommandResult, check_concurrent, main_host, read_file, run_command, write_file,
 }
-import ./samples
+import ./samples { csv_of }
 
 const catalog_file: Str = embed "../example/catalog.csv"
 const bays_file: Str = embed "../example/bays.csv"
@@ -215,12 +215,16 @@ test "whatever fails, each page is whole, and all are new if the run succeeds" w
   })
 }
 
-fn write_catalog(rows: [Str]) { write_rows("catalog.csv", "call_number,status", rows) }
-fn write_bays(rows: [Str]) { write_rows("bays.csv", "aisle,bay,first_book", rows) }
-fn write_subjects(rows: [Str]) { write_rows("subjects.csv", "from,to,subject", rows) }
+fn write_catalog(rows: [Text]) {
+  write_file("catalog.csv", csv_of("call_number,status", rows))
+}
 
-fn write_rows(name: Str, headings: Str, rows: [Str]) {
-  write_file(name, "{headings}\n{rows.join("\n")}\n")
+fn write_bays(rows: [Text]) { write_file("bays.csv", csv_of("aisle,bay,first_book", rows)) }
+fn write_subjects(rows: [Text]) { write_file("subjects.csv", csv_of("from,to,subject", rows)) }
+fn write_collections(rows: [Text]) { write_file("collections.csv", csv_of("prefix,name", rows)) }
+
+fn write_classed_collections(rows: [Text]) {
+  write_file("collections.csv", csv_of("prefix,name,classed", rows))
 }
 
 test "a bay that runs into another collection keeps its range, and is noted" with scenarios {
@@ -446,7 +450,7 @@ test "every status is a loan, is on the shelf or is counted in the one note" (
   loans = drawn.count(each => each.status.meaning == :loan)
   unknown = drawn.filter(each => each.status.meaning == :unknown)
   with_example(() => {
-    write_catalog((rows + ["0,"]).map(row => row[..]))
+    write_catalog(rows + ["0,"])
     write_bays(["1,A,0"])
     notes = run_command(command).stderr.lines().filter(line => line.contains("isn't known"))
     labels = read_file("signs/carts.html") else panic("the run succeeds")
@@ -540,7 +544,7 @@ test "listed collections may share a bay, and come in the order that staff walk 
       "3,A,J FICTION BLUME",
     ])
     write_subjects(["398,,Folk tales", "500,599,Science", "900,999,History"])
-    write_rows("collections.csv", "prefix,name", [
+    write_collections([
       ",Nonfiction",
       "FIC,Fiction",
       "MYS,Mysteries",
@@ -576,7 +580,7 @@ test "biographies at 92 are excepted from the numbers around them" with scenario
     write_subjects([
       "000,099,General", "150,159,Psychology", "398,,Folk tales", "92,,Lives", "900,999,History",
     ])
-    write_rows("collections.csv", "prefix,name", [",Nonfiction", "92,Biography"])
+    write_collections([",Nonfiction", "92,Biography"])
     expect run_command(listed_command) == CommandResult {
       stdout: """
         Aisle  Bay  Collection  Books  Range                Leading subjects
@@ -606,9 +610,7 @@ test "a star takes fiction that's marked with just its author" with scenarios {
     ])
     write_bays(["1,A,ACHEBE C", "1,B,SMITHSON A", "2,A,641.5 ROM", "2,B,B LINCOLN", "2,C,DVD JAWS"])
     write_subjects(["B,,Lives", "641,,Cooking"])
-    write_rows("collections.csv", "prefix,name", [
-      "*,Fiction", ",Nonfiction", "DVD,Films", "B,Biography",
-    ])
+    write_collections(["*,Fiction", ",Nonfiction", "DVD,Films", "B,Biography"])
     expect run_command(listed_command) == CommandResult {
       stdout: """
         Aisle  Bay  Collection  Books  Range                      Leading subjects
@@ -628,7 +630,7 @@ test "a collection with books but no bay is a mistake" with scenarios {
     write_catalog(["001.94 SAG,", "940.3 TUC,", "DVD JAWS,out", "FIC ABBOTT,"])
     write_bays(["1,A,FIC ABBOTT", "2,A,001.94 SAG"])
     write_subjects(["900,999,History"])
-    write_rows("collections.csv", "prefix,name", [",Nonfiction", "FIC,Fiction", "DVD,Films"])
+    write_collections([",Nonfiction", "FIC,Fiction", "DVD,Films"])
     expect run_command(listed_command) == CommandResult {
       exit_code: 1,
       stderr: "shelf-signs: collections.csv:4: Films has books, such as DVD JAWS, "
@@ -644,7 +646,7 @@ test "a book that no collection takes is a mistake" with scenarios {
     write_catalog(["001.94 SAG,", "B LINCOLN,", "BOARD CARLE,", "FIC ABBOTT,"])
     write_bays(["1,A,FIC ABBOTT", "2,A,001.94 SAG", "2,B,B LINCOLN"])
     write_subjects(["B,,Lives"])
-    write_rows("collections.csv", "prefix,name", [",Nonfiction", "FIC,Fiction", "B,Biography"])
+    write_collections([",Nonfiction", "FIC,Fiction", "B,Biography"])
     expect run_command(listed_command) == CommandResult {
       exit_code: 1,
       stderr: "shelf-signs: catalog.csv:4: no collection takes BOARD CARLE; add a row for its prefix\n",
@@ -659,7 +661,7 @@ test "a bay that's out of order in its collection is a mistake" with scenarios {
     write_catalog(["001.94 SAG,", "940.3 TUC,", "FIC ABBOTT,", "FIC MORRISON,"])
     write_bays(["1,A,FIC MORRISON", "2,A,001.94 SAG", "2,B,940.3 TUC", "3,A,FIC ABBOTT"])
     write_subjects(["900,999,History"])
-    write_rows("collections.csv", "prefix,name", [",Nonfiction", "FIC,Fiction"])
+    write_collections([",Nonfiction", "FIC,Fiction"])
     expect run_command(listed_command) == CommandResult {
       exit_code: 1,
       stderr: "shelf-signs: bays.csv:5: FIC ABBOTT sorts before FIC MORRISON, which begins the bay "
@@ -701,7 +703,7 @@ test "a classed collection's books take the subjects of their numbers" with scen
       "4,A,J FIC DAHL", "4,B,J 398.2 GRI", "4,C,J B KELLER", "1,A,398.2 AND", "1,B,DVD 599 PLA",
     ])
     write_subjects(["398,,Folk tales", "567.9,,Fossils", "599,,Mammals", "J 560,J 569,Dinosaurs"])
-    write_rows("collections.csv", "prefix,name,classed", [
+    write_classed_collections([
       ",Nonfiction,",
       "J,Children,Yes",
       "J FIC,Children's fiction,no",
@@ -732,7 +734,7 @@ test "Library of Congress collections may be classed too" with scenarios {
     ])
     write_bays(["R,1,REF E174 .D52", "1,A,E184 .A1 T35", "1,B,QB54 .S24"])
     write_subjects(["E,,America", "Q,,Science", "QA,,Mathematics", "S,,Agriculture"])
-    write_rows("collections.csv", "prefix,name,classed", ["*,Stacks,", "REF,Reference,yes"])
+    write_classed_collections(["*,Stacks,", "REF,Reference,yes"])
     expect run_command("{listed_command} --scheme lc") == CommandResult {
       stdout: """
         Aisle  Bay  Collection  Books  Range              Leading subjects
@@ -755,7 +757,7 @@ test "a row that holds a whole call number leads, but the finder has the classed
       "1,A,599 BAT", "2,A,DVD 599 APE", "3,A,J 599 CAT", "4,A,J FIC 599", "5,A,REF q599.7",
     ])
     write_subjects(["599,,Mammals", "J 500,J 600,Young science", "B,,Lives", "q599,,Large mammals"])
-    write_rows("collections.csv", "prefix,name,classed", [
+    write_classed_collections([
       ",Main,yes", "DVD,Films,no", "J,Kids,yes", "J FIC,Stories,", "REF,Desk,yes",
     ])
     expect run_command(listed_command).exit_code == 0
@@ -826,11 +828,7 @@ test "a prefix with a comma reads as one exception" with scenarios {
     write_catalog(["J 398.2 Gri,on loan", "J B Keller,", "J Fic Dahl,", "J Gn Bone,"])
     write_bays(["1,A,J 398.2 Gri", "1,B,J Fic Dahl", "1,C,J B Keller"])
     write_subjects(["398,,Folk tales"])
-    write_rows("collections.csv", "prefix,name,classed", [
-      "J,Children,yes",
-      `"J, Fic",Stories,`,
-      "J B,Lives,",
-    ])
+    write_classed_collections(["J,Children,yes", `"J, Fic",Stories,`, "J B,Lives,"])
     expect run_command(listed_command) == CommandResult {
       stdout: """
         Aisle  Bay  Collection  Books  Range                   Leading subjects
@@ -911,7 +909,7 @@ test "excepted prefixes are in capitals, and except stays small" with scenarios 
     ])
     write_bays(["1,A,Austen J", "1,B,Dvd Jaws", "2,A,j Fic Dahl", "2,B,j 398.2 Gri"])
     write_subjects(["398,,Folk tales"])
-    write_rows("collections.csv", "prefix,name,classed", [
+    write_classed_collections([
       "*,Fiction,",
       "j,Children,yes",
       "j Fic,Children's fiction,",
@@ -1006,7 +1004,7 @@ test "capitals letter a bay alike on every page, and change nothing but the rang
     ])
     write_bays(["East,a,Austen J", "East,b,Oda v10", "west,c,Dvd Jaws"])
     write_subjects(["Oda,,Comics"])
-    write_rows("collections.csv", "prefix,name", ["*,Fiction", "Dvd,Films"])
+    write_collections(["*,Fiction", "Dvd,Films"])
     (plain, plain_pages) = (run_command(listed_command), saved_pages())
     expect plain.stderr.contains("Abe sorts") and plain.stderr.contains("marked Oda v10")
     expect run_command("{listed_command} --capitals") == CommandResult {
@@ -1048,7 +1046,7 @@ test "a Dewey class after MP3 has its decimals, however it's written" with scena
       "3,B,MP3 J641.5 HAY",
     ])
     write_subjects(["641,,Cooking"])
-    write_rows("collections.csv", "prefix,name,classed", ["MP3,Audiobooks,yes"])
+    write_classed_collections(["MP3,Audiobooks,yes"])
     expect run_command(listed_command) == CommandResult {
       stdout: """
         Aisle  Bay  Collection  Books  Range                   Leading subjects
@@ -1085,11 +1083,7 @@ test "a Library of Congress class may follow 4to or 14DAY, but ML3 is one" with 
       "4,B,ML3 B3",
     ])
     write_subjects(["ML,,Music", "QA,,Mathematics"])
-    write_rows("collections.csv", "prefix,name,classed", [
-      "4to,Quartos,yes",
-      "14DAY,Short loans,yes",
-      "*,Stacks,",
-    ])
+    write_classed_collections(["4to,Quartos,yes", "14DAY,Short loans,yes", "*,Stacks,"])
     expect run_command("{listed_command} --scheme lc") == CommandResult {
       stdout: """
         Aisle  Bay  Collection   Books  Range                 Leading subjects
@@ -1165,9 +1159,7 @@ test "Medicine's R doesn't take a classed REF, but REF Q does" with scenarios {
       "R,,Medicine",
       "REF Q,,Science reference",
     ])
-    write_rows("collections.csv", "prefix,name,classed", [
-      "*,Stacks,", "REF,Reference,yes", "DVD,Films,",
-    ])
+    write_classed_collections(["*,Stacks,", "REF,Reference,yes", "DVD,Films,"])
     expect run_command("{listed_command} --scheme lc") == CommandResult {
       stdout: """
         Aisle  Bay  Collection  Books  Range          Leading subjects
@@ -1200,11 +1192,7 @@ test "novels from A to Z don't take a classed J, but YA takes a classed YA NF" w
       "J 560,J 569,Dinosaurs",
       "YA,,Teens",
     ])
-    write_rows("collections.csv", "prefix,name,classed", [
-      "*,Fiction,",
-      "J,Children,yes",
-      "YA NF,Teen nonfiction,yes",
-    ])
+    write_classed_collections(["*,Fiction,", "J,Children,yes", "YA NF,Teen nonfiction,yes"])
     expect run_command(listed_command) == CommandResult {
       stdout: """
         Aisle  Bay  Collection       Books  Range           Leading subjects
@@ -1255,9 +1243,9 @@ test "three digits that are joined to a later word aren't cut, unless a class is
 
 test "a remark in a column with no heading is ignored between tabs" with scenarios {
   with_example(() => {
-    write_rows("catalog.csv", "call_number\t", [
+    write_file("catalog.csv", csv_of("call_number\t", [
       "FIC KING\tsigned", "FIC LEE\tworn", "FIC LEE H\t", "FIC MOSS\t",
-    ])
+    ]))
     write_bays(["1,A,FIC KING", "2,A,FIC LEE H"])
     write_subjects(["FIC,,Fiction"])
     expect run_command(command) == CommandResult {

@@ -1,8 +1,7 @@
 import ./bay { Bay }
 import ./range { Range }
-import ./samples { catalog_of, first_in, layout_of, listed_catalog, number, visible_lines }
+import ./samples { catalog_of, first_in, layout_of, listed_catalog, number, subject, visible_lines }
 import ./subject_model { Bound, Name, Row }
-import ./subjects { Subject }
 
 // Aisle 1 has two stretches, and its name needs escaping.
 fn library() -> (Layout, Subjects) {
@@ -12,9 +11,11 @@ fn library() -> (Layout, Subjects) {
   )
 
   bays: List<Str> = ["<1>,A,100 ABE", "2,A,641.52 COX", "2,B,641.8 DAY", "<1>,B,REF 030 WOR"]
-  rows = [("900", "History"), ("641", "Food & drink"), ("200", "Religion")].map(((class, name)) => {
-    Subject { name, range: Range { start: number(class), end: number(class) } }
-  })
+  rows = [
+    subject("900", "900", "History"),
+    subject("641", "641", "Food & drink"),
+    subject("200", "200", "Religion"),
+  ]
 
   (layout_of(catalog, bays), Subjects.of(catalog, rows))
 }
@@ -79,10 +80,7 @@ fn listed_library() -> (Layout, Subjects) {
     ["92 BOX"],
   )
 
-  rows = [("92", "Lives"), ("500", "Science")].map(((class, name)) => {
-    Subject { name, range: Range { start: number(class), end: number(class) } }
-  })
-
+  rows = [subject("92", "92", "Lives"), subject("500", "500", "Science")]
   bays: List<Str> = ["2,A,92 ABE", "1,A,001", "1,A,J 100", "1,B,500", "2,A,900"]
   (layout_of(catalog, bays), Subjects.of(catalog, rows))
 }
@@ -175,18 +173,15 @@ test "the finder's subjects are the model's" (
 ) {
   books = others + [(book, none)]
   (shelves, rows) = (shelve(books), drawn.filter(row => row.runs_forwards()))
-  catalog = catalog_of(books.map(each => each.0.text()).map(text => text[..]))
+  catalog = catalog_of(books.map(each => each.0.text()))
   bays = shelves.map(((aisle, held)) => Bay {
     aisle: "{aisle}",
     name: "A",
     first: first_in(catalog, held[0].text()),
   })
 
-  subjects = Subjects.of(catalog, rows.map(row => Subject {
-    name: row.name.printed,
-    range: Range { start: number(row.from.text()), end: number(row.to.text()) },
-  }))
-
+  subjects =
+    Subjects.of(catalog, rows.map(row => subject(row.from.text(), row.to.text(), row.name.printed)))
   lines = visible_lines(finder(Layout.of(catalog, bays), subjects).text())[3..]
   expect lines[..bays.size].map(line => copy (line.cut_last('|').1 else ""))
     == shelves.map(bay => subject_model.leading(bay.1, rows).join(" · "))

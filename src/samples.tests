@@ -4,6 +4,8 @@ import ./call_number { CallNumber }
 import ./catalog { Book, Catalog, First }
 import ./collection { Collection, Collections, Prefix }
 import ./layout { Layout }
+import ./range { Range }
+import ./subjects { Subject }
 
 pub fn number(text: Str) -> CallNumber {
   CallNumber.read(text, :dewey) else panic("{text} is a call number")
@@ -17,14 +19,14 @@ pub fn collections_of(prefixes: [Str]) -> Collections {
   }))
 }
 
-pub fn catalog_of(shelved: [Str], loans: [Str] = []) -> Catalog {
+pub fn catalog_of(shelved: [Text], loans: [Text] = []) -> Catalog {
   Catalog.of(
     shelved.map(text => Book { number: number(text) })
       + loans.map(text => Book { number: number(text), is_on_loan: true })
   )
 }
 
-pub fn listed_catalog(prefixes: [Str], shelved: [Str], loans: [Str] = []) -> Catalog {
+pub fn listed_catalog(prefixes: [Str], shelved: [Text], loans: [Text] = []) -> Catalog {
   collections = collections_of(prefixes)
   books = catalog_of(shelved, loans).books.map(book => Book {
     ..book,
@@ -46,6 +48,12 @@ pub fn layout_of(catalog: Catalog, rows: [Str]) -> Layout {
     Bay { aisle, name, first: first_in(catalog, first) }
   }))
 }
+
+pub fn subject(start: Str, end: Str, name: Str) -> Subject {
+  Subject { name, range: Range { start: number(start), end: number(end) } }
+}
+
+pub fn csv_of(headings: Str, rows: [Text]) -> Text { "{headings}\n{rows.join("\n")}\n" }
 
 pub fn aisle_ranges(layout: Layout) -> List<Text> {
   layout.stretches.map(stretch => "{stretch.aisle}: {stretch.section}")

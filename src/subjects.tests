@@ -1,13 +1,9 @@
 import ./catalog { First }
 import ./inputs
-import ./samples { catalog_of, first_in, listed_catalog, number }
+import ./samples { catalog_of, first_in, listed_catalog, number, subject }
 import ./subject_model { Mark, To, WordRow }
 
-fn subject(start: Str, end: Str, name: Str) -> Subject {
-  Subject { name, range: Range { start: number(start), end: number(end) } }
-}
-
-fn leading_in(books: [Str], rows: [Subject]) -> List<Text> {
+fn leading_in(books: [Text], rows: [Subject]) -> List<Text> {
   catalog = catalog_of(books)
   Subjects.of(catalog, copy rows)
     .leading(catalog, catalog.divide([First { number: number(books[0]) }])[0])

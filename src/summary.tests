@@ -17,7 +17,7 @@ data Entry { collection: Collection, class: Class, is_on_loan: Bool }
 fn Entry.text(self) -> Text { "{@collection.prefix}{@class}" }
 fn Entry.place(self) -> (Int, Int) { (Int(@collection), @class) }
 
-fn stray_notes(books: [Book], firsts: [Text]) -> List<Text> {
+fn notes_that_ask_for_rows(books: [Book], firsts: [Text]) -> List<Text> {
   bays = List.filled_by(firsts.size, at => Bay {
     aisle: "{at / 2}",
     name: "{at}",
@@ -28,11 +28,11 @@ fn stray_notes(books: [Book], firsts: [Text]) -> List<Text> {
     .filter(note => note.contains("add a row"))
 }
 
-fn stray_note(book: Str, at: Int) -> Text {
+fn expected_for_one(book: Str, at: Int) -> Text {
   "check that {book} is in aisle {at / 2}, bay {at}, or else add a row that begins with it"
 }
 
-fn strays_note(from: Str, to: Str, at: Int) -> Text {
+fn expected_for_several(from: Str, to: Str, at: Int) -> Text {
   "check that every book from {from} to {to} is in aisle {at / 2}, bay {at}, "
     + "or else add a row for each collection that isn't"
 }
@@ -56,9 +56,9 @@ test "each bay that runs into other collections has one note, which covers them 
     (some(from), some(to)) = (strays.first(), strays.last()) else continue
     expected.push(
       if from.collection == to.collection {
-        stray_note(from.text(), at)
+        expected_for_one(from.text(), at)
       } else {
-        strays_note(from.text(), to.text(), at)
+        expected_for_several(from.text(), to.text(), at)
       }
     )
   }
@@ -66,7 +66,7 @@ test "each bay that runs into other collections has one note, which covers them 
   books =
     shelf.map(((entry, _)) => Book { number: number(entry.text()), is_on_loan: entry.is_on_loan })
 
-  expect stray_notes(books, firsts.map(entry => entry.text())) == expected
+  expect notes_that_ask_for_rows(books, firsts.map(entry => entry.text())) == expected
 }
 
 test "a lone word has no prefix, unless it's the name of the next book's collection" {
@@ -77,8 +77,8 @@ test "a lone word has no prefix, unless it's the name of the next book's collect
     (["E", "E SEUSS", "SMITH"], "SMITH"),
   )
 
-  expect stray_notes(shelf.map(text => Book { number: number(text) }), shelf[..1])
-    == if stray is some(book) { [stray_note(book, 0)] } else { [] }
+  expect notes_that_ask_for_rows(shelf.map(text => Book { number: number(text) }), shelf[..1])
+    == if stray is some(book) { [expected_for_one(book, 0)] } else { [] }
 }
 
 // These are in shelf order, and their collections are mixed in it. A lone word has no prefix.
@@ -102,16 +102,16 @@ test "a note covers every other collection, even if the bay's own books come bet
   own = if shelf.first_items(2) == [Spine.picture, Spine.seuss] { "E" } else { shelf[0].collection }
   strays = shelf[1..].filter(spine => spine.collection != own)
   books = shelf.map(spine => Book { number: number(spine.written) })
-  expect stray_notes(books, [shelf[0].written])
+  expect notes_that_ask_for_rows(books, [shelf[0].written])
     == match Set.of(strays.map(spine => copy spine.collection)).size {
       0 => []
-      1 => [stray_note(strays[0].written, 0)]
-      else => [strays_note(strays[0].written, strays[strays.size - 1].written, 0)]
+      1 => [expected_for_one(strays[0].written, 0)]
+      else => [expected_for_several(strays[0].written, strays[strays.size - 1].written, 0)]
     }
 }
 
 test "with a list, early books and copies are noted within each collection, and strays aren't" {
-  shelved: List<Str> = [
+  shelved: List<Text> = [
     "B LEE", "B LEE", "B MAY", "B MAY", "BELL", "COX", "DVD JAWS", "J 100", "J 200", "SMITH J",
   ]
   catalog = listed_catalog(["*", "B", "J"], shelved, ["ABE"])
