@@ -4,16 +4,51 @@ import server/scenarios {
 }
 import ./samples { csv_of }
 
-const catalog_file: Str = embed "../example/catalog.csv"
-const bays_file: Str = embed "../example/bays.csv"
-const subjects_file: Str = embed "../example/subjects.csv"
+const command = "catalog.csv bays.csv subjects.csv --out signs"
+const listed_command = "catalog.csv bays.csv subjects.csv --collections collections.csv --out signs"
 
-fn with_example(scene: fn()) {
-  files = [("catalog.csv", catalog_file), ("bays.csv", bays_file), ("subjects.csv", subjects_file)]
-  scenarios.run(main, autostart: false, files: files.map(x => (x.0, x.1.bytes)), scene)
+const example_catalog: Str = embed "../example/catalog.csv"
+const example_bays: Str = embed "../example/bays.csv"
+const example_subjects: Str = embed "../example/subjects.csv"
+const branch_catalog: Str = embed "../example/branch/catalog.csv"
+const branch_bays: Str = embed "../example/branch/bays.csv"
+const branch_collections: Str = embed "../example/branch/collections.csv"
+
+const example_files: List<(Text, Text)> = [
+  ("catalog.csv", example_catalog),
+  ("bays.csv", example_bays),
+  ("subjects.csv", example_subjects),
+]
+
+const branch_files: List<(Text, Text)> = [
+  ("catalog.csv", branch_catalog),
+  ("bays.csv", branch_bays),
+  ("subjects.csv", example_subjects),
+  ("collections.csv", branch_collections),
+]
+
+fn with_files(files: [(Text, Text)], scene: fn()) {
+  scenarios.run(main, autostart: false, files: files.map(file => (file.0[..], file.1.bytes)), scene)
 }
 
-const command = "catalog.csv bays.csv subjects.csv --out signs"
+fn with_example(scene: fn()) { with_files(example_files, scene) }
+fn with_empty_disk(scene: fn()) { with_files([], scene) }
+
+fn write_catalog(rows: [Text]) {
+  write_file("catalog.csv", csv_of("call_number,status", rows))
+}
+
+fn write_bays(rows: [Text]) { write_file("bays.csv", csv_of("aisle,bay,first_book", rows)) }
+fn write_subjects(rows: [Text]) { write_file("subjects.csv", csv_of("from,to,subject", rows)) }
+fn write_collections(rows: [Text]) { write_file("collections.csv", csv_of("prefix,name", rows)) }
+
+fn write_classed_collections(rows: [Text]) {
+  write_file("collections.csv", csv_of("prefix,name,classed", rows))
+}
+
+fn saved_pages() -> List<Text?> {
+  ["signs", "finder", "carts"].map(name => read_file("signs/{name}.html"))
+}
 
 test "the example's ranges" with scenarios {
   with_example(() => {
@@ -33,9 +68,10 @@ test "the example's ranges" with scenarios {
 }
 
 test "Library of Congress numbers are an option" with scenarios {
-  with_example(() => {
+  with_empty_disk(() => {
     write_file("catalog.csv", "call_number\nREF E184 .A1\nREF E99 .C5\n")
-    write_file("bays.csv", "aisle,bay,first_book\n1,A,REF E99 .C5\n1,B,REF E184 .A1\n")
+    write_bays(["1,A,REF E99 .C5", "1,B,REF E184 .A1"])
+    write_subjects(["900,999,History"])
     expect run_command("{command} --scheme lc").stdout.contains("REF – REF E99\n")
     expect run_command(command).exit_code == 1
   })
@@ -54,9 +90,7 @@ test "mistakes are reported by file and line" with scenarios {
 
 test "whichever heading is misspelled, staff are told which, or the pages are the same"
     with scenarios {
-  (name, text) =
-    each(("catalog.csv", catalog_file), ("bays.csv", bays_file), ("subjects.csv", subjects_file))
-
+  (name, text) = each(example_files)
   heading = each(text.lines()[0].split(',').list())
   with_example(() => {
     expect run_command(command).exit_code == 0
@@ -89,8 +123,7 @@ test "bad bytes in any file are reported by the first one's line, and change no 
   line: u8,
   is_last: Bool,
 ) with scenarios {
-  (name, text) =
-    each(("catalog.csv", catalog_file), ("bays.csv", bays_file), ("subjects.csv", subjects_file))
+  (name, text) = each(example_files)
 
   // A Windows letter, a stray continuation, a character that's cut off, and a surrogate.
   samples: List<List<u8>> = [[0xcd], [0x80], [0xe2, 0x80], [0xed, 0xa0, 0x80]]
@@ -124,13 +157,13 @@ test "a mistake leaves the earlier signs alone" with scenarios {
 
 test "an input is never overwritten" with scenarios {
   with_example(() => {
-    write_file("signs.html", bays_file)
+    write_file("signs.html", example_bays)
     expect run_command("catalog.csv signs.html subjects.csv --out .") == CommandResult {
       exit_code: 2,
       stderr: "shelf-signs: ./signs.html is one of the inputs, so choose another --out\n",
     }
 
-    expect read_file("signs.html") == bays_file
+    expect read_file("signs.html") == example_bays
   })
 }
 
@@ -147,7 +180,7 @@ test "a folder that can't be made is reported" with scenarios {
 test "what only a look at the shelves can settle is noted" with scenarios {
   with_example(() => {
     extra = "000.1 ABE,,\nFIC MURAKAMI,,\nFIC MURAKAMI,,on loan\nFIC AUSTEN,,on loan\n"
-    write_file("catalog.csv", catalog_file + extra)
+    write_file("catalog.csv", example_catalog + extra)
     result = run_command(command)
     expect result.exit_code == 0
     expect result.stderr.lines() == [
@@ -165,24 +198,32 @@ test "two runs at once leave one run's pages, and not a mixture" with scenarios 
   })
 }
 
-test "a damaged file is refused or used, and never crashes the program" (at: u16, byte: u8?)
-    with scenarios {
-  (name, text) =
-    each(("catalog.csv", catalog_file), ("bays.csv", bays_file), ("subjects.csv", subjects_file))
+// One byte of a file is replaced, or if there's no `byte`, the file is cut off there.
+data Damage { at: u16, byte: u8? }
 
+fn expect_refused_or_used(damage: Damage, files: [(Text, Text)], arguments: Str) {
+  (name, text) = each(files)
   var damaged = copy text.bytes
-  index = Int(at) % damaged.size
-  if byte is some(wrong) { damaged[index] = wrong } else { damaged.truncate(index) }
-  with_example(() => {
+  index = Int(damage.at) % damaged.size
+  if damage.byte is some(wrong) { damaged[index] = wrong } else { damaged.truncate(index) }
+  with_files(files, () => {
     write_file(name, damaged)
-    result = run_command(command)
+    result = run_command(arguments)
     expect if damaged.utf8() is none { result.exit_code == 1 } else { result.exit_code <= 1 }
     expect (result.exit_code == 0) == (read_file("signs/signs.html") is not none)
   })
 }
 
-fn saved_pages() -> List<Text?> {
-  ["signs", "finder", "carts"].map(name => read_file("signs/{name}.html"))
+// These are two tests because each test gets its own share of drawn inputs.
+test "a damaged file is refused or used, and never crashes the program" (damage: Damage)
+    with scenarios {
+  expect_refused_or_used(damage, example_files, command)
+}
+
+test "with a list too, a damaged file is refused or used, and never crashes the program" (
+  damage: Damage,
+) with scenarios {
+  expect_refused_or_used(damage, branch_files, listed_command)
 }
 
 // Runs the example, and then changes its bays. Returns the pages from before and after the change,
@@ -215,20 +256,8 @@ test "whatever fails, each page is whole, and all are new if the run succeeds" w
   })
 }
 
-fn write_catalog(rows: [Text]) {
-  write_file("catalog.csv", csv_of("call_number,status", rows))
-}
-
-fn write_bays(rows: [Text]) { write_file("bays.csv", csv_of("aisle,bay,first_book", rows)) }
-fn write_subjects(rows: [Text]) { write_file("subjects.csv", csv_of("from,to,subject", rows)) }
-fn write_collections(rows: [Text]) { write_file("collections.csv", csv_of("prefix,name", rows)) }
-
-fn write_classed_collections(rows: [Text]) {
-  write_file("collections.csv", csv_of("prefix,name,classed", rows))
-}
-
 test "a bay that runs into another collection keeps its range, and is noted" with scenarios {
-  with_example(() => {
+  with_empty_disk(() => {
     write_catalog([
       "973 MCC,", "FIC ABBOTT,", "FIC YOUNG,", "J 599 BAT,", "J 811 SIL,", "MYS ADAMS,",
       "MYS CHRISTIE,", "MYS DOYLE,on loan",
@@ -251,9 +280,10 @@ test "a bay that runs into another collection keeps its range, and is noted" wit
 }
 
 test "a bay that's listed twice gets a range for each of its collections" with scenarios {
-  with_example(() => {
+  with_empty_disk(() => {
     write_catalog(["FIC ABBOTT,", "J 599 BAT,", "MYS ADAMS,", "MYS CHRISTIE,", "MYS DOYLE,out"])
     write_bays(["2,A,FIC ABBOTT", "5,A,J 599 BAT", "2,A2,MYS ADAMS", "2,B,MYS CHRISTIE"])
+    write_subjects(["FIC,,Fiction"])
     expect run_command(command) == CommandResult {
       stdout: """
         Aisle  Bay  Books  Range          Leading subjects
@@ -268,16 +298,17 @@ test "a bay that's listed twice gets a range for each of its collections" with s
 }
 
 test "a bay may run from one Library of Congress class into another" with scenarios {
-  with_example(() => {
+  with_empty_disk(() => {
     write_catalog(["Q175 .K95,", "QA76.6 .K6,", "QB43 .S2,out"])
     write_bays(["1,A,Q175 .K95"])
+    write_subjects(["Q,,Science"])
     result = run_command("{command} --scheme lc")
     expect result.exit_code == 0 and result.stderr == ""
   })
 }
 
 test "v10 files after v2, and a bay can begin with it" with scenarios {
-  with_example(() => {
+  with_empty_disk(() => {
     write_catalog([
       "741.5 ODA v10,",
       "741.5 ODA v1,",
@@ -301,7 +332,7 @@ test "v10 files after v2, and a bay can begin with it" with scenarios {
 }
 
 test "digits that are joined to NO or BOOK are a volume, but not to a capital V" with scenarios {
-  with_example(() => {
+  with_empty_disk(() => {
     write_catalog([
       "823 V6,",
       "823 V531,",
@@ -337,7 +368,7 @@ test "digits that are joined to NO or BOOK are a volume, but not to a capital V"
 }
 
 test "Library of Congress numbers have the same volumes, and Q takes QA" with scenarios {
-  with_example(() => {
+  with_empty_disk(() => {
     write_catalog([
       "Q175 .K95,",
       "QA76.6 .K6 v10,",
@@ -359,7 +390,7 @@ test "Library of Congress numbers have the same volumes, and Q takes QA" with sc
 }
 
 test "a book that's overdue, due or in transit is a loan" with scenarios {
-  with_example(() => {
+  with_empty_disk(() => {
     write_catalog([
       "973 MCC,Available",
       "FIC AARON,Overdue",
@@ -383,7 +414,7 @@ test "a book that's overdue, due or in transit is a loan" with scenarios {
 }
 
 test "a status that isn't known counts as on the shelf, and is noted" with scenarios {
-  with_example(() => {
+  with_empty_disk(() => {
     write_catalog([
       "973 MCC,", "FIC BROWN,Bindery", "FIC AARON,Display", "FIC ABBOTT,", "FIC COLE,on loan",
     ])
@@ -449,9 +480,10 @@ test "every status is a loan, is on the shelf or is counted in the one note" (
   rows = List.filled_by(drawn.size, at => "{drawn.size - at},{drawn[at].text()}")
   loans = drawn.count(each => each.status.meaning == :loan)
   unknown = drawn.filter(each => each.status.meaning == :unknown)
-  with_example(() => {
+  with_empty_disk(() => {
     write_catalog(rows + ["0,"])
     write_bays(["1,A,0"])
+    write_subjects(["000,099,General"])
     notes = run_command(command).stderr.lines().filter(line => line.contains("isn't known"))
     labels = read_file("signs/carts.html") else panic("the run succeeds")
     expect labels.cut_text("leave room for ").1?.cut(' ').0
@@ -465,7 +497,7 @@ test "every status is a loan, is on the shelf or is counted in the one note" (
 }
 
 test "a subject with no end matches its last word whole" with scenarios {
-  with_example(() => {
+  with_empty_disk(() => {
     write_catalog([
       "B LINCOLN,", "B OBAMA,on loan", "BOARD BOYNTON,", "BOARD CARLE,", "FIC SMITH,", "FIC STEEL,",
       "FIC TAN,", "J B KELLER,", "J BOARD SEUSS,",
@@ -494,7 +526,7 @@ test "a subject with no end matches its last word whole" with scenarios {
 }
 
 test "a year after a point and a space isn't part of a Cutter number" with scenarios {
-  with_example(() => {
+  with_empty_disk(() => {
     write_catalog(["B L6991,", "B L699. 2019,", "B L699 2020,on loan", "J q599.7,", "J q599.64,"])
     write_bays(["1,A,B L699. 2019", "1,B,B L6991", "2,A,J q599.64", "2,B,J q599.7"])
     write_subjects(["B,,Biography", "J,,Children"])
@@ -511,11 +543,9 @@ test "a year after a point and a space isn't part of a Cutter number" with scena
   })
 }
 
-const listed_command = "catalog.csv bays.csv subjects.csv --collections collections.csv --out signs"
-
 test "listed collections may share a bay, and come in the order that staff walk them"
     with scenarios {
-  with_example(() => {
+  with_empty_disk(() => {
     write_catalog([
       "FIC ABBOTT,",
       "FIC MORRISON,",
@@ -570,7 +600,7 @@ test "listed collections may share a bay, and come in the order that staff walk 
 }
 
 test "biographies at 92 are excepted from the numbers around them" with scenarios {
-  with_example(() => {
+  with_empty_disk(() => {
     write_catalog([
       "001.94 SAG,", "153.42 KAH,", "398.2 GRI,", "523.1 HAW,", "914.2 BRY,", "92 ADAMS,out",
       "92 CURIE,", "092 EARHART,", "92 KELLER,", "92 LINCOLN,", "92 TUBMAN,", "920 VAS,",
@@ -596,7 +626,7 @@ test "biographies at 92 are excepted from the numbers around them" with scenario
 }
 
 test "a star takes fiction that's marked with just its author" with scenarios {
-  with_example(() => {
+  with_empty_disk(() => {
     write_catalog([
       "ACHEBE C,",
       "B LINCOLN,",
@@ -626,7 +656,7 @@ test "a star takes fiction that's marked with just its author" with scenarios {
 }
 
 test "a collection with books but no bay is a mistake" with scenarios {
-  with_example(() => {
+  with_empty_disk(() => {
     write_catalog(["001.94 SAG,", "940.3 TUC,", "DVD JAWS,out", "FIC ABBOTT,"])
     write_bays(["1,A,FIC ABBOTT", "2,A,001.94 SAG"])
     write_subjects(["900,999,History"])
@@ -642,7 +672,7 @@ test "a collection with books but no bay is a mistake" with scenarios {
 }
 
 test "a book that no collection takes is a mistake" with scenarios {
-  with_example(() => {
+  with_empty_disk(() => {
     write_catalog(["001.94 SAG,", "B LINCOLN,", "BOARD CARLE,", "FIC ABBOTT,"])
     write_bays(["1,A,FIC ABBOTT", "2,A,001.94 SAG", "2,B,B LINCOLN"])
     write_subjects(["B,,Lives"])
@@ -657,7 +687,7 @@ test "a book that no collection takes is a mistake" with scenarios {
 }
 
 test "a bay that's out of order in its collection is a mistake" with scenarios {
-  with_example(() => {
+  with_empty_disk(() => {
     write_catalog(["001.94 SAG,", "940.3 TUC,", "FIC ABBOTT,", "FIC MORRISON,"])
     write_bays(["1,A,FIC MORRISON", "2,A,001.94 SAG", "2,B,940.3 TUC", "3,A,FIC ABBOTT"])
     write_subjects(["900,999,History"])
@@ -693,7 +723,7 @@ test "the list of collections is reported and spared like the other files" with 
 }
 
 test "a classed collection's books take the subjects of their numbers" with scenarios {
-  with_example(() => {
+  with_empty_disk(() => {
     write_catalog([
       "398.2 AND,", "599.7 SCH,", "J 398.2 GRI,", "J599.7 BAT,", "J 599.8 GOO,", "J 567.9 REX,",
       "J B KELLER,", "J BOARD SEUSS,", "J FIC DAHL,", "J/Fic White,", "J GRAPHIC PILKEY,",
@@ -727,7 +757,7 @@ test "a classed collection's books take the subjects of their numbers" with scen
 }
 
 test "Library of Congress collections may be classed too" with scenarios {
-  with_example(() => {
+  with_empty_disk(() => {
     write_catalog([
       "E184 .A1 T35,", "QA76.73 .C15 K47,", "QB54 .S24,", "S451 .B4,", "Z250 .B74,",
       "REF E174 .D52,", "REF QA5 .M37,out", "REF QA76.15 .D5,",
@@ -749,7 +779,7 @@ test "Library of Congress collections may be classed too" with scenarios {
 
 test "a row that holds a whole call number leads, but the finder has the classed rows too"
     with scenarios {
-  with_example(() => {
+  with_empty_disk(() => {
     write_catalog([
       "599 BAT,", "DVD 599 APE,", "J 599 CAT,", "J B123,", "J FIC 599,", "REF q599.7,",
     ])
@@ -776,19 +806,8 @@ test "a row that holds a whole call number leads, but the finder has the classed
   })
 }
 
-const branch_files: List<(Text, Text)> = [
-  ("catalog.csv", branch_catalog),
-  ("bays.csv", branch_bays),
-  ("collections.csv", branch_collections),
-]
-
-const branch_catalog: Str = embed "../example/branch/catalog.csv"
-const branch_bays: Str = embed "../example/branch/bays.csv"
-const branch_collections: Str = embed "../example/branch/collections.csv"
-
 test "the branch example's ranges" with scenarios {
-  with_example(() => {
-    for (name, text) in branch_files { write_file(name, text) }
+  with_files(branch_files, () => {
     expect run_command(listed_command) == CommandResult {
       stdout: """
         Aisle  Bay  Collection          Books  Range                Leading subjects
@@ -806,25 +825,8 @@ test "the branch example's ranges" with scenarios {
   })
 }
 
-test "with a list too, a damaged file is refused or used, and never crashes the program" (
-  at: u16,
-  byte: u8?,
-) with scenarios {
-  (name, text) = each(branch_files)
-  var damaged = copy text.bytes
-  index = Int(at) % damaged.size
-  if byte is some(wrong) { damaged[index] = wrong } else { damaged.truncate(index) }
-  with_example(() => {
-    for (other, whole) in branch_files { write_file(other, whole) }
-    write_file(name, damaged)
-    result = run_command(listed_command)
-    expect if damaged.utf8() is none { result.exit_code == 1 } else { result.exit_code <= 1 }
-    expect (result.exit_code == 0) == (read_file("signs/signs.html") is not none)
-  })
-}
-
 test "a prefix with a comma reads as one exception" with scenarios {
-  with_example(() => {
+  with_empty_disk(() => {
     write_catalog(["J 398.2 Gri,on loan", "J B Keller,", "J Fic Dahl,", "J Gn Bone,"])
     write_bays(["1,A,J 398.2 Gri", "1,B,J Fic Dahl", "1,C,J B Keller"])
     write_subjects(["398,,Folk tales"])
@@ -852,7 +854,7 @@ test "a prefix with a comma reads as one exception" with scenarios {
 }
 
 test "ranges keep the files' case, unless capitals are asked for" with scenarios {
-  with_example(() => {
+  with_empty_disk(() => {
     write_catalog([
       "641.5 Bit,", "641.5 Chi,on loan", "641.5 Cla,", "973 Zin,", "Fic Austen,", "FIC MORRISON,",
       "Fic Munro,", "fic woolf,",
@@ -884,7 +886,7 @@ test "ranges keep the files' case, unless capitals are asked for" with scenarios
 }
 
 test "capitals keep their accents, and exactly stays small" with scenarios {
-  with_example(() => {
+  with_empty_disk(() => {
     write_catalog([
       "Fic Adams,out", "Fic Garcés,", "Fic García,", "Fic Smith,", "Fic Smithson,", "Fic Zola,",
     ])
@@ -903,7 +905,7 @@ test "capitals keep their accents, and exactly stays small" with scenarios {
 }
 
 test "excepted prefixes are in capitals, and except stays small" with scenarios {
-  with_example(() => {
+  with_empty_disk(() => {
     write_catalog([
       "Austen J,", "Eliot G,on loan", "Dvd Jaws,", "j 398.2 Gri,", "j Fic Dahl,", "j Gn Bone,",
     ])
@@ -929,7 +931,7 @@ test "excepted prefixes are in capitals, and except stays small" with scenarios 
 }
 
 test "Library of Congress ranges may be in capitals too" with scenarios {
-  with_example(() => {
+  with_empty_disk(() => {
     write_catalog(["e184 .a1,on loan", "qa76.73 .j38,", "qa76.73 .p98,", "qb43 .s3,"])
     write_bays(["1,A,e184 .a1", "1,B,qa76.73 .p98"])
     write_subjects(["E,,History", "Q,,Science"])
@@ -945,7 +947,7 @@ test "Library of Congress ranges may be in capitals too" with scenarios {
 }
 
 test "with capitals, mistakes keep the files' case" with scenarios {
-  with_example(() => {
+  with_empty_disk(() => {
     write_catalog(["Fic Austen,on loan", "Fic Woolf,"])
     write_bays(["1,A,Fic Brontë"])
     write_subjects(["FIC,,Fiction"])
@@ -965,7 +967,7 @@ test "with capitals, mistakes keep the files' case" with scenarios {
 }
 
 test "in capitals, a range from v2 to v10 doesn't read backwards" with scenarios {
-  with_example(() => {
+  with_empty_disk(() => {
     write_catalog([
       "741.5 Oda v1,", "741.5 Oda v2,", "741.5 Oda v9,out", "741.5 Oda v10,", "741.5 Oda v.11,",
     ])
@@ -998,7 +1000,7 @@ fn split_at_ranges(page: Str?) -> (List<Text>, List<Text>) {
 }
 
 test "capitals letter a bay alike on every page, and change nothing but the ranges" with scenarios {
-  with_example(() => {
+  with_empty_disk(() => {
     write_catalog([
       "Abe,lost", "Austen J,", "Dvd Jaws,", "Oda v2,out", "Oda v10,", "Oda v10,", "Zola é,",
     ])
@@ -1027,7 +1029,7 @@ test "capitals letter a bay alike on every page, and change nothing but the rang
 }
 
 test "a Dewey class after MP3 has its decimals, however it's written" with scenarios {
-  with_example(() => {
+  with_empty_disk(() => {
     write_catalog([
       "\"MP3 641,3 ABE\",",
       "\"MP3 641,49 BIT\",on loan",
@@ -1062,7 +1064,7 @@ test "a Dewey class after MP3 has its decimals, however it's written" with scena
 }
 
 test "a Library of Congress class may follow 4to or 14DAY, but ML3 is one" with scenarios {
-  with_example(() => {
+  with_empty_disk(() => {
     write_catalog([
       "4to QA5 .A1,",
       "4to QA9 .B2,on loan",
@@ -1100,7 +1102,7 @@ test "a Library of Congress class may follow 4to or 14DAY, but ML3 is one" with 
 }
 
 test "bays after REF 4to are in order by their classes, with no list" with scenarios {
-  with_example(() => {
+  with_empty_disk(() => {
     write_catalog([
       "REF 4to QA9 .B2,",
       "REF 4to QA30 .A1,on loan",
@@ -1122,7 +1124,7 @@ test "bays after REF 4to are in order by their classes, with no list" with scena
 
 test "a bay that runs into two other collections is noted by the first and last of their books"
     with scenarios {
-  with_example(() => {
+  with_empty_disk(() => {
     write_catalog([
       "900 ABC,", "973 ZIN,on loan", "B CURIE,", "B LINCOLN,", "DVD ALIEN,", "DVD BRAVE,",
       "DVD CARS,on loan", "DVD JAWS,", "FIC ABBOTT,",
@@ -1144,7 +1146,7 @@ test "a bay that runs into two other collections is noted by the first and last 
 }
 
 test "Medicine's R doesn't take a classed REF, but REF Q does" with scenarios {
-  with_example(() => {
+  with_empty_disk(() => {
     write_catalog([
       "RA776 .B2,on loan", "REF AE5 .E5,", "REF KF156 .B5,", "REF KF240 .C6,", "REF QA5 .M3,",
       "REF RC81 .A2,", "DVD JAWS,",
@@ -1174,7 +1176,7 @@ test "Medicine's R doesn't take a classed REF, but REF Q does" with scenarios {
 }
 
 test "novels from A to Z don't take a classed J, but YA takes a classed YA NF" with scenarios {
-  with_example(() => {
+  with_empty_disk(() => {
     write_catalog([
       "AUSTEN J,",
       "WOOLF V,",
@@ -1207,7 +1209,7 @@ test "novels from A to Z don't take a classed J, but YA takes a classed YA NF" w
 
 test "three digits that are joined to a later word aren't cut, unless a class is before them"
     with scenarios {
-  with_example(() => {
+  with_empty_disk(() => {
     write_catalog([
       "641.5 S649,",
       "641.5 S712,",
@@ -1242,7 +1244,7 @@ test "three digits that are joined to a later word aren't cut, unless a class is
 }
 
 test "a remark in a column with no heading is ignored between tabs" with scenarios {
-  with_example(() => {
+  with_empty_disk(() => {
     write_file("catalog.csv", csv_of("call_number\t", [
       "FIC KING\tsigned", "FIC LEE\tworn", "FIC LEE H\t", "FIC MOSS\t",
     ]))
