@@ -1,52 +1,53 @@
-// These tests run the real main on a simulated machine.
-import server/scenarios {
-  CommandResult, check_concurrent, main_host, read_file, run_command, write_file,
-}
+// These helpers run the real main on a simulated machine. The examples are tested here, and each
+// kind of rule has a file of its own in command/.
+import server/scenarios { CommandResult, read_file, run_command, write_file }
 import ./samples { csv_of }
 
-const command = "catalog.csv bays.csv subjects.csv --out signs"
-const listed_command = "catalog.csv bays.csv subjects.csv --collections collections.csv --out signs"
+pub const command = "catalog.csv bays.csv subjects.csv --out signs"
+
+pub const listed_command =
+  "catalog.csv bays.csv subjects.csv --collections collections.csv --out signs"
 
 const example_catalog: Str = embed "../example/catalog.csv"
-const example_bays: Str = embed "../example/bays.csv"
+pub const example_bays: Str = embed "../example/bays.csv"
 const example_subjects: Str = embed "../example/subjects.csv"
 const branch_catalog: Str = embed "../example/branch/catalog.csv"
 const branch_bays: Str = embed "../example/branch/bays.csv"
 const branch_collections: Str = embed "../example/branch/collections.csv"
 
-const example_files: List<(Text, Text)> = [
+pub const example_files: List<(Text, Text)> = [
   ("catalog.csv", example_catalog),
   ("bays.csv", example_bays),
   ("subjects.csv", example_subjects),
 ]
 
-const branch_files: List<(Text, Text)> = [
+pub const branch_files: List<(Text, Text)> = [
   ("catalog.csv", branch_catalog),
   ("bays.csv", branch_bays),
   ("subjects.csv", example_subjects),
   ("collections.csv", branch_collections),
 ]
 
-fn with_files(files: [(Text, Text)], scene: fn()) {
+pub fn with_files(files: [(Text, Text)], scene: fn()) {
   scenarios.run(main, autostart: false, files: files.map(file => (file.0[..], file.1.bytes)), scene)
 }
 
-fn with_example(scene: fn()) { with_files(example_files, scene) }
-fn with_empty_disk(scene: fn()) { with_files([], scene) }
+pub fn with_example(scene: fn()) { with_files(example_files, scene) }
+pub fn with_empty_disk(scene: fn()) { with_files([], scene) }
 
 fn write_catalog(rows: [Text]) {
   write_file("catalog.csv", csv_of("call_number,status", rows))
 }
 
-fn write_bays(rows: [Text]) { write_file("bays.csv", csv_of("aisle,bay,first_book", rows)) }
-fn write_subjects(rows: [Text]) { write_file("subjects.csv", csv_of("from,to,subject", rows)) }
+pub fn write_bays(rows: [Text]) { write_file("bays.csv", csv_of("aisle,bay,first_book", rows)) }
+pub fn write_subjects(rows: [Text]) { write_file("subjects.csv", csv_of("from,to,subject", rows)) }
 fn write_collections(rows: [Text]) { write_file("collections.csv", csv_of("prefix,name", rows)) }
 
 fn write_classed_collections(rows: [Text]) {
   write_file("collections.csv", csv_of("prefix,name,classed", rows))
 }
 
-fn saved_pages() -> List<Text?> {
+pub fn saved_pages() -> List<Text?> {
   ["signs", "finder", "carts"].map(name => read_file("signs/{name}.html"))
 }
 
@@ -77,106 +78,6 @@ test "Library of Congress numbers are an option" with scenarios {
   })
 }
 
-test "mistakes are reported by file and line" with scenarios {
-  with_example(() => {
-    write_file("bays.csv", "aisle,bay,first_book\n,A,005.133 KER\n1,B,-\n")
-    expect run_command(command) == CommandResult {
-      exit_code: 1,
-      stderr: "shelf-signs: bays.csv:2: aisle is empty\n"
-        + "shelf-signs: bays.csv:3: - isn't a call number\n",
-    }
-  })
-}
-
-test "whichever heading is misspelled, staff are told which, or the pages are the same"
-    with scenarios {
-  (name, text) = each(example_files)
-  heading = each(text.lines()[0].split(',').list())
-  with_example(() => {
-    expect run_command(command).exit_code == 0
-    right = saved_pages()
-    (before, after) = text.cut_text(heading)
-    write_file(name, "{before}{heading}x{after else panic("the file has its own heading")}")
-    expect run_command(command).stderr.words().has(heading) or saved_pages() == right
-  })
-}
-
-test "a file that can't be read is reported" with scenarios {
-  with_example(() => {
-    expect run_command(command.replace("bays", "gone"))
-      == CommandResult { exit_code: 2, stderr: "shelf-signs: gone.csv: no such file or folder\n" }
-  })
-}
-
-test "a file in Windows' own encoding is a mistake at its first accent" with scenarios {
-  with_example(() => {
-    accent: [u8; 1] = [0xcd]
-    write_file("catalog.csv", concat(["call_number\r\nFIC ABE\r\nFIC GARC", accent, "A\r\n"]))
-    expect run_command(command) == CommandResult {
-      exit_code: 1,
-      stderr: "shelf-signs: catalog.csv:3: this line isn't UTF-8; save the file as UTF-8\n",
-    }
-  })
-}
-
-test "bad bytes in any file are reported by the first one's line, and change no page" (
-  line: u8,
-  is_last: Bool,
-) with scenarios {
-  (name, text) = each(example_files)
-
-  // A Windows letter, a stray continuation, a character that's cut off, and a surrogate.
-  samples: List<List<u8>> = [[0xcd], [0x80], [0xe2, 0x80], [0xed, 0xa0, 0x80]]
-  bad = each(samples)
-  lines = ["\u{feff}", ""] + text.lines()[..]
-  at = Int(line) % lines.size
-  before = "{lines[..=at].join("\r\n")},\"É\n"
-  damaged = if is_last { concat([before, bad]) } else { concat([before, bad, "\"\n", text, bad]) }
-  with_example(() => {
-    write_file(name, damaged)
-    expect run_command(command) == CommandResult {
-      exit_code: 1,
-      stderr: "shelf-signs: {name}:{at + 2}: this line isn't UTF-8; save the file as UTF-8\n",
-    }
-
-    expect saved_pages().all(page => page is none)
-  })
-}
-
-test "a mistake leaves the earlier signs alone" with scenarios {
-  with_example(() => {
-    expect run_command(command).exit_code == 0
-    earlier = read_file("signs/signs.html")
-    expect earlier is some(page) and page.contains(">641.59 – 973<")
-
-    write_file(each("catalog.csv", "bays.csv", "subjects.csv"), "nonsense\n")
-    expect run_command(command).exit_code == 1
-    expect read_file("signs/signs.html") == earlier
-  })
-}
-
-test "an input is never overwritten" with scenarios {
-  with_example(() => {
-    write_file("signs.html", example_bays)
-    expect run_command("catalog.csv signs.html subjects.csv --out .") == CommandResult {
-      exit_code: 2,
-      stderr: "shelf-signs: ./signs.html is one of the inputs, so choose another --out\n",
-    }
-
-    expect read_file("signs.html") == example_bays
-  })
-}
-
-test "a folder that can't be made is reported" with scenarios {
-  with_example(() => {
-    write_file("signs", "")
-    expect run_command(command) == CommandResult {
-      exit_code: 3,
-      stderr: "shelf-signs: signs: it isn't a folder; run this again before you print\n",
-    }
-  })
-}
-
 test "what only a look at the shelves can settle is noted" with scenarios {
   with_example(() => {
     extra = "000.1 ABE,,\nFIC MURAKAMI,,\nFIC MURAKAMI,,on loan\nFIC AUSTEN,,on loan\n"
@@ -188,71 +89,6 @@ test "what only a look at the shelves can settle is noted" with scenarios {
         + "on loan, so that bay's range reaches back to it",
       "shelf-signs: note: check that all 2 shelved books marked FIC MURAKAMI are in aisle 3, bay B",
     ]
-  })
-}
-
-test "two runs at once leave one run's pages, and not a mixture" with scenarios {
-  with_example(() => {
-    write_file("other.csv", "aisle,bay,first_book\n9,Z,005.133 KER\n")
-    check_concurrent(command, command.replace("bays", "other"))
-  })
-}
-
-// One byte of a file is replaced, or if there's no `byte`, the file is cut off there.
-data Damage { at: u16, byte: u8? }
-
-fn expect_refused_or_used(damage: Damage, files: [(Text, Text)], arguments: Str) {
-  (name, text) = each(files)
-  var damaged = copy text.bytes
-  index = Int(damage.at) % damaged.size
-  if damage.byte is some(wrong) { damaged[index] = wrong } else { damaged.truncate(index) }
-  with_files(files, () => {
-    write_file(name, damaged)
-    result = run_command(arguments)
-    expect if damaged.utf8() is none { result.exit_code == 1 } else { result.exit_code <= 1 }
-    expect (result.exit_code == 0) == (read_file("signs/signs.html") is not none)
-  })
-}
-
-// These are two tests because each test gets its own share of drawn inputs.
-test "a damaged file is refused or used, and never crashes the program" (damage: Damage)
-    with scenarios {
-  expect_refused_or_used(damage, example_files, command)
-}
-
-test "with a list too, a damaged file is refused or used, and never crashes the program" (
-  damage: Damage,
-) with scenarios {
-  expect_refused_or_used(damage, branch_files, listed_command)
-}
-
-// Runs the example, and then changes its bays. Returns the pages from before and after the change,
-// and leaves the earlier ones on the disk.
-fn before_and_after_a_shift() -> (List<Text?>, List<Text?>) {
-  write_file("shifted.csv", "aisle,bay,first_book\n9,Z,005.133 KER\n")
-  expect run_command(command.replace("bays", "shifted")).exit_code == 0
-  after = saved_pages()
-  expect run_command(command).exit_code == 0
-  (saved_pages(), after)
-}
-
-test "a disk with room for only some of the pages keeps all the old ones" with scenarios {
-  with_example(() => {
-    (before, after) = before_and_after_a_shift()
-    room = after.sum(page => (page else "").size) - 1
-    main_host().edit_disk((edit disk) => { disk.free_bytes = room })
-    expect run_command(command.replace("bays", "shifted")).exit_code == 3
-    expect saved_pages() == before
-  })
-}
-
-test "whatever fails, each page is whole, and all are new if the run succeeds" with scenarios {
-  with_example(() => {
-    (before, after) = before_and_after_a_shift()
-    result = simulate(() => run_command(command.replace("bays", "shifted")))
-    for at, page in saved_pages() {
-      expect page == after[at] or (result.exit_code != 0 and page == before[at])
-    }
   })
 }
 
@@ -1239,26 +1075,6 @@ test "three digits that are joined to a later word aren't cut, unless a class is
         4      A        2  J q641 – J q973  Children
 
         """,
-    }
-  })
-}
-
-test "a remark in a column with no heading is ignored between tabs" with scenarios {
-  with_empty_disk(() => {
-    write_file("catalog.csv", csv_of("call_number\t", [
-      "FIC KING\tsigned", "FIC LEE\tworn", "FIC LEE H\t", "FIC MOSS\t",
-    ]))
-    write_bays(["1,A,FIC KING", "2,A,FIC LEE H"])
-    write_subjects(["FIC,,Fiction"])
-    expect run_command(command) == CommandResult {
-      stdout: """
-        Aisle  Bay  Books  Range                  Leading subjects
-        1      A        2  FIC – FIC LEE exactly  Fiction
-        2      A        2  FIC LEE H – FIC M      Fiction
-
-        """,
-      stderr: "shelf-signs: note: no book has a status of on loan, "
-        + "so they're all taken to be on the shelves\n",
     }
   })
 }
