@@ -8,7 +8,7 @@ pub const command = "catalog.csv bays.csv subjects.csv --out signs"
 pub const listed_command =
   "catalog.csv bays.csv subjects.csv --collections collections.csv --out signs"
 
-const example_catalog: Str = embed "../example/catalog.csv"
+pub const example_catalog: Str = embed "../example/catalog.csv"
 pub const example_bays: Str = embed "../example/bays.csv"
 const example_subjects: Str = embed "../example/subjects.csv"
 const branch_catalog: Str = embed "../example/branch/catalog.csv"
@@ -35,7 +35,7 @@ pub fn with_files(files: [(Text, Text)], scene: fn()) {
 pub fn with_example(scene: fn()) { with_files(example_files, scene) }
 pub fn with_empty_disk(scene: fn()) { with_files([], scene) }
 
-fn write_catalog(rows: [Text]) {
+pub fn write_catalog(rows: [Text]) {
   write_file("catalog.csv", csv_of("call_number,status", rows))
 }
 
@@ -75,71 +75,6 @@ test "Library of Congress numbers are an option" with scenarios {
     write_subjects(["900,999,History"])
     expect run_command("{command} --scheme lc").stdout.contains("REF – REF E99\n")
     expect run_command(command).exit_code == 1
-  })
-}
-
-test "what only a look at the shelves can settle is noted" with scenarios {
-  with_example(() => {
-    extra = "000.1 ABE,,\nFIC MURAKAMI,,\nFIC MURAKAMI,,on loan\nFIC AUSTEN,,on loan\n"
-    write_file("catalog.csv", example_catalog + extra)
-    result = run_command(command)
-    expect result.exit_code == 0
-    expect result.stderr.lines() == [
-      "shelf-signs: note: 000.1 ABE sorts before the first bay's first book and isn't marked as "
-        + "on loan, so that bay's range reaches back to it",
-      "shelf-signs: note: check that all 2 shelved books marked FIC MURAKAMI are in aisle 3, bay B",
-    ]
-  })
-}
-
-test "a bay that runs into another collection keeps its range, and is noted" with scenarios {
-  with_empty_disk(() => {
-    write_catalog([
-      "973 MCC,", "FIC ABBOTT,", "FIC YOUNG,", "J 599 BAT,", "J 811 SIL,", "MYS ADAMS,",
-      "MYS CHRISTIE,", "MYS DOYLE,on loan",
-    ])
-    write_bays(["1,A,973 MCC", "2,A,FIC ABBOTT", "5,A,J 599 BAT", "2,B,MYS CHRISTIE"])
-    write_subjects(["900,999,History", "FIC,,Fiction", "J,,Children", "MYS,,Mystery"])
-    expect run_command(command) == CommandResult {
-      stdout: """
-        Aisle  Bay  Books  Range          Leading subjects
-        1      A        1  973            History
-        2      A        2  FIC            Fiction
-        5      A        3  J – MYS A      Children, Mystery
-        2      B        2  MYS C – MYS D  Mystery
-
-        """,
-      stderr: "shelf-signs: note: check that MYS ADAMS is in aisle 5, bay A, "
-        + "or else add a row that begins with it\n",
-    }
-  })
-}
-
-test "a bay that's listed twice gets a range for each of its collections" with scenarios {
-  with_empty_disk(() => {
-    write_catalog(["FIC ABBOTT,", "J 599 BAT,", "MYS ADAMS,", "MYS CHRISTIE,", "MYS DOYLE,out"])
-    write_bays(["2,A,FIC ABBOTT", "5,A,J 599 BAT", "2,A2,MYS ADAMS", "2,B,MYS CHRISTIE"])
-    write_subjects(["FIC,,Fiction"])
-    expect run_command(command) == CommandResult {
-      stdout: """
-        Aisle  Bay  Books  Range          Leading subjects
-        2      A        1  FIC            Fiction
-        5      A        1  J
-        2      A2       1  MYS – MYS A
-        2      B        2  MYS C – MYS D
-
-        """,
-    }
-  })
-}
-
-test "a bay may run from one Library of Congress class into another" with scenarios {
-  with_empty_disk(() => {
-    write_catalog(["Q175 .K95,", "QA76.6 .K6,", "QB43 .S2,out"])
-    write_bays(["1,A,Q175 .K95"])
-    write_subjects(["Q,,Science"])
-    result = run_command("{command} --scheme lc")
-    expect result.exit_code == 0 and result.stderr == ""
   })
 }
 
@@ -221,113 +156,6 @@ test "Library of Congress numbers have the same volumes, and Q takes QA" with sc
         1      B        2  QA76.6 .K6 v10 – QB  Science
 
         """,
-    }
-  })
-}
-
-test "a book that's overdue, due or in transit is a loan" with scenarios {
-  with_empty_disk(() => {
-    write_catalog([
-      "973 MCC,Available",
-      "FIC AARON,Overdue",
-      "FIC AB,DUE 01-21-27",
-      "FIC ABBEY,Checked-out",
-      "FIC ABBOT,IN_TRANSIT",
-      "FIC ABBOTT,Checked in",
-      "FIC BROWN,",
-    ])
-    write_bays(["1,A,973 MCC", "2,A,FIC ABBOTT"])
-    write_subjects(["900,999,History", "FIC,,Fiction"])
-    expect run_command(command) == CommandResult {
-      stdout: """
-        Aisle  Bay  Books  Range  Leading subjects
-        1      A        1  973    History
-        2      A        6  FIC    Fiction
-
-        """,
-    }
-  })
-}
-
-test "a status that isn't known counts as on the shelf, and is noted" with scenarios {
-  with_empty_disk(() => {
-    write_catalog([
-      "973 MCC,", "FIC BROWN,Bindery", "FIC AARON,Display", "FIC ABBOTT,", "FIC COLE,on loan",
-    ])
-    write_bays(["1,A,973 MCC", "2,A,FIC ABBOTT"])
-    write_subjects(["900,999,History", "FIC,,Fiction"])
-    expect run_command(command) == CommandResult {
-      stdout: """
-        Aisle  Bay  Books  Range           Leading subjects
-        1      A        2  973 – FIC AA    History, Fiction
-        2      A        3  FIC AB – FIC C  Fiction
-
-        """,
-      stderr: "shelf-signs: note: 2 books are taken to be on the shelves with a status that "
-        + "isn't known, such as Bindery\n"
-        + "shelf-signs: note: check that FIC AARON is in aisle 1, bay A, "
-        + "or else add a row that begins with it\n",
-    }
-  })
-}
-
-type Meaning = loan | shelf | unknown
-
-table Status  | words: Str     | meaning: Meaning {
-  on_loan     | "on loan"      | :loan
-  loan        | "loan"         | :loan
-  checked_out | "checked out"  | :loan
-  out         | "out"          | :loan
-  overdue     | "overdue"      | :loan
-  in_transit  | "in transit"   | :loan
-  due         | "due"          | :loan
-  due_date    | "due 01 21 27" | :loan
-  empty       | ""             | :shelf
-  on_shelf    | "on shelf"     | :shelf
-  available   | "available"    | :shelf
-  just_in     | "in"           | :shelf
-  checked_in  | "checked in"   | :shelf
-  bindery     | "bindery"      | :unknown
-  duet        | "duet scores"  | :unknown
-  past_due    | "past due"     | :unknown
-  in_repair   | "in repair"    | :unknown
-  not_on_loan | "not on loan"  | :unknown
-}
-
-table Joiner | written: Str {
-  space      | " "
-  hyphen     | "-"
-  underscore | "_"
-  several    | " - "
-}
-
-data WrittenStatus { status: Status, joiner: Joiner, capitals: u8 }
-
-fn WrittenStatus.text(self) -> Text {
-  words = @status.words.replace(" ", @joiner.written)
-  start = words.first_bytes(@capitals)
-  start.upper_ascii() + words[start.size..]
-}
-
-test "every status is a loan, is on the shelf or is counted in the one note" (
-  drawn: List<WrittenStatus>,
-) with scenarios {
-  // The file is in reverse shelf order, and its last book is on the shelf.
-  rows = List.filled_by(drawn.size, at => "{drawn.size - at},{drawn[at].text()}")
-  loans = drawn.count(each => each.status.meaning == :loan)
-  unknown = drawn.filter(each => each.status.meaning == :unknown)
-  with_empty_disk(() => {
-    write_catalog(rows + ["0,"])
-    write_bays(["1,A,0"])
-    write_subjects(["000,099,General"])
-    notes = run_command(command).stderr.lines().filter(line => line.contains("isn't known"))
-    labels = read_file("signs/carts.html") else panic("the run succeeds")
-    expect labels.cut_text("leave room for ").1?.cut(' ').0
-      == if loans > 0 { "{loans}" } else { none }
-    expect notes.size == min(unknown.size, 1)
-    for note in notes {
-      expect note.contains("note: {unknown.size.with_noun("book")} ")
-      expect note.ends_with(" {unknown[0].text()}")
     }
   })
 }
@@ -954,29 +782,6 @@ test "bays after REF 4to are in order by their classes, with no list" with scena
         1      B        2  REF 4to QA76 – REF 4to QA300  Reference
 
         """,
-    }
-  })
-}
-
-test "a bay that runs into two other collections is noted by the first and last of their books"
-    with scenarios {
-  with_empty_disk(() => {
-    write_catalog([
-      "900 ABC,", "973 ZIN,on loan", "B CURIE,", "B LINCOLN,", "DVD ALIEN,", "DVD BRAVE,",
-      "DVD CARS,on loan", "DVD JAWS,", "FIC ABBOTT,",
-    ])
-    write_bays(["1,A,900 ABC", "7,B,DVD JAWS", "2,A,FIC ABBOTT"])
-    write_subjects(["900,999,History", "B,,Biography", "DVD,,Films", "FIC,,Fiction"])
-    expect run_command(command) == CommandResult {
-      stdout: """
-        Aisle  Bay  Books  Range        Leading subjects
-        1      A        7  900 – DVD C  Films, History, Biography
-        7      B        1  DVD J        Films
-        2      A        1  FIC          Fiction
-
-        """,
-      stderr: "shelf-signs: note: check that every book from B CURIE to DVD BRAVE is in aisle 1, "
-        + "bay A, or else add a row for each collection that isn't\n",
     }
   })
 }
