@@ -1,6 +1,7 @@
 from,to,subject
 000,099,General knowledge
 004,006,Computing
+92,,Biography
 100,199,Philosophy
 150,159,Psychology
 200,299,Religion

@@ -81,7 +81,7 @@ test "the branch example's ranges" with scenarios {
         1      B    Films                   1  DVD
         2      A    Nonfiction              2  001 – 398 except 92  General knowledge, Folk tales
         2      B    Nonfiction              2  523 – 940            Astronomy, History
-        2      B    Biography               2  92                   General knowledge
+        2      B    Biography               2  92                   Biography
         3      A    Children's fiction      1  J FIC
         3      B    Children                3  J except J FIC       Folk tales, Nature
 
