@@ -1,4 +1,4 @@
-// A slow, plain model of NOTES.md's rules for subjects, which calls nothing of the program's.
+// A slow, plain model of the rules for subjects, which calls nothing of the program's.
 import ./model { Class, Code, Digits }
 
 // With only five names, rows often share one, and a bay can still have more than three.
