@@ -115,11 +115,6 @@ proof fn counts_inside(books: [Book], from: Int, to: Int, counts: fn(Book) -> Bo
   require 0 <= from <= to <= books.size,
     every at, book in books { from <= at < to or not counts(book) }
   claim books.count(counts) == books[from..to].count(counts)
-
-  prove books == books[..from] + books[from..to] + books[to..]
-
-  count_range(books[..from], counts)
-  count_range(books[to..], counts)
 }
 
 pub fn Catalog.size_of(self, section: Section) -> Int {

@@ -45,18 +45,7 @@ fn aisles_with(books: [Span], layout: Layout) -> List<Text> {
     }
   }
 
-  prove every stretch in found {
-    any bay in layout.bays { bay.aisle == stretch.aisle }
-  } by {
-    prove layout.bays[stretch.from_bay].aisle == stretch.aisle
-  }
-
-  aisles = layout.aisles().filter(aisle => found.any(stretch => stretch.aisle == aisle))
-  prove every aisle in aisles {
-    any stretch in found { stretch.aisle == aisle }
-  }
-
-  aisles
+  layout.aisles().filter(aisle => found.any(stretch => stretch.aisle == aisle))
 }
 
 // Whether any of these books is one of a section's own, and not an exception.

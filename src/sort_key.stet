@@ -86,6 +86,7 @@ fn Reader.at_end_of(folded: Str, scheme: Scheme) -> Reader {
 
   var reader = Reader { scheme, rest: folded.bytes }
   while not reader.rest.is_empty() {
+    // No step changes the final key, and with nothing left to read, that's the key itself.
     invariant reader.final_key() == encoded(filing.parts_of(folded, scheme))
 
     reader.advance()

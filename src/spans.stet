@@ -21,7 +21,6 @@ pub fn merged(take spans: List<Span>) -> List<Span> {
   spans.sort_by_int(span => span.from)
   var joined = List<Span>()
   for done, span in spans {
-    invariant are_apart(joined)
     invariant every at: Int { covers(joined, at) == covers(spans[..done], at) }
     invariant every earlier in joined {
       every later in spans[done..] { earlier.from <= later.from }

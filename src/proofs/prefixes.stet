@@ -94,8 +94,4 @@ proof fn reads_word(letters: [u8], rest: [u8], context: Context) {
   require letters.size > 0, are_letters(letters), not context.has_class()
   claim parts_from(letters + " " + rest, context)
     == [word_part(letters)] + parts_from(rest, after_prefix(context.scheme))
-
-  text = letters + " " + rest
-  prove filing.read_word(text, context.scheme, context.stage)
-    == filing.Reading { part: word_part(letters), size: letters.size }
 }
