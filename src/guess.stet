@@ -20,14 +20,15 @@ pub fn guessed_name(key: [u8]) -> [u8] {
 
 // A lone E could be an author's name, but beside E SEUSS it's that collection's.
 pub fn guessed_name_beside(key: [u8], neighbor: [u8]) -> [u8] {
-  if neighbor.starts_with(key) and key == guessed_name(neighbor) { key } else { guessed_name(key) }
+  if key == guessed_name(neighbor) { key } else { guessed_name(key) }
 }
 
 pub fn share_guessed_name(a: [u8], b: [u8]) -> Bool {
   claim result
     == (guessed_name(a) == guessed_name(b) or a == guessed_name(b) or b == guessed_name(a))
 
-  guessed_name_beside(a, b) == guessed_name_beside(b, a)
+  // The first test settles nearly every loan, at half the cost of the second.
+  guessed_name(a) == guessed_name(b) or guessed_name_beside(a, b) == guessed_name_beside(b, a)
 }
 
 fn is_subcollection(part: [u8]) -> Bool { subcollections.any(name => name.bytes == part[1..]) }
