@@ -45,7 +45,7 @@ fn aisles_with(books: [Span], layout: Layout) -> List<Text> {
     }
   }
 
-  layout.aisles().filter(aisle => found.any(stretch => stretch.aisle == aisle))
+  layout.aisles.filter(aisle => found.any(stretch => stretch.aisle == aisle))
 }
 
 // Whether any of these books is one of a section's own, and not an exception.

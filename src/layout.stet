@@ -12,15 +12,17 @@ pub fn Stretch.lists(self, bays: [Bay], at: Int) -> Bool {
   @from_bay <= at < @to_bay and bays.get(at)?.first.collection == @section.collection
 }
 
-// `sections[at]` is what `bays[at]` holds.
+// `sections[at]` is what `bays[at]` holds. `aisles` is in the order that the bays first reach them.
 pub type Layout {
   pub readonly catalog: Catalog,
   pub readonly bays: List<Bay>,
   pub readonly sections: List<Section>,
   pub readonly stretches: List<Stretch>,
+  pub readonly aisles: List<Text>,
   uses_capitals: Bool,
 }
   claim @sections.size == @bays.size
+  claim are_aisles_of(@aisles, @bays)
   // The books that are counted and labeled for a range are the ones that it holds.
   claim every section in @sections { section.from < section.to and @catalog.agrees_with(section) }
   claim every stretch in @stretches { @catalog.agrees_with(stretch.section) }
@@ -144,7 +146,8 @@ pub fn Layout.of(
     is_in_one_stretch(book, stretches, bays, firsts)
   }
 
-  Layout { catalog, bays, sections, stretches, uses_capitals }
+  aisles = aisles_of(bays)
+  Layout { catalog, bays, sections, stretches, aisles, uses_capitals }
 }
 
 // Just one stretch lists a book's bay, so just one holds the book.
@@ -209,13 +212,15 @@ pub fn Layout.lettered(self, section: Section) -> Section {
   if @uses_capitals { section.in_capitals() } else { section }
 }
 
-// The aisles' names, in the order that the bays first reach them.
-pub fn Layout.aisles(self) -> List<Text> {
-  // No aisle's signs are printed twice.
-  claim result.all_distinct(aisle => aisle)
-  claim every aisle: Text {
-    result.has(aisle) == any bay in @bays { bay.aisle == aisle }
-  }
+fn aisles_of(bays: [Bay]) -> List<Text> {
+  claim are_aisles_of(result, bays)
 
-  Set.of(@bays.map(bay => copy bay.aisle)).keys()
+  Set.of(bays.map(bay => copy bay.aisle)).keys()
+}
+
+// No aisle is left out, and none has its signs printed twice.
+spec fn are_aisles_of(aisles: [Text], bays: [Bay]) -> Bool {
+  aisles.all_distinct(aisle => aisle) and every aisle: Text {
+    aisles.has(aisle) == any bay in bays { bay.aisle == aisle }
+  }
 }

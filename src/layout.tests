@@ -12,7 +12,7 @@ test "an aisle that the call numbers come back to has a range for each stretch" 
   books = catalog_of(["100 ABE", "900 BOX", "REF 030 WOR"])
   layout = layout_of(books, ["1,A,100 ABE", "2,A,900 BOX", "1,B,REF 030 WOR"])
   expect aisle_ranges(layout) == ["1: 100", "2: 900", "1: REF"]
-  expect layout.aisles() == ["1", "2"]
+  expect layout.aisles == ["1", "2"]
 }
 
 test "a stretch passes over other collections' rows, and ends where its own changes aisles" {

@@ -11,7 +11,7 @@ const collection_style: Html = embed "collection_style.html"
 // One sheet for each aisle, or for each stretch if collections are listed.
 pub fn signs(layout: Layout, subjects: Subjects) -> Html {
   var sheets = List<Html>()
-  for aisle in layout.aisles() {
+  for aisle in layout.aisles {
     stretches = layout.stretches.filter(stretch => stretch.aisle == aisle)
     if layout.catalog.collections.are_listed {
       for stretch in stretches.chunks(1) { sheets.push(sign(layout, subjects, stretch)) }
