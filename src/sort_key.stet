@@ -98,7 +98,8 @@ fn Reader.at_end_of(folded: Str, scheme: Scheme) -> Reader {
 fn Reader.has_class(self) -> Bool { @stage == :after_class }
 
 // Reads the next part, or else skips a byte between two parts.
-fn Reader.advance(edit self) {
+// As a call, it would slow a large catalog by about 3%.
+inline fn Reader.advance(edit self) {
   require not @rest.is_empty()
   claim @final_key() == (old self).final_key()
 
