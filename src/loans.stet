@@ -116,7 +116,21 @@ fn first_with_loans(catalog: Catalog, previous: CallNumber, first: CallNumber) -
   }) else return first
 
   staying = earlier[at].number
+
+  // Only later books can open the collection, and only if this one is outside it.
+  prove every book in catalog.books {
+    if book.number.key < first.key and opens_with(catalog, previous, first, book) {
+      staying.key < book.number.key and not share_guessed_name(staying.key, first.key)
+    }
+  }
+
   if share_guessed_name(staying.key, first.key) { return first }
+
+  // So `staying` is the other collection's book that `opens_with` asks for.
+  prove every book in catalog.books {
+    if staying.key < book.number.key < first.key { opens_with(catalog, previous, first, book) }
+  }
+
   opener = earlier[at..].first_where(book => staying.key < book.number.key) else return first
   opener.number
 }
