@@ -2,9 +2,28 @@
 import server/scenarios { CommandResult, read_file, run_command, write_file }
 import ../main {
   branch_files, command, example_files, listed_command, saved_pages, with_empty_disk, with_example,
-  with_files, write_bays, write_subjects,
+  with_files, write_bays, write_catalog, write_subjects,
 }
 import ../samples { csv_of }
+
+test "a spreadsheet's export is signed like any other catalog" with scenarios {
+  with_empty_disk(() => {
+    export = "\u{feff}Title;Call Number;Status\r\nElements;516 EUC;\r\n"
+      + "\"Soup; stew\";641.8  SOU ;On Loan\r\n;;\r\n"
+      + "Salt;641.5 NOS;in\r\nA history;973 ZIN;Available\r\n"
+    write_file("catalog.csv", export)
+    write_bays(["1,A,516 EUC", "2,A,973 ZIN"])
+    write_subjects(["500,599,Science", "641,,Cooking", "900,999,History"])
+    expect run_command(command) == CommandResult {
+      stdout: """
+        Aisle  Bay  Books  Range      Leading subjects
+        1      A        3  516 – 641  Cooking, Science
+        2      A        1  973        History
+
+        """,
+    }
+  })
+}
 
 test "a remark in a column with no heading is ignored between tabs" with scenarios {
   with_empty_disk(() => {
@@ -33,6 +52,19 @@ test "mistakes are reported by file and line" with scenarios {
       exit_code: 1,
       stderr: "shelf-signs: bays.csv:2: aisle is empty\n"
         + "shelf-signs: bays.csv:3: - isn't a call number\n",
+    }
+  })
+}
+
+test "two bays can't begin with one call number, however it's written" with scenarios {
+  with_empty_disk(() => {
+    write_catalog(["FIC KING,", "FIC LEE,", "FIC LEE,", "FIC MOSS,out"])
+    write_bays(["1,A,FIC KING", "1,B,FIC LEE", "1,C,Fic Lee"])
+    write_subjects(["FIC,,Fiction"])
+    expect run_command(command) == CommandResult {
+      exit_code: 1,
+      stderr: "shelf-signs: bays.csv:4: the bay above also begins with Fic Lee, so no range "
+        + "can tell them apart; list them as one bay, such as 3-4\n",
     }
   })
 }

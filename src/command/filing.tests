@@ -69,6 +69,52 @@ test "three digits that are joined to a later word aren't cut, unless a class is
   })
 }
 
+test "an end keeps the catalog's punctuation, and its brackets are closed" with scenarios {
+  with_empty_disk(() => {
+    write_catalog([
+      "641/.49 ABE,", "641. 5 COX,out", "641.5/945 HAZ,", "[Fic] Oakes,", "[Fic] O'Brien,",
+      "[Fic] Ochs,", "J FIC (Avi),", "J FIC (Blume),",
+    ])
+    write_bays([
+      "1,A,641/.49 ABE", "1,B,641.5/945 HAZ", "2,A,[Fic] Oakes", "2,B,[Fic] Ochs",
+      "3,A,J FIC (Avi)", "3,B,J FIC (Blume)",
+    ])
+    write_subjects(["641,,Cooking", "FIC,,Fiction", "J,,Children"])
+    expect run_command(command) == CommandResult {
+      stdout: """
+        Aisle  Bay  Books  Range              Leading subjects
+        1      A        2  641 – 641. 5 C     Cooking
+        1      B        1  641.5/9            Cooking
+        2      A        2  [Fic] – [Fic] O'B  Fiction
+        2      B        1  [Fic] Oc           Fiction
+        3      A        1  J FIC – J FIC (A)  Children
+        3      B        1  J FIC (B)          Children
+
+        """,
+    }
+  })
+}
+
+test "B L500 to B L52 is signed B L5, and a Cutter number after J q599.7 may be cut"
+    with scenarios {
+  with_empty_disk(() => {
+    write_catalog(["B L49,", "B L500,", "B L52,out", "B L6,", "J q599.7 S649,", "J q599.7 S712,"])
+    write_bays(["1,A,B L49", "1,B,B L500", "1,C,B L6", "2,A,J q599.7 S649", "2,B,J q599.7 S712"])
+    write_subjects(["B,,Biography", "J,,Children"])
+    expect run_command(command) == CommandResult {
+      stdout: """
+        Aisle  Bay  Books  Range            Leading subjects
+        1      A        1  B – B L4         Biography
+        1      B        2  B L5             Biography
+        1      C        1  B L6             Biography
+        2      A        1  J – J q599.7 S6  Children
+        2      B        1  J q599.7 S7      Children
+
+        """,
+    }
+  })
+}
+
 test "v10 files after v2, and a bay can begin with it" with scenarios {
   with_empty_disk(() => {
     write_catalog([

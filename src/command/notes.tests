@@ -19,6 +19,24 @@ test "what only a look at the shelves can settle is noted" with scenarios {
   })
 }
 
+test "shelved copies of a bay's first book all go in that bay, and are noted" with scenarios {
+  with_empty_disk(() => {
+    write_catalog(["FIC KING,", "FIC LEE,", "FIC LEE,", "FIC LEE,out", "FIC LEE,", "FIC MOSS,"])
+    write_bays(["1,A,FIC KING", "1,B,FIC LEE"])
+    write_subjects(["FIC,,Fiction"])
+    expect run_command(command) == CommandResult {
+      stdout: """
+        Aisle  Bay  Books  Range          Leading subjects
+        1      A        1  FIC – FIC K    Fiction
+        1      B        5  FIC L – FIC M  Fiction
+
+        """,
+      stderr: "shelf-signs: note: check that all 3 shelved books marked FIC LEE are in aisle "
+        + "1, bay B\n",
+    }
+  })
+}
+
 test "a bay that runs into another collection keeps its range, and is noted" with scenarios {
   with_empty_disk(() => {
     write_catalog([
@@ -61,6 +79,26 @@ test "a bay that runs into two other collections is noted by the first and last 
         """,
       stderr: "shelf-signs: note: check that every book from B CURIE to DVD BRAVE is in aisle 1, "
         + "bay A, or else add a row for each collection that isn't\n",
+    }
+  })
+}
+
+test "a lone E on loan goes with E SEUSS, and a lone author among the novels is noted"
+    with scenarios {
+  with_empty_disk(() => {
+    write_catalog(["973 ZIN,", "E,on loan", "E SEUSS,", "E WILLEMS,", "FIC ABBOTT,", "GRISHAM,"])
+    write_bays(["1,A,973 ZIN", "2,A,E SEUSS", "3,A,FIC ABBOTT"])
+    write_subjects(["900,999,History", "E,,Picture books", "FIC,,Fiction"])
+    expect run_command(command) == CommandResult {
+      stdout: """
+        Aisle  Bay  Books  Range    Leading subjects
+        1      A        1  973      History
+        2      A        3  E        Picture books
+        3      A        2  FIC – G  Fiction
+
+        """,
+      stderr: "shelf-signs: note: check that GRISHAM is in aisle 3, bay A, or else add a row "
+        + "that begins with it\n",
     }
   })
 }

@@ -6,6 +6,29 @@ import ../main {
 }
 import ../samples { visible_lines }
 
+test "of subjects that overlap, a book takes the later start, and then the later row"
+    with scenarios {
+  with_empty_disk(() => {
+    write_catalog([
+      "610 ABE,", "630 BOX,", "635.9 COX,", "641.3 DAY,out", "641.5 ELM,", "641.59 FOX,",
+      "700 GAG,", "745 HAY,", "750 IVY,", "790 JOY,",
+    ])
+    write_bays(["1,A,610 ABE", "1,B,700 GAG"])
+    write_subjects([
+      "600,699,Technology", "620,639,Engineering", "630,641,Farming", "641.5,,Cooking",
+      "700,709,Arts", "750,759,Arts", "745,,Crafts", "745,745,Hobbies", "790,799,Sport",
+    ])
+    expect run_command(command) == CommandResult {
+      stdout: """
+        Aisle  Bay  Books  Range      Leading subjects
+        1      A        6  610 – 641  Farming, Cooking, Technology
+        1      B        4  700 – 790  Arts, Hobbies, Sport
+
+        """,
+    }
+  })
+}
+
 test "a subject with no end matches its last word whole" with scenarios {
   with_empty_disk(() => {
     write_catalog([
@@ -116,6 +139,29 @@ test "a row that holds a whole call number leads, but the finder has the classed
       "Mammals|1, 3",
       "Young science|3",
     ]
+  })
+}
+
+test "a classed 4to isn't the class 004, and J B123 doesn't have the word B" with scenarios {
+  with_empty_disk(() => {
+    write_catalog([
+      "004.6 NET,", "4to 641.5 COX,", "4to 759.4 MON,out", "J 599 BAT,", "J B KELLER,", "J B123,",
+    ])
+    write_bays(["1,A,004.6 NET", "2,A,4to 641.5 COX", "3,A,J 599 BAT", "3,B,J B123"])
+    write_subjects([
+      "004,,Computing", "599,,Mammals", "641,,Cooking", "750,759,Painting", "B,,Biography",
+    ])
+    write_classed_collections([",Nonfiction,", "4to,Quartos,yes", "J,Children,yes"])
+    expect run_command(listed_command) == CommandResult {
+      stdout: """
+        Aisle  Bay  Collection  Books  Range      Leading subjects
+        1      A    Nonfiction      1  004.6      Computing
+        2      A    Quartos         2  4to        Cooking, Painting
+        3      A    Children        2  J – J B K  Mammals, Biography
+        3      B    Children        1  J B123
+
+        """,
+    }
   })
 }
 
